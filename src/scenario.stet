@@ -1,0 +1,160 @@
+// The eruption and the winds that an adviser enters, and the text file that they're read from.
+import ./units { Kilograms, Minute, max_kilograms, max_minutes }
+
+pub const max_layers = 16
+
+// Grains' shares of the mass are counted in millionths.
+pub const whole_share = 1_000_000
+
+// Degrees north and east.
+pub data Location { latitude: F64, longitude: F64 }
+
+pub data Grain { micrometers: F64, share: Int } where 0 <= share <= whole_share
+
+// A wind that blows from the top of the layer below up to `top` meters. The bearing is where it
+// comes from, in degrees clockwise from north.
+pub data Layer { top: Int, bearing: F64, knots: F64 }
+
+// The layers go from the lowest up.
+pub type Winds = List<Layer> where 1 <= it.size <= max_layers
+
+pub data Scenario {
+  vent: Location,
+  height: Int,  // The top of the column, in meters above sea level.
+  duration: Minute,
+  mass: Kilograms,
+  grains: List<Grain>,
+  winds: Winds,
+} where duration > 0, mass > 0
+
+pub data Mistake { line: Int? = none, message: Text }
+
+const middle_of_iceland = Location { latitude: 64.9, longitude: -18.6 }
+
+table Keyword | form: Str {
+  vent        | "vent 63.63 N 19.62 W"
+  height      | "height 9 km"
+  duration    | "duration 6 h"
+  mass        | "mass 500000 t"
+  grain       | "grain 30 um 20 %"
+  wind        | "wind below 3 km from 290 at 25 kt"
+}
+
+// What the lines so far have said.
+type Draft {
+  vent: Location? = none,
+  height: Int? = none,
+  duration: Minute? = none,
+  mass: Kilograms? = none,
+  grains: List<Grain> = [],
+  winds: List<Layer> = [],
+}
+
+pub fn parse(text: Str) -> Scenario {
+  claim if succeeds { result.grains.sum(grain => grain.share) == whole_share }
+
+  var draft = Draft {}
+  for index, line in text.trim_prefix("\u{feff}").lines() {
+    (statement, _) = line.cut('#')
+    draft.add(statement.words().list()) catch e {
+      fail Mistake { line: index + 1, message: e.message }
+    }
+  }
+
+  height = draft.height else fail missing(:height)
+  duration = draft.duration else fail missing(:duration)
+  if draft.grains.is_empty() { fail missing(:grain) }
+  shares = draft.grains.sum(grain => grain.share)
+  if shares != whole_share {
+    fail Mistake { message: "the grains add up to {F64(shares) / 10_000.0}%, and not to 100%" }
+  }
+
+  highest = draft.winds.last() else fail missing(:wind)
+  if highest.top < height {
+    fail Mistake { message: "the winds stop below the eruption's height" }
+  }
+
+  Scenario {
+    vent: draft.vent else middle_of_iceland,
+    height,
+    duration,
+    mass: draft.mass else usual_mass(height, duration),
+    grains: draft.grains,
+    winds: draft.winds,
+  }
+}
+
+fn Draft.add(edit self, words: [Str]) {
+  first = words.first() else return
+  keyword = Keyword.from_name(first) else {
+    names = Keyword.all.map(each => each.name).join(", ")
+    fail Mistake { message: "a line has to start with one of {names}" }
+  }
+
+  match words {
+    ["vent", north, "N", west, "W"] => {
+      latitude = number(north, "the latitude", 60.0, 72.0)
+      longitude = -number(west, "the longitude", 5.0, 30.0)
+      set_once(edit @vent, Location { latitude, longitude }, keyword)
+    }
+    ["height", km, "km"] => {
+      set_once(edit @height, whole(1000.0 * number(km, "the height", 0.1, 40.0)), keyword)
+    }
+    ["duration", hours, "h"] => {
+      minutes = 60.0 * number(hours, "the duration", 0.01, F64(max_minutes / 60))
+      set_once(edit @duration, whole(minutes), keyword)
+    }
+    ["mass", tonnes, "t"] => {
+      kilograms = 1000.0 * number(tonnes, "the mass", 0.001, F64(max_kilograms / 1000))
+      set_once(edit @mass, whole(kilograms), keyword)
+    }
+    ["grain", size, "um", percent, "%"] => @grains.push(Grain {
+      micrometers: number(size, "a grain's size", 0.1, 64_000.0),
+      share: whole(10_000.0 * number(percent, "a grain's share", 0.0, 100.0)),
+    })
+    ["wind", "below", km, "km", "from", bearing, "at", speed, "kt"] => @add_layer(Layer {
+      top: whole(1000.0 * number(km, "a layer's top", 0.001, 100.0)),
+      bearing: number(bearing, "a wind's direction", 0.0, 360.0),
+      knots: number(speed, "a wind's speed", 0.0, 400.0),
+    })
+    else => fail Mistake { message: "expected a line like `{keyword.form}`" }
+  }
+}
+
+fn Draft.add_layer(edit self, layer: Layer) {
+  if @winds.size == max_layers {
+    fail Mistake { message: "there can be at most {max_layers} wind layers" }
+  }
+
+  if @winds.last() is some(below) and layer.top <= below.top {
+    fail Mistake { message: "each wind layer has to be higher than the one before" }
+  }
+
+  @winds.push(layer)
+}
+
+fn set_once<T>(edit slot: T?, take value: T, keyword: Keyword) {
+  if slot is not none {
+    fail Mistake { message: "the {keyword.name} was already given" }
+  }
+
+  slot = value
+}
+
+fn missing(keyword: Keyword) -> Mistake {
+  Mistake { message: "a line like `{keyword.form}` is needed" }
+}
+
+fn number(word: Str, what: Str, low: F64, high: F64) -> F64 {
+  if word.to_float() is some(value) and low <= value <= high { return value }
+  fail Mistake { message: "{what} has to be a number from {low} to {high}" }
+}
+
+fn whole(value: F64) -> Int { value.round().to_int() else panic("its range was checked") }
+
+// Mastin and others (2009) fitted the eruption rate to the column's height. Most of that mass comes
+// down beside the vent, and 5% is the usual guess at what drifts away.
+fn usual_mass(height: Int, duration: Minute) -> Kilograms {
+  kilograms_per_second = 140.8 * (F64(height) / 1000.0).pow(4.15)
+  whole((0.05 * kilograms_per_second * 60.0 * F64(duration)).ceil())
+}

@@ -1,0 +1,99 @@
+const shortest = "height 9 km\nduration 6 h\ngrain 30 um 100 %\nwind below 9 km from 270 at 30 kt\n"
+
+fn complaint(text: Str) -> Text {
+  _ = parse(text) catch e {
+    return if e.line is some(line) { "{line}: {e.message}" } else { e.message }
+  }
+
+  "accepted"
+}
+
+test "every kind of line is read, around comments and blank lines" {
+  text = """
+    \u{feff}# An exercise
+    vent 63.63 N 19.62 W\r
+    height   8.5 km  # by radar
+
+    duration 1.5 h
+    mass 2e3 t
+    grain 0.5 um 33.3 %
+    grain 100 um 66.7 %
+    wind below 3 km from 290 at 25 kt
+    wind below 12 km from 0 at 0 kt
+    """
+
+  expect parse(text) == Scenario {
+    vent: Location { latitude: 63.63, longitude: -19.62 },
+    height: 8500,
+    duration: 90,
+    mass: 2_000_000,
+    grains: [
+      Grain { micrometers: 0.5, share: 333_000 },
+      Grain { micrometers: 100.0, share: 667_000 },
+    ],
+    winds: [
+      Layer { top: 3000, bearing: 290.0, knots: 25.0 },
+      Layer { top: 12_000, bearing: 0.0, knots: 0.0 },
+    ],
+  }
+}
+
+test "the mass comes from the height and duration if it isn't given" {
+  // Mastin's own form is H = 2 V^0.241, for V cubic meters a second of rock at 2,500 kg each.
+  expected = 0.05 * 2500.0 * F64(4.5).pow(1.0 / 0.241) * 6.0 * 3600.0
+  expect (F64(parse(shortest).mass) / expected).is_near(1.0, 0.005)
+  expect usual_mass(100, 1) == 1
+  expect usual_mass(40_000, max_minutes) < max_kilograms
+}
+
+test "a bad line is refused with its number and the reason" {
+  expect complaint(shortest + "winds")
+    == "5: a line has to start with one of vent, height, duration, mass, grain, wind"
+  expect complaint(shortest + "mass 5 kg") == "5: expected a line like `mass 500000 t`"
+  expect complaint(shortest + "height 9 km") == "5: the height was already given"
+  expect complaint(shortest + "height 9000 km") == "5: the height has to be a number from 0.1 to 40"
+  expect complaint(shortest + "duration 0 h")
+    == "5: the duration has to be a number from 0.01 to 8784"
+  expect complaint(shortest + "vent 64 N -19 W")
+    == "5: the longitude has to be a number from 5 to 30"
+  expect complaint(shortest + "grain nan um 0 %")
+    == "5: a grain's size has to be a number from 0.1 to 64000"
+  expect complaint(shortest + "wind below 12 km from 361 at 5 kt")
+    == "5: a wind's direction has to be a number from 0 to 360"
+  expect complaint(shortest + "wind below 9 km from 0 at 5 kt")
+    == "5: each wind layer has to be higher than the one before"
+}
+
+test "a scenario has to be complete" {
+  expect complaint("") == "a line like `height 9 km` is needed"
+  expect complaint(shortest.replace("duration", "#")) == "a line like `duration 6 h` is needed"
+  expect complaint(shortest.replace("grain", "#")) == "a line like `grain 30 um 20 %` is needed"
+  expect complaint(shortest.replace("wind", "#")).starts_with("a line like `wind below")
+  expect complaint(shortest.replace("100 %", "99.5 %"))
+    == "the grains add up to 99.5%, and not to 100%"
+  expect complaint(shortest.replace("below 9", "below 8.9"))
+    == "the winds stop below the eruption's height"
+}
+
+test "sixteen layers are allowed, and no more" {
+  var text = copy shortest
+  for top in 10..25 { text.add("wind below {top} km from 0 at 1 kt\n") }
+  expect parse(text).winds.size == 16
+  expect complaint(text + "wind below 30 km from 0 at 1 kt")
+    == "20: there can be at most 16 wind layers"
+}
+
+test "nonsense in place of any word is refused" {
+  words = (shortest + "mass 5 t\nvent 64 N 20 W").replace("\n", " \n ").split(' ').list()
+  at = each(0..words.size)
+  nonsense = each("-1", "1e14", "1e400", "nan", "inf", "1,5", "")
+  text = List.filled_by(words.size, i => if i == at { nonsense } else { words[i] }).join(" ")
+  expect complaint(text) != "accepted"
+}
+
+test "the ends of the ranges are accepted" {
+  expect parse(shortest.replace("6 h", "0.01 h")).duration == 1
+  expect parse(shortest.replace("6 h", "8784 h")).duration == max_minutes
+  expect parse(shortest + "mass 0.001 t").mass == 1
+  expect parse(shortest + "mass 1e13 t").mass == max_kilograms
+}
