@@ -1,0 +1,144 @@
+import random { Rng }
+import ./plain { Position }
+import ./scenario { Layer }
+
+// The edge of the widest map, where an F32 is at its coarsest.
+const far_edge: F32 = 4_500_000.0
+
+const calm: Winds = [Layer { top: 50_000, bearing: 0.0, knots: 0.0 }]
+
+fn Packet.position(self, lane: Lane) -> Position {
+  Position { x: F64(@x[lane]), y: F64(@y[lane]), z: F64(@z[lane]) }
+}
+
+fn any_winds(edit rng: Rng) -> Winds {
+  var winds = List<Layer>(), top = 0
+  for _ in 0..rng.between(1, max_layers) {
+    top += rng.between(1, 4000)
+    winds.push(Layer { top, bearing: 360.0 * rng.float(), knots: 400.0 * rng.float() })
+  }
+
+  winds
+}
+
+// Each particle is airborne, and half of them are on a boundary or a hair below one.
+fn any_packet(edit rng: Rng, winds: Winds) -> Packet {
+  var packet = Packet {}
+  for k in 0..lanes {
+    boundary = F32(min(winds[rng.below(winds.size)].top, ceiling))
+    packet.x[k] = F32(8e6 * rng.float() - 4e6)
+    packet.y[k] = F32(8e6 * rng.float() - 4e6)
+    packet.z[k] = match rng.below(4) {
+      0 => boundary
+      1 => boundary.nextafter(0.0)
+      else => F32(44_000.0 * (1.0 - rng.float()))
+    }
+
+    packet.keys[k] = u32.wrap(rng.next())
+  }
+
+  packet
+}
+
+fn packet_at(altitude: F32, first_key: u32) -> Packet {
+  var packet = Packet { z: [altitude; lanes] }
+  for k in 0..lanes { packet.keys[k] = mix(first_key + u32(k)) }
+  packet
+}
+
+fn expect_plain_step(before: Packet, winds: Winds, micrometers: F64, minute: Minute) {
+  var after = before
+  after.fly(Course.new(winds, micrometers, far_edge), minute, minute + 1)
+  for k in 0..lanes {
+    from = before.position(k)
+    expected = plain.step(from, winds, micrometers, before.keys[k], u32(minute))
+    actual = after.position(k)
+    expect actual.x.is_near(expected.x, 1.0) and actual.y.is_near(expected.y, 1.0)
+    expect actual.z.is_near(expected.z, 0.01 * plain.fall(micrometers, from.z) + 0.01)
+  }
+}
+
+test "one SIMD step agrees with a plain step" (seed: u64) {
+  var rng = random.new(seed)
+  winds = any_winds(edit rng)
+  micrometers = 0.1 * F64(640_000.0).pow(rng.float())
+  expect_plain_step(any_packet(edit rng, winds), winds, micrometers, rng.below(500_000))
+}
+
+test "they agree at the ends and the middle of every segment, where the table is at its worst" {
+  var packet = packet_at(0.0, 0)
+  for k in 0..lanes { packet.z[k] = 1375.0 * F32(k + 1) }
+  expect_plain_step(packet, calm, each(0.1, 1.0, 10.0, 100.0, 300.0, 1000.0, 64_000.0), 0)
+}
+
+test "many steps at once are the same as one at a time" (seed: u64) {
+  var rng = random.new(seed)
+  winds = any_winds(edit rng)
+  course = Course.new(winds, 2000.0 * rng.float() + 1.0, 4e6)
+  var together = any_packet(edit rng, winds)
+  for edit birth in together.births { birth = u32(rng.below(40)) }
+  var singly = copy together
+  together.fly(course, 3, 70)
+  for minute in 3..70 { singly.fly(course, minute, minute + 1) }
+  expect together == singly
+}
+
+test "a particle doesn't move before its birth, on the ground or off the map" {
+  var packet = packet_at(5000.0, 0)
+  packet.births[0] = 50
+  packet.z[1] = 0.0
+  packet.x[2] = far_edge
+  packet.y[3] = -far_edge
+  before = packet
+  course = Course.new(calm, 10.0, far_edge)
+  packet.fly(course, 0, 50)
+  for k in 0..lanes { expect (packet.position(k) == before.position(k)) == (k < 4) }
+  expect [1, 2, 3, 4].map(k => packet.fate(k, far_edge)) == [:fallen, :off_map, :off_map, :airborne]
+
+  packet.fly(course, 50, 51)
+  expect packet.position(0) != before.position(0)
+}
+
+test "a west wind of 60 knots carries ash 111 km east in an hour" {
+  var packet = packet_at(5000.0, 0)
+  packet.fly(Course.new([Layer { top: 9000, bearing: 270.0, knots: 60.0 }], 1.0, far_edge), 0, 60)
+  expect (packet.x.sum(x => F64(x)) / F64(lanes)).is_near(111_120.0, 5000.0)
+  expect (packet.y.sum(y => F64(y)) / F64(lanes)).is_near(0.0, 5000.0)
+}
+
+test "the nudges spread a cloud as diffusion would, with no drift or slant" {
+  course = Course.new(calm, 0.1, far_edge)
+  var scaled = List<Position>()
+  for i in 0..128 {
+    var packet = packet_at(20_000.0, u32(i * lanes))
+    packet.fly(course, 0, 50)
+
+    // After t seconds, diffusion has a standard deviation of sqrt(2 K t).
+    (level, vertical) = (F64(2.0 * 10_000.0 * 3000.0).sqrt(), F64(2.0 * 3000.0).sqrt())
+    for k in 0..lanes {
+      Position { x, y, z } = packet.position(k)
+      scaled.push(Position { x: x / level, y: y / level, z: (z - 20_000.0) / vertical })
+    }
+  }
+
+  count = F64(scaled.size)
+  for square in [
+    scaled.sum(p => p.x * p.x),
+    scaled.sum(p => p.y * p.y),
+    scaled.sum(p => p.z * p.z),
+  ] {
+    expect (square / count).is_near(1.0, 0.07)
+  }
+
+  for drift in [scaled.sum(p => p.x), scaled.sum(p => p.y), scaled.sum(p => p.z)] {
+    expect (drift / count).is_near(0.0, 0.05)
+  }
+
+  for slant in [
+    scaled.sum(p => p.x * p.y),
+    scaled.sum(p => p.x * p.z),
+    scaled.sum(p => p.y * p.z),
+  ] {
+    expect (slant / count).is_near(0.0, 0.05)
+  }
+}
