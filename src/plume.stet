@@ -27,6 +27,8 @@ pub fn Plume.new(scenario: Scenario, grid: Grid, particles: Particles, seed: u64
   // Particles are numbered in one series that starts where the seed says, so no two share a key.
   var rng = random.new(seed)
   var first_number = u32.wrap(rng.next()), streams = List<Stream>()
+
+  // allow(slow-guard): The shares are added up once in a run.
   releases = release.plan(scenario, particles)
   for i, planned in releases {
     invariant streams.sum(stream => stream.release.mass) == releases[..i].sum(each => each.mass)

@@ -18,3 +18,7 @@ pub fn portion(total: Kilograms, part: Int, whole: Int) -> Kilograms {
 
   total.mul_div(part, whole, :floor) else never
 }
+
+pub fn time_label(time: Minute) -> Text { "T+{(time / 60).zero_pad(2)}:{(time % 60).zero_pad(2)}" }
+
+expect time_label(6 * 60 + 5) == "T+06:05"
