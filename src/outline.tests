@@ -1,0 +1,47 @@
+import random
+import ./geometry { surrounds, surrounds_square }
+
+fn region_of(side: Size, bits: Int) -> Region {
+  Region { side, squares: List.filled_by(side * side, i => (bits >> i) & 1 == 1) }
+}
+
+fn Region.is_within_one_of(self, column: Int, row: Int) -> Bool {
+  [-1, 0, 1].any(east => [-1, 0, 1].any(south => @has(column + east, row + south)))
+}
+
+fn expect_right_outlines(region: Region) {
+  (traced, enclosed) = (region.trace(), region.enclose())
+  for row in -2..region.side + 2 {
+    for column in -2..region.side + 2 {
+      if region.has(column, row) { expect surrounds_square(enclosed, column, row) }
+
+      (east, south) = (F64(2 * column + 1), F64(2 * row + 1))
+      expect surrounds(enclosed, east, south) == region.is_within_one_of(column, row)
+      expect surrounds(traced, east, south) == region.has(column, row)
+    }
+  }
+}
+
+test "every square is wholly inside and nothing far away is, for all regions of a 3 by 3 map" {
+  for bits in 0..1 << 9 { expect_right_outlines(region_of(3, bits)) }
+}
+
+test "the same holds for larger regions, from sparse to solid" (seed: u64) {
+  var rng = random.new(seed), squares = List<Bool>()
+  (side, density) = (rng.between(1, 16), rng.float().powi(3))
+  for _ in 0..side * side { squares.push(rng.float() < density) }
+  expect_right_outlines(Region { side, squares })
+}
+
+test "one square gets an octagon, which tracing alone wouldn't give it" {
+  expect region_of(1, 1).enclose().map(ring => ring.size) == [8]
+  expect not surrounds_square(region_of(1, 1).trace(), 0, 0)
+}
+
+test "clear air in the middle of a cloud is a hole" {
+  squares = List.filled_by(25, i => i / 5 is 0 | 4 or i % 5 is 0 | 4)
+  rings = Region { side: 5, squares }.enclose()
+  expect rings.size == 2 and not surrounds(rings, 5.0, 5.0)
+}
+
+expect region_of(3, 0).enclose() == []
