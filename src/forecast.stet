@@ -1,15 +1,27 @@
 // Runs an eruption to each of the chosen times, and keeps what the user is shown.
-import ./census { Ledger }
+import ./bands { Band, Concentration }
+import ./census { Census, Ledger }
 import ./grid { Grid }
+import ./outline { Ring }
 import ./plume { Plume }
 import ./release { Particles }
 import ./scenario { Scenario }
 import ./units { Minute }
 
-pub data Request { times: List<Minute>, grid: Grid, particles: Particles, seed: u64 }
-  where not times.is_empty(), times.is_sorted()
+pub data Request {
+  times: List<Minute>,
+  bands: List<Band>,
+  limit: Concentration,
+  grid: Grid,
+  particles: Particles,
+  seed: u64,
+} where not times.is_empty(), times.is_sorted()
 
-pub data Snapshot { time: Minute, ledger: Ledger }
+// The ash that's above the limit in one band. Its area is that of the squares, without the margin
+// that the outlines leave around them.
+pub data Cloud { band: Band, area_km2: Int, outlines: List<Ring> }
+
+pub data Snapshot { time: Minute, ledger: Ledger, clouds: List<Cloud> }
 
 pub data Forecast { snapshots: List<Snapshot> }
 
@@ -22,10 +34,17 @@ pub fn run(scenario: Scenario, request: Request) -> Forecast {
   for time in request.times {
     plume.advance_to(time)
     census = plume.census()
-    snapshots.push(Snapshot { time, ledger: census.ledger() })
+    clouds = request.bands.map(band => cloud_in(census, band, request.limit))
+    snapshots.push(Snapshot { time, ledger: census.ledger(), clouds })
   }
 
   Forecast { snapshots }
+}
+
+fn cloud_in(census: Census, band: Band, limit: Concentration) -> Cloud {
+  region = bands.affected(census, band, limit)
+  area_km2 = region.squares.count(is_in => is_in) * census.grid.square_km.pow(2)
+  Cloud { band, area_km2, outlines: region.enclose() }
 }
 
 // No ash appears or vanishes, and all of it is out once the eruption is over.

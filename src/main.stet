@@ -5,6 +5,7 @@
 import cli
 import io
 import system
+import ./bands { Band, Concentration }
 import ./forecast { Request }
 import ./grid { Grid, SquareKm, max_radius_km, max_reach }
 import ./release { Particles }
@@ -22,6 +23,8 @@ type RadiusKm = Int where 1 <= it <= max_radius_km
 data Options {
   scenario: cli.File,
   at: List<Time>,                    // a time since the start, such as 90m (default: 6h, 12h, 18h)
+  band: List<Band>,                  // flight levels to outline (default: 0-200, 200-350, 350-550)
+  above: Concentration = 0.2,        // outline the ash above this many mg/m^3
   radius: RadiusKm = 1500,           // how far the map reaches from the vent
   square: SquareKm = 10,             // the width of the map's squares
   particles: Particles = 1_000_000,  // more give smoother outlines
@@ -29,10 +32,21 @@ data Options {
 } where radius <= max_reach * square, "--radius can be at most 500 times --square"
 
 Options is cli.Cli {
-  scenario as "SCENARIO", at as "--at TIME", radius as "--radius KM", square as "--square KM"
+  scenario as "SCENARIO",
+  at as "--at TIME",
+  band as "--band FL-FL",
+  above as "--above MG",
+  radius as "--radius KM",
+  square as "--square KM"
 }
 
 const usual_times: List<Minute> = [6 * 60, 12 * 60, 18 * 60]
+
+const usual_bands: List<Band> = [
+  Band { bottom: 0, top: 4 },
+  Band { bottom: 4, top: 7 },
+  Band { bottom: 7, top: 11 },
+]
 
 fn Options.request(self) -> Request {
   var times = @at.map(time => Minute(time.seconds() / 60)).sorted()
@@ -41,6 +55,8 @@ fn Options.request(self) -> Request {
   // allow(slow-guard): The times' order is checked once in a run.
   Request {
     times: if times.is_empty() { usual_times } else { times },
+    bands: if @band.is_empty() { usual_bands } else { @band },
+    limit: @above,
     grid: Grid.covering(@radius, @square),
     particles: @particles,
     seed: @seed,
@@ -59,7 +75,15 @@ fn main() -> u8 {
     return complain(1, "{options.scenario.text()}{place}: {message}")
   }
 
-  outcome = forecast.run(eruption, options.request())
-  io.write_stdout(report.text(outcome)) catch e { return complain(3, "output was lost: {e}") }
+  request = options.request()
+  if eruption.mass / request.particles > bands.most_allowed(request.grid, request.limit) {
+    Log.line("ash: one particle is enough to put a cell above the limit, so try more --particles")
+  }
+
+  outcome = forecast.run(eruption, request)
+  io.write_stdout(report.text(request, outcome)) catch e {
+    return complain(3, "output was lost: {e}")
+  }
+
   0
 }

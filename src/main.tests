@@ -17,21 +17,34 @@ fn with_tool(scene: fn()) {
   scenarios.run(main, autostart: false, files: [("in", eruption)], scene)
 }
 
-test "it prints the ledger at each time, in order and once each" with scenarios {
+test "it prints the ledger and the areas at each time, in order and once each" with scenarios {
   with_tool(() => {
-    expect run_command("in {small} --at 24h --at 0m --at 1h --at 60m").stdout == """
+    expect run_command("in {small} --at 24h --at 0m --at 1h --at 60m --above 0.01").stdout == """
       Ash in kg   Released  Airborne   Fallen  Off the map
       T+00:00            0         0        0            0
       T+01:00      500,000   316,500  183,500            0
       T+24:00    1,000,000         0  600,500      399,500
 
+      km² above 0.01 mg/m³  SFC-FL200  FL200-FL350  FL350-FL550
+      T+00:00                       0            0            0
+      T+01:00                   1,300        1,200            0
+      T+24:00                       0            0            0
+
       """
   })
 }
 
-test "the usual times are 6, 12 and 18 hours" with scenarios {
+test "the usual times, bands and limit are those that the help gives" with scenarios {
+  usual = "--at 6h --at 12h --at 18h --band 0-200 --band 200-350 --band 350-550 --above 0.2"
   with_tool(() => {
-    expect run_command("in {small}") == run_command("in {small} --at 6h --at 12h --at 18h")
+    expect run_command("in {small}") == run_command("in {small} {usual}")
+  })
+}
+
+test "it warns when there are too few particles for the limit" with scenarios {
+  with_tool(() => {
+    expect run_command("in --radius 100 --particles 32").stderr.contains("try more --particles")
+    expect run_command("in --radius 100 --particles 33").stderr == ""
   })
 }
 
@@ -55,6 +68,9 @@ test "an option that's out of range is refused by name" with scenarios {
   (option, value) = each(
     ("--at", "90s"),
     ("--at", "8785h"),
+    ("--band", "0-210"),
+    ("--above", "0.0001"),
+    ("--above", "-1"),
     ("--radius", "3001"),
     ("--square", "0"),
     ("--square", "2"),

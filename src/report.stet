@@ -1,9 +1,13 @@
 // The tables that are printed on the terminal.
 import unicode
-import ./forecast { Forecast }
+import ./forecast { Forecast, Request }
 import ./units
 
-pub fn text(forecast: Forecast) -> Text {
+pub fn text(request: Request, forecast: Forecast) -> Text {
+  "{ledgers(forecast)}\n{areas(request, forecast)}"
+}
+
+fn ledgers(forecast: Forecast) -> Text {
   var rows: List<List<Text>> = [["Ash in kg", "Released", "Airborne", "Fallen", "Off the map"]]
   for snapshot in forecast.snapshots {
     ledger = snapshot.ledger
@@ -11,5 +15,20 @@ pub fn text(forecast: Forecast) -> Text {
     rows.push([units.time_label(snapshot.time)] + masses.map(mass => mass.with_commas()))
   }
 
-  unicode.format_table(rows, [:left, :right, :right, :right, :right])
+  format(rows)
+}
+
+fn areas(request: Request, forecast: Forecast) -> Text {
+  title = "km² above {request.limit.text().without_trailing_zeros()} mg/m³"
+  var rows: List<List<Text>> = [[title] + request.bands.map(band => "{band}")]
+  for snapshot in forecast.snapshots {
+    sizes = snapshot.clouds.map(cloud => cloud.area_km2.with_commas())
+    rows.push([units.time_label(snapshot.time)] + sizes)
+  }
+
+  format(rows)
+}
+
+fn format(rows: [List<Text>]) -> Text {
+  unicode.format_table(rows, List.filled_by(rows[0].size, i => if i == 0 { :left } else { :right }))
 }

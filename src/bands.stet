@@ -1,0 +1,77 @@
+// Finds the squares where a band of flying altitudes has too much ash.
+import ./census { Census }
+import ./grid { Grid, cell_meters_deep, cells_per_square, flight_levels_per_cell }
+import ./outline { Region }
+import ./units { Kilograms }
+
+// In mg/m^3, so its units are micrograms.
+pub type Concentration = Decimal(3) where 0 <= it <= 1000
+
+// The cells of each square from `bottom` up to but not including `top`.
+pub data Band { bottom: Int, top: Int } where 0 <= bottom < top <= cells_per_square
+
+pub Band is Shown {
+  fn text(self) -> Text {
+    bottom = if @bottom == 0 { "SFC" } else { flight_level(@bottom) }
+    "{bottom}-{flight_level(@top)}"
+  }
+}
+
+pub Band is FromText {
+  misfit = "has to be two rising flight levels in steps of 50 up to 1450, as in 200-350"
+
+  fn read(text: Str) -> Band? {
+    (low, high) = text.cut('-')
+    (bottom, top) = (try cells_below(low), try cells_below(try high))
+    if 0 <= bottom < top <= cells_per_square { Band { bottom, top } } else { none }
+  }
+}
+
+fn flight_level(cells: Int) -> Text { "FL{(cells * flight_levels_per_cell).zero_pad(3)}" }
+
+fn cells_below(text: Str) -> Int? {
+  if text == "SFC" { return 0 }
+  level = try text.trim_prefix("FL").parse_digits(10)
+  if level % flight_levels_per_cell == 0 { level / flight_levels_per_cell } else { none }
+}
+
+// Compares a cell's micrograms with what its cubic meters may hold, with no rounding.
+pub spec fn is_above(mass: Int, grid: Grid, limit: Concentration) -> Bool {
+  width = grid.square_km * 1000
+  mass * 1_000_000_000 > limit.units * (width * width * 1524)
+}
+
+// The most that a cell can hold without being above the limit.
+pub fn most_allowed(grid: Grid, limit: Concentration) -> Int {
+  claim every mass: Kilograms { (mass > result) == is_above(mass, grid, limit) }
+
+  limit.units * (grid.square_km * grid.square_km * cell_meters_deep) / 1000
+}
+
+pub fn affected(census: Census, band: Band, limit: Concentration) -> Region {
+  claim result.side == census.grid.side()
+  claim every square in 0..census.grid.squares() {
+    result.squares[square] == any level in band.bottom..band.top {
+      is_above(census.air[square * cells_per_square + level], census.grid, limit)
+    }
+  }
+
+  allowed = most_allowed(census.grid, limit)
+  Region {
+    side: census.grid.side(),
+    squares: List.filled_by(census.grid.squares(), square => {
+      has_more(census.air, square * cells_per_square, band, allowed)
+    }),
+  }
+}
+
+fn has_more(air: [Kilograms], lowest_cell: Int, band: Band, allowed: Int) -> Bool {
+  require 0 <= lowest_cell <= air.size - cells_per_square
+  claim result == any level in band.bottom..band.top { air[lowest_cell + level] > allowed }
+
+  for level in band.bottom..band.top {
+    if air[lowest_cell + level] > allowed { return true }
+  }
+
+  false
+}
