@@ -1,6 +1,7 @@
 // Runs an eruption to each of the chosen times, and keeps what the user is shown.
 import ./bands { Band, Concentration }
 import ./census { Census, Ledger }
+import ./fallout { Contour }
 import ./grid { Grid }
 import ./outline { Ring }
 import ./plume { Plume }
@@ -23,22 +24,24 @@ pub data Cloud { band: Band, area_km2: Int, outlines: List<Ring> }
 
 pub data Snapshot { time: Minute, ledger: Ledger, clouds: List<Cloud> }
 
-pub data Forecast { snapshots: List<Snapshot> }
+// The fallen ash is as it lies at the last of the times.
+pub data Forecast { snapshots: List<Snapshot>, fallen: List<Contour> }
 
 pub fn run(scenario: Scenario, request: Request) -> Forecast {
   claim result.snapshots.size == request.times.size
   claim every snapshot in result.snapshots { is_balanced(snapshot, scenario) }
 
   var plume = Plume.new(scenario, request.grid, request.particles, request.seed)
-  var snapshots = List<Snapshot>()
-  for time in request.times {
+  var snapshots = List<Snapshot>(), fallen = List<Contour>()
+  for i, time in request.times {
     plume.advance_to(time)
     census = plume.census()
     clouds = request.bands.map(band => cloud_in(census, band, request.limit))
     snapshots.push(Snapshot { time, ledger: census.ledger(), clouds })
+    if i == request.times.size - 1 { fallen = fallout.contours(census) }
   }
 
-  Forecast { snapshots }
+  Forecast { snapshots, fallen }
 }
 
 fn cloud_in(census: Census, band: Band, limit: Concentration) -> Cloud {

@@ -6,6 +6,7 @@ import cli
 import io
 import system
 import ./bands { Band, Concentration }
+import ./chart
 import ./forecast { Request }
 import ./grid { Grid, SquareKm, max_radius_km, max_reach }
 import ./release { Particles }
@@ -19,9 +20,10 @@ type Time = Duration
 
 type RadiusKm = Int where 1 <= it <= max_radius_km
 
-// Carries an eruption's ash through layered winds.
+// Carries an eruption's ash through layered winds, and draws where it goes.
 data Options {
   scenario: cli.File,
+  out: cli.File?,                    // where to save the picture (default: ash.svg)
   at: List<Time>,                    // a time since the start, such as 90m (default: 6h, 12h, 18h)
   band: List<Band>,                  // flight levels to outline (default: 0-200, 200-350, 350-550)
   above: Concentration = 0.2,        // outline the ash above this many mg/m^3
@@ -33,6 +35,7 @@ data Options {
 
 Options is cli.Cli {
   scenario as "SCENARIO",
+  out as "-o --out",
   at as "--at TIME",
   band as "--band FL-FL",
   above as "--above MG",
@@ -70,6 +73,12 @@ fn complain(exit_code: u8, message: Str) -> u8 {
 fn main() -> u8 {
   options = cli.read<Options>("ash") catch e { return cli.report(e) }
   text = io.read_text(options.scenario.path()) catch e { return complain(2, "{e}") }
+  out: Path = options.out?.path() else "ash.svg"
+  is_input = io.is_same_file(out, options.scenario.path()) catch e { return complain(2, "{e}") }
+  if is_input {
+    return complain(2, "the picture would overwrite the scenario")
+  }
+
   eruption = scenario.parse(text) catch Mistake { line, message } {
     place = if line is some(number) { ":{number}" } else { "" }
     return complain(1, "{options.scenario.text()}{place}: {message}")
@@ -81,7 +90,10 @@ fn main() -> u8 {
   }
 
   outcome = forecast.run(eruption, request)
-  io.write_stdout(report.text(request, outcome)) catch e {
+  {
+    io.save_or_print(out, add => add(chart.draw(eruption, request, outcome)))
+    io.write_stdout(report.text(request, outcome))
+  } catch e {
     return complain(3, "output was lost: {e}")
   }
 

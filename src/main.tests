@@ -1,5 +1,5 @@
 // These tests run the real main on a simulated machine.
-import server/scenarios { CommandResult, run_command, write_file }
+import server/scenarios { CommandResult, read_file, run_command, write_file }
 
 const eruption = """
   height 9 km
@@ -38,6 +38,31 @@ test "the usual times, bands and limit are those that the help gives" with scena
   usual = "--at 6h --at 12h --at 18h --band 0-200 --band 200-350 --band 350-550 --above 0.2"
   with_tool(() => {
     expect run_command("in {small}") == run_command("in {small} {usual}")
+  })
+}
+
+test "it saves the picture, and the seed decides what's in it" with scenarios {
+  with_tool(() => {
+    for options in ["", "-o same.svg", "-o other.svg --seed 1"] {
+      expect run_command("in {small} --at 1h --above 0.01 {options}").exit_code == 0
+    }
+
+    picture = read_file("ash.svg") else panic("it was saved")
+    expect picture.contains("T+01:00: ash above 0.01 mg/m³")
+    expect picture.contains("Fallen ash at T+01:00")
+    expect read_file("same.svg") == picture and read_file("other.svg") != picture
+  })
+}
+
+test "the picture can't take the scenario's place, and one that can't be saved is a failure"
+    with scenarios {
+  with_tool(() => {
+    expect run_command("in -o ./in")
+      == CommandResult { exit_code: 2, stderr: "ash: the picture would overwrite the scenario\n" }
+    expect read_file("in") == eruption
+
+    outcome = run_command("in {small} -o nowhere/ash.svg")
+    expect outcome.exit_code == 3 and outcome.stderr.starts_with("ash: output was lost")
   })
 }
 

@@ -5,8 +5,9 @@ set -eu
 example="$(dirname "$0")/../examples/eyjafjallajokull.txt"
 
 "$PROGRAM" "$example" > first
-"$PROGRAM" "$example" > second
+"$PROGRAM" "$example" --out second.svg > second
 cmp first second
+cmp ash.svg second.svg
 
 # The ledger has three rows, and each of them balances.
 tr -d , < first | awk '/^T\+/ && NF == 5 { rows++; if ($2 != $3 + $4 + $5) bad = 1 } END { exit bad || rows != 3 }'

@@ -1,0 +1,144 @@
+// Draws a forecast as one SVG picture, with a map for each time and a map of fallen ash.
+import markup
+import ./fallout { Contour, Load }
+import ./forecast { Forecast, Request, Snapshot }
+import ./grid { Grid }
+import ./outline { Ring }
+import ./scenario { Scenario }
+import ./units { time_label }
+
+// These are in pixels.
+const map_size = 560
+const margin = 24
+const header_height = 76
+const title_height = 24
+const key_height = 22
+
+const keys_per_row = 5
+
+// A line of the legend.
+data Key { color: Text, label: Text }
+
+data Panel { title: Text, shapes: List<Html>, keys: List<Key> }
+
+pub fn draw(scenario: Scenario, request: Request, forecast: Forecast) -> Text {
+  var panels = forecast.snapshots.map(snapshot => air_panel(snapshot, request))
+  panels.push(ground_panel(forecast.fallen, request))
+
+  columns = (panels.size - 1).isqrt() + 1
+  key_rows = max(request.bands.size, Load.all.size).ceil_div(keys_per_row)
+  (pitch_x, pitch_y) = (map_size + margin, title_height + map_size + key_rows * key_height + margin)
+  (width, height) =
+    (margin + columns * pitch_x, header_height + panels.size.ceil_div(columns) * pitch_y)
+
+  var placed = List<Html>()
+  for i, panel in panels {
+    (x, y) = (margin + i % columns * pitch_x, header_height + i / columns * pitch_y + title_height)
+    placed.push("<g transform='translate({x} {y})'>\n{panel.drawn(request.grid)}</g>\n")
+  }
+
+  picture: Html = """
+    <svg xmlns="http://www.w3.org/2000/svg" width="{width}" height="{height}" viewBox="0 0 {width} {height}" font-family="sans-serif" font-size="12" fill="#222">
+    <rect width="{width}" height="{height}" fill="#fff"/>
+    <text x="{margin}" y="36" font-size="22" font-weight="bold">Volcanic ash: for exercises only</text>
+    <text x="{margin}" y="58" font-size="14">{summary(scenario)}</text>
+    {placed}</svg>
+
+    """
+  picture.xml()
+}
+
+fn summary(scenario: Scenario) -> Text {
+  (km, tonnes) = (F64(scenario.height) / 1000.0, scenario.mass.ceil_div(1000).with_commas())
+  vent = "{scenario.vent.latitude}°N {-scenario.vent.longitude}°W"
+  "A {km} km column at {vent} releases {tonnes} t of ash by {time_label(scenario.duration)}."
+}
+
+// The usual three bands come out red, green and blue, from the lowest up.
+fn air_panel(snapshot: Snapshot, request: Request) -> Panel {
+  limit = request.limit.text().without_trailing_zeros()
+  var panel = Panel {
+    title: "{time_label(snapshot.time)}: ash above {limit} mg/m³",
+    shapes: [],
+    keys: [],
+  }
+
+  for i, cloud in snapshot.clouds {
+    color = "hsl({360 * i / snapshot.clouds.size}, 70%, 40%)"
+    label = "{cloud.band}"
+    panel.keys.push(Key { color, label })
+    panel.shapes.push("""
+      <path d="{path(cloud.outlines)}" fill="{color}" fill-opacity="0.22" stroke="{color}"><title>{label}</title></path>
+
+      """)
+  }
+
+  panel
+}
+
+fn ground_panel(contours: [Contour], request: Request) -> Panel {
+  time = request.times[request.times.size - 1]
+  var panel = Panel { title: "Fallen ash at {time_label(time)}, at least", shapes: [], keys: [] }
+  for contour in contours {
+    color = shade(contour.load)
+    panel.keys.push(Key { color, label: "{F64(contour.load.milligrams_per_m2) / 1000.0} g/m²" })
+    panel.shapes.push("<path d='{path(contour.rings)}' fill='{color}'/>\n")
+  }
+
+  panel
+}
+
+table shade(load: Load) -> Str {
+  :trace    => "#f9dc8c"
+  :dusting  => "#f5ad4a"
+  :light    => "#dd6f20"
+  :moderate => "#a23c0c"
+  :heavy    => "#451a08"
+}
+
+// The map is measured in half squares, as the rings are, so that drawing doesn't round them.
+fn Panel.drawn(self, grid: Grid) -> Html {
+  span = 2 * grid.side()
+  line_width = (1.5 * F64(span) / F64(map_size)).to_fixed(4)
+  middle = map_size / 2
+  """
+    <text y="-8" font-size="15" font-weight="bold">{@title}</text>
+    <rect width="{map_size}" height="{map_size}" fill="#e6eff6"/>
+    <svg width="{map_size}" height="{map_size}" viewBox="0 0 {span} {span}" fill-rule="evenodd" stroke-width="{line_width}" stroke-linejoin="round">
+    {@shapes}</svg>
+    <path d="M{middle} {middle - 6}l5 9h-10z" stroke="#fff"/>
+    <rect width="{map_size}" height="{map_size}" fill="none" stroke="#555"/>
+    {scale_bar(grid)}{legend(@keys)}
+    """
+}
+
+fn path(rings: [Ring]) -> Text {
+  rings.map(ring => "M{ring.map(point => "{point.east},{point.south}").join(" ")}Z").join("")
+}
+
+// Its length is the longest round number that takes up no more than a quarter of the map.
+fn scale_bar(grid: Grid) -> Html {
+  map_km = grid.side() * grid.square_km
+  km = [2000, 1000, 500, 200, 100, 50, 20, 10, 5, 2].first_where(length => 4 * length <= map_km)
+    else 1
+  """
+    <path d="M14 {map_size - 19}v5h{km * map_size / map_km}v-5" fill="none" stroke="#222"/>
+    <text x="19" y="{map_size - 20}">{km} km</text>
+
+    """
+}
+
+fn legend(keys: [Key]) -> List<Html> {
+  var entries = List<Html>()
+  for i, key in keys {
+    x = i % keys_per_row * (map_size / keys_per_row)
+    y = map_size + 10 + i / keys_per_row * key_height
+    entries.push("""
+      <rect x="{x}" y="{y}" width="12" height="12" fill="{key.color}"/>
+      <text x="{x + 16}" y="{y + 10}" font-size="11">{key.label}</text>
+
+      """)
+  }
+
+  entries
+}
