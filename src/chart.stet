@@ -1,10 +1,11 @@
 // Draws a forecast as one SVG picture, with a map for each time and a map of fallen ash.
 import markup
+import ./basemap
 import ./fallout { Contour, Load }
 import ./forecast { Forecast, Request, Snapshot }
 import ./grid { Grid }
 import ./outline { Ring }
-import ./scenario { Scenario }
+import ./scenario { Location, Scenario }
 import ./units { time_label }
 
 // These are in pixels.
@@ -39,6 +40,7 @@ pub fn draw(scenario: Scenario, request: Request, forecast: Forecast) -> Text {
 
   picture: Html = """
     <svg xmlns="http://www.w3.org/2000/svg" width="{width}" height="{height}" viewBox="0 0 {width} {height}" font-family="sans-serif" font-size="12" fill="#222">
+    <defs>{background(scenario.vent, request.grid)}</defs>
     <rect width="{width}" height="{height}" fill="#fff"/>
     <text x="{margin}" y="36" font-size="22" font-weight="bold">Volcanic ash: for exercises only</text>
     <text x="{margin}" y="58" font-size="14">{summary(scenario)}</text>
@@ -52,6 +54,30 @@ fn summary(scenario: Scenario) -> Text {
   (km, tonnes) = (F64(scenario.height) / 1000.0, scenario.mass.ceil_div(1000).with_commas())
   vent = "{scenario.vent.latitude}°N {-scenario.vent.longitude}°W"
   "A {km} km column at {vent} releases {tonnes} t of ash by {time_label(scenario.duration)}."
+}
+
+// Every map uses this one drawing of the sea and the land.
+fn background(vent: Location, grid: Grid) -> Html {
+  land = basemap.coasts.map(coast => "{projected(coast, vent, grid)}Z").join("")
+  lines = basemap.graticule().map(line => projected(line, vent, grid)).join("")
+  """
+    <svg id="background" width="{map_size}" height="{map_size}" viewBox="0 0 {map_size} {map_size}">
+    <rect width="{map_size}" height="{map_size}" fill="#e6eff6"/>
+    <path d="{land}" fill="#fbfaf5" stroke="#8d979e" stroke-width="0.8" stroke-linejoin="round"/>
+    <path d="{lines}" fill="none" stroke="#8d979e" stroke-opacity="0.35" stroke-width="0.6"/>
+    </svg>
+    """
+}
+
+fn projected(line: [Location], vent: Location, grid: Grid) -> Text {
+  (middle, pixels_per_km) = (F64(map_size / 2), F64(map_size) / F64(grid.side() * grid.square_km))
+  points = line.map(place => {
+    (east, north) = basemap.project(vent, place)
+    (x, y) = (middle + east * pixels_per_km, middle - north * pixels_per_km)
+    "{x.to_fixed(1)},{y.to_fixed(1)}"
+  })
+
+  "M{points.join(" ")}"
 }
 
 // The usual three bands come out red, green and blue, from the lowest up.
@@ -103,7 +129,7 @@ fn Panel.drawn(self, grid: Grid) -> Html {
   middle = map_size / 2
   """
     <text y="-8" font-size="15" font-weight="bold">{@title}</text>
-    <rect width="{map_size}" height="{map_size}" fill="#e6eff6"/>
+    <use href="#background"/>
     <svg width="{map_size}" height="{map_size}" viewBox="0 0 {span} {span}" fill-rule="evenodd" stroke-width="{line_width}" stroke-linejoin="round">
     {@shapes}</svg>
     <path d="M{middle} {middle - 6}l5 9h-10z" stroke="#fff"/>
