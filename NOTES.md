@@ -18,3 +18,24 @@
 4. The same scenario and seed give the same picture, whichever other times are asked for.
 5. Ash that has fallen or left the map stays where it is.
 6. A scenario with a mistake in it is refused with the reason, and is never guessed at.
+
+## Other rules that a user would notice
+- A layer's wind is the same everywhere and at all times. The top layer's also blows above its top.
+- The map is flat, with true distances and bearings from the vent. Winds keep their direction on the
+  map, so far from the vent a "west" wind no longer follows a parallel.
+- The ground is at sea level everywhere. Grains only leave the air by falling: there's no rain or
+  clumping. They're taken to weigh 2,300 kg/m³, and fall through the standard atmosphere.
+- Ash comes out at an even rate, a whole particle at a time. It starts straight above the vent, with
+  three quarters of it in the upper half of the column.
+- Time goes in whole minutes. A duration is rounded to one, and an `--at` that isn't one is refused.
+  Times are shown in order, once each.
+- Each grain size gets its share of `--particles`, rounded up, and at least one.
+- Bands begin and end at multiples of FL050, and may overlap. A flight level is taken as a height
+  above sea level, and one on a boundary belongs to the band above.
+- An outline leaves about one square to spare, and clear air within it may be drawn as a hole. The
+  printed areas leave out that margin.
+- There's a warning if one particle's mass is enough to put a cell above the concentration.
+- `--radius` is rounded up to whole squares beyond the vent's own, and can be at most 500 of them.
+- Fallen ash is drawn as it lies at the last chosen time. Less than 0.1 g/m² isn't shaded.
+- The picture replaces any file of its name, except the scenario.
+- The coasts are a rough sketch, and play no part in the result.
