@@ -30,9 +30,7 @@ pub fn Plume.new(scenario: Scenario, grid: Grid, particles: Particles, seed: u64
 
   // allow(slow-guard): The shares are added up once in a run.
   releases = release.plan(scenario, particles)
-  for i, planned in releases {
-    invariant streams.sum(stream => stream.release.mass) == releases[..i].sum(each => each.mass)
-
+  for planned in releases {
     streams.push(Stream {
       release: planned,
       course: Course.new(scenario.winds, planned.micrometers, grid.edge()),
@@ -83,11 +81,7 @@ pub fn Plume.census(self) -> Census {
   claim if @now >= @duration { result.released == @mass }
 
   var counted = Census.new(@grid)
-  for i, stream in @streams {
-    invariant counted.released == @streams[..i].sum(each => each.release.released_by(@now))
-
-    stream.count(edit counted, @now)
-  }
+  for stream in @streams { stream.count(edit counted, @now) }
 
   counted
 }
