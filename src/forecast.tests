@@ -1,0 +1,79 @@
+import random { Rng }
+import ./fallout { Load }
+import ./model { Count }
+import ./outline { Region }
+import ./scenario
+
+fn modeled_cloud(count: Count, request: Request, band: Band) -> Cloud {
+  km2 = request.grid.square_km.pow(2)
+  squares = List.filled_by(request.grid.squares(), square => {
+    count.air[square * 29 + band.bottom..square * 29 + band.top].any(
+      mass => i128(mass) * 1000 > request.limit.units * km2 * 1524
+    )
+  })
+
+  area_km2 = squares.count(is_in => is_in) * km2
+  Cloud { band, area_km2, outlines: Region { side: request.grid.side(), squares }.enclose() }
+}
+
+fn modeled(eruption: Scenario, request: Request) -> Forecast {
+  Request { grid, times, particles, seed, .. } = request
+  counts = model.counts(eruption, grid, particles, seed, times)
+  snapshots = List.filled_by(times.size, i => {
+    Count { released, air, ground, off_map } = counts[i]
+    Snapshot {
+      time: times[i],
+      ledger: Ledger { released, airborne: air.sum(), fallen: ground.sum(), off_map },
+      clouds: request.bands.map(band => modeled_cloud(counts[i], request, band)),
+    }
+  })
+
+  fallen = Load.all.map(load => {
+    least = load.milligrams_per_m2 * grid.square_km.pow(2)
+    squares = counts[counts.size - 1].ground.map(mass => mass >= least)
+    Contour { load, rings: Region { side: grid.side(), squares }.trace() }
+  })
+
+  Forecast { snapshots, fallen }
+}
+
+fn any_eruption(edit rng: Rng) -> Scenario {
+  var text = """
+    height {F64(rng.between(1, 400)) / 10.0} km
+    duration {0.01 * F64(300.0).pow(rng.float())} h
+    mass {F64(10.0).pow(if rng.below(2) == 0 { 16.0 * rng.float() - 3.0 } else { 3.0 + rng.float() })} t
+    grain {F64(100.0).pow(rng.float())} um 70 %
+    grain {F64(60_000.0).pow(rng.float())} um 30 %
+
+    """
+  var top = 0
+  for _ in 0..rng.below(16) {
+    top += rng.between(1, 2500)
+    text.add("wind below {F64(top) / 1000.0} km from {rng.below(360)} at {rng.below(60)} kt\n")
+  }
+
+  scenario.parse("{text}wind below 40 km from {rng.below(360)} at {rng.below(60)} kt")
+}
+
+fn any_band(edit rng: Rng) -> Band {
+  top = rng.between(1, 29)
+  Band { bottom: rng.below(top), top }
+}
+
+test "a run gives exactly what the slow model does" (seed: u64) {
+  var rng = random.new(seed), times = List<Minute>()
+  for _ in 0..rng.between(1, 8) { times.push(rng.below(150)) }
+
+  limits: List<Concentration> = [0, 0.001, 0.2, 0.2, 2, 1000]
+  eruption = any_eruption(edit rng)
+  request = Request {
+    times: times.sorted(),
+    bands: [any_band(edit rng), any_band(edit rng)],
+    limit: limits[rng.below(limits.size)],
+    grid: Grid { reach: rng.below(12), square_km: [1, 7, 10, 14, 15, 1000][rng.below(6)] },
+    particles: rng.between(1, 400),
+    seed,
+  }
+
+  expect run(eruption, request) == modeled(eruption, request)
+}

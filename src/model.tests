@@ -1,0 +1,109 @@
+// A slow model of a whole run, which the real one has to match bit for bit. It moves one particle
+// at a time, a minute at a time, and counts every cell of the map in full.
+import random
+import ./air
+import ./grid { Grid }
+import ./release
+import ./scenario { Layer, Scenario }
+import ./units { Minute }
+
+pub data Particle { x: F32, y: F32, z: F32, key: u32 }
+
+// A square's number is `row * side + column`, and a cell's is `square * 29 + level`.
+pub data Count { air: List<Int>, ground: List<Int>, released: Int = 0, off_map: Int = 0 }
+
+// The fall in a minute is `base + slope * z`.
+pub data Line { base: F32, slope: F32 }
+
+pub fn counts(
+  scenario: Scenario,
+  grid: Grid,
+  particles: Int,
+  seed: u64,
+  times: [Minute],
+) -> List<Count> {
+  blank = Count { air: List.filled(grid.squares() * 29, 0), ground: List.filled(grid.squares(), 0) }
+  var counted = List.filled(times.size, blank), rng = random.new(seed)
+  var number = u32.wrap(rng.next())
+  for planned in release.plan(scenario, particles) {
+    lines = fall_lines(planned.micrometers)
+    for index in 0..planned.particles {
+      key = hash(number)
+      number = number +% 1
+      z = F32(scenario.height) * (F32((hash(~key) >> 8) + 1) / F32(1 << 24)).sqrt()
+      mass = planned.mass_of_first(index + 1) - planned.mass_of_first(index)
+      var particle = Particle { x: 0.0, y: 0.0, z, key }, now = planned.birth(index)
+      for i, time in times {
+        while now < time and particle.is_airborne(grid.edge()) {
+          particle.step(scenario.winds, lines, u32(now))
+          now += 1
+        }
+
+        if planned.birth(index) < time { counted[i].add(grid, particle, mass) }
+      }
+    }
+  }
+
+  counted
+}
+
+pub fn fall_lines(micrometers: F64) -> List<Line> {
+  List.filled_by(16, i => {
+    (low, high) = (2750.0 * F64(i), 2750.0 * F64(i + 1))
+    low_fall = 60.0 * air.fall_speed(micrometers * 1e-6, low)
+    slope = (60.0 * air.fall_speed(micrometers * 1e-6, high) - low_fall) / (high - low)
+    Line { base: F32(low_fall - slope * low), slope: F32(slope) }
+  })
+}
+
+pub fn Particle.is_airborne(self, edge: F32) -> Bool { @z > 0.0 and @is_on_map(edge) }
+
+fn Particle.is_on_map(self, edge: F32) -> Bool { @x.abs() < edge and @y.abs() < edge }
+
+pub fn Particle.step(edit self, winds: [Layer], lines: [Line], minute: u32) {
+  wind = winds.first_where(layer => @z < F32(layer.top)) else winds[winds.size - 1]
+  distance = wind.knots * (1852.0 / 3600.0) * 60.0
+  bearing = wind.bearing.to_radians()
+  line = lines[(@z * (1.0 / F32(2750))).to_int_clamped(0, 15)]
+  noise = hash(@key ^ hash(minute))
+  @x += F32(-distance * bearing.sin()) + nudge(noise & 2047, 2048, 1897.0)
+  @y += F32(-distance * bearing.cos()) + nudge((noise >> 11) & 2047, 2048, 1897.0)
+  @z = min(@z + (nudge(noise >> 22, 1024, 19.0) - (line.base + line.slope * @z)), 44_000.0)
+}
+
+fn nudge(draw: u32, count: Int, limit: F32) -> F32 {
+  (F32(draw) - 0.5 * F32(count - 1)) * (2.0 * limit / F32(count))
+}
+
+fn Count.add(edit self, grid: Grid, particle: Particle, mass: Int) {
+  @released += mass
+  if not particle.is_on_map(grid.edge()) {
+    @off_map += mass
+    return
+  }
+
+  square = strip_at(grid, -particle.y) * grid.side() + strip_at(grid, particle.x)
+  if particle.z > 0.0 {
+    @air[square * 29 + level_at(particle.z)] += mass
+  } else {
+    @ground[square] += mass
+  }
+}
+
+pub fn strip_at(grid: Grid, meters: F32) -> Int {
+  ((F64(meters) + F64(grid.edge())) / F64(grid.square_km * 1000)).floor().to_int()
+    else panic("the point is on the map")
+}
+
+pub fn level_at(altitude: F32) -> Int {
+  (F64(altitude) / 1524.0).to_int() else panic("the point is in the air")
+}
+
+fn hash(n: u32) -> u32 {
+  var bits = n
+  bits ^= bits >> 16
+  bits = bits *% 0x7feb_352d
+  bits ^= bits >> 15
+  bits = bits *% 0x846c_a68b
+  bits ^ (bits >> 16)
+}
