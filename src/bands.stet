@@ -1,7 +1,7 @@
 // Finds the squares where a band of flying altitudes has too much ash.
-import ./census { Census }
 import ./grid { Grid, cell_meters_deep, cells_per_square, flight_levels_per_cell }
 import ./outline { Region }
+import ./tally { Tally }
 import ./units { Kilograms }
 
 // In mg/m^3, so its units are micrograms.
@@ -48,30 +48,11 @@ pub fn most_allowed(grid: Grid, limit: Concentration) -> Int {
   limit.units * (grid.square_km * grid.square_km * cell_meters_deep) / 1000
 }
 
-pub fn affected(census: Census, band: Band, limit: Concentration) -> Region {
-  claim result.side == census.grid.side()
-  claim every square in 0..census.grid.squares() {
-    result.squares[square] == any level in band.bottom..band.top {
-      is_above(census.air[square * cells_per_square + level], census.grid, limit)
-    }
-  }
-
-  allowed = most_allowed(census.grid, limit)
-  Region {
-    side: census.grid.side(),
-    squares: List.filled_by(census.grid.squares(), square => {
-      has_more(census.air, square * cells_per_square, band, allowed)
-    }),
-  }
+// Returns an empty tally that counts just enough to find where these bands are above the limit.
+pub fn tally_for(grid: Grid, bands: [Band], limit: Concentration) -> Tally {
+  Tally.new(grid, bands.map(band => band.top).max() else 0, most_allowed(grid, limit) + 1)
 }
 
-fn has_more(air: [Kilograms], lowest_cell: Int, band: Band, allowed: Int) -> Bool {
-  require 0 <= lowest_cell <= air.size - cells_per_square
-  claim result == any level in band.bottom..band.top { air[lowest_cell + level] > allowed }
-
-  for level in band.bottom..band.top {
-    if air[lowest_cell + level] > allowed { return true }
-  }
-
-  false
+pub fn affected(air: Tally, band: Band, limit: Concentration) -> Region {
+  air.region(band.bottom, band.top, most_allowed(air.grid, limit) + 1)
 }

@@ -1,11 +1,11 @@
-import ./motion { Packet }
+import ./tally { Deposits }
 
 // The squares that are affected when one particle hangs above the vent of a 3 by 3 map.
 fn affected_by(mass: Kilograms, altitude: F32, band: Str, limit: Concentration) -> Int {
-  var census = Census.new(Grid.covering(10, 10)), packet = Packet {}
-  packet.z[0] = altitude
-  census.add(packet, 0, mass)
-  region = affected(census, Band.read(band) else panic("that's a band"), limit)
+  (grid, levels) = (Grid.covering(10, 10), Band.read(band) else panic("that's a band"))
+  var air = tally_for(grid, [levels], limit)
+  air.add(Deposits { mass, marks: [2 * grid.cell_at(0.0, 0.0, altitude)] })
+  region = affected(air, levels, limit)
   region.squares.count(is_in => is_in)
 }
 
@@ -23,8 +23,6 @@ test "FL200 is at 6,096 m, and belongs to the band above it" {
   expect ["0-200", "200-350"].map(band => affected_by(1, 6095.9, band, 0)) == [1, 0]
   expect ["0-200", "200-350"].map(band => affected_by(1, 6096.0, band, 0)) == [0, 1]
 }
-
-test "fallen ash is in no band" { expect affected_by(1, 0.0, "0-1450", 0) == 0 }
 
 expect Band.read(each("0-50", "SFC-FL050", "000-050")).map(band => "{band}") == "SFC-FL050"
 expect Band.read(each("", "200", "200-", "200-200", "350-200", "0-210", "0-1500", "-50-50")) is none

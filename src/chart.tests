@@ -2,8 +2,8 @@ import random
 import ./bands { Band }
 import ./forecast
 import ./geometry { surrounds_square }
+import ./model
 import ./outline { Point }
-import ./plume { Plume }
 import ./scenario
 
 fn whole(text: Str) -> Int { text.to_int() else panic("a ring has whole numbers") }
@@ -43,14 +43,13 @@ test "every cell above the limit is wholly inside an outline in the picture" (se
   picture = draw(eruption, request, forecast.run(eruption, request))
   expect picture.contains(`viewBox="0 0 26 26"`)
 
-  var plume = Plume.new(eruption, request.grid, request.particles, seed), cells_above = 0
+  counts = model.counts(eruption, request.grid, request.particles, seed, request.times)
+  var cells_above = 0
   cubic_meters = (1000.0 * F64(request.grid.square_km)).powi(2) * 1524.0
-  for i, time in request.times {
-    plume.advance_to(time)
-    air = plume.census().air
+  for i, count in counts {
     for band in request.bands {
       outlines = drawn_outlines(picture, band)[i]
-      for cell, mass in air {
+      for cell, mass in count.air {
         if band.bottom <= cell % 29 < band.top and F64(mass) * 1e6 / cubic_meters > 0.2 {
           expect surrounds_square(outlines, cell / 29 % 13, cell / 29 / 13)
           cells_above += 1

@@ -1,11 +1,9 @@
-import ./grid { Grid }
-import ./motion { Packet }
-import ./units { Kilograms }
+import ./tally { Deposits }
 
 fn loads_reached(mass: Kilograms) -> List<Load> {
-  var census = Census.new(Grid.covering(10, 10))
-  census.add(Packet {}, 0, mass)
-  contours(census).filter(contour => not contour.rings.is_empty()).map(contour => contour.load)
+  var ground = tally_for(Grid.covering(10, 10))
+  ground.add(Deposits { mass, marks: [2 * ground.grid.cell_at(0.0, 0.0, 0.0)] })
+  contours(ground).filter(contour => not contour.rings.is_empty()).map(contour => contour.load)
 }
 
 test "100 tonnes on 100 square km is a gram on each square meter" {

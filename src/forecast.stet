@@ -1,12 +1,14 @@
 // Runs an eruption to each of the chosen times, and keeps what the user is shown.
+import parallel
 import ./bands { Band, Concentration }
-import ./census { Census, Ledger }
+import ./census { Ledger }
 import ./fallout { Contour }
 import ./grid { Grid }
 import ./outline { Ring }
 import ./plume { Plume }
 import ./release { Particles }
 import ./scenario { Scenario }
+import ./tally { Tally }
 import ./units { Minute }
 
 pub data Request {
@@ -28,25 +30,29 @@ pub data Snapshot { time: Minute, ledger: Ledger, clouds: List<Cloud> }
 pub data Forecast { snapshots: List<Snapshot>, fallen: List<Contour> }
 
 pub fn run(scenario: Scenario, request: Request) -> Forecast {
-  claim result.snapshots.size == request.times.size
-  claim every snapshot in result.snapshots { is_balanced(snapshot, scenario) }
+  tested claim result.snapshots.size == request.times.size
+  tested claim every snapshot in result.snapshots { is_balanced(snapshot, scenario) }
 
-  var plume = Plume.new(scenario, request.grid, request.particles, request.seed)
+  plume = Plume.new(scenario, request.grid, request.particles, request.seed)
+  air = bands.tally_for(request.grid, request.bands, request.limit)
   var snapshots = List<Snapshot>(), fallen = List<Contour>()
-  for i, time in request.times {
-    plume.advance_to(time)
-    census = plume.census()
-    clouds = request.bands.map(band => cloud_in(census, band, request.limit))
-    snapshots.push(Snapshot { time, ledger: census.ledger(), clouds })
-    if i == request.times.size - 1 { fallen = fallout.contours(census) }
-  }
+  plume.carry(request.times, air, fallout.tally_for(request.grid), (times, censuses) => {
+    snapshots.append(parallel.filled_by(times.size, i => {
+      clouds = request.bands.map(band => cloud_in(censuses[i].air, band, request.limit))
+      Snapshot { time: times[i], ledger: censuses[i].ledger, clouds }
+    }))
+
+    if snapshots.size == request.times.size {
+      fallen = fallout.contours(censuses[times.size - 1].ground)
+    }
+  })
 
   Forecast { snapshots, fallen }
 }
 
-fn cloud_in(census: Census, band: Band, limit: Concentration) -> Cloud {
-  region = bands.affected(census, band, limit)
-  area_km2 = region.squares.count(is_in => is_in) * census.grid.square_km.pow(2)
+fn cloud_in(air: Tally, band: Band, limit: Concentration) -> Cloud {
+  region = bands.affected(air, band, limit)
+  area_km2 = region.squares.count(is_in => is_in) * air.grid.square_km.pow(2)
   Cloud { band, area_km2, outlines: region.enclose() }
 }
 

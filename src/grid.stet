@@ -13,10 +13,15 @@ pub const max_radius_km = 3000
 // A map that reaches this far has 29 million cells.
 pub const max_reach = 500
 
+// Each level is cut into square tiles, so that memory is only spent where there's ash.
+const tile_bits = 4
+pub const tile_side = 1 << tile_bits
+pub const cells_per_tile = tile_side * tile_side
+
 pub type SquareKm = Int where 1 <= it <= 1000
 
 // The vent is at the center of the middle square, and there are `reach` more on each side of that.
-// Squares are numbered row by row from the northwest corner.
+// Columns and rows are counted from the northwest corner.
 pub data Grid { reach: Int, square_km: SquareKm } where 0 <= reach <= max_reach
 
 pub fn Grid.covering(radius_km: Int, square_km: SquareKm) -> Grid {
@@ -29,21 +34,37 @@ pub fn Grid.side(self) -> Int { 2 * @reach + 1 }
 
 pub fn Grid.squares(self) -> Int { @side() * @side() }
 
+pub fn Grid.tiles_per_side(self) -> Int { (@side() + tile_side - 1) / tile_side }
+
+pub fn Grid.tiles_per_level(self) -> Int { @tiles_per_side() * @tiles_per_side() }
+
 // The distance in meters from the vent to each edge.
 pub fn Grid.edge(self) -> F32 { F32(@side() * @square_km * 500) }
 
-pub fn Grid.square_at(self, east: F32, north: F32) -> Int {
-  @strip_at(-north) * @side() + @strip_at(east)
+// Cells are numbered by level, then by tile, and then row by row within the tile.
+pub inline fn Grid.cell(self, column: u32, row: u32, level: u32) -> u32 {
+  across = u32(@tiles_per_side())
+  tile = (level * across + (row >> tile_bits)) * across + (column >> tile_bits)
+  (tile * tile_side + (row & (tile_side - 1))) * tile_side + (column & (tile_side - 1))
 }
 
-pub fn Grid.cell_at(self, east: F32, north: F32, altitude: F32) -> Int {
-  level = (F64(altitude) / F64(cell_meters_deep)).to_int(0, cells_per_square - 1)
-    else panic("airborne ash is between the ground and the ceiling")
-  @square_at(east, north) * cells_per_square + level
+// Ash on the ground is in the lowest level. Every lane of a vector is asked at once, so a point
+// that's off the map gets a number too, which means nothing.
+pub inline fn Grid.cell_at(self, east: F32, north: F32, altitude: F32) -> u32 {
+  @cell(@strip_at(east), @strip_at(-north), level_at(altitude))
 }
 
-// Returns the column or the row that holds a distance from the vent.
-fn Grid.strip_at(self, meters: F32) -> Int {
-  ((F64(meters) + F64(@edge())) / F64(@square_km * 1000)).floor().to_int(0, @side() - 1)
-    else panic("the point is on the map")
+// Returns the column or the row that holds a distance from the vent. Multiplying only finds the
+// nearest border, and an exact comparison then says which side of it the point is on.
+inline fn Grid.strip_at(self, meters: F32) -> u32 {
+  width = F32(@square_km * 1000)
+  before = (meters * (1.0 / width)).floor()
+  strip = if meters >= (before + 0.5) * width { before + 1.0 } else { before }
+  u32((strip + F32(@reach)).to_int_clamped(0, 2 * max_reach))
+}
+
+inline fn level_at(altitude: F32) -> u32 {
+  above = (altitude * (1.0 / F32(cell_meters_deep)) + 0.5).floor()
+  level = if altitude >= above * F32(cell_meters_deep) { above } else { above - 1.0 }
+  u32(level.to_int_clamped(0, cells_per_square - 1))
 }

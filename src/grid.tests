@@ -1,24 +1,52 @@
+import ./model
+
 expect Grid.covering(1500, 10) == Grid { reach: 150, square_km: 10 }
 expect Grid.covering(11, 10).edge() == 25_000.0
 
-test "squares are numbered from the northwest, with the vent in the middle one" {
+test "squares are counted from the northwest, with the vent in the middle one" {
   grid = Grid.covering(10, 10)
-  expect grid.square_at(-14_000.0, 14_000.0) == 0
-  expect grid.square_at(6000.0, 6000.0) == 2
-  expect grid.square_at(each(-4999.0, 0.0, 4999.0), each(-4999.0, 0.0, 4999.0)) == 4
-  expect grid.square_at(-6000.0, -6000.0) == 6
+  expect grid.cell_at(-14_000.0, 14_000.0, 0.0) == grid.cell(0, 0, 0)
+  expect grid.cell_at(6000.0, 6000.0, 0.0) == grid.cell(2, 0, 0)
+  expect grid.cell_at(each(-4999.0, 0.0, 4999.0), each(-4999.0, 0.0, 4999.0), 0.0)
+    == grid.cell(1, 1, 0)
+  expect grid.cell_at(-6000.0, -6000.0, 0.0) == grid.cell(0, 2, 0)
 }
 
 test "cells go up in steps of 5,000 ft" {
   grid = Grid.covering(10, 10)
-  expect [0.1, 1523.9, 1524.0, 44_000.0].map(z => grid.cell_at(0.0, 0.0, F32(z)) - 4 * 29)
-    == [0, 0, 1, 28]
+  expect [-3000.0, 0.1, 1523.9, 1524.0, 44_000.0].map(z => grid.cell_at(0.0, 0.0, F32(z)))
+    == [0, 0, 0, 1, 28].map(level => grid.cell(1, 1, u32(level)))
+}
+
+fn widest_map(square_km: SquareKm) -> Grid {
+  Grid.covering(min(max_radius_km, max_reach * square_km), square_km)
 }
 
 test "a point that's only just on the map is in a corner cell" (square_km: SquareKm) {
-  grid = Grid.covering(min(max_radius_km, max_reach * square_km), square_km)
+  grid = widest_map(square_km)
   expect grid.edge() <= 4_500_000.0
-  inside = grid.edge().nextafter(0.0)
+  (inside, last) = (grid.edge().nextafter(0.0), u32(grid.side() - 1))
   expect grid.cell_at(-inside, inside, 1.0) == 0
-  expect grid.cell_at(inside, -inside, F32(ceiling)) == grid.squares() * cells_per_square - 1
+  expect grid.cell_at(inside, -inside, F32(ceiling)) == grid.cell(last, last, cells_per_square - 1)
+}
+
+fn around(value: F32) -> [F32; 3] { [value.nextafter(-1e9), value, value.nextafter(1e9)] }
+
+test "multiplying finds the strip that dividing would, at every border and middle" (
+  square_km: SquareKm,
+) {
+  grid = widest_map(square_km)
+  for half in -2 * grid.reach..=2 * grid.reach {
+    for meters in around(F32(half * square_km * 500)) {
+      expect grid.strip_at(meters) == model.strip_at(grid, meters)
+    }
+  }
+}
+
+test "and the same goes for levels" {
+  for half in 1..2 * cells_per_square {
+    for altitude in around(F32(half * 762)) {
+      expect level_at(altitude) == model.level_at(altitude)
+    }
+  }
 }

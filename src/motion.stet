@@ -38,15 +38,8 @@ pub data Packet {
   births: [u32; lanes] = [0; lanes],  // A particle waits in the column until this minute.
 }
 
-pub type Fate = airborne | fallen | off_map
-
 // The map reaches `edge` meters from the vent on each axis.
-pub fn Packet.fate(self, lane: Lane, edge: F32) -> Fate {
-  if not is_on_map(@x[lane], @y[lane], edge) { return :off_map }
-  if @z[lane] > 0.0 { :airborne } else { :fallen }
-}
-
-inline fn is_on_map(x: F32, y: F32, edge: F32) -> Bool { (x.abs() < edge) & (y.abs() < edge) }
+pub inline fn is_on_map(x: F32, y: F32, edge: F32) -> Bool { (x.abs() < edge) & (y.abs() < edge) }
 
 inline fn is_airborne(x: F32, y: F32, z: F32, edge: F32) -> Bool {
   (z > 0.0) & is_on_map(x, y, edge)

@@ -93,7 +93,8 @@ test "a particle doesn't move before its birth, on the ground or off the map" {
   course = Course.new(calm, 10.0, far_edge)
   packet.fly(course, 0, 50)
   for k in 0..lanes { expect (packet.position(k) == before.position(k)) == (k < 4) }
-  expect [1, 2, 3, 4].map(k => packet.fate(k, far_edge)) == [:fallen, :off_map, :off_map, :airborne]
+  expect [1, 2, 3, 4].map(k => (is_on_map(packet.x[k], packet.y[k], far_edge), packet.z[k] > 0.0))
+    == [(true, false), (false, true), (false, true), (true, true)]
 
   packet.fly(course, 50, 51)
   expect packet.position(0) != before.position(0)

@@ -1,29 +1,38 @@
-// All of an eruption's particles, carried forward in time on every core.
+// Carries all of an eruption's particles to the chosen times, on every core.
+//
+// Particles don't affect each other, so a batch of them is made, flown past all the times, counted
+// and dropped. Memory then goes on a census for each time, and not on particles. If there are too
+// many times for that to pay, they're split into legs, and the batches are kept between those.
 import parallel
 import random
-import ./census { Census }
-import ./grid { Grid }
-import ./motion { Course, Packet, lanes, mix }
-import ./release { Particles, Release }
+import ./batch { Batch, Stream }
+import ./census { Census, Sighting }
+import ./grid { Grid, cells_per_square }
+import ./motion { Course }
+import ./release { Particles }
 import ./scenario { Scenario }
-import ./units { Kilograms, Minute, max_minutes }
+import ./tally { Tally }
+import ./units { Minute }
 
-// The particles of one grain size, in the order of their births.
-type Stream { release: Release, course: Course, packets: List<Packet> }
+const bytes_per_particle = 20
 
-pub type Plume {
+// A batch's sightings wait in memory until its leg is over.
+const max_leg_times = 128
+
+pub type Plume { grid: Grid, streams: List<Stream>, batch_size: Int }
+
+// A stream's particles in `first..end`, and their batch if an earlier leg has made it.
+type Job { stream: Int, first: Int, end: Int, batch: Batch? = none }
+
+type Leg { waiting: List<Job>, kept: List<Job> = [], censuses: List<Census> }
+
+pub fn Plume.new(
+  scenario: Scenario,
   grid: Grid,
-  streams: List<Stream>,
-  pub readonly now: Minute = 0,
-  pub readonly mass: Kilograms,
-  pub readonly duration: Minute,
-}
-  claim @streams.sum(stream => stream.release.mass) == @mass
-  claim every stream in @streams { stream.release.duration == @duration }
-
-pub fn Plume.new(scenario: Scenario, grid: Grid, particles: Particles, seed: u64) -> Plume {
-  claim result.mass == scenario.mass, result.duration == scenario.duration, result.now == 0
-
+  particles: Particles,
+  seed: u64,
+  batch_size: Particles = 4096,
+) -> Plume {
   // Particles are numbered in one series that starts where the seed says, so no two share a key.
   var rng = random.new(seed)
   var first_number = u32.wrap(rng.next()), streams = List<Stream>()
@@ -34,68 +43,81 @@ pub fn Plume.new(scenario: Scenario, grid: Grid, particles: Particles, seed: u64
     streams.push(Stream {
       release: planned,
       course: Course.new(scenario.winds, planned.micrometers, grid.edge()),
-      packets: fill_column(planned, scenario.height, first_number),
+      height: scenario.height,
+      first_number,
     })
 
     first_number = first_number +% u32(planned.particles)
   }
 
-  Plume { grid, streams, mass: scenario.mass, duration: scenario.duration }
+  Plume { grid, streams, batch_size }
 }
 
-// Puts the particles above the vent to wait for their births. Their number per meter grows evenly
-// from nothing at sea level, since a column sheds most of its ash near the top.
-fn fill_column(planned: Release, height: Int, first_number: u32) -> List<Packet> {
-  parallel.filled_by(planned.particles.ceil_div(lanes), index => {
-    var packet = Packet { births: [u32(max_minutes); lanes] }
-    for k in 0..min(lanes, planned.particles - index * lanes) {
-      particle = index * lanes + k
-      packet.keys[k] = mix(first_number +% u32(particle))
-      packet.births[k] = u32(planned.birth(particle))
-      fraction = F32((mix(~packet.keys[k]) >> 8) + 1) / F32(1 << 24)
-      packet.z[k] = F32(height) * fraction.sqrt()
+// Passes `look` some of the times and the census at each, until it has had them all in order. The
+// tallies begin as copies of `air` and `ground`, though only the last time's has the ground.
+pub fn Plume.carry(self, times: [Minute], air: Tally, ground: Tally, look: fn([Minute], [Census])) {
+  var jobs = @jobs(), start: Minute = 0, done = 0
+  for leg_times in times.chunks(@times_per_leg(times.size, air)) {
+    done += leg_times.size
+    is_last = done == times.size
+    var censuses = leg_times.map(_ => Census { air, ground: Tally.new(@grid, 0, 0) })
+    if is_last { censuses[censuses.size - 1].ground = ground }
+
+    Leg { kept, censuses: counted, .. } = parallel.work_through(
+      Leg { waiting: jobs, censuses },
+      at_once: 8,
+      next: leg => leg.waiting.pop(),
+      run: job => @fly(job, start, leg_times, is_last),
+      finish: (leg, outcome) => {
+        (job, sightings) = take outcome
+        for i, sighting in sightings { leg.censuses[i].add(sighting) }
+        if take job is some(unfinished) { leg.kept.push(unfinished) }
+      },
+    )
+
+    look(leg_times, counted)
+    (jobs, start) = (kept, leg_times[leg_times.size - 1])
+  }
+}
+
+fn Plume.jobs(self) -> List<Job> {
+  var jobs = List<Job>()
+  for i, stream in @streams {
+    count = stream.release.particles
+    for first in 0..count by @batch_size {
+      jobs.push(Job { stream: i, first, end: min(first + @batch_size, count) })
     }
-
-    packet
-  })
-}
-
-pub fn Plume.advance_to(edit self, time: Minute) {
-  require time >= @now
-  claim @now == time, @mass == old @mass, @duration == old @duration
-
-  start = @now
-  for edit stream in @streams {
-    course = copy stream.course
-    stream.packets.parallel_each((_, edit packet) => packet.fly(course, start, time))
   }
 
-  @now = time
+  jobs
 }
 
-// What has left the column by now. This goes by the clock alone, and doesn't look at a particle.
-pub spec fn Plume.released(self) -> Int { @streams.sum(stream => stream.release.released_by(@now)) }
-
-pub fn Plume.census(self) -> Census {
-  claim result.released == @released()
-  claim if @now >= @duration { result.released == @mass }
-
-  var counted = Census.new(@grid)
-  for stream in @streams { stream.count(edit counted, @now) }
-
-  counted
+// Even if ash fills the map, this never takes more memory than it would to hold all the particles
+// and an Int for each cell.
+fn Plume.times_per_leg(self, times: Int, air: Tally) -> Int {
+  cell_bytes = 8 * @grid.squares() * cells_per_square
+  particle_bytes = bytes_per_particle * @streams.sum(stream => stream.release.particles)
+  fits = times * air.most_bytes() <= cell_bytes + particle_bytes
+  (if fits { times } else { cell_bytes / air.most_bytes() }).clamp(1, max_leg_times)
 }
 
-fn Stream.count(self, edit counted: Census, now: Minute) {
-  claim counted.released == old counted.released + @release.released_by(now)
-
-  var before = 0
-  for particle in 0..@release.born_by(now) {
-    invariant before == @release.mass_of_first(particle)
-    invariant counted.released == old counted.released + before
-
-    after = @release.mass_of_first(particle + 1)
-    counted.add(@packets[particle / lanes], particle % lanes, after - before)
-    before = after
+// Returns the job if there's another leg to come, and a sighting for each time.
+fn Plume.fly(
+  self,
+  take job: Job,
+  start: Minute,
+  times: [Minute],
+  is_last: Bool,
+) -> (Job?, List<Sighting>) {
+  Job { stream: number, first, end, batch: earlier } = take job
+  stream = @streams[number]
+  var batch = earlier else Batch.new(stream, first, end)
+  var sightings = List<Sighting>(), now = start
+  for i, time in times {
+    batch.fly(stream.course, now, time)
+    sightings.push(batch.sight(stream.release, @grid, time, is_last and i == times.size - 1))
+    now = time
   }
+
+  (if is_last { none } else { Job { stream: number, first, end, batch } }, sightings)
 }

@@ -1,6 +1,7 @@
 import ./census { Ledger }
-import ./grid { cells_per_square }
+import ./grid { cells_per_tile }
 import ./scenario
+import ./units { max_kilograms }
 
 // Its coarse grains fall close by, and its fine ones leave a small map within a few hours.
 const mixed = """
@@ -14,69 +15,108 @@ const mixed = """
   """
 
 const small_map = Grid { reach: 10, square_km: 10 }
+const cells_per_level = small_map.tiles_per_level() * cells_per_tile
 
 type SomeParticles = Int where 1 <= it <= 300
 type Wait = Int where 0 <= it <= 200
 
-fn census_at(text: Str, time: Minute, particles: Particles, seed: u64 = 0) -> Census {
-  var plume = Plume.new(scenario.parse(text), small_map, particles, seed)
-  plume.advance_to(time)
-  plume.census()
+// These count every kilogram, and their batches are small so that there are many.
+fn censuses_at(
+  text: Str,
+  times: [Minute],
+  particles: Particles,
+  seed: u64 = 0,
+  batch_size: Particles = 100,
+) -> List<Census> {
+  plume = Plume.new(scenario.parse(text), small_map, particles, seed, batch_size)
+  air = Tally.new(small_map, cells_per_square, max_kilograms)
+  var all = List<Census>()
+  plume.carry(
+    times,
+    air,
+    Tally.new(small_map, 1, max_kilograms),
+    (_, censuses) => all.extend(censuses),
+  )
+  all
 }
 
-expect census_at(mixed, 0, 100).ledger()
-  == Ledger { released: 0, airborne: 0, fallen: 0, off_map: 0 }
+fn census_at(text: Str, time: Minute, particles: Particles, seed: u64 = 0) -> Census {
+  censuses_at(text, [time], particles, seed)[0]
+}
+
+expect census_at(mixed, 0, 100).ledger == Ledger { released: 0, airborne: 0, fallen: 0, off_map: 0 }
 
 test "the ledger balances, and what has fallen or left never comes back" (
   particles: SomeParticles,
   waits: [Wait; 4],
   seed: u64,
 ) {
-  var plume = Plume.new(scenario.parse(mixed), small_map, particles, seed)
+  var now = 0, before = census_at(mixed, 0, particles, seed)
   for wait in waits {
-    before = plume.census()
-    plume.advance_to(plume.now + wait)
-    after = plume.census()
-    Ledger { released, airborne, fallen, off_map } = after.ledger()
+    now += wait
+    after = census_at(mixed, now, particles, seed)
+    Ledger { released, airborne, fallen, off_map } = after.ledger
     expect released == airborne + fallen + off_map
-    expect plume.now < 120 or released == 1_000_003
-    expect after.off_map >= before.off_map
-    for square, mass in after.ground { expect mass >= before.ground[square] }
+    expect now < 120 or released == 1_000_003
+    expect off_map >= before.ledger.off_map
+
+    var on_ground = 0
+    for cell in 0..cells_per_level {
+      expect after.ground.mass_in(cell) >= before.ground.mass_in(cell)
+      on_ground += after.ground.mass_in(cell)
+    }
+
+    expect on_ground == fallen
+    before = after
   }
 }
 
-test "stopping to look on the way changes nothing" (
+test "stopping to look on the way changes nothing, and nor does the size of a batch" (
   stop: Wait,
   particles: SomeParticles,
+  batch_size: SomeParticles,
   seed: u64,
 ) {
-  var plume = Plume.new(scenario.parse(mixed), small_map, particles, seed)
-  plume.advance_to(stop)
-  plume.advance_to(200)
-  expect plume.census() == census_at(mixed, 200, particles, seed)
+  expect censuses_at(mixed, [stop, 200], particles, seed, batch_size + 15)[1]
+    == census_at(mixed, 200, particles, seed)
 }
 
 expect census_at(mixed, 60, 100, seed: 1) != census_at(mixed, 60, 100, seed: 2)
 
+test "the times are one leg unless their censuses could outweigh the particles" {
+  grid = Grid.covering(3000, 10)
+  (plume, air) =
+    (Plume.new(scenario.parse(mixed), grid, 20_000_000, 0), Tally.new(grid, 11, 30_481))
+  expect [1, 16, 50, 70, 3000].map(times => plume.times_per_leg(times, air)) == [1, 16, 50, 10, 10]
+}
+
 test "in the end, coarse ash has fallen and fine ash has gone" {
-  ledger = census_at(mixed, 24 * 60, 3000).ledger()
+  ledger = census_at(mixed, 24 * 60, 3000).ledger
   expect ledger.airborne == 0
   expect F64(ledger.fallen).is_near(667_000.0, 2000.0)
 }
 
+test "the cells hold just the airborne ash, so fallen ash is in no band" {
+  Census { ledger, air, .. } = census_at(mixed, 110, 500)
+  expect ledger.fallen > 0 and ledger.off_map > 0
+  expect List.filled_by(cells_per_square * cells_per_level, cell => air.mass_in(cell)).sum()
+    == ledger.airborne
+}
+
 test "each layer's ash goes its own way" {
-  counted = census_at(mixed.replace("1000 um", "1 um"), 60, 3000)
-  for cell, mass in counted.air {
-    if mass == 0 { continue }
-    (square, level) = (cell / cells_per_square, cell % cells_per_square)
-    (east, south) = (square % 21 - 10, square / 21 - 10)
-    expect level <= 6
-    if level <= 1 { expect east.abs() <= 3 and south >= -2 }
-    if level >= 3 { expect south.abs() <= 3 and east >= -1 }
+  air = census_at(mixed.replace("1000 um", "1 um"), 60, 3000).air
+  for level in 0..cells_per_square {
+    for square, has_ash in air.region(level, level + 1, 1).squares {
+      if not has_ash { continue }
+      (east, south) = (square % 21 - 10, square / 21 - 10)
+      expect level <= 6
+      if level <= 1 { expect east.abs() <= 3 and south >= -2 }
+      if level >= 3 { expect south.abs() <= 3 and east >= -1 }
+    }
   }
 
-  expect counted.air[small_map.cell_at(60_000.0, 0.0, 8000.0)] > 0
-  expect counted.air[small_map.cell_at(0.0, -10_000.0, 2000.0)] > 0
+  expect air.mass_in(small_map.cell_at(60_000.0, 0.0, 8000.0)) > 0
+  expect air.mass_in(small_map.cell_at(0.0, -10_000.0, 2000.0)) > 0
 }
 
 test "three quarters of the ash starts in the upper half of the column" {
@@ -85,6 +125,6 @@ test "three quarters of the ash starts in the upper half of the column" {
     1,
     10_000,
   )
-  upper = counted.air[small_map.cell_at(0.0, 0.0, 3048.0)..].sum()
+  upper = [2, 3, 4].sum(level => counted.air.mass_in(small_map.cell(10, 10, u32(level))))
   expect F64(upper).is_near(750_000.0, 15_000.0)
 }

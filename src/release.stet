@@ -2,7 +2,7 @@
 import ./scenario { Scenario, whole_share }
 import ./units { Kilograms, Minute, portion }
 
-// A particle takes 20 bytes, so this many take 2 GB.
+// A particle takes 20 bytes, so this many take 2 GB in a run that has to keep them all.
 pub const max_particles = 100_000_000
 
 pub type Particles = Int where 1 <= it <= max_particles
@@ -58,6 +58,27 @@ pub fn Release.mass_of_first(self, count: Int) -> Kilograms {
   require 0 <= count <= @particles
 
   portion(@mass, count, @particles)
+}
+
+// Passes `visit` each particle's place in `first..end`, its birth, and whether it has a kilogram
+// more than the lightest. Carrying the remainders along saves dividing for each one.
+pub inline fn Release.each_particle(self, first: Int, end: Int, visit: fn(Size, Int, Bool)) {
+  require 0 <= first < end <= @particles
+
+  count = @particles
+  (wait, wait_left, mass_left) = (@duration / count, @duration % count, @mass % count)
+  var birth = @birth(first), wait_owed = first * wait_left % count
+  var mass_owed = first * mass_left % count
+  for i in 0..end - first {
+    mass_owed += mass_left
+    is_heavy = mass_owed >= count
+    mass_owed -= count * Int(is_heavy)
+    visit(i, birth, is_heavy)
+
+    wait_owed += wait_left
+    birth += wait + Int(wait_owed >= count)
+    wait_owed -= count * Int(wait_owed >= count)
+  }
 }
 
 pub fn Release.released_by(self, now: Minute) -> Kilograms {

@@ -35,3 +35,18 @@ test "a particle is counted once it has taken a step" {
   expect List.filled_by(8, now => release.born_by(now)) == [0, 1, 2, 2, 3, 4, 4, 4]
   expect List.filled_by(8, now => release.released_by(now)) == [0, 2, 5, 5, 7, 10, 10, 10]
 }
+
+test "carrying remainders gives the births and masses that dividing does" (
+  mass: Kilograms,
+  particles: Particles,
+  duration: Minute,
+  place: Particles,
+) {
+  release = Release { micrometers: 1.0, mass, particles, duration: max(duration, 1) }
+  first = place % particles
+  release.each_particle(first, min(first + 50, particles), (i, birth, is_heavy) => {
+    expect birth == release.birth(first + i)
+    expect mass / particles + Int(is_heavy)
+      == release.mass_of_first(first + i + 1) - release.mass_of_first(first + i)
+  })
+}

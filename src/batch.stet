@@ -1,0 +1,99 @@
+// A few thousand particles of one grain size, which one core carries while they're in its cache.
+import masks
+import ./census { Ledger, Sighting }
+import ./grid { Grid }
+import ./motion { Course, Packet, is_on_map, lanes, mix }
+import ./release { Release }
+import ./tally { Deposits }
+import ./units { Kilograms, Minute, max_minutes }
+
+// All the particles of one grain size. Their keys are made from `first_number` and those after it.
+pub data Stream { release: Release, course: Course, height: Int, first_number: u32 }
+
+pub type Batch {
+  first: Int,
+  end: Int,
+  packets: List<Packet>,
+  heavy: List<u32>,  // For each packet, a bit for each lane that has an extra kilogram.
+}
+
+// Puts the particles in `first..end` above the vent to wait for their births. Their number per
+// meter grows evenly from nothing at sea level, since a column sheds most of its ash near the top.
+pub fn Batch.new(stream: Stream, first: Int, end: Int) -> Batch {
+  count = (end - first).ceil_div(lanes)
+  var packets = List.filled(count, Packet { births: [u32(max_minutes); lanes] })
+  var heavy = List.filled(count, u32(0))
+  stream.release.each_particle(first, end, (i, birth, is_heavy) => {
+    edit packet = packets[i / lanes]
+    key = mix(stream.first_number +% u32(first + i))
+    fraction = F32((mix(~key) >> 8) + 1) / F32(1 << 24)
+    packet.keys[i % lanes] = key
+    packet.births[i % lanes] = u32(birth)
+    packet.z[i % lanes] = F32(stream.height) * fraction.sqrt()
+    heavy[i / lanes] |= u32(Int(is_heavy)) << (i % lanes)
+  })
+
+  Batch { first, end, packets, heavy }
+}
+
+pub fn Batch.fly(edit self, course: Course, start: Minute, end: Minute) {
+  for edit packet in @packets { packet.fly(course, start, end) }
+}
+
+// Says where the particles are, now that they've been flown to `now`.
+pub simd fn Batch.sight(
+  self,
+  release: Release,
+  grid: Grid,
+  now: Minute,
+  with_ground: Bool,
+) -> Sighting {
+  mass = release.mass / release.particles
+  var air = Deposits { mass }, ground = Deposits { mass }
+  var airborne = 0, fallen = 0, off_map = 0
+  (edge, minute) = (grid.edge(), u32(now))
+  born_end = release.born_by(now).clamp(@first, @end)
+  if born_end == @first { return Sighting { ledger: Ledger {}, air, ground } }
+
+  air.marks.reserve(born_end - @first)
+  for i, packet in @packets {
+    heavy = @heavy[i]
+    born = masks.bitmask_x32(k => packet.births[k] < minute)
+    on_map = born & masks.bitmask_x32(k => is_on_map(packet.x[k], packet.y[k], edge))
+    aloft = on_map & masks.bitmask_x32(k => packet.z[k] > 0.0)
+    airborne += weigh(aloft, heavy, mass)
+    fallen += weigh(on_map & ~aloft, heavy, mass)
+    off_map += weigh(born & ~on_map, heavy, mass)
+    if aloft == 0 and not with_ground { continue }
+
+    var marks = [u32(0); lanes]
+    for k in 0..lanes {
+      marks[k] = 2 * grid.cell_at(packet.x[k], packet.y[k], packet.z[k]) + ((heavy >> k) & 1)
+    }
+
+    push_chosen(edit air.marks, marks, aloft)
+    if with_ground { push_chosen(edit ground.marks, marks, on_map & ~aloft) }
+  }
+
+  // What's been released goes by the clock alone, and doesn't look at a particle.
+  released = release.mass_of_first(born_end) - release.mass_of_first(@first)
+  Sighting { ledger: Ledger { released, airborne, fallen, off_map }, air, ground }
+}
+
+// The mass of the lanes whose bits are set in `chosen`.
+inline fn weigh(chosen: u32, heavy: u32, mass: Kilograms) -> Int {
+  mass * chosen.count_ones() + (chosen & heavy).count_ones()
+}
+
+inline fn push_chosen(edit list: List<u32>, marks: [u32; lanes], chosen: u32) {
+  if chosen == u32.max_value() {
+    list.extend(marks)
+    return
+  }
+
+  var left = u64(chosen)
+  while left != 0 {
+    list.push(marks[masks.first_set_bit(left)])
+    left = masks.clear_first_set_bit(left)
+  }
+}
