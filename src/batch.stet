@@ -7,6 +7,14 @@ import ./release { Release }
 import ./tally { Deposits }
 import ./units { Kilograms, Minute, max_minutes }
 
+const draw_bits = 24
+const cohort_minutes = 16
+const max_cohort_bits = 12
+
+pub const usual_size = 1 << max_cohort_bits
+
+type CohortBits = Int where 0 <= it <= max_cohort_bits
+
 // All the particles of one grain size. Their keys are made from `first_number` and those after it.
 pub data Stream { release: Release, course: Course, height: Int, first_number: u32 }
 
@@ -19,21 +27,50 @@ pub type Batch {
 
 // Puts the particles in `first..end` above the vent to wait for their births. Their number per
 // meter grows evenly from nothing at sea level, since a column sheds most of its ash near the top.
-pub fn Batch.new(stream: Stream, first: Int, end: Int) -> Batch {
-  count = (end - first).ceil_div(lanes)
-  var packets = List.filled(count, Packet { births: [u32(max_minutes); lanes] })
-  var heavy = List.filled(count, u32(0))
+pub simd fn Batch.new(stream: Stream, first: Int, end: Int) -> Batch {
+  (size, number, height) = (end - first, stream.first_number +% u32(first), F32(stream.height))
+  keys = List.filled_by(size, i => mix(number +% u32.wrap(i)))
+  draws = keys.map(key => mix(~key) >> (32 - draw_bits))
+  altitudes = draws.map(draw => height * (F32(draw +% 1) / F32(1 << draw_bits)).sqrt())
+  places = places_by_height(draws, cohort_bits(stream.release))
+
+  var packets = List.filled(size.ceil_div(lanes), Packet { births: [u32(max_minutes); lanes] })
+  var heavy = List.filled(packets.size, u32(0))
   stream.release.each_particle(first, end, (i, birth, is_heavy) => {
-    edit packet = packets[i / lanes]
-    key = mix(stream.first_number +% u32(first + i))
-    fraction = F32((mix(~key) >> 8) + 1) / F32(1 << 24)
-    packet.keys[i % lanes] = key
-    packet.births[i % lanes] = u32(birth)
-    packet.z[i % lanes] = F32(stream.height) * fraction.sqrt()
-    heavy[i / lanes] |= u32(Int(is_heavy)) << (i % lanes)
+    (index, lane) = (Int(places[i] / lanes), Int(places[i] % lanes))
+    edit packet = packets[index]
+    (packet.z[lane], packet.keys[lane], packet.births[lane]) = (altitudes[i], keys[i], u32(birth))
+    heavy[index] |= u32(Int(is_heavy)) << lane
   })
 
   Batch { first, end, packets, heavy }
+}
+
+// A cohort is a run of particles that are born close together. Its size is 2 to this power.
+fn cohort_bits(release: Release) -> CohortBits {
+  var bits: CohortBits = 0
+  while bits < max_cohort_bits and 2 << bits <= release.born_by(cohort_minutes) { bits += 1 }
+  bits
+}
+
+// Says where each particle goes, so that each cohort is roughly in order of height. A packet's
+// lanes then meet the same winds, land or leave at about the same time, and are counted in nearby
+// cells. It's a counting sort, with about four particles to a bucket.
+inline fn places_by_height(draws: [u32], bits: CohortBits) -> List<u32> {
+  var places = List.filled_by(draws.size, i => {
+    (((u32.wrap(i) >> bits) <<% bits) | (draws[i] >> (draw_bits - bits))) >> 2
+  })
+
+  var starts = List.filled(draws.size.round_up(1 << bits) / 4 + 1, u32(0)), total: u32 = 0
+  for bucket in places { starts[Int(bucket)] += 1 }
+  for edit start in starts { (start, total) = (total, total + start) }
+  for edit place in places {
+    edit next = starts[Int(place)]
+    place = next
+    next += 1
+  }
+
+  places
 }
 
 pub fn Batch.fly(edit self, course: Course, start: Minute, end: Minute) {

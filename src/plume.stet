@@ -5,7 +5,7 @@
 // many times for that to pay, they're split into legs, and the batches are kept between those.
 import parallel
 import random
-import ./batch { Batch, Stream }
+import ./batch { Batch, Stream, usual_size }
 import ./census { Census, Sighting }
 import ./grid { Grid, cells_per_square }
 import ./motion { Course }
@@ -31,7 +31,7 @@ pub fn Plume.new(
   grid: Grid,
   particles: Particles,
   seed: u64,
-  batch_size: Particles = 4096,
+  batch_size: Particles = usual_size,
 ) -> Plume {
   // Particles are numbered in one series that starts where the seed says, so no two share a key.
   var rng = random.new(seed)
