@@ -1,17 +1,20 @@
 // A few thousand particles of one grain size, which one core carries while they're in its cache.
 import masks
 import ./census { Ledger, Sighting }
+import ./course { Course }
 import ./grid { Grid }
-import ./motion { Course, Packet, is_on_map, lanes, mix }
+import ./motion { Packet, is_on_map }
+import ./noise { mix }
 import ./release { Release }
+import ./rows { LaneSet, Words, all_lanes, lanes, lanes_where, words_of }
 import ./tally { Deposits }
 import ./units { Kilograms, Minute, max_minutes }
 
 const draw_bits = 24
 const cohort_minutes = 16
-const max_cohort_bits = 12
+const max_cohort_bits = 14
 
-pub const usual_size = 1 << max_cohort_bits
+pub const usual_size = (1 << max_cohort_bits) / lanes * lanes
 
 type CohortBits = Int where 0 <= it <= max_cohort_bits
 
@@ -22,7 +25,7 @@ pub type Batch {
   first: Int,
   end: Int,
   packets: List<Packet>,
-  heavy: List<u32>,  // For each packet, a bit for each lane that has an extra kilogram.
+  extras: List<[u8; lanes]>,  // It's 1 for each particle that has an extra kilogram.
 }
 
 // Puts the particles in `first..end` above the vent to wait for their births. Their number per
@@ -35,15 +38,16 @@ pub simd fn Batch.new(stream: Stream, first: Int, end: Int) -> Batch {
   places = places_by_height(draws, cohort_bits(stream.release))
 
   var packets = List.filled(size.ceil_div(lanes), Packet { births: [u32(max_minutes); lanes] })
-  var heavy = List.filled(packets.size, u32(0))
+  var extras = List.filled(packets.size, [u8(0); lanes])
   stream.release.each_particle(first, end, (i, birth, is_heavy) => {
     (index, lane) = (Int(places[i] / lanes), Int(places[i] % lanes))
     edit packet = packets[index]
-    (packet.z[lane], packet.keys[lane], packet.births[lane]) = (altitudes[i], keys[i], u32(birth))
-    heavy[index] |= u32(Int(is_heavy)) << lane
+    (packet.z[lane], packet.keys[lane], packet.births[lane]) =
+      (altitudes[i], noise.fold(keys[i]), u32(birth))
+    extras[index][lane] = u8(Int(is_heavy))
   })
 
-  Batch { first, end, packets, heavy }
+  Batch { first, end, packets, extras }
 }
 
 // A cohort is a run of particles that are born close together. Its size is 2 to this power.
@@ -73,8 +77,8 @@ inline fn places_by_height(draws: [u32], bits: CohortBits) -> List<u32> {
   places
 }
 
-pub fn Batch.fly(edit self, course: Course, start: Minute, end: Minute) {
-  for edit packet in @packets { packet.fly(course, start, end) }
+pub fn Batch.fly(edit self, course: Course, salts: [u32], start: Minute, end: Minute) {
+  for edit packet in @packets { packet.fly(course, salts, start, end) }
 }
 
 // Says where the particles are, now that they've been flown to `now`.
@@ -94,10 +98,11 @@ pub simd fn Batch.sight(
 
   air.marks.reserve(born_end - @first)
   for i, packet in @packets {
-    heavy = @heavy[i]
-    born = masks.bitmask_x32(k => packet.births[k] < minute)
-    on_map = born & masks.bitmask_x32(k => is_on_map(packet.x[k], packet.y[k], edge))
-    aloft = on_map & masks.bitmask_x32(k => packet.z[k] > 0.0)
+    extras = words_of(k => u32(@extras[i][k]))
+    heavy = lanes_where(k => extras[k] != 0)
+    born = lanes_where(k => packet.births[k] < minute)
+    on_map = born & lanes_where(k => is_on_map(packet.x[k], packet.y[k], edge))
+    aloft = on_map & lanes_where(k => packet.z[k] > 0.0)
     airborne += weigh(aloft, heavy, mass)
     fallen += weigh(on_map & ~aloft, heavy, mass)
     off_map += weigh(born & ~on_map, heavy, mass)
@@ -105,7 +110,7 @@ pub simd fn Batch.sight(
 
     var marks = [u32(0); lanes]
     for k in 0..lanes {
-      marks[k] = 2 * grid.cell_at(packet.x[k], packet.y[k], packet.z[k]) + ((heavy >> k) & 1)
+      marks[k] = 2 * grid.cell_at(packet.x[k], packet.y[k], packet.z[k]) + extras[k]
     }
 
     push_chosen(edit air.marks, marks, aloft)
@@ -118,17 +123,17 @@ pub simd fn Batch.sight(
 }
 
 // The mass of the lanes whose bits are set in `chosen`.
-inline fn weigh(chosen: u32, heavy: u32, mass: Kilograms) -> Int {
+inline fn weigh(chosen: LaneSet, heavy: LaneSet, mass: Kilograms) -> Int {
   mass * chosen.count_ones() + (chosen & heavy).count_ones()
 }
 
-inline fn push_chosen(edit list: List<u32>, marks: [u32; lanes], chosen: u32) {
-  if chosen == u32.max_value() {
+inline fn push_chosen(edit list: List<u32>, marks: Words, chosen: LaneSet) {
+  if chosen == all_lanes {
     list.extend(marks)
     return
   }
 
-  var left = u64(chosen)
+  var left = chosen
   while left != 0 {
     list.push(marks[masks.first_set_bit(left)])
     left = masks.clear_first_set_bit(left)

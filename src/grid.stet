@@ -1,5 +1,5 @@
 // The map's squares, and the cells of air that are stacked on each of them.
-import ./motion { ceiling }
+import ./course { ceiling }
 
 // A cell is 5,000 ft deep, which is 50 flight levels.
 pub const flight_levels_per_cell = 50

@@ -1,153 +1,199 @@
-// Moves particles a minute at a time, 32 side by side in vector lanes.
+// Moves particles a minute at a time, 48 side by side in vector lanes.
 //
 // Positions are meters east and north of the vent, and above sea level. A particle's position is
 // all that says what has become of it: it stops for good at the ground or the edge of the map.
-import ./air
-import ./scenario { Winds, max_layers }
-import ./units { Minute }
-
-pub const lanes = 32
-
-// The top of the modeled air. Nothing is nudged above it.
-pub const ceiling = 44_000
-
-const step_seconds = 60.0
-const meters_per_second_per_knot = 1852.0 / 3600.0
-
-// The nudges are uniform, and these are their limits in meters. Each is sqrt(6 K t) for a step of t
-// seconds, with an eddy diffusivity K of 10,000 m^2/s on the level and 1 m^2/s up and down.
-const level_nudge: F32 = 1897.0
-const vertical_nudge: F32 = 19.0
-
-// The fall in a step is a straight line within each of 16 segments of altitude. The real curve has
-// a corner at 11 km, which is exactly where the fourth segment ends.
-const segments = 16
-const segment_height = ceiling / segments
-
-// How many steps are taken between looks at whether a whole packet has stopped.
-const burst = 16
-
-pub type Lane = Int where 0 <= it < lanes
+//
+// There are two ways to take steps, and they give the same bits. Creeping looks everything up in
+// every step. Gliding looks up a corridor, and goes on for as long as no lane could get out of it.
+import hint
+import ./corridor { Corridor }
+import ./course { Course, burst, ceiling, last_below, segment_at }
+import ./noise { hash_of, nudged_east, nudged_north, nudged_up }
+import ./rows {
+  LaneSet, Row, Words, choose, greater, lanes, lanes_where, lesser, look_up, row_of, words_of,
+}
+import ./units { Minute, max_minutes }
 
 // Particles of one grain size. A lane that's left as it starts is on the ground, and never moves.
 pub data Packet {
-  x: [F32; lanes] = [0.0; lanes],
-  y: [F32; lanes] = [0.0; lanes],
-  z: [F32; lanes] = [0.0; lanes],
-  keys: [u32; lanes] = [0; lanes],    // Each chooses its particle's nudges.
-  births: [u32; lanes] = [0; lanes],  // A particle waits in the column until this minute.
+  x: Row = [0.0; lanes],
+  y: Row = [0.0; lanes],
+  z: Row = [0.0; lanes],
+  keys: Words = [0; lanes],    // Each chooses its particle's nudges, and has been folded.
+  births: Words = [0; lanes],  // A particle waits in the column until this minute.
 }
 
-// The map reaches `edge` meters from the vent on each axis.
-pub inline fn is_on_map(x: F32, y: F32, edge: F32) -> Bool { (x.abs() < edge) & (y.abs() < edge) }
+// The minutes in `start..end`, and the salts for all the minutes up to the one after those.
+type Span { salts: [u32], start: Minute, end: Minute } where start <= end < salts.size
+
+pub inline fn is_on_map(x: F32, y: F32, edge: F32) -> Bool { greater(x.abs(), y.abs()) < edge }
 
 inline fn is_airborne(x: F32, y: F32, z: F32, edge: F32) -> Bool {
   (z > 0.0) & is_on_map(x, y, edge)
 }
 
-// All that a step needs for one grain size, in meters. Each table has 16 entries, so that it's read
-// by shuffling registers and not from memory.
-pub type Course {
-  floors: [F32; max_layers],  // Where each layer begins. An unused one begins at infinity.
-  east: [F32; max_layers],
-  north: [F32; max_layers],
-  fall_base: [F32; segments],
-  fall_slope: [F32; segments],
-  edge: F32,
+inline fn Packet.airborne_lanes(self, edge: F32) -> LaneSet {
+  lanes_where(k => is_airborne(@x[k], @y[k], @z[k], edge))
 }
 
-pub fn Course.new(winds: Winds, micrometers: F64, edge: F32) -> Course {
-  var course = Course {
-    floors: [F32.infinity(); max_layers],
-    east: [0.0; max_layers],
-    north: [0.0; max_layers],
-    fall_base: [0.0; segments],
-    fall_slope: [0.0; segments],
-    edge,
-  }
+// Takes the steps for the minutes in `start..end`.
+pub simd fn Packet.fly(edit self, course: Course, salts: [u32], start: Minute, end: Minute) {
+  require end < salts.size
 
-  for i, layer in winds {
-    distance = layer.knots * meters_per_second_per_knot * step_seconds
-    course.floors[i] = if i == 0 { 0.0 } else { F32(winds[i - 1].top) }
-    course.east[i] = F32(-distance * layer.bearing.to_radians().sin())
-    course.north[i] = F32(-distance * layer.bearing.to_radians().cos())
-  }
+  var earliest = u32(max_minutes)
+  for k in 0..lanes { earliest = min(earliest, @births[k]) }
 
-  for i in 0..segments {
-    (low, high) = (F64(i * segment_height), F64((i + 1) * segment_height))
-    low_fall = step_seconds * air.fall_speed(micrometers * 1e-6, low)
-    high_fall = step_seconds * air.fall_speed(micrometers * 1e-6, high)
-    slope = (high_fall - low_fall) / (high - low)
-    course.fall_base[i] = F32(low_fall - slope * low)
-    course.fall_slope[i] = F32(slope)
-  }
-
-  course
-}
-
-// Scrambles a number's bits, and never gives two numbers the same result. It's Wellons's lowbias32.
-pub inline fn mix(n: u32) -> u32 {
-  a = (n ^ (n >> 16)) *% 0x7feb_352d
-  b = (a ^ (a >> 15)) *% 0x846c_a68b
-  b ^ (b >> 16)
-}
-
-// Takes the steps for the minutes in `start..end`. Particles don't affect each other, so the packet
-// stays in registers for all of them.
-pub simd fn Packet.fly(edit self, course: Course, start: Minute, end: Minute) {
-  Course { floors, east, north, fall_base, fall_slope, edge } = copy course
-  var x = @x, y = @y, z = @z
-  (keys, births) = (@keys, @births)
-
-  var earliest = u32.max_value()
-  for k in 0..lanes { earliest = min(earliest, births[k]) }
-
-  for first in max(start, Int(earliest))..end by burst {
-    var any_airborne: u32 = 0
-    for k in 0..lanes {
-      any_airborne |= if is_airborne(x[k], y[k], z[k], edge) { 1 } else { 0 }
+  var now: Minute = max(start, Int(earliest))
+  while now < end and @airborne_lanes(course.edge) != 0 {
+    var reached = @glide(course, Span { salts, start: now, end })
+    if reached <= now {
+      reached = min(now + burst, end)
+      @creep(course, Span { salts, start: now, end: reached })
     }
 
-    if any_airborne == 0 { break }
+    now = reached
+  }
+}
 
-    for minute in u32(first)..u32(min(first + burst, end)) {
-      salt = mix(minute)
-      for k in 0..lanes {
-        layer = layer_at(floors, z[k])
-        segment = (z[k] * (1.0 / F32(segment_height))).to_int_clamped(0, segments - 1)
-        fall = fall_base[segment] + fall_slope[segment] * z[k]
+simd fn Packet.creep(edit self, course: Course, span: Span) {
+  hint.no_inline()
+  Course { layers, segments, edge, .. } = course
+  var x = @x, y = @y, z = @z
+  for minute in span.start..span.end {
+    salt = span.salts[minute]
+    hashes = words_of(k => hash_of(@keys[k], salt))
+    segment = words_of(k => u32(segment_at(z[k])))
+    layer = words_of(k => last_below(layers.floors, z[k]))
+    next_z = row_of(k => {
+      up = look_up(segments.first, segment[k]) + look_up(segments.second, segment[k]) * z[k]
+      lesser(z[k] + nudged_up(up, hashes[k]), F32(ceiling))
+    })
 
-        // The nudge depends on nothing but the key and the minute, so it's repeatable however the
-        // work is divided. One hash has enough bits for all three axes.
-        noise = mix(keys[k] ^ salt)
-        next_x = x[k] + (east[layer] + nudge(noise & 2047, 2048, level_nudge))
-        next_y = y[k] + (north[layer] + nudge((noise >> 11) & 2047, 2048, level_nudge))
-        next_z = z[k] + (nudge(noise >> 22, 1024, vertical_nudge) - fall)
-
-        moves = is_airborne(x[k], y[k], z[k], edge) & (births[k] <= minute)
-        x[k] = if moves { next_x } else { x[k] }
-        y[k] = if moves { next_y } else { y[k] }
-        z[k] = if moves {
-          if next_z < F32(ceiling) { next_z } else { F32(ceiling) }
-        } else {
-          z[k]
-        }
-      }
+    next_x = row_of(k => x[k] + nudged_east(look_up(layers.first, layer[k]), hashes[k]))
+    next_y = row_of(k => y[k] + nudged_north(look_up(layers.second, layer[k]), hashes[k]))
+    for k in 0..lanes {
+      moves = is_airborne(x[k], y[k], z[k], edge) & (@births[k] <= u32(minute))
+      x[k] = choose(moves, next_x[k], x[k])
+      y[k] = choose(moves, next_y[k], y[k])
+      z[k] = choose(moves, next_z[k], z[k])
     }
   }
 
   (@x, @y, @z) = (x, y, z)
 }
 
-// Finds the last layer that begins at or below z, by a binary search with no branches.
-inline fn layer_at(floors: [F32; max_layers], z: F32) -> Int {
-  half: u32 = if z >= floors[8] { 8 } else { 0 }
-  quarter = if z >= floors[Int(half | 4)] { half | 4 } else { half }
-  eighth = if z >= floors[Int(quarter | 2)] { quarter | 2 } else { quarter }
-  Int(if z >= floors[Int(eighth | 1)] { eighth | 1 } else { eighth })
+// Goes as far as is safe by the cheapest kind of glide, and returns the minute that it reached.
+// That may be the start, as in thin layers or a fast fall.
+inline fn Packet.glide(edit self, course: Course, span: Span) -> Minute {
+  Span { start, end, .. } = span
+  (edge, moving) = (course.edge, @airborne_lanes(course.edge))
+  var corridor = Corridor.around(course, @z)
+  if moving & lanes_where(k => @births[k] > u32(start)) != 0 {
+    return @glide_with_stops(corridor, edge, Span { ..span, end: min(start + burst, end) })
+  }
+
+  inner_edge = edge - F32(burst) * course.stride
+  near_edge = ~lanes_where(k => is_on_map(@x[k], @y[k], inner_edge))
+  if moving & (near_edge | corridor.lanes_near_ground(@z)) != 0 {
+    return @glide_with_stops(corridor, edge, span)
+  }
+
+  corridor.stay_off_ground()
+  on_map = Span { ..span, end: min(start + @steps_on_map(course), end) }
+  if moving & corridor.lanes_near_other_segment(@z) != 0 {
+    return @glide_in_two_segments(corridor, edge, on_map)
+  }
+
+  corridor.stay_in_segment(@z)
+  @glide_in_one_segment(corridor, edge, on_map)
 }
 
-// Spreads the draws in `0..count` evenly between `-limit` and `limit`, so that their mean is 0.
-inline fn nudge(draw: u32, count: Int, limit: F32) -> F32 {
-  (F32(i32.wrap(draw)) - 0.5 * F32(count - 1)) * (2.0 * limit / F32(count))
+// How many steps every airborne lane can take and still be on the map.
+inline fn Packet.steps_on_map(self, course: Course) -> u32 {
+  (edge, per_stride) = (course.edge, 1.0 / course.stride)
+  var steps = u32(max_minutes)
+  for k in 0..lanes {
+    room = (edge - greater(@x[k].abs(), @y[k].abs())) * per_stride
+    limit = choose(is_airborne(@x[k], @y[k], @z[k], edge), room, F32(max_minutes))
+    steps = min(steps, u32(limit.to_int_clamped(0, max_minutes)))
+  }
+
+  steps
+}
+
+// Each kind of glide is a function of its own, so that it reads the corridor from memory and has
+// the registers for positions, hashes and constants.
+simd fn Packet.glide_in_one_segment(
+  edit self,
+  corridor: Corridor,
+  edge: F32,
+  span: Span,
+) -> Minute {
+  hint.no_inline()
+  @glide_along(corridor, edge, span, has_two_segments: false, has_stops: false)
+}
+
+simd fn Packet.glide_in_two_segments(
+  edit self,
+  corridor: Corridor,
+  edge: F32,
+  span: Span,
+) -> Minute {
+  hint.no_inline()
+  @glide_along(corridor, edge, span, has_two_segments: true, has_stops: false)
+}
+
+simd fn Packet.glide_with_stops(edit self, corridor: Corridor, edge: F32, span: Span) -> Minute {
+  hint.no_inline()
+  @glide_along(corridor, edge, span, has_two_segments: true, has_stops: true)
+}
+
+// Takes a burst of steps at a time, while all the airborne lanes are inside the corridor.
+inline fn Packet.glide_along(
+  edit self,
+  corridor: Corridor,
+  edge: F32,
+  span: Span,
+  has_two_segments: Bool,
+  has_stops: Bool,
+) -> Minute {
+  Span { salts, start, end } = span
+  var x = @x, y = @y, z = @z, hashes = words_of(k => hash_of(@keys[k], salts[start]))
+  var moving = @airborne_lanes(edge), now = start
+  while now < end and moving & ~corridor.lanes_inside(z) == 0 {
+    next = min(now + burst, end)
+    for minute in now..next {
+      // Hashes are made a minute ahead, so that no step waits for one.
+      next_salt = salts[minute + 1]
+      next_hashes = words_of(k => hash_of(@keys[k], next_salt))
+      next_x = row_of(k => x[k] + nudged_east(corridor.east(k, z[k]), hashes[k]))
+      next_y = row_of(k => y[k] + nudged_north(corridor.north(k, z[k]), hashes[k]))
+      next_z = row_of(k => z[k] + nudged_up(corridor.up(k, z[k], has_two_segments), hashes[k]))
+      hashes = next_hashes
+      for k in 0..lanes {
+        moves =
+          (not has_stops) | (is_airborne(x[k], y[k], z[k], edge) & (@births[k] <= u32(minute)))
+        x[k] = choose(moves, next_x[k], x[k])
+        y[k] = choose(moves, next_y[k], y[k])
+        z[k] = choose(moves, next_z[k], z[k])
+      }
+    }
+
+    now = next
+    if has_stops {
+      moving = lanes_where(k => is_airborne(x[k], y[k], z[k], edge))
+      if moving == 0 { break }
+    }
+  }
+
+  // Lanes that had already stopped may have been carried along with the rest, so put them back.
+  for k in 0..lanes {
+    moved = is_airborne(@x[k], @y[k], @z[k], edge)
+    x[k] = choose(moved, x[k], @x[k])
+    y[k] = choose(moved, y[k], @y[k])
+    z[k] = choose(moved, z[k], @z[k])
+  }
+
+  (@x, @y, @z) = (x, y, z)
+  now
 }

@@ -7,8 +7,9 @@ import parallel
 import random
 import ./batch { Batch, Stream, usual_size }
 import ./census { Census, Sighting }
+import ./course { Course }
 import ./grid { Grid, cells_per_square }
-import ./motion { Course }
+import ./noise
 import ./release { Particles }
 import ./scenario { Scenario }
 import ./tally { Tally }
@@ -56,6 +57,7 @@ pub fn Plume.new(
 // Passes `look` some of the times and the census at each, until it has had them all in order. The
 // tallies begin as copies of `air` and `ground`, though only the last time's has the ground.
 pub fn Plume.carry(self, times: [Minute], air: Tally, ground: Tally, look: fn([Minute], [Census])) {
+  salts = noise.salts(times.last() else 0)
   var jobs = @jobs(), start: Minute = 0, done = 0
   for leg_times in times.chunks(@times_per_leg(times.size, air)) {
     done += leg_times.size
@@ -67,7 +69,7 @@ pub fn Plume.carry(self, times: [Minute], air: Tally, ground: Tally, look: fn([M
       Leg { waiting: jobs, censuses },
       at_once: 8,
       next: leg => leg.waiting.pop(),
-      run: job => @fly(job, start, leg_times, is_last),
+      run: job => @fly(job, salts, start, leg_times, is_last),
       finish: (leg, outcome) => {
         (job, sightings) = take outcome
         for i, sighting in sightings { leg.censuses[i].add(sighting) }
@@ -105,6 +107,7 @@ fn Plume.times_per_leg(self, times: Int, air: Tally) -> Int {
 fn Plume.fly(
   self,
   take job: Job,
+  salts: [u32],
   start: Minute,
   times: [Minute],
   is_last: Bool,
@@ -114,7 +117,7 @@ fn Plume.fly(
   var batch = earlier else Batch.new(stream, first, end)
   var sightings = List<Sighting>(), now = start
   for i, time in times {
-    batch.fly(stream.course, now, time)
+    batch.fly(stream.course, salts, now, time)
     sightings.push(batch.sight(stream.release, @grid, time, is_last and i == times.size - 1))
     now = time
   }

@@ -1,0 +1,93 @@
+// The air around each of a packet's lanes, which is looked up once and then used for many steps.
+import ./course { Course, Strata, ceiling, last_below, rise, segment_pair_at }
+import ./noise { vertical_nudge }
+import ./rows {
+  Lane, LaneSet, Row, Words, choose, greater, lanes, lanes_where, lesser, look_up, row_of, words_of,
+}
+
+// A corridor is only narrowed if that leaves this many meters to spare, so that it lasts a while.
+const slack: F32 = 50.0
+
+// For each lane, two strata that meet at `border`.
+type Pairs { border: Row, first_below: Row, first_above: Row, second_below: Row, second_above: Row }
+
+// A lane that starts a burst between `low` and `high` takes all its steps in these two layers and
+// these two segments, and stays under the ceiling. It drops by no more than `sink` on the way.
+pub type Corridor { winds: Pairs, falls: Pairs, low: Row, high: Row, sink: Row }
+
+pub inline fn Corridor.around(course: Course, z: Row) -> Corridor {
+  Course { layers, segments, .. } = course
+  layer = words_of(k => last_below(layers.best_from, z[k]))
+  segment = words_of(k => u32(segment_pair_at(z[k])))
+  (next_layer, next_segment) = (words_of(k => layer[k] +% 1), words_of(k => segment[k] +% 1))
+
+  sink = row_of(k => lesser(look_up(layers.sinks, layer[k]), look_up(segments.sinks, segment[k])))
+  Corridor {
+    winds: Pairs.of(layers, layer, next_layer),
+    falls: Pairs.of(segments, segment, next_segment),
+    low: row_of(k => {
+      floor = greater(look_up(layers.floors, layer[k]), look_up(segments.floors, segment[k]))
+      choose(floor > 0.0, floor + sink[k], -F32.infinity())
+    }),
+    high: row_of(k => {
+      top = lesser(look_up(layers.tops, next_layer[k]), look_up(segments.tops, next_segment[k]))
+      lesser(top, F32(ceiling) - vertical_nudge) - rise
+    }),
+    sink,
+  }
+}
+
+inline fn Pairs.of(strata: Strata, below: Words, above: Words) -> Pairs {
+  Pairs {
+    border: row_of(k => look_up(strata.tops, below[k])),
+    first_below: row_of(k => look_up(strata.first, below[k])),
+    first_above: row_of(k => look_up(strata.first, above[k])),
+    second_below: row_of(k => look_up(strata.second, below[k])),
+    second_above: row_of(k => look_up(strata.second, above[k])),
+  }
+}
+
+pub inline fn Corridor.lanes_inside(self, z: Row) -> LaneSet {
+  lanes_where(k => (@low[k] < z[k]) & (z[k] < @high[k]))
+}
+
+pub inline fn Corridor.lanes_near_ground(self, z: Row) -> LaneSet {
+  lanes_where(k => z[k] - slack <= @sink[k])
+}
+
+// Narrows it so that no lane lands before the last step of a burst.
+pub inline fn Corridor.stay_off_ground(edit self) {
+  for k in 0..lanes { @low[k] = greater(@low[k], @sink[k]) }
+}
+
+pub inline fn Corridor.lanes_near_other_segment(self, z: Row) -> LaneSet {
+  lanes_where(k => {
+    (z[k] + (rise + slack) >= @falls.border[k]) & (z[k] - slack <= @falls.border[k] + @sink[k])
+  })
+}
+
+// Narrows it to the segment that each lane is in, which takes the lower one's place in its pair.
+pub inline fn Corridor.stay_in_segment(edit self, z: Row) {
+  for k in 0..lanes {
+    is_above = z[k] >= @falls.border[k]
+    @low[k] = choose(is_above, greater(@low[k], @falls.border[k] + @sink[k]), @low[k])
+    @high[k] = choose(is_above, @high[k], lesser(@high[k], @falls.border[k] - rise))
+    @falls.first_below[k] = choose(is_above, @falls.first_above[k], @falls.first_below[k])
+    @falls.second_below[k] = choose(is_above, @falls.second_above[k], @falls.second_below[k])
+  }
+}
+
+// These three give a lane's drift in one step.
+pub inline fn Corridor.east(self, k: Lane, z: F32) -> F32 {
+  choose(z >= @winds.border[k], @winds.first_above[k], @winds.first_below[k])
+}
+
+pub inline fn Corridor.north(self, k: Lane, z: F32) -> F32 {
+  choose(z >= @winds.border[k], @winds.second_above[k], @winds.second_below[k])
+}
+
+pub inline fn Corridor.up(self, k: Lane, z: F32, has_two_segments: Bool) -> F32 {
+  below = @falls.first_below[k] + @falls.second_below[k] * z
+  above = @falls.first_above[k] + @falls.second_above[k] * z
+  choose(has_two_segments & (z >= @falls.border[k]), above, below)
+}

@@ -1,0 +1,112 @@
+// The tables that give a grain's drift in one step, in meters, at each altitude.
+import ./air
+import ./noise { level_nudge, vertical_nudge }
+import ./rows { Table, entries }
+import ./scenario { Winds }
+
+// The top of the modeled air. Nothing is nudged above it.
+pub const ceiling = 44_000
+
+const step_seconds = 60.0
+const meters_per_second_per_knot = 1852.0 / 3600.0
+
+// The fall in a step is a straight line within each of 16 segments of altitude. The real curve has
+// a corner at 11 km, which is exactly where the fourth segment ends.
+const segment_height = ceiling / entries
+
+const segment_borders = List.filled_by(entries - 1, i => segment_floor(i + 1))
+
+// How many steps are taken between looks at where a packet has got to.
+pub const burst = 12
+
+// The most that a grain rises between the starts of a burst's first and last steps. The largest
+// nudge is over 1 cm short of its limit, which covers rounding.
+pub const rise = F32(burst - 1) * vertical_nudge
+
+// Slices of the air from the lowest up, with two numbers for each. An unused one is at infinity.
+// Pair i is slice i together with the one above it.
+pub data Strata {
+  floors: Table = [F32.infinity(); entries],
+  tops: Table = [F32.infinity(); entries],
+  first: Table = [0.0; entries],
+  second: Table = [0.0; entries],
+  best_from: Table = [F32.infinity(); entries],  // From here up, this pair leaves the most room.
+  sinks: Table = [0.0; entries],  // The most that a grain sinks in a burst, in this pair.
+}
+
+pub data Course {
+  layers: Strata,    // The wind's drift is `first` to the east and `second` to the north.
+  segments: Strata,  // The drift upward is `first + second * z`, which is below 0.
+  edge: F32,         // The map reaches this far from the vent on each axis.
+  stride: F32,       // No step goes this far on a level axis.
+}
+
+pub fn Course.new(winds: Winds, micrometers: F64, edge: F32) -> Course {
+  var layers = Strata.parted_at(winds[..winds.size - 1].map(layer => F32(layer.top))), fastest = 0.0
+  for i, layer in winds {
+    distance = layer.knots * meters_per_second_per_knot * step_seconds
+    layers.first[i] = F32(-distance * layer.bearing.to_radians().sin())
+    layers.second[i] = F32(-distance * layer.bearing.to_radians().cos())
+    fastest = max(fastest, distance)
+  }
+
+  var segments = Strata.parted_at(segment_borders)
+  for i in 0..entries {
+    (low, high) = (F64(i * segment_height), F64((i + 1) * segment_height))
+    low_fall = step_seconds * air.fall_speed(micrometers * 1e-6, low)
+    high_fall = step_seconds * air.fall_speed(micrometers * 1e-6, high)
+    slope = (high_fall - low_fall) / (high - low)
+    segments.first[i] = -F32(low_fall - slope * low)
+    segments.second[i] = -F32(slope)
+  }
+
+  lines = copy segments
+  layers.plan_pairs(lines)
+  segments.plan_pairs(lines)
+
+  // The extra meter covers rounding, which is a quarter of one at the edge of the widest map.
+  Course { layers, segments, edge, stride: F32(fastest) + level_nudge + 1.0 }
+}
+
+fn Strata.parted_at(borders: [F32]) -> Strata {
+  var strata = Strata {}
+  strata.floors[0] = 0.0
+  for i, border in borders { (strata.tops[i], strata.floors[i + 1]) = (border, border) }
+  strata
+}
+
+// A grain falls fastest at the top of a pair, and a thousandth more covers rounding.
+fn Strata.plan_pairs(edit self, segments: Strata) {
+  for i in 0..entries - 1 {
+    top = min(@tops[i + 1], F32(ceiling))
+    fall = -(segments.first[segment_at(top)] + segments.second[segment_at(top)] * top)
+    @sinks[i] = rise + 1.001 * F32(burst - 1) * fall
+    @best_from[i] = 0.5 * (@floors[i] + @sinks[i] + @tops[i] - rise)
+  }
+}
+
+pub inline fn segment_at(z: F32) -> Int {
+  (z * (1.0 / F32(segment_height))).to_int_clamped(0, entries - 1)
+}
+
+// The pair of segments whose border is nearest.
+pub inline fn segment_pair_at(z: F32) -> Int {
+  (z * (1.0 / F32(segment_height)) - 0.5).to_int_clamped(0, entries - 2)
+}
+
+// The lowest altitude in a segment. Rounding can put that a hair from a multiple of its height.
+fn segment_floor(segment: Int) -> F32 {
+  var z = F32(segment * segment_height)
+  while segment_at(z) >= segment { z = z.nextafter(0.0) }
+  while segment_at(z) < segment { z = z.nextafter(F32(ceiling)) }
+  z
+}
+
+// Finds the last of some rising altitudes that's at or below z, or else the first, by a binary
+// search with no branches.
+pub inline fn last_below(altitudes: Table, z: F32) -> u32 {
+  half: u32 = if z >= altitudes[8] { 8 } else { 0 }
+  quarter = if z >= altitudes[Int(half | 4)] { half | 4 } else { half }
+  eighth = if z >= altitudes[Int(quarter | 2)] { quarter | 2 } else { quarter }
+  if z >= altitudes[Int(eighth | 1)] { eighth | 1 } else { eighth }
+}
