@@ -12,7 +12,7 @@ import ./units { Kilograms, Minute, max_minutes }
 
 const draw_bits = 24
 const cohort_minutes = 16
-const max_cohort_bits = 14
+const max_cohort_bits = 12
 
 pub const usual_size = (1 << max_cohort_bits) / lanes * lanes
 

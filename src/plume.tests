@@ -1,7 +1,7 @@
 import ./census { Ledger }
 import ./grid { cells_per_tile }
 import ./scenario
-import ./units { max_kilograms }
+import ./units { Kilograms, max_kilograms }
 
 // Its coarse grains fall close by, and its fine ones leave a small map within a few hours.
 const mixed = """
@@ -44,6 +44,15 @@ fn census_at(text: Str, time: Minute, particles: Particles, seed: u64 = 0) -> Ce
   censuses_at(text, [time], particles, seed)[0]
 }
 
+// How a tally is laid out depends on the order in which ash reached it, so this leaves that out.
+fn contents(census: Census) -> (Ledger, List<Kilograms>, List<Kilograms>) {
+  (census.ledger, masses(census.air), masses(census.ground))
+}
+
+fn masses(tally: Tally) -> List<Kilograms> {
+  List.filled_by(tally.levels * cells_per_level, cell => tally.mass_in(cell))
+}
+
 expect census_at(mixed, 0, 100).ledger == Ledger { released: 0, airborne: 0, fallen: 0, off_map: 0 }
 
 test "the ledger balances, and what has fallen or left never comes back" (
@@ -77,11 +86,11 @@ test "stopping to look on the way changes nothing, and nor does the size of a ba
   batch_size: SomeParticles,
   seed: u64,
 ) {
-  expect censuses_at(mixed, [stop, 200], particles, seed, batch_size + 15)[1]
-    == census_at(mixed, 200, particles, seed)
+  expect contents(censuses_at(mixed, [stop, 200], particles, seed, batch_size + 15)[1])
+    == contents(census_at(mixed, 200, particles, seed))
 }
 
-expect census_at(mixed, 60, 100, seed: 1) != census_at(mixed, 60, 100, seed: 2)
+expect contents(census_at(mixed, 60, 100, seed: 1)) != contents(census_at(mixed, 60, 100, seed: 2))
 
 test "the times are one leg unless their censuses could outweigh the particles" {
   grid = Grid.covering(3000, 10)
@@ -99,8 +108,7 @@ test "in the end, coarse ash has fallen and fine ash has gone" {
 test "the cells hold just the airborne ash, so fallen ash is in no band" {
   Census { ledger, air, .. } = census_at(mixed, 110, 500)
   expect ledger.fallen > 0 and ledger.off_map > 0
-  expect List.filled_by(cells_per_square * cells_per_level, cell => air.mass_in(cell)).sum()
-    == ledger.airborne
+  expect masses(air).sum() == ledger.airborne
 }
 
 test "each layer's ash goes its own way" {
