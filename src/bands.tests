@@ -6,7 +6,7 @@ fn affected_by(mass: Kilograms, altitude: F32, band: Str, limit: Concentration) 
   var air = tally_for(grid, [levels], limit)
   air.add(Deposits { mass, marks: [2 * grid.cell_at(0.0, 0.0, altitude)] })
   region = affected(air, levels, limit)
-  region.squares.count(is_in => is_in)
+  region.count()
 }
 
 test "a cell of 152.4 cubic km is above 0.2 mg/m^3 with anything over 30,480 kg" {

@@ -52,7 +52,7 @@ pub fn run(scenario: Scenario, request: Request) -> Forecast {
 
 fn cloud_in(air: Tally, band: Band, limit: Concentration) -> Cloud {
   region = bands.affected(air, band, limit)
-  area_km2 = region.squares.count(is_in => is_in) * air.grid.square_km.pow(2)
+  area_km2 = region.count() * air.grid.square_km.pow(2)
   Cloud { band, area_km2, outlines: region.enclose() }
 }
 

@@ -1,7 +1,7 @@
 import random { Rng }
 import ./fallout { Load }
+import ./geometry { region_from }
 import ./model { Count }
-import ./outline { Region }
 import ./scenario
 
 fn modeled_cloud(count: Count, request: Request, band: Band) -> Cloud {
@@ -13,7 +13,7 @@ fn modeled_cloud(count: Count, request: Request, band: Band) -> Cloud {
   })
 
   area_km2 = squares.count(is_in => is_in) * km2
-  Cloud { band, area_km2, outlines: Region { side: request.grid.side(), squares }.enclose() }
+  Cloud { band, area_km2, outlines: region_from(request.grid.side(), squares).enclose() }
 }
 
 fn modeled(eruption: Scenario, request: Request) -> Forecast {
@@ -31,7 +31,7 @@ fn modeled(eruption: Scenario, request: Request) -> Forecast {
   fallen = Load.all.map(load => {
     least = load.milligrams_per_m2 * grid.square_km.pow(2)
     squares = counts[counts.size - 1].ground.map(mass => mass >= least)
-    Contour { load, rings: Region { side: grid.side(), squares }.trace() }
+    Contour { load, rings: region_from(grid.side(), squares).trace() }
   })
 
   Forecast { snapshots, fallen }

@@ -1,5 +1,15 @@
 // Says whether rings surround a point or a square, as a program that draws them would.
-import ./outline { Point, Ring }
+import ./outline { Point, Region, Ring }
+
+// The squares go row by row from the northwest corner.
+pub fn region_from(side: Size, squares: [Bool]) -> Region {
+  var region = Region.new(side)
+  for square, is_in in squares {
+    if is_in { region.add(square % side, square / side) }
+  }
+
+  region
+}
 
 // Counts the lines that a ray crosses on its way east. Distances are in half squares.
 pub fn surrounds(rings: [Ring], east: F64, south: F64) -> Bool {

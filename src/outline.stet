@@ -1,4 +1,6 @@
 // Draws outlines around a set of the map's squares.
+import arrays
+import masks
 
 // A place on the map, counted in half squares from its northwest corner.
 pub data Point { east: Int, south: Int }
@@ -7,57 +9,70 @@ pub data Point { east: Int, south: Int }
 // ring within another is a hole.
 pub type Ring = List<Point>
 
-// Some squares of a map, which has `side` rows of `side` each.
-pub data Region { side: Size, squares: List<Bool> } where squares.size == side * side
+// Some squares of a map, which has `side` rows of `side` each. A row has a bit for each square,
+// from the lowest bit of its first word, and at least one more that's never set.
+pub type Region { pub readonly side: Size, words: List<u64> }
+
+pub fn Region.new(side: Size) -> Region {
+  Region { side, words: List.filled(side * (side / 64 + 1), 0) }
+}
+
+fn Region.words_per_row(self) -> Int { @side / 64 + 1 }
+
+// Nothing beyond the map is in the region.
+fn Region.word(self, index: Int, row: Int) -> u64 {
+  is_on_map = 0 <= index < @words_per_row() and 0 <= row < @side
+  if is_on_map { @words[row * @words_per_row() + index] } else { 0 }
+}
 
 pub fn Region.has(self, column: Int, row: Int) -> Bool {
-  0 <= column < @side and 0 <= row < @side and @squares[row * @side + column]
+  column >= 0 and (@word(column / 64, row) >> (column % 64)) & 1 == 1
 }
+
+// Adds a square for each set bit, counting east from `column`. They have to be in one word.
+pub fn Region.add(edit self, column: Size, row: Size, bits: u64 = 1) {
+  require row < @side, 64 - bits.leading_zeros() <= min(@side - column, 64 - column % 64)
+
+  @words[row * @words_per_row() + column / 64] |= bits << (column % 64)
+}
+
+pub fn Region.count(self) -> Int { @words.sum(word => word.count_ones()) }
 
 // Returns rings that pass halfway between the squares in the region and those outside it. These cut
 // off the region's corners, so they suit shading, but not a warning.
-pub fn Region.trace(self) -> List<Ring> {
-  trace_between(0, @side, (column, row) => @has(column, row))
-}
+pub fn Region.trace(self) -> List<Ring> { @trace_from(0) }
 
 // Returns rings that have every square of the region wholly inside, with about a square to spare.
 // They may go past the edge of the map.
 pub fn Region.enclose(self) -> List<Ring> {
-  padded = @side + 2
-  var grown = Region { side: padded, squares: List.filled(padded * padded, false) }
-  for square, is_in in @squares {
-    if not is_in { continue }
-    (column, row) = (square % @side, square / @side)
-    for near_row in row..row + 3 {
-      for near_column in column..column + 3 {
-        grown.squares[near_row * padded + near_column] = true
-      }
+  var grown = Region.new(@side + 2)
+  across = grown.words_per_row()
+  for row in 0..@side {
+    for index in 0..across {
+      (here, west) = (@word(index, row), @word(index - 1, row))
+      widened = here | (here <<% 1) | (here <<% 2) | (west >> 63) | (west >> 62)
+      for near_row in row..row + 3 { grown.words[near_row * across + index] |= widened }
     }
   }
 
-  trace_between(-1, @side + 1, (column, row) => grown.has(column + 1, row + 1))
+  grown.trace_from(-1)
 }
 
-// This is marching squares, for a region whose columns and rows are all in `low..high`.
-fn trace_between(low: Int, high: Int, has: fn(Int, Int) -> Bool) -> List<Ring> {
+// This is marching squares, for a region whose first column and row are at `origin` on the map.
+fn Region.trace_from(self, origin: Int) -> List<Ring> {
   var next = Map<Point, Point>()
-  for row in low..=high {
-    for column in low..=high {
-      // These are the four squares that meet at a corner, clockwise from the northwest.
-      around = [
-        has(column - 1, row - 1),
-        has(column, row - 1),
-        has(column, row),
-        has(column - 1, row),
-      ]
-      for i in 0..4 {
-        if not around[i] or around[(i + 1) % 4] { continue }
-
-        // A line comes in after the last square of a run that's inside, and leaves before its
-        // first.
-        var first = i
-        while around[(first + 3) % 4] { first = (first + 3) % 4 }
-        next[border(column, row, i)] = border(column, row, (first + 3) % 4)
+  for row in 0..=@side {
+    for index in 0..@words_per_row() {
+      // These are the four squares that meet at each of 64 corners, clockwise from the northwest.
+      (north, south) = (@word(index, row - 1), @word(index, row))
+      northwest = (north <<% 1) | (@word(index - 1, row - 1) >> 63)
+      southwest = (south <<% 1) | (@word(index - 1, row) >> 63)
+      var mixed = (northwest ^ north) | (north ^ south) | (south ^ southwest)
+      while mixed != 0 {
+        bit = masks.first_set_bit(mixed)
+        mixed = masks.clear_first_set_bit(mixed)
+        around = arrays.map([northwest, north, south, southwest], word => (word >> bit) & 1 == 1)
+        link_borders(edit next, origin + 64 * index + bit, origin + row, around)
       }
     }
   }
@@ -74,6 +89,17 @@ fn trace_between(low: Int, high: Int, has: fn(Int, Int) -> Bool) -> List<Ring> {
   }
 
   rings
+}
+
+// A line comes in after the last square of a run that's inside, and leaves before its first.
+fn link_borders(edit next: Map<Point, Point>, column: Int, row: Int, around: [Bool; 4]) {
+  for i in 0..4 {
+    if not around[i] or around[(i + 1) % 4] { continue }
+
+    var first = i
+    while around[(first + 3) % 4] { first = (first + 3) % 4 }
+    next[border(column, row, i)] = border(column, row, (first + 3) % 4)
+  }
 }
 
 // The middle of the border that follows the i-th square around a corner.

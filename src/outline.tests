@@ -1,8 +1,8 @@
 import random
-import ./geometry { surrounds, surrounds_square }
+import ./geometry { region_from, surrounds, surrounds_square }
 
 fn region_of(side: Size, bits: Int) -> Region {
-  Region { side, squares: List.filled_by(side * side, i => (bits >> i) & 1 == 1) }
+  region_from(side, List.filled_by(side * side, i => (bits >> i) & 1 == 1))
 }
 
 fn Region.is_within_one_of(self, column: Int, row: Int) -> Bool {
@@ -30,7 +30,30 @@ test "the same holds for larger regions, from sparse to solid" (seed: u64) {
   var rng = random.new(seed), squares = List<Bool>()
   (side, density) = (rng.between(1, 16), rng.float().powi(3))
   for _ in 0..side * side { squares.push(rng.float() < density) }
-  expect_right_outlines(Region { side, squares })
+  expect_right_outlines(region_from(side, squares))
+}
+
+test "a shape has the same outlines where it crosses from one word of a row to the next" (
+  bits: u16,
+) {
+  small = region_of(3, bits)
+  for offset in 58..66 {
+    var large = Region.new(offset + 3)
+    for square in 0..9 {
+      if small.has(square % 3, square / 3) { large.add(offset + square % 3, offset + square / 3) }
+    }
+
+    expect large.count() == (bits % 512).count_ones()
+    expect large.trace() == moved(small.trace(), offset)
+    expect large.enclose() == moved(small.enclose(), offset)
+  }
+}
+
+fn moved(rings: [Ring], squares: Int) -> List<Ring> {
+  rings.map(ring => ring.map(at => Point {
+    east: at.east + 2 * squares,
+    south: at.south + 2 * squares,
+  }))
 }
 
 test "one square gets an octagon, which tracing alone wouldn't give it" {
@@ -40,7 +63,7 @@ test "one square gets an octagon, which tracing alone wouldn't give it" {
 
 test "clear air in the middle of a cloud is a hole" {
   squares = List.filled_by(25, i => i / 5 is 0 | 4 or i % 5 is 0 | 4)
-  rings = Region { side: 5, squares }.enclose()
+  rings = region_from(5, squares).enclose()
   expect rings.size == 2 and not surrounds(rings, 5.0, 5.0)
 }
 

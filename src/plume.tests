@@ -114,8 +114,9 @@ test "the cells hold just the airborne ash, so fallen ash is in no band" {
 test "each layer's ash goes its own way" {
   air = census_at(mixed.replace("1000 um", "1 um"), 60, 3000).air
   for level in 0..cells_per_square {
-    for square, has_ash in air.region(level, level + 1, 1).squares {
-      if not has_ash { continue }
+    region = air.region(level, level + 1, 1)
+    for square in 0..small_map.squares() {
+      if not region.has(square % 21, square / 21) { continue }
       (east, south) = (square % 21 - 10, square / 21 - 10)
       expect level <= 6
       if level <= 1 { expect east.abs() <= 3 and south >= -2 }

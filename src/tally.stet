@@ -123,7 +123,7 @@ pub fn Tally.mass_in(self, cell: Size) -> Kilograms {
 }
 
 // Returns the squares that have a cell with at least `least` in the levels `bottom..top`.
-pub fn Tally.region(self, bottom: Levels, top: Levels, least: Kilograms) -> Region {
+pub simd fn Tally.region(self, bottom: Levels, top: Levels, least: Kilograms) -> Region {
   require top <= @levels, 0 < least <= @cap
 
   match @masses {
@@ -140,18 +140,17 @@ inline fn Tally.region_of<T: Plain>(
   is_enough: fn(T) -> Bool,
 ) -> Region {
   (side, across) = (@grid.side(), @grid.tiles_per_side())
-  var squares = List.filled(side * side, false)
+  var region = Region.new(side)
   for tile in bottom * @grid.tiles_per_level()..top * @grid.tiles_per_level() {
     start = Int(@starts[tile])
     if start == 0 { continue }
 
-    corner = (tile / across % across * side + tile % across) * tile_side
-    for i, mass in masses[start..start + cells_per_tile] {
-      if is_enough(mass) {
-        squares[corner + i / tile_side * side + i % tile_side] = true
-      }
+    (west, north) = (tile % across * tile_side, tile / across % across * tile_side)
+    for row in 0..min(tile_side, side - north) {
+      cells = masses[start + row * tile_side..][..tile_side]
+      region.add(west, north + row, masks.bitmask_x16(k => is_enough(cells[k])))
     }
   }
 
-  Region { side, squares }
+  region
 }

@@ -1,4 +1,5 @@
 import random
+import ./geometry { region_from }
 
 test "a region has the squares where some cell's deposits add up to enough" (seed: u64) {
   var rng = random.new(seed)
@@ -21,8 +22,8 @@ test "a region has the squares where some cell's deposits add up to enough" (see
 
   for least in [1, cap / 2 + 1, cap] {
     for (bottom, top) in [(0, 3), (1, 2)] {
-      expect tally.region(bottom, top, least).squares
-        == totals.map(cells => cells[bottom..top].any(mass => mass >= least))
+      squares = totals.map(cells => cells[bottom..top].any(mass => mass >= least))
+      expect tally.region(bottom, top, least) == region_from(grid.side(), squares)
     }
   }
 }
