@@ -5,7 +5,6 @@
 //
 // There are two ways to take steps, and they give the same bits. Creeping looks everything up in
 // every step. Gliding looks up a corridor, and goes on for as long as no lane could get out of it.
-import hint
 import ./corridor { Corridor }
 import ./course { Course, burst, ceiling, last_below, segment_at }
 import ./noise { hash_of, nudged_east, nudged_north, nudged_up }
@@ -56,7 +55,6 @@ pub simd fn Packet.fly(edit self, course: Course, salts: [u32], start: Minute, e
 }
 
 simd fn Packet.creep(edit self, course: Course, span: Span) {
-  hint.no_inline()
   Course { layers, segments, edge, .. } = course
   var x = @x, y = @y, z = @z
   for minute in span.start..span.end {
@@ -88,24 +86,23 @@ inline fn Packet.glide(edit self, course: Course, span: Span) -> Minute {
   Span { start, end, .. } = span
   (edge, moving) = (course.edge, @airborne_lanes(course.edge))
   var corridor = Corridor.around(course, @z)
-  if moving & lanes_where(k => @births[k] > u32(start)) != 0 {
-    return @glide_with_stops(corridor, edge, Span { ..span, end: min(start + burst, end) })
-  }
-
   inner_edge = edge - F32(burst) * course.stride
   near_edge = ~lanes_where(k => is_on_map(@x[k], @y[k], inner_edge))
-  if moving & (near_edge | corridor.lanes_near_ground(@z)) != 0 {
-    return @glide_with_stops(corridor, edge, span)
+  unborn = moving & lanes_where(k => @births[k] > u32(start))
+  if moving & (unborn | near_edge | corridor.lanes_near_ground(@z)) != 0 {
+    // Once they've all been born, a cheaper glide may do.
+    part = Span { ..span, end: if unborn == 0 { end } else { min(start + burst, end) } }
+    return @glide_along(corridor, edge, part, has_two_segments: true, has_stops: true)
   }
 
   corridor.stay_off_ground()
   on_map = Span { ..span, end: min(start + @steps_on_map(course), end) }
   if moving & corridor.lanes_near_other_segment(@z) != 0 {
-    return @glide_in_two_segments(corridor, edge, on_map)
+    return @glide_along(corridor, edge, on_map, has_two_segments: true, has_stops: false)
   }
 
   corridor.stay_in_segment(@z)
-  @glide_in_one_segment(corridor, edge, on_map)
+  @glide_along(corridor, edge, on_map, has_two_segments: false, has_stops: false)
 }
 
 // How many steps every airborne lane can take and still be on the map.
@@ -121,34 +118,8 @@ inline fn Packet.steps_on_map(self, course: Course) -> u32 {
   steps
 }
 
-// Each kind of glide is a function of its own, so that it reads the corridor from memory and has
-// the registers for positions, hashes and constants.
-simd fn Packet.glide_in_one_segment(
-  edit self,
-  corridor: Corridor,
-  edge: F32,
-  span: Span,
-) -> Minute {
-  hint.no_inline()
-  @glide_along(corridor, edge, span, has_two_segments: false, has_stops: false)
-}
-
-simd fn Packet.glide_in_two_segments(
-  edit self,
-  corridor: Corridor,
-  edge: F32,
-  span: Span,
-) -> Minute {
-  hint.no_inline()
-  @glide_along(corridor, edge, span, has_two_segments: true, has_stops: false)
-}
-
-simd fn Packet.glide_with_stops(edit self, corridor: Corridor, edge: F32, span: Span) -> Minute {
-  hint.no_inline()
-  @glide_along(corridor, edge, span, has_two_segments: true, has_stops: true)
-}
-
-// Takes a burst of steps at a time, while all the airborne lanes are inside the corridor.
+// Takes a burst of steps at a time, while all the airborne lanes are inside the corridor. Each call
+// gets its own copy, without the work that its two flags rule out.
 inline fn Packet.glide_along(
   edit self,
   corridor: Corridor,

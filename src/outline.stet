@@ -1,5 +1,4 @@
 // Draws outlines around a set of the map's squares.
-import arrays
 import masks
 
 // A place on the map, counted in half squares from its northwest corner.
@@ -26,8 +25,10 @@ fn Region.word(self, index: Int, row: Int) -> u64 {
 }
 
 pub fn Region.has(self, column: Int, row: Int) -> Bool {
-  column >= 0 and (@word(column / 64, row) >> (column % 64)) & 1 == 1
+  column >= 0 and is_set(@word(column / 64, row), column % 64)
 }
+
+fn is_set(word: u64, bit: Int) -> Bool { (word >> bit) & 1 == 1 }
 
 // Adds a square for each set bit, counting east from `column`. They have to be in one word.
 pub fn Region.add(edit self, column: Size, row: Size, bits: u64 = 1) {
@@ -71,7 +72,12 @@ fn Region.trace_from(self, origin: Int) -> List<Ring> {
       while mixed != 0 {
         bit = masks.first_set_bit(mixed)
         mixed = masks.clear_first_set_bit(mixed)
-        around = arrays.map([northwest, north, south, southwest], word => (word >> bit) & 1 == 1)
+        around = [
+          is_set(northwest, bit),
+          is_set(north, bit),
+          is_set(south, bit),
+          is_set(southwest, bit),
+        ]
         link_borders(edit next, origin + 64 * index + bit, origin + row, around)
       }
     }

@@ -15,7 +15,10 @@ import ./scenario { Scenario }
 import ./tally { Tally }
 import ./units { Minute }
 
-const bytes_per_particle = 20
+const bytes_per_particle = 21
+
+// A job is only taken when a core is free, so this just has to be no fewer than there are cores.
+const max_jobs_at_once = 256
 
 // A batch's sightings wait in memory until its leg is over.
 const max_leg_times = 128
@@ -67,7 +70,7 @@ pub fn Plume.carry(self, times: [Minute], air: Tally, ground: Tally, look: fn([M
 
     Leg { kept, censuses: counted, .. } = parallel.work_through(
       Leg { waiting: jobs, censuses },
-      at_once: 8,
+      at_once: max_jobs_at_once,
       next: leg => leg.waiting.pop(),
       run: job => @fly(job, salts, start, leg_times, is_last),
       finish: (leg, outcome) => {

@@ -2,7 +2,7 @@
 import ./scenario { Scenario, whole_share }
 import ./units { Kilograms, Minute, portion }
 
-// A particle takes 20 bytes, so this many take 2 GB in a run that has to keep them all.
+// A particle takes 21 bytes, so this many take 2 GB in a run that has to keep them all.
 pub const max_particles = 100_000_000
 
 pub type Particles = Int where 1 <= it <= max_particles
