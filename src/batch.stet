@@ -1,6 +1,6 @@
 // A few thousand particles of one grain size, which one core carries while they're in its cache.
 import masks
-import ./census { Ledger, Sighting }
+import ./census { Fates, Sighting }
 import ./course { Course }
 import ./grid { Grid }
 import ./motion { Packet, is_on_map }
@@ -10,7 +10,10 @@ import ./rows { LaneSet, Words, all_lanes, lanes, lanes_where, words_of }
 import ./tally { Deposits }
 import ./units { Kilograms, Minute, max_minutes }
 
+// A particle's height is drawn with as many bits as an F32 holds.
 const draw_bits = 24
+
+// Sorting particles that are born further apart than this would leave a packet's lanes waiting.
 const cohort_minutes = 16
 const max_cohort_bits = 12
 
@@ -22,8 +25,7 @@ type CohortBits = Int where 0 <= it <= max_cohort_bits
 pub data Stream { release: Release, course: Course, height: Int, first_number: u32 }
 
 pub type Batch {
-  first: Int,
-  end: Int,
+  first: Int,  // The number of the particle that's born first.
   packets: List<Packet>,
   extras: List<[u8; lanes]>,  // It's 1 for each particle that has an extra kilogram.
 }
@@ -47,7 +49,7 @@ pub simd fn Batch.new(stream: Stream, first: Int, end: Int) -> Batch {
     extras[index][lane] = u8(Int(is_heavy))
   })
 
-  Batch { first, end, packets, extras }
+  Batch { first, packets, extras }
 }
 
 // A cohort is a run of particles that are born close together. Its size is 2 to this power.
@@ -93,10 +95,9 @@ pub simd fn Batch.sight(
   var air = Deposits { mass }, ground = Deposits { mass }
   var airborne = 0, fallen = 0, off_map = 0
   (edge, minute) = (grid.edge(), u32(now))
-  born_end = release.born_by(now).clamp(@first, @end)
-  if born_end == @first { return Sighting { ledger: Ledger {}, air, ground } }
+  if release.birth(@first) >= now { return Sighting { fates: Fates {}, air, ground } }
 
-  air.marks.reserve(born_end - @first)
+  air.marks.reserve(@packets.size * lanes)
   for i, packet in @packets {
     extras = words_of(k => u32(@extras[i][k]))
     heavy = lanes_where(k => extras[k] != 0)
@@ -117,9 +118,7 @@ pub simd fn Batch.sight(
     if with_ground { push_chosen(edit ground.marks, marks, on_map & ~aloft) }
   }
 
-  // What's been released goes by the clock alone, and doesn't look at a particle.
-  released = release.mass_of_first(born_end) - release.mass_of_first(@first)
-  Sighting { ledger: Ledger { released, airborne, fallen, off_map }, air, ground }
+  Sighting { fates: Fates { airborne, fallen, off_map }, air, ground }
 }
 
 // The mass of the lanes whose bits are set in `chosen`.

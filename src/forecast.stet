@@ -1,7 +1,7 @@
 // Runs an eruption to each of the chosen times, and keeps what the user is shown.
 import parallel
 import ./bands { Band, Concentration }
-import ./census { Ledger }
+import ./census { Fates, Ledger }
 import ./fallout { Contour }
 import ./grid { Grid }
 import ./outline { Ring }
@@ -30,22 +30,28 @@ pub data Snapshot { time: Minute, ledger: Ledger, clouds: List<Cloud> }
 pub data Forecast { snapshots: List<Snapshot>, fallen: List<Contour> }
 
 pub fn run(scenario: Scenario, request: Request) -> Forecast {
-  tested claim result.snapshots.size == request.times.size
-  tested claim every snapshot in result.snapshots { is_balanced(snapshot, scenario) }
+  claim result.snapshots.size == request.times.size
+  claim every snapshot in result.snapshots { is_balanced(snapshot, scenario) }
 
   plume = Plume.new(scenario, request.grid, request.particles, request.seed)
   air = bands.tally_for(request.grid, request.bands, request.limit)
-  var snapshots = List<Snapshot>(), fallen = List<Contour>()
-  plume.carry(request.times, air, fallout.tally_for(request.grid), (times, censuses) => {
-    snapshots.append(parallel.filled_by(times.size, i => {
-      clouds = request.bands.map(band => cloud_in(censuses[i].air, band, request.limit))
-      Snapshot { time: times[i], ledger: censuses[i].ledger, clouds }
+  var fates = List<Fates>(), clouds = List<List<Cloud>>(), fallen = List<Contour>()
+  plume.carry(request.times, air, fallout.tally_for(request.grid), censuses => {
+    fates.append(censuses.map(counted => counted.fates))
+    clouds.append(parallel.map(censuses, counted => {
+      request.bands.map(band => cloud_in(counted.air, band, request.limit))
     }))
 
-    if snapshots.size == request.times.size {
-      fallen = fallout.contours(censuses[times.size - 1].ground)
+    if fates.size == request.times.size {
+      fallen = fallout.contours(censuses[censuses.size - 1].ground)
     }
   })
+
+  var snapshots = List<Snapshot>()
+  for i, time in request.times {
+    ledger = plume.ledger(time, fates[i])
+    snapshots.push(Snapshot { time, ledger, clouds: replace(edit clouds[i], []) })
+  }
 
   Forecast { snapshots, fallen }
 }

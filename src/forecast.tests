@@ -60,7 +60,29 @@ fn any_band(edit rng: Rng) -> Band {
   Band { bottom: rng.below(top), top }
 }
 
-test "a run gives exactly what the slow model does" (seed: u64) {
+test "a run with several batches and several legs gives exactly what the slow model does" {
+  eruption = scenario.parse("""
+    height 3 km
+    duration 0.1 h
+    mass 300000 t
+    grain 10 um 95 %
+    grain 2000 um 5 %
+    wind below 1 km from 0 at 10 kt
+    wind below 3 km from 270 at 90 kt
+    """)
+  request = Request {
+    times: [2, 4, 5, 7, 9],
+    bands: [Band { bottom: 0, top: 29 }],
+    limit: 1000,
+    grid: Grid { reach: 2, square_km: 3 },
+    particles: 9000,
+    seed: 1,
+  }
+
+  expect run(eruption, request) == modeled(eruption, request)
+}
+
+test "so does a generated one" (seed: u64) {
   var rng = random.new(seed), times = List<Minute>()
   for _ in 0..rng.between(1, 8) { times.push(rng.below(150)) }
 

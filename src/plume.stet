@@ -6,14 +6,14 @@
 import parallel
 import random
 import ./batch { Batch, Stream, usual_size }
-import ./census { Census, Sighting }
+import ./census { Census, Fates, Ledger, Sighting }
 import ./course { Course }
 import ./grid { Grid, cells_per_square }
 import ./noise
 import ./release { Particles }
 import ./scenario { Scenario }
 import ./tally { Tally }
-import ./units { Minute }
+import ./units { Kilograms, Minute }
 
 const bytes_per_particle = 21
 
@@ -23,7 +23,15 @@ const max_jobs_at_once = 256
 // A batch's sightings wait in memory until its leg is over.
 const max_leg_times = 128
 
-pub type Plume { grid: Grid, streams: List<Stream>, batch_size: Int }
+pub type Plume {
+  grid: Grid,
+  streams: List<Stream>,
+  batch_size: Particles,
+  pub readonly mass: Kilograms,
+  pub readonly duration: Minute,
+}
+  claim @streams.sum(stream => stream.release.mass) == @mass
+  claim every stream in @streams { stream.release.duration == @duration }
 
 // A stream's particles in `first..end`, and their batch if an earlier leg has made it.
 type Job { stream: Int, first: Int, end: Int, batch: Batch? = none }
@@ -37,6 +45,8 @@ pub fn Plume.new(
   seed: u64,
   batch_size: Particles = usual_size,
 ) -> Plume {
+  claim result.mass == scenario.mass, result.duration == scenario.duration
+
   // Particles are numbered in one series that starts where the seed says, so no two share a key.
   var rng = random.new(seed)
   var first_number = u32.wrap(rng.next()), streams = List<Stream>()
@@ -54,12 +64,22 @@ pub fn Plume.new(
     first_number = first_number +% u32(planned.particles)
   }
 
-  Plume { grid, streams, batch_size }
+  Plume { grid, streams, batch_size, mass: scenario.mass, duration: scenario.duration }
 }
 
-// Passes `look` some of the times and the census at each, until it has had them all in order. The
+// What's been released goes by the clock alone, and doesn't look at a particle. So this panics if
+// the census has lost or invented any ash.
+pub fn Plume.ledger(self, now: Minute, fates: Fates) -> Ledger {
+  claim if now >= @duration { result.released == @mass }
+
+  Fates { airborne, fallen, off_map } = fates
+  released = @streams.sum(stream => stream.release.released_by(now))
+  Ledger { released, airborne, fallen, off_map }
+}
+
+// Passes `look` the censuses of each leg in turn, so that it gets one for each time. The
 // tallies begin as copies of `air` and `ground`, though only the last time's has the ground.
-pub fn Plume.carry(self, times: [Minute], air: Tally, ground: Tally, look: fn([Minute], [Census])) {
+pub fn Plume.carry(self, times: [Minute], air: Tally, ground: Tally, look: fn([Census])) {
   salts = noise.salts(times.last() else 0)
   var jobs = @jobs(), start: Minute = 0, done = 0
   for leg_times in times.chunks(@times_per_leg(times.size, air)) {
@@ -80,7 +100,7 @@ pub fn Plume.carry(self, times: [Minute], air: Tally, ground: Tally, look: fn([M
       },
     )
 
-    look(leg_times, counted)
+    look(counted)
     (jobs, start) = (kept, leg_times[leg_times.size - 1])
   }
 }

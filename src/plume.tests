@@ -1,4 +1,3 @@
-import ./census { Ledger }
 import ./grid { cells_per_tile }
 import ./scenario
 import ./units { Kilograms, max_kilograms }
@@ -31,12 +30,7 @@ fn censuses_at(
   plume = Plume.new(scenario.parse(text), small_map, particles, seed, batch_size)
   air = Tally.new(small_map, cells_per_square, max_kilograms)
   var all = List<Census>()
-  plume.carry(
-    times,
-    air,
-    Tally.new(small_map, 1, max_kilograms),
-    (_, censuses) => all.extend(censuses),
-  )
+  plume.carry(times, air, Tally.new(small_map, 1, max_kilograms), censuses => all.extend(censuses))
   all
 }
 
@@ -45,29 +39,30 @@ fn census_at(text: Str, time: Minute, particles: Particles, seed: u64 = 0) -> Ce
 }
 
 // How a tally is laid out depends on the order in which ash reached it, so this leaves that out.
-fn contents(census: Census) -> (Ledger, List<Kilograms>, List<Kilograms>) {
-  (census.ledger, masses(census.air), masses(census.ground))
+fn contents(census: Census) -> (Fates, List<Kilograms>, List<Kilograms>) {
+  (census.fates, masses(census.air), masses(census.ground))
 }
 
 fn masses(tally: Tally) -> List<Kilograms> {
   List.filled_by(tally.levels * cells_per_level, cell => tally.mass_in(cell))
 }
 
-expect census_at(mixed, 0, 100).ledger == Ledger { released: 0, airborne: 0, fallen: 0, off_map: 0 }
+expect census_at(mixed, 0, 100).fates == Fates { airborne: 0, fallen: 0, off_map: 0 }
 
 test "the ledger balances, and what has fallen or left never comes back" (
   particles: SomeParticles,
   waits: [Wait; 4],
   seed: u64,
 ) {
+  plume = Plume.new(scenario.parse(mixed), small_map, particles, seed)
   var now = 0, before = census_at(mixed, 0, particles, seed)
   for wait in waits {
     now += wait
     after = census_at(mixed, now, particles, seed)
-    Ledger { released, airborne, fallen, off_map } = after.ledger
+    Ledger { released, airborne, fallen, off_map } = plume.ledger(now, after.fates)
     expect released == airborne + fallen + off_map
     expect now < 120 or released == 1_000_003
-    expect off_map >= before.ledger.off_map
+    expect off_map >= before.fates.off_map
 
     var on_ground = 0
     for cell in 0..cells_per_level {
@@ -100,15 +95,15 @@ test "the times are one leg unless their censuses could outweigh the particles" 
 }
 
 test "in the end, coarse ash has fallen and fine ash has gone" {
-  ledger = census_at(mixed, 24 * 60, 3000).ledger
-  expect ledger.airborne == 0
-  expect F64(ledger.fallen).is_near(667_000.0, 2000.0)
+  fates = census_at(mixed, 24 * 60, 3000).fates
+  expect fates.airborne == 0
+  expect F64(fates.fallen).is_near(667_000.0, 2000.0)
 }
 
 test "the cells hold just the airborne ash, so fallen ash is in no band" {
-  Census { ledger, air, .. } = census_at(mixed, 110, 500)
-  expect ledger.fallen > 0 and ledger.off_map > 0
-  expect masses(air).sum() == ledger.airborne
+  Census { fates, air, .. } = census_at(mixed, 110, 500)
+  expect fates.fallen > 0 and fates.off_map > 0
+  expect masses(air).sum() == fates.airborne
 }
 
 test "each layer's ash goes its own way" {
