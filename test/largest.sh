@@ -1,5 +1,5 @@
 #!/bin/sh
-# Runs the built program, $PROGRAM, with every size at its limit. It needs a little over 2 GB.
+# Runs the built program, $PROGRAM, with every size at its limit.
 set -eu
 
 cat > scenario <<END

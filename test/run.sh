@@ -11,3 +11,7 @@ cmp ash.svg second.svg
 
 # The ledger has three rows, and each of them balances.
 tr -d , < first | awk '/^T\+/ && NF == 5 { rows++; if ($2 != $3 + $4 + $5) bad = 1 } END { exit bad || rows != 3 }'
+
+# With this many times, the cores hand batches on from leg to leg. That changes none of the rows.
+"$PROGRAM" "$example" $(for minute in $(seq 6 6 1080); do echo "--at ${minute}m"; done) > many
+[ "$(grep -E '^T\+(06|12|18):00' many | tr -s ' ')" = "$(grep '^T+' first | tr -s ' ')" ]
