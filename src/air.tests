@@ -1,3 +1,5 @@
+import ./plain
+
 test "the air matches the published standard atmosphere" {
   expect density(0.0).is_near(1.225, 0.0005)
   expect density(5000.0).is_near(0.7361, 0.0005)
@@ -23,4 +25,11 @@ test "a grain falls faster if it's larger, or higher up" {
   expect speed > 0.0
   expect fall_speed(2.0 * diameter, altitude) > speed
   expect fall_speed(diameter, altitude + 4000.0) > speed
+}
+
+test "the formula gives the speed that a search finds, for the least grain up to the greatest" {
+  micrometers = each(0.1, 1.0, 10.0, 63.0, 250.0, 1000.0, 8000.0, 64_000.0)
+  altitude = 2750.0 * F64(each(0..=16))
+  speed = fall_speed(micrometers * 1e-6, altitude)
+  expect (60.0 * speed / plain.fall(micrometers, altitude)).is_near(1.0, 1e-13)
 }

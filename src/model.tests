@@ -1,9 +1,9 @@
 // A slow model of a whole run, which the real one has to match bit for bit. It moves one particle
-// at a time, a minute at a time, and counts every cell of the map in full.
+// at a time, a minute at a time, and counts every cell of the map in full. It has its own falling
+// speed and its own way to share out the mass, so that a slip in the program's can't be in both.
 import random
-import ./air
 import ./grid { Grid }
-import ./release
+import ./plain
 import ./scenario { Layer, Scenario }
 import ./units { Minute }
 
@@ -25,21 +25,25 @@ pub fn counts(
   blank = Count { air: List.filled(grid.squares() * 29, 0), ground: List.filled(grid.squares(), 0) }
   var counted = List.filled(times.size, blank), rng = random.new(seed)
   var number = u32.wrap(rng.next())
-  for planned in release.plan(scenario, particles) {
-    lines = fall_lines(planned.micrometers)
-    for index in 0..planned.particles {
+  for place, grain in scenario.grains {
+    lines = fall_lines(grain.micrometers)
+    earlier = scenario.grains[..place].sum(other => other.share)
+    grain_mass = piece(scenario.mass, earlier, earlier + grain.share, 1_000_000)
+    count = max((particles * grain.share + 999_999) / 1_000_000, 1)
+    for index in 0..count {
       key = hash(number)
       number = number +% 1
       z = F32(scenario.height) * (F32((hash(~key) >> 8) + 1) / F32(1 << 24)).sqrt()
-      mass = planned.mass_of_first(index + 1) - planned.mass_of_first(index)
-      var particle = Particle { x: 0.0, y: 0.0, z, key }, now = planned.birth(index)
+      (mass, birth) =
+        (piece(grain_mass, index, index + 1, count), index * scenario.duration / count)
+      var particle = Particle { x: 0.0, y: 0.0, z, key }, now = birth
       for i, time in times {
         while now < time and particle.is_airborne(grid.edge()) {
           particle.step(scenario.winds, lines, u32(now))
           now += 1
         }
 
-        if planned.birth(index) < time { counted[i].add(grid, particle, mass) }
+        if birth < time { counted[i].add(grid, particle, mass) }
       }
     }
   }
@@ -47,11 +51,17 @@ pub fn counts(
   counted
 }
 
+// What lies between two cuts of a mass, which are `from / whole` and `to / whole` of the way along.
+fn piece(mass: Int, from: Int, to: Int, whole: Int) -> Int {
+  Int(i128(mass) * to / whole - i128(mass) * from / whole)
+}
+
+// These falls and the program's agree to about 15 digits, and an F32 keeps only 7 of them.
 pub fn fall_lines(micrometers: F64) -> List<Line> {
   List.filled_by(16, i => {
     (low, high) = (2750.0 * F64(i), 2750.0 * F64(i + 1))
-    low_fall = 60.0 * air.fall_speed(micrometers * 1e-6, low)
-    slope = (60.0 * air.fall_speed(micrometers * 1e-6, high) - low_fall) / (high - low)
+    low_fall = plain.fall(micrometers, low)
+    slope = (plain.fall(micrometers, high) - low_fall) / (high - low)
     Line { base: F32(low_fall - slope * low), slope: F32(slope) }
   })
 }
