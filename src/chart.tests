@@ -49,9 +49,9 @@ test "every cell above the limit is wholly inside an outline in the picture" (se
   for i, count in counts {
     for band in request.bands {
       outlines = drawn_outlines(picture, band)[i]
-      for cell, mass in count.air {
-        if band.bottom <= cell % 29 < band.top and F64(mass) * 1e6 / cubic_meters > 0.2 {
-          expect surrounds_square(outlines, cell / 29 % 13, cell / 29 / 13)
+      for (column, row, level), mass in count.air {
+        if band.bottom <= level < band.top and F64(mass) * 1e6 / cubic_meters > 0.2 {
+          expect surrounds_square(outlines, column, row)
           cells_above += 1
         }
       }

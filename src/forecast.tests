@@ -1,19 +1,28 @@
 import random { Rng }
 import ./fallout { Load }
-import ./geometry { region_from }
 import ./model { Count }
+import ./outline { Region }
 import ./scenario
 
 fn modeled_cloud(count: Count, request: Request, band: Band) -> Cloud {
   km2 = request.grid.square_km.pow(2)
-  squares = List.filled_by(request.grid.squares(), square => {
-    count.air[square * 29 + band.bottom..square * 29 + band.top].any(
-      mass => i128(mass) * 1000 > request.limit.units * km2 * 1524
-    )
-  })
+  var squares = Set<(Int, Int)>()
+  for (column, row, level), mass in count.air {
+    is_above = i128(mass) * 1000 > request.limit.units * km2 * 1524
+    if is_above and band.bottom <= level < band.top { squares.add((column, row)) }
+  }
 
-  area_km2 = squares.count(is_in => is_in) * km2
-  Cloud { band, area_km2, outlines: region_from(request.grid.side(), squares).enclose() }
+  Cloud {
+    band,
+    area_km2: squares.size * km2,
+    outlines: region_at(request.grid, squares.keys()).enclose(),
+  }
+}
+
+fn region_at(grid: Grid, squares: [(Int, Int)]) -> Region {
+  var region = Region.new(grid.side())
+  for (column, row) in squares { region.add(column, row) }
+  region
 }
 
 fn modeled(eruption: Scenario, request: Request) -> Forecast {
@@ -23,15 +32,25 @@ fn modeled(eruption: Scenario, request: Request) -> Forecast {
     Count { released, air, ground, off_map } = counts[i]
     Snapshot {
       time: times[i],
-      ledger: Ledger { released, airborne: air.sum(), fallen: ground.sum(), off_map },
+      ledger: Ledger {
+        released,
+        airborne: air.values().sum(),
+        fallen: ground.values().sum(),
+        off_map,
+      },
       clouds: request.bands.map(band => modeled_cloud(counts[i], request, band)),
     }
   })
 
   fallen = Load.all.map(load => {
     least = load.milligrams_per_m2 * grid.square_km.pow(2)
-    squares = counts[counts.size - 1].ground.map(mass => mass >= least)
-    Contour { load, rings: region_from(grid.side(), squares).trace() }
+    squares = counts[counts.size - 1].ground.filter_map((square, mass) => if mass >= least {
+      square
+    } else {
+      none
+    })
+
+    Contour { load, rings: region_at(grid, squares).trace() }
   })
 
   Forecast { snapshots, fallen }
@@ -98,4 +117,42 @@ test "so does a generated one" (seed: u64) {
   }
 
   expect run(eruption, request) == modeled(eruption, request)
+}
+
+// Its winds take ash to all four quarters of the map, and off each edge.
+const far_flung = """
+  height 20 km
+  duration 7 h
+  mass 9000000 t
+  grain 5 um 60 %
+  grain 100 um 30 %
+  grain 2000 um 10 %
+  wind below 8 km from 40 at 330 kt
+  wind below 12 km from 130 at 370 kt
+  wind below 16 km from 230 at 400 kt
+  wind below 20 km from 320 at 350 kt
+  """
+
+test "so does a run on the usual map, on the widest, and where a row just fills its words" {
+  grid = each(
+    Grid.covering(1500, 10),
+    Grid.covering(3000, 6),
+    Grid { reach: 63, square_km: 10 },
+    Grid { reach: 64, square_km: 10 },
+  )
+  request = Request {
+    times: [100, 200, 400],
+    bands: [Band { bottom: 0, top: 7 }, Band { bottom: 5, top: 29 }],
+    limit: each(Concentration(0.2), 20),
+    grid,
+    particles: 3000,
+    seed: 2,
+  }
+
+  eruption = scenario.parse(far_flung)
+  expected = modeled(eruption, request)
+  expect run(eruption, request) == expected
+
+  Snapshot { ledger, clouds, .. } = expected.snapshots[2]
+  expect ledger.fallen > 0 and ledger.off_map > 0 and clouds.all(cloud => cloud.area_km2 > 0)
 }

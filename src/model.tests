@@ -9,8 +9,13 @@ import ./units { Minute }
 
 pub data Particle { x: F32, y: F32, z: F32, key: u32 }
 
-// A square's number is `row * side + column`, and a cell's is `square * 29 + level`.
-pub data Count { air: List<Int>, ground: List<Int>, released: Int = 0, off_map: Int = 0 }
+// The kilograms at each `(column, row, level)` of the air, and each `(column, row)` of the ground.
+pub data Count {
+  air: Map<(Int, Int, Int), Int> = Map(),
+  ground: Map<(Int, Int), Int> = Map(),
+  released: Int = 0,
+  off_map: Int = 0,
+}
 
 // The fall in a minute is `base + slope * z`.
 pub data Line { base: F32, slope: F32 }
@@ -22,8 +27,7 @@ pub fn counts(
   seed: u64,
   times: [Minute],
 ) -> List<Count> {
-  blank = Count { air: List.filled(grid.squares() * 29, 0), ground: List.filled(grid.squares(), 0) }
-  var counted = List.filled(times.size, blank), rng = random.new(seed)
+  var counted = List.filled(times.size, Count {}), rng = random.new(seed)
   var number = u32.wrap(rng.next())
   for place, grain in scenario.grains {
     lines = fall_lines(grain.micrometers)
@@ -92,11 +96,11 @@ fn Count.add(edit self, grid: Grid, particle: Particle, mass: Int) {
     return
   }
 
-  square = strip_at(grid, -particle.y) * grid.side() + strip_at(grid, particle.x)
+  (column, row) = (strip_at(grid, particle.x), strip_at(grid, -particle.y))
   if particle.z > 0.0 {
-    @air[square * 29 + level_at(particle.z)] += mass
+    @air.get_or_insert((column, row, level_at(particle.z)), 0) += mass
   } else {
-    @ground[square] += mass
+    @ground.get_or_insert((column, row), 0) += mass
   }
 }
 

@@ -1,4 +1,5 @@
 import ./grid { cells_per_tile }
+import ./model
 import ./scenario
 import ./units { Kilograms, max_kilograms }
 
@@ -131,4 +132,47 @@ test "three quarters of the ash starts in the upper half of the column" {
   )
   upper = [2, 3, 4].sum(level => counted.air.mass_in(small_map.cell(10, 10, u32(level))))
   expect F64(upper).is_near(750_000.0, 15_000.0)
+}
+
+test "a full batch that glides for hours leaves every cell of the usual map as the model does" {
+  eruption = scenario.parse("""
+    height 16 km
+    duration 0.25 h
+    mass 1000.003 t
+    grain {each(20, 50)} um 100 %
+    wind below 3 km from 350 at 15 kt
+    wind below 7 km from 320 at 40 kt
+    wind below 12 km from 290 at 70 kt
+    wind below 16 km from 100 at 110 kt
+    """)
+  (grid, particles, times) = (Grid.covering(1500, 10), usual_size + 1, [Minute(180), 480])
+  var all = List<Census>()
+  Plume.new(eruption, grid, particles, 3).carry(
+    times,
+    Tally.new(grid, cells_per_square, max_kilograms),
+    Tally.new(grid, 1, max_kilograms),
+    censuses => all.extend(censuses),
+  )
+
+  counts = model.counts(eruption, grid, particles, 3, times)
+  for i, count in counts {
+    expect all[i].fates == Fates {
+      airborne: count.air.values().sum(),
+      fallen: count.ground.values().sum(),
+      off_map: count.off_map,
+    }
+
+    cells =
+      List.filled_by(cells_per_square, level => all[i].air.region(level, level + 1, 1).count())
+    expect cells.sum() == count.air.size
+    for (column, row, level), mass in count.air {
+      expect all[i].air.mass_in(grid.cell(u32(column), u32(row), u32(level))) == mass
+    }
+  }
+
+  for (column, row), mass in counts[1].ground {
+    expect all[1].ground.mass_in(grid.cell(u32(column), u32(row), 0)) == mass
+  }
+
+  expect counts[1].off_map > 0 and not counts[1].ground.is_empty()
 }
