@@ -1,23 +1,55 @@
 import random
 import ./bands { Band }
 import ./forecast
-import ./geometry { surrounds_square }
+import ./geometry { surrounds, surrounds_square }
 import ./model
 import ./outline { Point }
 import ./scenario
+import ./units { Minute }
 
 fn whole(text: Str) -> Int { text.to_int() else panic("a ring has whole numbers") }
 
-// Reads a band's outlines back from the picture, once for each time.
-fn drawn_outlines(picture: Str, band: Band) -> List<List<Ring>> {
-  picture.lines().filter(line => line.contains("<title>{band}</title>")).map(line => {
-    steps = line.split('"').get(1) else panic("a path begins with its steps")
-    steps.split('M').filter(ring => not ring.is_empty()).map(ring => {
-      ring.trim_suffix("Z").words().map(pair => {
-        (east, south) = pair.cut(',')
-        Point { east: whole(east), south: whole(south else "") }
-      })
+// Reads the rings back from a line of the picture that's a path.
+fn rings_in(line: Str) -> List<Ring> {
+  steps = line.replace("'", `"`).split('"').get(1) else panic("a path begins with its steps")
+  steps.split('M').filter(ring => not ring.is_empty()).map(ring => {
+    ring.trim_suffix("Z").words().map(pair => {
+      (east, south) = pair.cut(',')
+      Point { east: whole(east), south: whole(south else "") }
     })
+  })
+}
+
+// Reads a band's outlines back from the panel that has this time in its title.
+fn drawn_outlines(picture: Str, time: Minute, band: Band) -> List<Ring> {
+  lines = panel_titled(picture, "{time_label(time)}: ash above").lines()
+  rings_in(
+    lines.first_where(line => line.contains("<title>{band}</title>")) else panic("it's drawn")
+  )
+}
+
+fn panel_titled(picture: Str, title: Str) -> Str {
+  (_, rest) = picture.cut_text(">{title}")
+  (rest else panic("there's such a panel")).cut_text("</g>").0
+}
+
+// The value of an attribute, which has to be on this line.
+fn attribute(line: Str, name: Str) -> Text {
+  (_, rest) = line.replace("'", `"`).cut_text(" {name}=\"")
+  (rest else panic("it has that attribute")).cut('"').0
+}
+
+// Reads the map of fallen ash as a person would: each shape in the order that it's painted, with
+// the milligrams on a square meter that the legend gives for its color.
+fn drawn_loads(panel: Str) -> List<(Int, List<Ring>)> {
+  lines = panel.lines()
+  shapes = panel.cut_text("evenodd").1?.cut_text("</svg>").0 else panic("it has a map")
+  shapes.lines().filter(line => line.starts_with("<path")).map(shape => {
+    key = lines.find_where(
+      line => line.contains(`height="12"`) and attribute(line, "fill") == attribute(shape, "fill")
+    ) else panic("the legend has its color")
+    label = lines[key + 1].cut('>').1?.strip_suffix(" g/m²</text>") else panic("it's in grams")
+    ((1000.0 * (label.to_float() else 0.0)).round().to_int() else 0, rings_in(shape))
   })
 }
 
@@ -35,20 +67,21 @@ test "every cell above the limit is wholly inside an outline in the picture" (se
     times: [20, 90],
     bands: [Band { bottom: 0, top: 3 }, Band { bottom: rng.below(6), top: 9 }],
     limit: 0.2,
-    grid: Grid { reach: 6, square_km: rng.between(3, 15) },
+    grid: Grid { reach: [6, 150][rng.below(2)], square_km: rng.between(3, 15) },
     particles: 300,
     seed,
   }
 
   picture = draw(eruption, request, forecast.run(eruption, request))
-  expect picture.contains(`viewBox="0 0 26 26"`)
+  span = 4 * request.grid.reach + 2
+  expect picture.count(`viewBox="0 0 ` + "{span} {span}" + `" fill-rule="evenodd"`) == 3
 
   counts = model.counts(eruption, request.grid, request.particles, seed, request.times)
   var cells_above = 0
   cubic_meters = (1000.0 * F64(request.grid.square_km)).powi(2) * 1524.0
   for i, count in counts {
     for band in request.bands {
-      outlines = drawn_outlines(picture, band)[i]
+      outlines = drawn_outlines(picture, request.times[i], band)
       for (column, row, level), mass in count.air {
         if band.bottom <= level < band.top and F64(mass) * 1e6 / cubic_meters > 0.2 {
           expect surrounds_square(outlines, column, row)
@@ -59,6 +92,42 @@ test "every cell above the limit is wholly inside an outline in the picture" (se
   }
 
   expect cells_above > 0
+}
+
+test "each square is shaded as the legend says, for the ash that has fallen by the last time" (
+  seed: u64,
+) {
+  var rng = random.new(seed)
+  eruption = scenario.parse("""
+    height 12 km
+    duration 1 h
+    mass 1000000 t
+    grain 4000 um 98.9 %
+    grain 500 um 1 %
+    grain 200 um 0.1 %
+    wind below 5 km from {rng.below(360)} at {rng.below(40)} kt
+    wind below 12 km from {rng.below(360)} at {rng.below(40)} kt
+    """)
+  grid = Grid { reach: [12, 35][rng.below(2)], square_km: rng.between(3, 10) }
+  request = Request { times: [15, 150], bands: [], limit: 0.2, grid, particles: 3000, seed }
+  picture = draw(eruption, request, forecast.run(eruption, request))
+  shapes = drawn_loads(panel_titled(picture, "Fallen ash at T+02:30, at least"))
+  loads = [100, 1000, 10_000, 100_000, 1_000_000]
+  expect shapes.map(shape => shape.0) == loads
+
+  ground = model.counts(eruption, grid, request.particles, seed, [150])[0].ground
+  var seen = Set<Int?>()
+  for column in 0..grid.side() {
+    for row in 0..grid.side() {
+      milligrams_per_m2 =
+        F64(ground.get((column, row)) else 0) * 1e6 / (1000.0 * F64(grid.square_km)).powi(2)
+      on_top = shapes.last_where(shape => surrounds(shape.1, F64(2 * column + 1), F64(2 * row + 1)))
+      expect on_top?.0 == loads.last_where(load => F64(load) <= milligrams_per_m2)
+      seen.add(on_top?.0)
+    }
+  }
+
+  expect seen.size >= 3
 }
 
 expect scale_bar(Grid.covering(1500, 10)).text().contains("h93v-5")
