@@ -1,4 +1,6 @@
 // Draws outlines around a set of the map's squares.
+part proofs/region
+
 import masks
 
 // A place on the map, counted in half squares from its northwest corner.
@@ -11,8 +13,36 @@ pub type Ring = List<Point>
 // Some squares of a map, which has `side` rows of `side` each. A row has a bit for each square,
 // from the lowest bit of its first word, and at least one more that's never set.
 pub type Region { pub readonly side: Size, words: List<u64> }
+  claim @words.size == @side * (@side / 64 + 1)
+  claim every column: Int {
+    every row in 0..@side {
+      if column >= @side { not bit_in(@words, @side, column, row) }
+    }
+  }
+
+spec fn word_in(words: [u64], side: Int, index: Int, row: Int) -> u64 {
+  if 0 <= index <= side / 64 and 0 <= row < side {
+    words.get(row * (side / 64 + 1) + index) else 0
+  } else {
+    0
+  }
+}
+
+spec fn bit_in(words: [u64], side: Int, column: Int, row: Int) -> Bool {
+  column >= 0 and has_bit(word_in(words, side, column / 64, row), column % 64)
+}
+
+// What claims say in place of `has`.
+pub spec fn Region.includes(self, column: Int, row: Int) -> Bool {
+  bit_in(@words, @side, column, row)
+}
 
 pub fn Region.new(side: Size) -> Region {
+  claim result.side == side
+  claim every column: Int {
+    every row: Int { not result.includes(column, row) }
+  }
+
   Region { side, words: List.filled(side * (side / 64 + 1), 0) }
 }
 
@@ -20,11 +50,15 @@ fn Region.words_per_row(self) -> Int { @side / 64 + 1 }
 
 // Nothing beyond the map is in the region.
 fn Region.word(self, index: Int, row: Int) -> u64 {
+  claim result == word_in(@words, @side, index, row)
+
   is_on_map = 0 <= index < @words_per_row() and 0 <= row < @side
   if is_on_map { @words[row * @words_per_row() + index] } else { 0 }
 }
 
 pub fn Region.has(self, column: Int, row: Int) -> Bool {
+  claim result == @includes(column, row)
+
   column >= 0 and is_set(@word(column / 64, row), column % 64)
 }
 
@@ -33,8 +67,16 @@ fn is_set(word: u64, bit: Int) -> Bool { (word >> bit) & 1 == 1 }
 // Adds a square for each set bit, counting east from `column`. They have to be in one word.
 pub fn Region.add(edit self, column: Size, row: Size, bits: u64 = 1) {
   require row < @side, 64 - bits.leading_zeros() <= min(@side - column, 64 - column % 64)
+  claim @side == old @side
+  claim every x: Int {
+    every y: Int {
+      @includes(x, y) == ((old self).includes(x, y) or y == row and has_bit(bits, x - column))
+    }
+  }
 
+  spec before = @words
   @words[row * @words_per_row() + column / 64] |= bits << (column % 64)
+  proof after_adding(before, @words, @side, column, row, bits)
 }
 
 pub fn Region.count(self) -> Int { @words.sum(word => word.count_ones()) }
@@ -45,18 +87,45 @@ pub fn Region.trace(self) -> List<Ring> { @trace_from(0) }
 
 // Returns rings that have every square of the region wholly inside, with about a square to spare.
 // They may go past the edge of the map.
-pub fn Region.enclose(self) -> List<Ring> {
-  var grown = Region.new(@side + 2)
-  across = grown.words_per_row()
-  for row in 0..@side {
-    for index in 0..across {
-      (here, west) = (@word(index, row), @word(index - 1, row))
-      widened = here | (here <<% 1) | (here <<% 2) | (west >> 63) | (west >> 62)
-      for near_row in row..row + 3 { grown.words[near_row * across + index] |= widened }
-    }
+pub fn Region.enclose(self) -> List<Ring> { @grown().trace_from(-1) }
+
+// Returns the squares that are in the region or touch it, on a map with one more on every side.
+fn Region.grown(self) -> Region {
+  claim result.side == @side + 2
+  claim every x: Int {
+    every y: Int { result.includes(x, y) == @is_near(x - 1, y - 1) }
   }
 
-  grown.trace_from(-1)
+  (side, across) = (@side + 2, (@side + 2) / 64 + 1)
+  words = List.filled_by(side * across, at => @grown_word(at % across, at / across))
+  prove every x: Int {
+    every y: Int { bit_in(words, side, x, y) == @is_near(x - 1, y - 1) }
+  } by {
+    grown_bit(self, words, x, y)
+  }
+
+  Region { side, words }
+}
+
+inline fn Region.grown_word(self, index: Size, row: Size) -> u64 {
+  claim result == grown_word_of(self, index, row)
+
+  here = @word(index, row) | @word(index, row - 1) | @word(index, row - 2)
+  west = @word(index - 1, row) | @word(index - 1, row - 1) | @word(index - 1, row - 2)
+  here | (here <<% 1) | (here <<% 2) | (west >> 63) | (west >> 62)
+}
+
+// Whether the region has this square or one of the eight around it.
+pub spec fn Region.is_near(self, column: Int, row: Int) -> Bool {
+  is_near_in_column(self, column - 1, row)
+    or is_near_in_column(self, column, row)
+    or is_near_in_column(self, column + 1, row)
+}
+
+spec fn is_near_in_column(region: Region, column: Int, row: Int) -> Bool {
+  region.includes(column, row - 1)
+    or region.includes(column, row)
+    or region.includes(column, row + 1)
 }
 
 // This is marching squares, for a region whose first column and row are at `origin` on the map.
