@@ -4,7 +4,7 @@ import ./basemap
 import ./fallout { Contour, Load }
 import ./forecast { Forecast, Request, Snapshot }
 import ./grid { Grid }
-import ./outline { Ring }
+import ./shapes { Ring }
 import ./scenario { Location, Scenario }
 import ./units { time_label }
 

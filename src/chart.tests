@@ -3,7 +3,7 @@ import ./bands { Band }
 import ./forecast
 import ./geometry { surrounds, surrounds_square }
 import ./model
-import ./outline { Point }
+import ./shapes { Point }
 import ./scenario
 import ./units { Minute }
 

@@ -1,6 +1,6 @@
 // Sorts the ground into contours by how much ash has fallen on it.
 import ./grid { Grid }
-import ./outline { Ring }
+import ./shapes { Ring }
 import ./tally { Tally }
 import ./units { Kilograms }
 

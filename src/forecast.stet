@@ -4,7 +4,7 @@ import ./bands { Band, Concentration }
 import ./census { Fates, Ledger }
 import ./fallout { Contour }
 import ./grid { Grid }
-import ./outline { Ring }
+import ./shapes { Ring }
 import ./plume { Plume }
 import ./release { Particles }
 import ./scenario { Scenario }

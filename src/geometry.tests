@@ -1,5 +1,6 @@
 // Says whether rings surround a point or a square, as a program that draws them would.
-import ./outline { Point, Region, Ring }
+import ./outline { Region }
+import ./shapes { Point, Ring }
 
 // The squares go row by row from the northwest corner.
 pub fn region_from(side: Size, squares: [Bool]) -> Region {

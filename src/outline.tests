@@ -1,5 +1,5 @@
 import random
-import ./geometry { region_from, surrounds, surrounds_square }
+import ./geometry { region_from, surrounds_square }
 
 fn region_of(side: Size, bits: Int) -> Region {
   region_from(side, List.filled_by(side * side, i => (bits >> i) & 1 == 1))
@@ -16,8 +16,8 @@ fn expect_right_outlines(region: Region) {
       if region.has(column, row) { expect surrounds_square(enclosed, column, row) }
 
       (east, south) = (F64(2 * column + 1), F64(2 * row + 1))
-      expect surrounds(enclosed, east, south) == region.is_within_one_of(column, row)
-      expect surrounds(traced, east, south) == region.has(column, row)
+      expect geometry.surrounds(enclosed, east, south) == region.is_within_one_of(column, row)
+      expect geometry.surrounds(traced, east, south) == region.has(column, row)
     }
   }
 }
@@ -64,7 +64,7 @@ test "one square gets an octagon, which tracing alone wouldn't give it" {
 test "clear air in the middle of a cloud is a hole" {
   squares = List.filled_by(25, i => i / 5 is 0 | 4 or i % 5 is 0 | 4)
   rings = region_from(5, squares).enclose()
-  expect rings.size == 2 and not surrounds(rings, 5.0, 5.0)
+  expect rings.size == 2 and not geometry.surrounds(rings, 5.0, 5.0)
 }
 
 expect region_of(3, 0).enclose() == []
