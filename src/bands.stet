@@ -50,9 +50,22 @@ pub fn most_allowed(grid: Grid, limit: Concentration) -> Int {
 
 // Returns an empty tally that counts just enough to find where these bands are above the limit.
 pub fn tally_for(grid: Grid, bands: [Band], limit: Concentration) -> Tally {
+  claim result.grid == grid, every cell in 0..result.cells() { result.counted(cell) == 0 }
+  claim is_above(result.cap, grid, limit), every band in bands { band.top <= result.levels }
+
   Tally.new(grid, bands.map(band => band.top).max() else 0, most_allowed(grid, limit) + 1)
 }
 
 pub fn affected(air: Tally, band: Band, limit: Concentration) -> Region {
+  claim result.side == air.grid.side()
+  claim every column: Int {
+    every row: Int {
+      result.includes(column, row)
+        == (air.grid.has_square(column, row) and any level in band.bottom..band.top {
+          is_above(air.counted(air.grid.number_of(column, row, level)), air.grid, limit)
+        })
+    }
+  }
+
   air.region(band.bottom, band.top, most_allowed(air.grid, limit) + 1)
 }

@@ -42,7 +42,42 @@ pub fn Grid.tiles_per_level(self) -> Int { @tiles_per_side() * @tiles_per_side()
 pub fn Grid.edge(self) -> F32 { F32(@side() * @square_km * 500) }
 
 // Cells are numbered by level, then by tile, and then row by row within the tile.
+pub spec fn Grid.number_of(self, column: Int, row: Int, level: Int) -> Int {
+  across = @tiles_per_side()
+  tile = (level * across + row / tile_side) * across + column / tile_side
+  tile * cells_per_tile + row % tile_side * tile_side + column % tile_side
+}
+
+pub spec fn Grid.has_square(self, column: Int, row: Int) -> Bool {
+  0 <= column < @side() and 0 <= row < @side()
+}
+
+// A cell's number says just where it is, so no two cells share one.
+pub proof fn number_says_where(grid: Grid, column: Int, row: Int, level: Int) {
+  spec number = grid.number_of(column, row, level)
+  spec tile = number / cells_per_tile
+  spec across = grid.tiles_per_side()
+
+  require grid.has_square(column, row), level >= 0
+
+  claim level * grid.tiles_per_level() <= tile < (level + 1) * grid.tiles_per_level(), number >= 0
+  claim column == tile % across * tile_side + number % tile_side
+  claim row == tile / across % across * tile_side + number % cells_per_tile / tile_side
+
+  prove tile == (level * across + row / tile_side) * across + column / tile_side
+  digits(level * across + row / tile_side, across, column / tile_side)
+  digits(level, across, row / tile_side)
+  prove row / tile_side * across + column / tile_side < across * across
+}
+
+proof fn digits(high: Int, base: Int, low: Int) {
+  require high >= 0, 0 <= low < base
+  claim (high * base + low) / base == high, (high * base + low) % base == low
+}
+
 pub inline fn Grid.cell(self, column: u32, row: u32, level: u32) -> u32 {
+  claim result == @number_of(column, row, level)
+
   across = u32(@tiles_per_side())
   tile = (level * across + (row >> tile_bits)) * across + (column >> tile_bits)
   (tile * tile_side + (row & (tile_side - 1))) * tile_side + (column & (tile_side - 1))

@@ -2,8 +2,8 @@
 part proofs/tally
 
 import masks
-import ./grid { Grid, cells_per_square, cells_per_tile, tile_side }
-import ./outline { Region }
+import ./grid { Grid, cells_per_square, cells_per_tile, number_says_where, tile_side }
+import ./outline { Region, on_map }
 import ./units { Kilograms }
 
 // Where some particles are. Each has a mark, which is twice its cell's number, plus 1 if it weighs
@@ -274,13 +274,31 @@ pub fn Tally.mass_in(self, cell: Size) -> Kilograms {
   }
 }
 
-// Returns the squares that have a cell with at least `least` in the levels `bottom..top`.
+// Whether a square is on the map, and has a cell with at least `least` in the levels `bottom..top`.
+pub spec fn Tally.has_enough(
+  self,
+  column: Int,
+  row: Int,
+  bottom: Int,
+  top: Int,
+  least: Int,
+) -> Bool {
+  @grid.has_square(column, row)
+    and any level in bottom..top { @counted(@grid.number_of(column, row, level)) >= least }
+}
+
 pub simd fn Tally.region(self, bottom: Levels, top: Levels, least: Kilograms) -> Region {
   require top <= @levels, 0 < least <= @cap
+  claim result.side == @grid.side()
+  claim every column: Int {
+    every row: Int {
+      result.includes(column, row) == @has_enough(column, row, bottom, top, least)
+    }
+  }
 
   match @masses {
-    :narrow(masses) => @region_of(masses, bottom, top, mass => mass >= least)
-    :wide(masses) => @region_of(masses, bottom, top, mass => mass >= least)
+    :narrow(masses) => @region_of(masses, bottom, top, least, mass => mass >= least)
+    :wide(masses) => @region_of(masses, bottom, top, least, mass => mass >= least)
   }
 }
 
@@ -289,20 +307,53 @@ inline fn Tally.region_of<T: Plain>(
   masses: [T],
   bottom: Levels,
   top: Levels,
+  least: Kilograms,
   is_enough: fn(T) -> Bool,
 ) -> Region {
-  (side, across) = (@grid.side(), @grid.tiles_per_side())
-  var region = Region.new(side)
-  for tile in bottom * @grid.tiles_per_level()..top * @grid.tiles_per_level() {
-    start = Int(@starts[tile])
-    if start == 0 { continue }
+  spec search = Search { tally: self, bottom, top, least }
+  proved require top <= @levels, least > 0
+  proved require every place, mass in masses {
+    is_enough(mass) == (mass_at(@masses, place) >= least)
+  }
 
-    (west, north) = (tile % across * tile_side, tile / across % across * tile_side)
-    for row in 0..min(tile_side, side - north) {
-      cells = masses[start + row * tile_side..][..tile_side]
-      region.add(west, north + row, masks.bitmask_x16(k => is_enough(cells[k])))
+  claim result.side == @grid.side()
+  claim every column: Int {
+    every row: Int {
+      result.includes(column, row) == @has_enough(column, row, bottom, top, least)
     }
   }
 
+  (side, across) = (@grid.side(), @grid.tiles_per_side())
+  var region = Region.new(side)
+  proof none_found(search, region)
+  for tile in bottom * @grid.tiles_per_level()..top * @grid.tiles_per_level() {
+    invariant region.side == side and search.has_found(region, tile * cells_per_tile)
+
+    start = Int(@starts[tile])
+    if start == 0 {
+      proof passes_tile(search, region, tile, 0)
+      continue
+    }
+
+    (west, north) = (tile % across * tile_side, tile / across % across * tile_side)
+    for row in 0..min(tile_side, side - north) {
+      invariant region.side == side
+        and search.has_found(region, tile * cells_per_tile + row * tile_side)
+
+      cells = masses[start + row * tile_side..][..tile_side]
+      bits = masks.bitmask_x16(k => is_enough(cells[k]))
+      prove every k in 0..tile_side {
+        has_bit(bits, k) == (@counted(tile * cells_per_tile + row * tile_side + k) >= least)
+      }
+
+      spec before = region
+      region.add(west, north + row, bits)
+      proof finds_row(search, before, region, tile, row, bits)
+    }
+
+    proof passes_tile(search, region, tile, min(tile_side, side - north))
+  }
+
+  proof all_found(search, region)
   region
 }

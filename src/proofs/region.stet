@@ -59,7 +59,7 @@ proof fn after_adding(before: [u64], after: [u64], side: Int, column: Int, row: 
   }
 }
 
-proof fn on_map(region: Region, column: Int, row: Int) {
+pub proof fn on_map(region: Region, column: Int, row: Int) {
   claim if region.includes(column, row) { 0 <= column < region.side and 0 <= row < region.side }
 }
 
