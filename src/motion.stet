@@ -25,10 +25,22 @@ pub data Packet {
 // The minutes in `start..end`, and the salts for all the minutes up to the one after those.
 type Span { salts: [u32], start: Minute, end: Minute } where start <= end < salts.size
 
-pub inline fn is_on_map(x: F32, y: F32, edge: F32) -> Bool { greater(x.abs(), y.abs()) < edge }
+pub inline fn is_on_map(x: F32, y: F32, edge: F32) -> Bool {
+  claim x.is_nan() or y.is_nan() or result == (x.abs() < edge and y.abs() < edge)
+
+  greater(x.abs(), y.abs()) < edge
+}
 
 inline fn is_airborne(x: F32, y: F32, z: F32, edge: F32) -> Bool {
   (z > 0.0) & is_on_map(x, y, edge)
+}
+
+// Its lanes have the same particles as before, and those that had landed or left haven't moved.
+pub spec fn Packet.follows_from(self, before: Packet, edge: F32) -> Bool {
+  @keys == before.keys and @births == before.births and every k in 0..lanes {
+    is_airborne(before.x[k], before.y[k], before.z[k], edge)
+      or identical((@x[k], @y[k], @z[k]), (before.x[k], before.y[k], before.z[k]))
+  }
 }
 
 inline fn Packet.airborne_lanes(self, edge: F32) -> LaneSet {
@@ -38,12 +50,15 @@ inline fn Packet.airborne_lanes(self, edge: F32) -> LaneSet {
 // Takes the steps for the minutes in `start..end`.
 pub simd fn Packet.fly(edit self, course: Course, salts: [u32], start: Minute, end: Minute) {
   require end < salts.size
+  claim @follows_from(old self, course.edge)
 
   var earliest = u32(max_minutes)
   for k in 0..lanes { earliest = min(earliest, @births[k]) }
 
   var now: Minute = max(start, Int(earliest))
   while now < end and @airborne_lanes(course.edge) != 0 {
+    invariant @follows_from(old self, course.edge)
+
     var reached = @glide(course, Span { salts, start: now, end })
     if reached <= now {
       reached = min(now + burst, end)
@@ -55,9 +70,13 @@ pub simd fn Packet.fly(edit self, course: Course, salts: [u32], start: Minute, e
 }
 
 simd fn Packet.creep(edit self, course: Course, span: Span) {
+  claim @follows_from(old self, course.edge)
+
   Course { layers, segments, edge, .. } = course
   var x = @x, y = @y, z = @z
   for minute in span.start..span.end {
+    invariant Packet { ..self, x, y, z }.follows_from(self, edge)
+
     salt = span.salts[minute]
     hashes = words_of(k => hash_of(@keys[k], salt))
     segment = words_of(k => u32(segment_at(z[k])))
@@ -83,6 +102,8 @@ simd fn Packet.creep(edit self, course: Course, span: Span) {
 // Goes as far as is safe by the cheapest kind of glide, and returns the minute that it reached.
 // That may be the start, as in thin layers or a fast fall.
 inline fn Packet.glide(edit self, course: Course, span: Span) -> Minute {
+  claim @follows_from(old self, course.edge)
+
   Span { start, end, .. } = span
   (edge, moving) = (course.edge, @airborne_lanes(course.edge))
   var corridor = Corridor.around(course, @z)
@@ -128,6 +149,8 @@ inline fn Packet.glide_along(
   has_two_segments: Bool,
   has_stops: Bool,
 ) -> Minute {
+  claim @follows_from(old self, edge)
+
   Span { salts, start, end } = span
   var x = @x, y = @y, z = @z, hashes = words_of(k => hash_of(@keys[k], salts[start]))
   var moving = @airborne_lanes(edge), now = start

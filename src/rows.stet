@@ -34,6 +34,8 @@ pub inline fn words_of(f: fn(Lane) -> u32) -> Words {
 }
 
 pub inline fn lanes_where(is_in: fn(Lane) -> Bool) -> LaneSet {
+  claim every k in 0..64 { has_bit(result, k) == (k < lanes and is_in(k)) }
+
   u64(masks.bitmask_x32(k => is_in(k))) | (u64(masks.bitmask_x16(k => is_in(32 + k))) << 32)
 }
 
