@@ -1,11 +1,13 @@
 // A few thousand particles of one grain size, which one core carries while they're in its cache.
+part proofs/batch
+
 import masks
 import ./census { Fates, Sighting }
 import ./course { Course }
 import ./grid { Grid }
 import ./motion { Packet, is_on_map }
 import ./noise { mix }
-import ./release { Release }
+import ./release { Release, one_more_particle }
 import ./rows { LaneSet, Words, all_lanes, lanes, lanes_where, words_of }
 import ./tally { Deposits }
 import ./units { Kilograms, Minute, max_minutes }
@@ -24,15 +26,43 @@ type CohortBits = Int where 0 <= it <= max_cohort_bits
 // All the particles of one grain size. Their keys are made from `first_number` and those after it.
 pub data Stream { release: Release, course: Course, height: Int, first_number: u32 }
 
+// A release's particles in `first..end`, where they are at `now`.
 pub type Batch {
-  first: Int,  // The number of the particle that's born first.
+  pub readonly release: Release,
+  pub readonly first: Int,
+  pub readonly end: Int,
+  pub readonly now: Minute = 0,
   packets: List<Packet>,
   extras: List<[u8; lanes]>,  // It's 1 for each particle that has an extra kilogram.
+}
+  claim 0 <= @first < @end <= @release.particles
+  claim @extras.size == @packets.size,
+    every row in @extras {
+      every extra in row { extra <= 1 }
+    }
+  // At any time, the lanes that have been born weigh what's been released of those particles.
+  claim every time: Minute {
+    mass_born(@packets, @extras, @release.mass / @release.particles, time)
+      == @release.released_below(@end, time) - @release.released_below(@first, time)
+  }
+
+spec fn mass_born(packets: [Packet], extras: [[u8; lanes]], mass: Int, time: Int) -> Int {
+  range_list(0, min(packets.size, extras.size))
+    .sum(i => lanes_born(packets[i].births, extras[i], mass, time))
+}
+
+spec fn lanes_born(births: Words, extras: [u8; lanes], mass: Int, time: Int) -> Int {
+  range_list(0, lanes).sum(k => if births[k] < time { mass + extras[k] } else { 0 })
 }
 
 // Puts the particles in `first..end` above the vent to wait for their births. Their number per
 // meter grows evenly from nothing at sea level, since a column sheds most of its ash near the top.
 pub simd fn Batch.new(stream: Stream, first: Int, end: Int) -> Batch {
+  claim identical(result.release, stream.release),
+    result.first == first,
+    result.end == end,
+    result.now == 0
+
   (size, number, height) = (end - first, stream.first_number +% u32(first), F32(stream.height))
   keys = List.filled_by(size, i => mix(number +% u32.wrap(i)))
   draws = keys.map(key => mix(~key) >> (32 - draw_bits))
@@ -41,15 +71,43 @@ pub simd fn Batch.new(stream: Stream, first: Int, end: Int) -> Batch {
 
   var packets = List.filled(size.ceil_div(lanes), Packet { births: [u32(max_minutes); lanes] })
   var extras = List.filled(packets.size, [u8(0); lanes])
+  spec release = stream.release
+  spec mass = release.mass / release.particles
+  prove every time: Minute { mass_born(packets, extras, mass, time) == 0 } by {
+    none_born(packets, extras, mass, time)
+  }
+
   stream.release.each_particle(first, end, (i, birth, is_heavy) => {
+    invariant extras.size == packets.size and packets.size == size.ceil_div(lanes)
+    invariant every row in extras {
+      every extra in row { extra <= 1 }
+    }
+
+    invariant every later in i..size {
+      packets[places[later] / lanes].births[places[later] % lanes] == max_minutes
+    }
+
+    invariant every time: Minute {
+      mass_born(packets, extras, mass, time)
+        == release.released_below(first + i, time) - release.released_below(first, time)
+    }
+
+    spec (packets_before, extras_before) = (packets, extras)
     (index, lane) = (Int(places[i] / lanes), Int(places[i] % lanes))
     edit packet = packets[index]
     (packet.z[lane], packet.keys[lane], packet.births[lane]) =
       (altitudes[i], noise.fold(keys[i]), u32(birth))
     extras[index][lane] = u8(Int(is_heavy))
+    prove every time: Minute {
+      mass_born(packets, extras, mass, time)
+        == release.released_below(first + i + 1, time) - release.released_below(first, time)
+    } by {
+      one_more_particle(release, first + i, time)
+      fills_lane(packets_before, extras_before, packets, extras, mass, time, index, lane)
+    }
   })
 
-  Batch { first, packets, extras }
+  Batch { release: stream.release, first, end, packets, extras }
 }
 
 // A cohort is a run of particles that are born close together. Its size is 2 to this power.
@@ -63,39 +121,93 @@ fn cohort_bits(release: Release) -> CohortBits {
 // lanes then meet the same winds, land or leave at about the same time, and are counted in nearby
 // cells. It's a counting sort, with about four particles to a bucket.
 inline fn places_by_height(draws: [u32], bits: CohortBits) -> List<u32> {
+  claim result.size == draws.size, every place in result { place < draws.size }
+  claim every j in 0..result.size {
+    every i in 0..j { result[i] != result[j] }
+  }
+
   var places = List.filled_by(draws.size, i => {
     (((u32.wrap(i) >> bits) <<% bits) | (draws[i] >> (draw_bits - bits))) >> 2
   })
 
+  spec buckets = places
   var starts = List.filled(draws.size.round_up(1 << bits) / 4 + 1, u32(0)), total: u32 = 0
-  for bucket in places { starts[Int(bucket)] += 1 }
-  for edit start in starts { (start, total) = (total, total + start) }
-  for edit place in places {
+  for i, bucket in places {
+    invariant every b in 0..starts.size { starts[b] == count_in(buckets[..i], b) }
+
+    starts[Int(bucket)] += 1
+  }
+
+  proof below_next(buckets, 0)
+  for at, edit start in starts {
+    invariant total == count_below(buckets, at)
+    invariant every b in 0..starts.size {
+      starts[b] == if b < at { count_below(buckets, b) } else { count_in(buckets, b) }
+    }
+
+    proof below_next(buckets, at)
+    (start, total) = (total, total + start)
+  }
+
+  for at, edit place in places {
+    invariant every b in 0..starts.size {
+      starts[b] == count_below(buckets, b) + count_in(buckets[..at], b)
+    }
+
+    invariant every i in 0..places.size {
+      places[i] == if i < at { rank(buckets, i) } else { buckets[i] }
+    }
+
     edit next = starts[Int(place)]
     place = next
     next += 1
   }
 
+  prove every i in 0..places.size { places[i] < places.size } by { rank_is_within(buckets, i) }
+  prove every j in 0..places.size {
+    every i in 0..j { places[i] != places[j] }
+  } by {
+    ranks_differ(buckets, i, j)
+  }
+
   places
 }
 
-pub fn Batch.fly(edit self, course: Course, salts: [u32], start: Minute, end: Minute) {
-  for edit packet in @packets { packet.fly(course, salts, start, end) }
+pub fn Batch.fly(edit self, course: Course, salts: [u32], end: Minute) {
+  claim @now == end, @follows_from(old self, course.edge)
+
+  spec before = self
+  for edit packet in @packets {
+    invariant @packets.size == before.packets.size
+    invariant every j in 0..@packets.size {
+      @packets[j].follows_from(before.packets[j], course.edge)
+    }
+
+    packet.fly(course, salts, @now, end)
+  }
+
+  prove every time: Minute {
+    mass_born(@packets, @extras, @release.mass / @release.particles, time)
+      == mass_born(before.packets, @extras, @release.mass / @release.particles, time)
+  }
+
+  @now = end
 }
 
-// Says where the particles are, now that they've been flown to `now`.
-pub simd fn Batch.sight(
-  self,
-  release: Release,
-  grid: Grid,
-  now: Minute,
-  with_ground: Bool,
-) -> Sighting {
-  mass = release.mass / release.particles
+// It has the same particles as before, and those that had landed or left haven't moved.
+pub spec fn Batch.follows_from(self, before: Batch, edge: F32) -> Bool {
+  identical(
+    (@release, @first, @end, @extras),
+    (before.release, before.first, before.end, before.extras),
+  ) and every i in 0..@packets.size { @packets[i].follows_from(before.packets[i], edge) }
+}
+
+pub simd fn Batch.sight(self, grid: Grid, with_ground: Bool) -> Sighting {
+  mass = @release.mass / @release.particles
   var air = Deposits { mass }, ground = Deposits { mass }
   var airborne = 0, fallen = 0, off_map = 0
-  (edge, minute) = (grid.edge(), u32(now))
-  if release.birth(@first) >= now { return Sighting { fates: Fates {}, air, ground } }
+  (edge, minute) = (grid.edge(), u32(@now))
+  if @release.birth(@first) >= @now { return Sighting { fates: Fates {}, air, ground } }
 
   air.marks.reserve(@packets.size * lanes)
   for i, packet in @packets {

@@ -81,7 +81,7 @@ pub fn Plume.ledger(self, now: Minute, fates: Fates) -> Ledger {
 // tallies begin as copies of `air` and `ground`, though only the last time's has the ground.
 pub fn Plume.carry(self, times: [Minute], air: Tally, ground: Tally, look: fn([Census])) {
   salts = noise.salts(times.last() else 0)
-  var jobs = @jobs(), start: Minute = 0, done = 0
+  var jobs = @jobs(), done = 0
   for leg_times in times.chunks(@times_per_leg(times.size, air)) {
     done += leg_times.size
     is_last = done == times.size
@@ -92,7 +92,7 @@ pub fn Plume.carry(self, times: [Minute], air: Tally, ground: Tally, look: fn([C
       Leg { waiting: jobs, censuses },
       at_once: max_jobs_at_once,
       next: leg => leg.waiting.pop(),
-      run: job => @fly(job, salts, start, leg_times, is_last),
+      run: job => @fly(job, salts, leg_times, is_last),
       finish: (leg, outcome) => {
         (job, sightings) = take outcome
         for i, sighting in sightings { leg.censuses[i].add(sighting) }
@@ -101,7 +101,7 @@ pub fn Plume.carry(self, times: [Minute], air: Tally, ground: Tally, look: fn([C
     )
 
     look(counted)
-    (jobs, start) = (kept, leg_times[leg_times.size - 1])
+    jobs = kept
   }
 }
 
@@ -131,18 +131,16 @@ fn Plume.fly(
   self,
   take job: Job,
   salts: [u32],
-  start: Minute,
   times: [Minute],
   is_last: Bool,
 ) -> (Job?, List<Sighting>) {
   Job { stream: number, first, end, batch: earlier } = take job
   stream = @streams[number]
   var batch = earlier else Batch.new(stream, first, end)
-  var sightings = List<Sighting>(), now = start
+  var sightings = List<Sighting>()
   for i, time in times {
-    batch.fly(stream.course, salts, now, time)
-    sightings.push(batch.sight(stream.release, @grid, time, is_last and i == times.size - 1))
-    now = time
+    batch.fly(stream.course, salts, time)
+    sightings.push(batch.sight(@grid, is_last and i == times.size - 1))
   }
 
   (if is_last { none } else { Job { stream: number, first, end, batch } }, sightings)

@@ -56,13 +56,76 @@ pub fn Release.born_by(self, now: Minute) -> Int {
 
 pub fn Release.mass_of_first(self, count: Int) -> Kilograms {
   require 0 <= count <= @particles
+  claim result == @mass_before(count)
 
   portion(@mass, count, @particles)
 }
 
+pub spec fn Release.mass_before(self, particle: Int) -> Int { @mass * particle / @particles }
+
+pub spec fn Release.mass_of(self, particle: Int) -> Int {
+  @mass_before(particle + 1) - @mass_before(particle)
+}
+
+pub spec fn Release.birth_of(self, particle: Int) -> Int { particle * @duration / @particles }
+
+// The mass of the particles below number `end` that have taken a step when the clock reaches `now`.
+pub spec fn Release.released_below(self, end: Int, now: Int) -> Int {
+  opaque
+  @mass_before(min(end, (min(now, @duration) * @particles).ceil_div(@duration)))
+}
+
+pub proof fn one_more_particle(release: Release, particle: Int, now: Minute) {
+  require 0 <= particle < release.particles
+  claim release.released_below(particle + 1, now) - release.released_below(particle, now)
+    == if release.birth_of(particle) < now { release.mass_of(particle) } else { 0 }
+  claim 0 <= release.birth_of(particle) < release.duration
+
+  unfold release.released_below(particle + 1, now)
+  unfold release.released_below(particle, now)
+  prove (particle < (min(now, release.duration) * release.particles).ceil_div(release.duration))
+    == (release.birth_of(particle) < now)
+}
+
+// Each step of a long division adds the same whole part and remainder, and may carry 1.
+proof fn carries(total: Int, count: Int, steps: Int) {
+  spec owed = steps * (total % count) % count + total % count
+
+  require total >= 0, count > 0, steps >= 0
+
+  claim (steps + 1) * total / count == steps * total / count + total / count + Int(owed >= count)
+  claim (steps + 1) * (total % count) % count == owed - count * Int(owed >= count)
+
+  prove steps * total == steps * (total / count) * count + steps * (total % count)
+  splits(
+    steps * total,
+    count,
+    steps * (total / count) + steps * (total % count) / count,
+    steps * (total % count) % count,
+  )
+  carry = Int(owed >= count)
+  splits(
+    (steps + 1) * total,
+    count,
+    steps * total / count + total / count + carry,
+    owed - count * carry,
+  )
+  splits(
+    (steps + 1) * (total % count),
+    count,
+    steps * (total % count) / count + carry,
+    owed - count * carry,
+  )
+}
+
+proof fn splits(n: Int, count: Int, quotient: Int, remainder: Int) {
+  require n >= 0, 0 <= remainder < count, n == quotient * count + remainder
+  claim n / count == quotient, n % count == remainder
+}
+
 // Passes `visit` each particle's place in `first..end`, its birth, and whether it has a kilogram
 // more than the lightest. Carrying the remainders along saves dividing for each one.
-pub inline fn Release.each_particle(self, first: Int, end: Int, visit: fn(Size, Int, Bool)) {
+pub inline fn Release.each_particle(self, first: Int, end: Int, visit: fn(Int, Int, Bool)) {
   require 0 <= first < end <= @particles
 
   count = @particles
@@ -70,9 +133,15 @@ pub inline fn Release.each_particle(self, first: Int, end: Int, visit: fn(Size, 
   var birth = @birth(first), wait_owed = first * wait_left % count
   var mass_owed = first * mass_left % count
   for i in 0..end - first {
+    invariant birth == @birth_of(first + i) and wait_owed == (first + i) * wait_left % count
+    invariant mass_owed == (first + i) * mass_left % count
+
+    proof carries(@mass, count, first + i)
+    proof carries(@duration, count, first + i)
     mass_owed += mass_left
     is_heavy = mass_owed >= count
     mass_owed -= count * Int(is_heavy)
+    prove @mass_of(first + i) == @mass / count + Int(is_heavy)
     visit(i, birth, is_heavy)
 
     wait_owed += wait_left
@@ -82,7 +151,7 @@ pub inline fn Release.each_particle(self, first: Int, end: Int, visit: fn(Size, 
 }
 
 pub fn Release.released_by(self, now: Minute) -> Kilograms {
-  claim result <= @mass
+  claim result <= @mass, result == @released_below(@particles, now)
   claim if now == 0 { result == 0 }
   claim if now >= @duration { result == @mass }
 
