@@ -2,14 +2,14 @@
 part proofs/batch
 
 import masks
-import ./census { Fates, Sighting }
+import ./census { Fate, Fates, Particle, Sighting, mass_in, mass_that_is, total_mass }
 import ./course { Course }
 import ./grid { Grid }
 import ./motion { Packet, is_on_map }
 import ./noise { mix }
 import ./release { Release, one_more_particle }
 import ./rows { LaneSet, Words, all_lanes, lanes, lanes_where, words_of }
-import ./tally { Deposits }
+import ./tally { Deposits, mass_among }
 import ./units { Kilograms, Minute, max_minutes }
 
 // A particle's height is drawn with as many bits as an F32 holds.
@@ -203,34 +203,115 @@ pub spec fn Batch.follows_from(self, before: Batch, edge: F32) -> Bool {
 }
 
 pub simd fn Batch.sight(self, grid: Grid, with_ground: Bool) -> Sighting {
+  claim result.time == @now,
+    identical(result.particles, @particles()),
+    result.is_right(grid, with_ground)
+  claim total_mass(result.particles)
+    == @release.released_below(@end, @now) - @release.released_below(@first, @now)
+
   mass = @release.mass / @release.particles
   var air = Deposits { mass }, ground = Deposits { mass }
   var airborne = 0, fallen = 0, off_map = 0
   (edge, minute) = (grid.edge(), u32(@now))
-  if @release.birth(@first) >= @now { return Sighting { fates: Fates {}, air, ground } }
+  proof weighs_what_is_born(self)
+  if @release.birth(@first) >= @now {
+    proof weightless(self, grid)
+    return Sighting {
+      time: @now,
+      fates: Fates {},
+      air,
+      ground,
+      particles: proof_only(@particles()),
+    }
+  }
 
   air.marks.reserve(@packets.size * lanes)
   for i, packet in @packets {
+    spec seen = @particles_before(i)
+
+    invariant air.mass == mass and ground.mass == mass
+    invariant airborne == mass_that_is(seen, grid, :airborne)
+    invariant fallen == mass_that_is(seen, grid, :fallen)
+    invariant off_map == mass_that_is(seen, grid, :off_map)
+    invariant every cell: Size { air.mass_in(cell) == mass_in(seen, grid, :airborne, cell) }
+    invariant if with_ground {
+      every cell: Size { ground.mass_in(cell) == mass_in(seen, grid, :fallen, cell) }
+    }
+
     extras = words_of(k => u32(@extras[i][k]))
     heavy = lanes_where(k => extras[k] != 0)
     born = lanes_where(k => packet.births[k] < minute)
     on_map = born & lanes_where(k => is_on_map(packet.x[k], packet.y[k], edge))
     aloft = on_map & lanes_where(k => packet.z[k] > 0.0)
+    prove every k in 0..64 { has_bit(heavy, k) == (k < lanes and @extras[i][k] == 1) }
+    prove @picks(i, grid, :airborne, aloft)
+    prove @picks(i, grid, :fallen, on_map & ~aloft)
+    prove @picks(i, grid, :off_map, born & ~on_map)
+    proof weighs_lanes(self, i, grid, :airborne, aloft, heavy)
+    proof weighs_lanes(self, i, grid, :fallen, on_map & ~aloft, heavy)
+    proof weighs_lanes(self, i, grid, :off_map, born & ~on_map, heavy)
     airborne += weigh(aloft, heavy, mass)
     fallen += weigh(on_map & ~aloft, heavy, mass)
     off_map += weigh(born & ~on_map, heavy, mass)
-    if aloft == 0 and not with_ground { continue }
+    if aloft == 0 and not with_ground {
+      prove every cell: Size {
+        mass_in(@particles_before(i + 1), grid, :airborne, cell)
+          == mass_in(seen, grid, :airborne, cell)
+      } by {
+        marks_none(self, i, grid, :airborne, cell)
+      }
+
+      continue
+    }
 
     var marks = [u32(0); lanes]
     for k in 0..lanes {
+      invariant every j in 0..k { @is_mark(i, j, grid, marks[j]) }
+
       marks[k] = 2 * grid.cell_at(packet.x[k], packet.y[k], packet.z[k]) + extras[k]
     }
 
     push_chosen(edit air.marks, marks, aloft)
-    if with_ground { push_chosen(edit ground.marks, marks, on_map & ~aloft) }
+    prove every cell: Size {
+      air.mass_in(cell) == mass_in(@particles_before(i + 1), grid, :airborne, cell)
+    } by {
+      marks_lanes(self, i, grid, :airborne, aloft, marks, cell)
+    }
+
+    if with_ground {
+      push_chosen(edit ground.marks, marks, on_map & ~aloft)
+      prove every cell: Size {
+        ground.mass_in(cell) == mass_in(@particles_before(i + 1), grid, :fallen, cell)
+      } by {
+        marks_lanes(self, i, grid, :fallen, on_map & ~aloft, marks, cell)
+      }
+    }
   }
 
-  Sighting { fates: Fates { airborne, fallen, off_map }, air, ground }
+  Sighting {
+    time: @now,
+    fates: Fates { airborne, fallen, off_map },
+    air,
+    ground,
+    particles: proof_only(@particles()),
+  }
+}
+
+// There's one for each lane. It weighs nothing if it's empty, or hasn't been born yet.
+pub spec fn Batch.particles(self) -> [Particle] { @particles_before(@packets.size) }
+
+spec fn Batch.particles_before(self, end: Int) -> [Particle] {
+  opaque
+  if not 0 < end <= @packets.size { return [] }
+  @particles_before(end - 1) + range_list(0, lanes).map(k => @particle(end - 1, k))
+}
+
+spec fn Batch.particle(self, i: Int, k: Int) -> Particle {
+  require 0 <= i < @packets.size, 0 <= k < lanes
+
+  Packet { x, y, z, births, .. } = @packets[i]
+  mass = if births[k] < @now { @release.mass / @release.particles + @extras[i][k] } else { 0 }
+  Particle { x: x[k], y: y[k], z: z[k], mass }
 }
 
 // The mass of the lanes whose bits are set in `chosen`.
@@ -239,14 +320,29 @@ inline fn weigh(chosen: LaneSet, heavy: LaneSet, mass: Kilograms) -> Int {
 }
 
 inline fn push_chosen(edit list: List<u32>, marks: Words, chosen: LaneSet) {
+  proved require every k in lanes..64 { not has_bit(chosen, k) }
+  claim list == old list + chosen_before(marks, chosen, lanes)
+
   if chosen == all_lanes {
+    proof all_chosen(marks, lanes)
     list.extend(marks)
     return
   }
 
   var left = chosen
+  spec var from = 0
   while left != 0 {
+    invariant 0 <= from <= lanes and list == old list + chosen_before(marks, chosen, from)
+    invariant every k in 0..64 { has_bit(left, k) == (k >= from and has_bit(chosen, k)) }
+
+    spec lane = masks.first_set_bit(left)
+    prove every k in from..lane { not has_bit(left, k) }
+    proof none_chosen(marks, chosen, from, lane)
     list.push(marks[masks.first_set_bit(left)])
     left = masks.clear_first_set_bit(left)
+    spec from = lane + 1
   }
+
+  prove every k in from..lanes { not has_bit(left, k) }
+  proof none_chosen(marks, chosen, from, lanes)
 }
