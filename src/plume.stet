@@ -3,7 +3,7 @@
 // Particles don't affect each other, so a batch of them is made, flown past all the times, counted
 // and dropped. Memory then goes on a census for each time, and not on particles. If there are too
 // many times for that to pay, they're split into legs, and the batches are kept between those.
-import parallel
+import cores
 import random
 import ./batch { Batch, Stream, usual_size }
 import ./census { Census, Fates, Ledger, Sighting }
@@ -16,9 +16,6 @@ import ./tally { Tally }
 import ./units { Kilograms, Minute }
 
 const bytes_per_particle = 21
-
-// A job is only taken when a core is free, so this just has to be no fewer than there are cores.
-const max_jobs_at_once = 256
 
 // A batch's sightings wait in memory until its leg is over.
 const max_leg_times = 128
@@ -36,7 +33,7 @@ pub type Plume {
 // A stream's particles in `first..end`, and their batch if an earlier leg has made it.
 type Job { stream: Int, first: Int, end: Int, batch: Batch? = none }
 
-type Leg { waiting: List<Job>, kept: List<Job> = [], censuses: List<Census> }
+type Leg { kept: List<Job> = [], censuses: List<Census> }
 
 pub fn Plume.new(
   scenario: Scenario,
@@ -88,21 +85,36 @@ pub fn Plume.carry(self, times: [Minute], air: Tally, ground: Tally, look: fn([C
     var censuses = leg_times.map(_ => Census { air, ground: Tally.new(@grid, 0, 0) })
     if is_last { censuses[censuses.size - 1].ground = ground }
 
-    Leg { kept, censuses: counted, .. } = parallel.work_through(
-      Leg { waiting: jobs, censuses },
-      at_once: max_jobs_at_once,
-      next: leg => leg.waiting.pop(),
-      run: job => @fly(job, salts, leg_times, is_last),
-      finish: (leg, outcome) => {
-        (job, sightings) = take outcome
-        for i, sighting in sightings { leg.censuses[i].add(sighting) }
-        if take job is some(unfinished) { leg.kept.push(unfinished) }
-      },
-    )
-
+    Leg { kept, censuses: counted } = @fly_leg(jobs, censuses, salts, leg_times, is_last)
     look(counted)
     jobs = kept
   }
+}
+
+// Jobs run side by side, and are counted in the order that they were taken. Proofs can rely on each
+// being counted once only because that order is fixed.
+fn Plume.fly_leg(
+  self,
+  take jobs: List<Job>,
+  take censuses: List<Census>,
+  salts: [u32],
+  times: [Minute],
+  is_last: Bool,
+) -> Leg {
+  (leg, _) = cores.fold_stream(
+    jobs,
+    (edit waiting) => waiting.pop(),
+    :in_order,
+    Leg { censuses },
+    (take job) => @fly(job, salts, times, is_last),
+    (edit so_far, take outcome) => {
+      (job, sightings) = take outcome
+      for i, sighting in sightings { so_far.censuses[i].add(sighting) }
+      if take job is some(unfinished) { so_far.kept.push(unfinished) }
+    },
+  )
+
+  leg
 }
 
 fn Plume.jobs(self) -> List<Job> {

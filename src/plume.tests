@@ -86,6 +86,14 @@ test "stopping to look on the way changes nothing, and nor does the size of a ba
     == contents(census_at(mixed, 200, particles, seed))
 }
 
+test "it makes no difference how the cores take turns with the batches" {
+  alone = censuses_at(mixed, [30, 150], 400, batch_size: 400).map(census => contents(census))
+  simulate(only: [], () => {
+    expect censuses_at(mixed, [30, 150], 400, batch_size: 20).map(census => contents(census))
+      == alone
+  })
+}
+
 expect contents(census_at(mixed, 60, 100, seed: 1)) != contents(census_at(mixed, 60, 100, seed: 2))
 
 test "the times are one leg unless their censuses could outweigh the particles" {
