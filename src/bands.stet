@@ -50,7 +50,7 @@ pub fn most_allowed(grid: Grid, limit: Concentration) -> Int {
 
 // Returns an empty tally that counts just enough to find where these bands are above the limit.
 pub fn tally_for(grid: Grid, bands: [Band], limit: Concentration) -> Tally {
-  claim result.grid == grid, every cell in 0..result.cells() { result.counted(cell) == 0 }
+  claim result.grid == grid, result.is_empty()
   claim is_above(result.cap, grid, limit), every band in bands { band.top <= result.levels }
 
   Tally.new(grid, bands.map(band => band.top).max() else 0, most_allowed(grid, limit) + 1)

@@ -2,8 +2,8 @@
 part proofs/batch
 
 import masks
-import ./census { Fate, Fates, Particle, Sighting, mass_in, mass_that_is, total_mass }
 import ./course { Course }
+import ./fates { Fate, Fates, Particle, mass_in, mass_that_is, total_mass }
 import ./grid { Grid }
 import ./motion { Packet, is_on_map }
 import ./noise { mix }
@@ -202,10 +202,29 @@ pub spec fn Batch.follows_from(self, before: Batch, edge: F32) -> Bool {
   ) and every i in 0..@packets.size { @packets[i].follows_from(before.packets[i], edge) }
 }
 
+// One batch's part of a census.
+pub type Sighting {
+  pub readonly time: Minute,
+  pub readonly grid: Grid,
+  pub readonly with_ground: Bool,
+  pub readonly fates: Fates,
+  pub readonly air: Deposits,
+  pub readonly ground: Deposits,
+  pub readonly particles: ProofOnly<List<Particle>>,
+}
+  claim @fates.are_those_of(@particles, @grid)
+  claim every cell: Size {
+    @air.mass_in(cell) == mass_in(@particles, @grid, :airborne, cell)
+  }
+  claim if @with_ground {
+    every cell: Size {
+      @ground.mass_in(cell) == mass_in(@particles, @grid, :fallen, cell)
+    }
+  }
+
+// Says where the particles are.
 pub simd fn Batch.sight(self, grid: Grid, with_ground: Bool) -> Sighting {
-  claim result.time == @now,
-    identical(result.particles, @particles()),
-    result.is_right(grid, with_ground)
+  claim result.time == @now, identical(result.particles, @particles())
   claim total_mass(result.particles)
     == @release.released_below(@end, @now) - @release.released_below(@first, @now)
 
@@ -218,6 +237,8 @@ pub simd fn Batch.sight(self, grid: Grid, with_ground: Bool) -> Sighting {
     proof weightless(self, grid)
     return Sighting {
       time: @now,
+      grid,
+      with_ground,
       fates: Fates {},
       air,
       ground,
@@ -290,6 +311,8 @@ pub simd fn Batch.sight(self, grid: Grid, with_ground: Bool) -> Sighting {
 
   Sighting {
     time: @now,
+    grid,
+    with_ground,
     fates: Fates { airborne, fallen, off_map },
     air,
     ground,

@@ -1,73 +1,54 @@
 // Where all the ash is at one time, in whole kilograms.
-import ./grid { Grid }
-import ./motion { is_on_map }
-import ./tally { Deposits, Tally }
+import ./batch { Sighting }
+import ./fates { Fate, Fates, Particle, mass_in }
+import ./tally { Tally }
 import ./units { Kilograms, Minute }
-
-// What has become of the particles that have been born.
-pub data Fates { airborne: Kilograms = 0, fallen: Kilograms = 0, off_map: Kilograms = 0 }
 
 // The totals that the user is shown.
 pub data Ledger { released: Int, airborne: Kilograms, fallen: Kilograms, off_map: Kilograms }
   where released == airborne + fallen + off_map
 
-// Claims check the counting against a list of these, which the program never makes.
-pub spec data Particle { x: F32, y: F32, z: F32, mass: Int } where mass >= 0
+pub type Census {
+  pub readonly time: Minute,
+  pub readonly fates: Fates = Fates {},
+  pub readonly air: Tally,
+  pub readonly ground: Tally,
+  pub readonly particles: ProofOnly<List<Particle>> = proof_only([]),  // All that have been added.
+}
+  claim @fates.are_those_of(@particles, @air.grid), @ground.grid == @air.grid
+  claim is_tally_of(@air, @particles, :airborne), is_tally_of(@ground, @particles, :fallen)
 
-pub spec type Fate = airborne | fallen | off_map
-
-pub spec fn Particle.fate(self, grid: Grid) -> Fate {
-  if not is_on_map(@x, @y, grid.edge()) { :off_map } else if @z > 0.0 { :airborne } else { :fallen }
+pub spec fn is_tally_of(tally: Tally, particles: [Particle], fate: Fate) -> Bool {
+  every cell in 0..tally.cells() {
+    tally.counted(cell) == min(mass_in(particles, tally.grid, fate, cell), tally.cap)
+  }
 }
 
-pub spec fn Particle.cell(self, grid: Grid) -> Int { grid.cell_at(@x, @y, @z) }
-
-pub spec fn total_mass(particles: [Particle]) -> Int { particles.sum(particle => particle.mass) }
-
-pub spec fn mass_that_is(particles: [Particle], grid: Grid, fate: Fate) -> Int {
-  particles.sum(particle => if particle.fate(grid) == fate { particle.mass } else { 0 })
+pub spec fn Census.is_like(self, other: Census) -> Bool {
+  @time == other.time and @air.is_like(other.air) and @ground.is_like(other.ground)
 }
 
-pub spec fn mass_in(particles: [Particle], grid: Grid, fate: Fate, cell: Int) -> Int {
-  particles.sum(particle => if particle.fate(grid) == fate and particle.cell(grid) == cell {
-    particle.mass
-  } else {
-    0
-  })
-}
+pub fn Census.new(time: Minute, take air: Tally, take ground: Tally) -> Census {
+  proved require air.is_empty(), ground.is_empty(), ground.grid == air.grid
+  claim result.time == time,
+    result.air.is_like(air),
+    result.ground.is_like(ground),
+    result.particles.size == 0
 
-pub spec fn Fates.are_those_of(self, particles: [Particle], grid: Grid) -> Bool {
-  @airborne == mass_that_is(particles, grid, :airborne)
-    and @fallen == mass_that_is(particles, grid, :fallen)
-    and @off_map == mass_that_is(particles, grid, :off_map)
+  Census { time, air, ground }
 }
-
-// One batch's part of a census.
-pub data Sighting {
-  time: Minute,
-  fates: Fates,
-  air: Deposits,
-  ground: Deposits,
-  particles: ProofOnly<List<Particle>>,
-}
-
-pub spec fn Sighting.is_right(self, grid: Grid, with_ground: Bool) -> Bool {
-  @fates.are_those_of(@particles, grid)
-    and (every cell: Size {
-      @air.mass_in(cell) == mass_in(@particles, grid, :airborne, cell)
-    })
-    and (not with_ground or every cell: Size {
-      @ground.mass_in(cell) == mass_in(@particles, grid, :fallen, cell)
-    })
-}
-
-pub data Census { fates: Fates = Fates {}, air: Tally, ground: Tally }
 
 // The order in which sightings are added makes no difference.
 pub fn Census.add(edit self, sighting: Sighting) {
+  require sighting.time == @time,
+    sighting.grid == @air.grid,
+    sighting.with_ground or @ground.levels == 0
+  claim @is_like(old self), identical(@particles, old @particles + sighting.particles)
+
   @fates.airborne += sighting.fates.airborne
   @fates.fallen += sighting.fates.fallen
   @fates.off_map += sighting.fates.off_map
   @air.add(sighting.air)
   @ground.add(sighting.ground)
+  @particles = proof_only(@particles + sighting.particles)
 }

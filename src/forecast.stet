@@ -1,10 +1,11 @@
 // Runs an eruption to each of the chosen times, and keeps what the user is shown.
 import parallel
-import ./bands { Band, Concentration }
-import ./census { Fates, Ledger }
+import ./bands { Band, Concentration, is_above }
+import ./census { Census, Ledger }
 import ./fallout { Contour }
+import ./fates { Particle, mass_in, total_mass }
 import ./grid { Grid }
-import ./shapes { Ring }
+import ./shapes { Point, Ring, column_of, encloses, is_center, row_of, surrounds }
 import ./plume { Plume }
 import ./release { Particles }
 import ./scenario { Scenario }
@@ -31,27 +32,29 @@ pub data Forecast { snapshots: List<Snapshot>, fallen: List<Contour> }
 
 pub fn run(scenario: Scenario, request: Request) -> Forecast {
   claim result.snapshots.size == request.times.size
+  claim every i, snapshot in result.snapshots { snapshot.time == request.times[i] }
   claim every snapshot in result.snapshots { is_balanced(snapshot, scenario) }
 
   plume = Plume.new(scenario, request.grid, request.particles, request.seed)
   air = bands.tally_for(request.grid, request.bands, request.limit)
-  var fates = List<Fates>(), clouds = List<List<Cloud>>(), fallen = List<Contour>()
-  plume.carry(request.times, air, fallout.tally_for(request.grid), censuses => {
-    fates.append(censuses.map(counted => counted.fates))
-    clouds.append(parallel.map(censuses, counted => {
-      request.bands.map(band => cloud_in(counted.air, band, request.limit))
+  var snapshots = List<Snapshot>(), fallen = List<Contour>()
+  plume.carry(request.times, air, fallout.tally_for(request.grid), (done, censuses) => {
+    invariant snapshots.size == done
+    invariant every i, snapshot in snapshots {
+      i < request.times.size
+        and snapshot.time == request.times[i]
+        and is_balanced(snapshot, scenario)
+    }
+
+    snapshots.append(parallel.map(censuses, counted => {
+      clouds = request.bands.map(band => cloud_in(counted.air, band, request.limit))
+      Snapshot { time: counted.time, ledger: plume.ledger(counted), clouds }
     }))
 
-    if fates.size == request.times.size {
+    if done + censuses.size == request.times.size {
       fallen = fallout.contours(censuses[censuses.size - 1].ground)
     }
   })
-
-  var snapshots = List<Snapshot>()
-  for i, time in request.times {
-    ledger = plume.ledger(time, fates[i])
-    snapshots.push(Snapshot { time, ledger, clouds: replace(edit clouds[i], []) })
-  }
 
   Forecast { snapshots, fallen }
 }

@@ -31,7 +31,12 @@ fn censuses_at(
   plume = Plume.new(scenario.parse(text), small_map, particles, seed, batch_size)
   air = Tally.new(small_map, cells_per_square, max_kilograms)
   var all = List<Census>()
-  plume.carry(times, air, Tally.new(small_map, 1, max_kilograms), censuses => all.extend(censuses))
+  plume.carry(
+    times,
+    air,
+    Tally.new(small_map, 1, max_kilograms),
+    (_, censuses) => all.extend(censuses),
+  )
   all
 }
 
@@ -60,7 +65,7 @@ test "the ledger balances, and what has fallen or left never comes back" (
   for wait in waits {
     now += wait
     after = census_at(mixed, now, particles, seed)
-    Ledger { released, airborne, fallen, off_map } = plume.ledger(now, after.fates)
+    Ledger { released, airborne, fallen, off_map } = plume.ledger(after)
     expect released == airborne + fallen + off_map
     expect now < 120 or released == 1_000_003
     expect off_map >= before.fates.off_map
@@ -110,7 +115,8 @@ test "in the end, coarse ash has fallen and fine ash has gone" {
 }
 
 test "the cells hold just the airborne ash, so fallen ash is in no band" {
-  Census { fates, air, .. } = census_at(mixed, 110, 500)
+  counted = census_at(mixed, 110, 500)
+  Census { fates, air, .. } = counted
   expect fates.fallen > 0 and fates.off_map > 0
   expect masses(air).sum() == fates.airborne
 }
@@ -159,7 +165,7 @@ test "a full batch that glides for hours leaves every cell of the usual map as t
     times,
     Tally.new(grid, cells_per_square, max_kilograms),
     Tally.new(grid, 1, max_kilograms),
-    censuses => all.extend(censuses),
+    (_, censuses) => all.extend(censuses),
   )
 
   counts = model.counts(eruption, grid, particles, 3, times)

@@ -70,6 +70,10 @@ pub spec fn Tally.counted(self, cell: Int) -> Int {
   mass_at(@masses, @starts[cell / cells_per_tile] + cell % cells_per_tile)
 }
 
+pub spec fn Tally.is_empty(self) -> Bool {
+  every cell in 0..@cells() { @counted(cell) == 0 }
+}
+
 pub spec fn Tally.is_like(self, other: Tally) -> Bool {
   @grid == other.grid
     and @levels == other.levels
@@ -79,7 +83,7 @@ pub spec fn Tally.is_like(self, other: Tally) -> Bool {
 
 pub fn Tally.new(grid: Grid, levels: Levels, cap: Kilograms) -> Tally {
   claim result.grid == grid, result.levels == levels, result.cap == cap
-  claim every cell in 0..result.cells() { result.counted(cell) == 0 }
+  claim result.is_empty()
 
   masses: Masses = if cap <= u16.max_value() {
     :narrow(List.filled(cells_per_tile, 0))
