@@ -57,7 +57,7 @@ pub fn tally_for(grid: Grid, bands: [Band], limit: Concentration) -> Tally {
 }
 
 pub fn affected(air: Tally, band: Band, limit: Concentration) -> Region {
-  claim result.side == air.grid.side()
+  claim result.side == air.grid.side(), band.top <= air.levels, is_above(air.cap, air.grid, limit)
   claim every column: Int {
     every row: Int {
       result.includes(column, row)

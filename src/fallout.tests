@@ -3,7 +3,7 @@ import ./tally { Deposits }
 fn loads_reached(mass: Kilograms) -> List<Load> {
   var ground = tally_for(Grid.covering(10, 10))
   ground.add(Deposits { mass, marks: [2 * ground.grid.cell_at(0.0, 0.0, 0.0)] })
-  contours(ground).filter(contour => not contour.rings.is_empty()).map(contour => contour.load)
+  Load.all.filter(load => not load.rings_on(ground).is_empty())
 }
 
 test "100 tonnes on 100 square km is a gram on each square meter" {

@@ -3,13 +3,13 @@ import parallel
 import ./bands { Band, Concentration, is_above }
 import ./census { Census, Ledger }
 import ./fallout { Contour }
-import ./fates { Particle, mass_in, total_mass }
+import ./fates { Fates, Particle, mass_in }
 import ./grid { Grid }
 import ./shapes { Point, Ring, column_of, encloses, is_center, row_of, surrounds }
 import ./plume { Plume }
 import ./release { Particles }
 import ./scenario { Scenario }
-import ./tally { Tally }
+import ./tally { has_cell }
 import ./units { Minute }
 
 pub data Request {
@@ -25,7 +25,12 @@ pub data Request {
 // that the outlines leave around them.
 pub data Cloud { band: Band, area_km2: Int, outlines: List<Ring> }
 
-pub data Snapshot { time: Minute, ledger: Ledger, clouds: List<Cloud> }
+pub data Snapshot {
+  time: Minute,
+  ledger: Ledger,
+  clouds: List<Cloud>,
+  particles: ProofOnly<List<Particle>>,
+}
 
 // The fallen ash is as it lies at the last of the times.
 pub data Forecast { snapshots: List<Snapshot>, fallen: List<Contour> }
@@ -34,6 +39,12 @@ pub fn run(scenario: Scenario, request: Request) -> Forecast {
   claim result.snapshots.size == request.times.size
   claim every i, snapshot in result.snapshots { snapshot.time == request.times[i] }
   claim every snapshot in result.snapshots { is_balanced(snapshot, scenario) }
+  claim every snapshot in result.snapshots { shows_its_particles(snapshot, request) }
+  claim fallout.are_contours_of(
+    result.fallen,
+    result.snapshots[request.times.size - 1].particles,
+    request.grid,
+  )
 
   plume = Plume.new(scenario, request.grid, request.particles, request.seed)
   air = bands.tally_for(request.grid, request.bands, request.limit)
@@ -44,25 +55,101 @@ pub fn run(scenario: Scenario, request: Request) -> Forecast {
       i < request.times.size
         and snapshot.time == request.times[i]
         and is_balanced(snapshot, scenario)
+        and shows_its_particles(snapshot, request)
     }
 
-    snapshots.append(parallel.map(censuses, counted => {
-      clouds = request.bands.map(band => cloud_in(counted.air, band, request.limit))
-      Snapshot { time: counted.time, ledger: plume.ledger(counted), clouds }
-    }))
+    invariant if done == request.times.size {
+      fallout.are_contours_of(fallen, snapshots[done - 1].particles, request.grid)
+    }
 
+    snapshots.append(snapshots_of(censuses, plume, request))
     if done + censuses.size == request.times.size {
-      fallen = fallout.contours(censuses[censuses.size - 1].ground)
+      fallen = fallout.contours(censuses[censuses.size - 1])
     }
   })
 
   Forecast { snapshots, fallen }
 }
 
-fn cloud_in(air: Tally, band: Band, limit: Concentration) -> Cloud {
-  region = bands.affected(air, band, limit)
-  area_km2 = region.count() * air.grid.square_km.pow(2)
+fn snapshots_of(censuses: [Census], plume: Plume, request: Request) -> List<Snapshot> {
+  claim result.size == censuses.size
+  claim every i, snapshot in result { is_taken_from(snapshot, censuses[i], plume, request) }
+
+  var clouds = parallel.map(
+    censuses,
+    census => request.bands.map(band => cloud_in(census, band, request.limit)),
+  )
+  var snapshots = List<Snapshot>()
+  spec all_clouds = clouds
+  for i, census in censuses {
+    invariant clouds.size == censuses.size
+      and every j in i..clouds.size { clouds[j] == all_clouds[j] }
+    invariant snapshots.size == i
+      and every j, snapshot in snapshots { is_taken_from(snapshot, censuses[j], plume, request) }
+
+    snapshots.push(Snapshot {
+      time: census.time,
+      ledger: plume.ledger(census),
+      clouds: replace(edit clouds[i], []),
+      particles: census.particles,
+    })
+  }
+
+  snapshots
+}
+
+spec fn is_taken_from(snapshot: Snapshot, census: Census, plume: Plume, request: Request) -> Bool {
+  snapshot.time == census.time
+    and identical(snapshot.particles, census.particles)
+    and (census.time < plume.duration or snapshot.ledger.released == plume.mass)
+    and (census.air.grid != request.grid or shows_its_particles(snapshot, request))
+}
+
+fn cloud_in(census: Census, band: Band, limit: Concentration) -> Cloud {
+  claim result.band == band, outlines_the_ash(result, census.particles, census.air.grid, limit)
+
+  region = bands.affected(census.air, band, limit)
+  prove every column: Int {
+    every row: Int {
+      region.includes(column, row)
+        == is_affected(column, row, band, census.particles, census.air.grid, limit)
+    }
+  } by {
+    cap_hides_nothing(census, band, limit, column, row)
+  }
+
+  area_km2 = region.count() * census.air.grid.square_km.pow(2)
   Cloud { band, area_km2, outlines: region.enclose() }
+}
+
+proof fn cap_hides_nothing(
+  census: Census,
+  band: Band,
+  limit: Concentration,
+  column: Int,
+  row: Int,
+) {
+  spec grid = census.air.grid
+
+  require band.top <= census.air.levels, is_above(census.air.cap, grid, limit)
+
+  claim if grid.has_square(column, row) {
+    every level in band.bottom..band.top {
+      is_above(census.air.counted(grid.number_of(column, row, level)), grid, limit) == is_above(
+        mass_in(census.particles, grid, :airborne, grid.number_of(column, row, level)),
+        grid,
+        limit,
+      )
+    }
+  }
+
+  if grid.has_square(column, row) {
+    prove every level in band.bottom..band.top {
+      0 <= grid.number_of(column, row, level) < census.air.cells()
+    } by {
+      has_cell(census.air, column, row, level)
+    }
+  }
 }
 
 // No ash appears or vanishes, and all of it is out once the eruption is over.
@@ -70,4 +157,52 @@ spec fn is_balanced(snapshot: Snapshot, scenario: Scenario) -> Bool {
   Ledger { released, airborne, fallen, off_map } = snapshot.ledger
   released == airborne + fallen + off_map
     and (snapshot.time < scenario.duration or released == scenario.mass)
+}
+
+// Its ledger and a cloud for each band, in order, are all true of the same particles.
+spec fn shows_its_particles(snapshot: Snapshot, request: Request) -> Bool {
+  opaque
+  Snapshot { ledger, clouds, particles, .. } = snapshot
+  Fates { airborne: ledger.airborne, fallen: ledger.fallen, off_map: ledger.off_map }.are_those_of(
+    particles, request.grid,
+  )
+    and clouds.size == request.bands.size
+    and every i, cloud in clouds {
+      cloud.band == request.bands[i]
+        and outlines_the_ash(cloud, particles, request.grid, request.limit)
+    }
+}
+
+// Each affected square is wholly inside the outlines, and any that they surround is near one.
+spec fn outlines_the_ash(
+  cloud: Cloud,
+  particles: [Particle],
+  grid: Grid,
+  limit: Concentration,
+) -> Bool {
+  opaque
+  every center: Point {
+    (column, row) = (column_of(center), row_of(center))
+    if is_center(center) {
+      (not is_affected(column, row, cloud.band, particles, grid, limit)
+          or encloses(cloud.outlines, center))
+        and (not surrounds(cloud.outlines, center) or any x in column - 1..=column + 1 {
+          any y in row - 1..=row + 1 { is_affected(x, y, cloud.band, particles, grid, limit) }
+        })
+    }
+  }
+}
+
+// Whether the airborne particles in one of a square's cells in the band are above the limit.
+spec fn is_affected(
+  column: Int,
+  row: Int,
+  band: Band,
+  particles: [Particle],
+  grid: Grid,
+  limit: Concentration,
+) -> Bool {
+  grid.has_square(column, row) and any level in band.bottom..band.top {
+    is_above(mass_in(particles, grid, :airborne, grid.number_of(column, row, level)), grid, limit)
+  }
 }

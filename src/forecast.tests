@@ -25,21 +25,30 @@ fn region_at(grid: Grid, squares: [(Int, Int)]) -> Region {
   region
 }
 
-fn modeled(eruption: Scenario, request: Request) -> Forecast {
+// A forecast without the particles that only proofs can see.
+data Findings { snapshots: List<(Minute, Ledger, List<Cloud>)>, fallen: List<Contour> }
+
+fn found(eruption: Scenario, request: Request) -> Findings {
+  Forecast { snapshots, fallen } = run(eruption, request)
+  Findings {
+    snapshots: snapshots.map(snapshot => (snapshot.time, snapshot.ledger, snapshot.clouds)),
+    fallen,
+  }
+}
+
+fn modeled(eruption: Scenario, request: Request) -> Findings {
   Request { grid, times, particles, seed, .. } = request
   counts = model.counts(eruption, grid, particles, seed, times)
   snapshots = List.filled_by(times.size, i => {
     Count { released, air, ground, off_map } = counts[i]
-    Snapshot {
-      time: times[i],
-      ledger: Ledger {
-        released,
-        airborne: air.values().sum(),
-        fallen: ground.values().sum(),
-        off_map,
-      },
-      clouds: request.bands.map(band => modeled_cloud(counts[i], request, band)),
+    ledger = Ledger {
+      released,
+      airborne: air.values().sum(),
+      fallen: ground.values().sum(),
+      off_map,
     }
+
+    (times[i], ledger, request.bands.map(band => modeled_cloud(counts[i], request, band)))
   })
 
   fallen = Load.all.map(load => {
@@ -53,7 +62,7 @@ fn modeled(eruption: Scenario, request: Request) -> Forecast {
     Contour { load, rings: region_at(grid, squares).trace() }
   })
 
-  Forecast { snapshots, fallen }
+  Findings { snapshots, fallen }
 }
 
 fn any_eruption(edit rng: Rng) -> Scenario {
@@ -98,7 +107,7 @@ test "a run with several batches and several legs gives exactly what the slow mo
     seed: 1,
   }
 
-  expect run(eruption, request) == modeled(eruption, request)
+  expect found(eruption, request) == modeled(eruption, request)
 }
 
 test "so does a generated one" (seed: u64) {
@@ -116,7 +125,7 @@ test "so does a generated one" (seed: u64) {
     seed,
   }
 
-  expect run(eruption, request) == modeled(eruption, request)
+  expect found(eruption, request) == modeled(eruption, request)
 }
 
 // Its winds take ash to all four quarters of the map, and off each edge.
@@ -151,8 +160,8 @@ test "so does a run on the usual map, on the widest, and where a row just fills 
 
   eruption = scenario.parse(far_flung)
   expected = modeled(eruption, request)
-  expect run(eruption, request) == expected
+  expect found(eruption, request) == expected
 
-  Snapshot { ledger, clouds, .. } = expected.snapshots[2]
+  (_, ledger, clouds) = expected.snapshots[2]
   expect ledger.fallen > 0 and ledger.off_map > 0 and clouds.all(cloud => cloud.area_km2 > 0)
 }

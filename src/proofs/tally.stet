@@ -216,3 +216,10 @@ proof fn tile_is_numbered(grid: Grid, bottom: Int, top: Int, tile: Int) {
 
   prove bottom * across <= tile / across < top * across
 }
+
+pub proof fn has_cell(tally: Tally, column: Int, row: Int, level: Int) {
+  require tally.grid.has_square(column, row), 0 <= level < tally.levels
+  claim 0 <= tally.grid.number_of(column, row, level) < tally.cells()
+
+  in_levels(Search { tally, bottom: 0, top: tally.levels, least: 1 }, column, row)
+}
