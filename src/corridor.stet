@@ -1,5 +1,10 @@
 // The air around each of a packet's lanes, which is looked up once and then used for many steps.
-import ./course { Course, Strata, ceiling, last_below, rise, segment_pair_at }
+part proofs/corridor
+
+import ./course {
+  Course, Strata, ceiling, fall_is_allowed_for, finds_layer, finds_segment, floors_rise,
+  is_sink_for, last_below, rise, segment_pair_at,
+}
 import ./noise { vertical_nudge }
 import ./rows {
   Lane, LaneSet, Row, Words, choose, greater, lanes, lanes_where, lesser, look_up, row_of, words_of,
@@ -16,13 +21,15 @@ type Pairs { border: Row, first_below: Row, first_above: Row, second_below: Row,
 pub type Corridor { winds: Pairs, falls: Pairs, low: Row, high: Row, sink: Row }
 
 pub inline fn Corridor.around(course: Course, z: Row) -> Corridor {
+  claim every k in 0..lanes { result.is_safe(k, course, has_two_segments: true) }
+
   Course { layers, segments, .. } = course
   layer = words_of(k => last_below(layers.best_from, z[k]))
   segment = words_of(k => u32(segment_pair_at(z[k])))
   (next_layer, next_segment) = (words_of(k => layer[k] +% 1), words_of(k => segment[k] +% 1))
 
   sink = row_of(k => lesser(look_up(layers.sinks, layer[k]), look_up(segments.sinks, segment[k])))
-  Corridor {
+  corridor = Corridor {
     winds: Pairs.of(layers, layer, next_layer),
     falls: Pairs.of(segments, segment, next_segment),
     low: row_of(k => {
@@ -35,9 +42,18 @@ pub inline fn Corridor.around(course: Course, z: Row) -> Corridor {
     }),
     sink,
   }
+
+  prove every k in 0..lanes { corridor.is_safe(k, course, has_two_segments: true) } by {
+    prove corridor.lies_in(k, course, layer[k], segment[k])
+    starts_safe(corridor, k, course, layer[k], segment[k])
+  }
+
+  corridor
 }
 
 inline fn Pairs.of(strata: Strata, below: Words, above: Words) -> Pairs {
+  claim every k in 0..lanes { result.has(k, strata, below[k], above[k]) }
+
   Pairs {
     border: row_of(k => look_up(strata.tops, below[k])),
     first_below: row_of(k => look_up(strata.first, below[k])),
@@ -47,7 +63,11 @@ inline fn Pairs.of(strata: Strata, below: Words, above: Words) -> Pairs {
   }
 }
 
+pub spec fn Corridor.has_inside(self, k: Lane, z: F32) -> Bool { @low[k] < z < @high[k] }
+
 pub inline fn Corridor.lanes_inside(self, z: Row) -> LaneSet {
+  claim every k in 0..lanes { has_bit(result, k) == @has_inside(k, z[k]) }
+
   lanes_where(k => (@low[k] < z[k]) & (z[k] < @high[k]))
 }
 
@@ -56,8 +76,19 @@ pub inline fn Corridor.lanes_near_ground(self, z: Row) -> LaneSet {
 }
 
 // Narrows it so that no lane lands before the last step of a burst.
-pub inline fn Corridor.stay_off_ground(edit self) {
+pub inline fn Corridor.stay_off_ground(edit self, course: Course) {
+  proved require every k in 0..lanes { @is_safe(k, course, has_two_segments: true) }
+  claim every k in 0..lanes {
+    @is_safe(k, course, has_two_segments: true) and @is_off_ground(k)
+  }
+
+  spec before = self
   for k in 0..lanes { @low[k] = greater(@low[k], @sink[k]) }
+  prove every k in 0..lanes {
+    @is_safe(k, course, has_two_segments: true) and @is_off_ground(k)
+  } by {
+    stays_off_ground(before, self, k, course)
+  }
 }
 
 pub inline fn Corridor.lanes_near_other_segment(self, z: Row) -> LaneSet {
@@ -67,13 +98,28 @@ pub inline fn Corridor.lanes_near_other_segment(self, z: Row) -> LaneSet {
 }
 
 // Narrows it to the segment that each lane is in, which takes the lower one's place in its pair.
-pub inline fn Corridor.stay_in_segment(edit self, z: Row) {
+pub inline fn Corridor.stay_in_segment(edit self, course: Course, z: Row) {
+  proved require every k in 0..lanes {
+    @is_safe(k, course, has_two_segments: true) and @is_off_ground(k)
+  }
+
+  claim every k in 0..lanes {
+    @is_safe(k, course, has_two_segments: false) and @is_off_ground(k)
+  }
+
+  spec before = self
   for k in 0..lanes {
     is_above = z[k] >= @falls.border[k]
     @low[k] = choose(is_above, greater(@low[k], @falls.border[k] + @sink[k]), @low[k])
     @high[k] = choose(is_above, @high[k], lesser(@high[k], @falls.border[k] - rise))
     @falls.first_below[k] = choose(is_above, @falls.first_above[k], @falls.first_below[k])
     @falls.second_below[k] = choose(is_above, @falls.second_above[k], @falls.second_below[k])
+  }
+
+  prove every k in 0..lanes {
+    @is_safe(k, course, has_two_segments: false) and @is_off_ground(k)
+  } by {
+    stays_in_segment(before, self, k, course, z[k] >= before.falls.border[k])
   }
 }
 

@@ -1,7 +1,9 @@
 // The tables that give a grain's drift in one step, in meters, at each altitude.
+part proofs/course
+
 import ./air
 import ./noise { level_nudge, vertical_nudge }
-import ./rows { Table, entries }
+import ./rows { Table, entries, look_up }
 import ./scenario { Winds }
 
 // The top of the modeled air. Nothing is nudged above it.
@@ -39,7 +41,83 @@ pub data Course {
   segments: Strata,  // The drift upward is `first + second * z`, which is below 0.
   edge: F32,         // The map reaches this far from the vent on each axis.
   stride: F32,       // No step goes this far on a level axis.
+} where is_fit_for_gliding(layers, segments, edge, stride)
+
+// The tables come from sines and powers, which a proof can't follow. So this checks all that the
+// proof of gliding needs to know about them, once for each grain size.
+fn is_fit_for_gliding(layers: Strata, segments: Strata, edge: F32, stride: F32) -> Bool {
+  layers.is_stacked()
+    and segments.is_stacked()
+    and 0.0 < edge <= 12e6
+    and stride <= 20_000.0
+    and (every i in 0..entries {
+      is_within_stride(layers.first[i], stride) and is_within_stride(layers.second[i], stride)
+    })
+    and (every i in 0..entries { segments.is_segment(i) })
+    and layers.sinks_enough(segments)
+    and segments.sinks_enough(segments)
 }
+
+pub fn is_within_stride(drift: F32, stride: F32) -> Bool {
+  drift.abs() <= 20_000.0 and F64(drift).abs() + 1897.9 <= F64(stride)
+}
+
+pub fn Strata.is_stacked(self) -> Bool {
+  @floors[0] == 0.0
+    and @tops[entries - 1] == F32.infinity()
+    and (every i in 1..entries { @floors[i] == @tops[i - 1] })
+    and every i in 0..entries {
+      0.0 < @tops[i] and @floors[i] <= @tops[i] and 0.0 <= @sinks[i] <= 1e7
+    }
+}
+
+// `segment_at` finds it from its floor to its top, and a grain falls all through it, faster higher
+// up.
+pub fn Strata.is_segment(self, i: Int) -> Bool {
+  require 0 <= i < entries
+
+  segment_at(@floors[i]) >= i
+    and @floors[i] <= F32(ceiling)
+    and (i == entries - 1 or segment_at(@tops[i].nextafter(0.0)) <= i)
+    and @first[i].abs() <= 1e6
+    and -10.0 <= @second[i] <= 0.0
+    and @up(i, @floors[i]) <= 0.0
+}
+
+pub fn Strata.up(self, segment: Int, z: F32) -> F32 {
+  require 0 <= segment < entries
+
+  @first[segment] + @second[segment] * z
+}
+
+// Each pair's `sinks` allows for the fastest fall in every segment that starts below the pair's
+// top.
+fn Strata.sinks_enough(self, segments: Strata) -> Bool {
+  every i in 0..entries - 1 {
+    every segment in 0..entries {
+      segments.floors[segment] >= @tops[i + 1]
+        or is_sink_for(
+          @sinks[i],
+          segments.up(segment, min(segments.tops[segment], min(@tops[i + 1], F32(ceiling)))),
+        )
+    }
+  }
+}
+
+pub fn is_sink_for(sink: F32, up: F32) -> Bool {
+  up >= -1e6 and F64(sink) >= 11.0 * (18.995 - 1.000_001 * F64(up))
+}
+
+// What a plain step finds at an altitude.
+pub spec fn Course.east(self, z: F32) -> F32 {
+  look_up(@layers.first, last_below(@layers.floors, z))
+}
+
+pub spec fn Course.north(self, z: F32) -> F32 {
+  look_up(@layers.second, last_below(@layers.floors, z))
+}
+
+pub spec fn Course.up(self, z: F32) -> F32 { @segments.up(segment_at(z), z) }
 
 pub fn Course.new(winds: Winds, micrometers: F64, edge: F32) -> Course {
   var layers = Strata.parted_at(winds[..winds.size - 1].map(layer => F32(layer.top))), fastest = 0.0

@@ -116,13 +116,13 @@ inline fn Packet.glide(edit self, course: Course, span: Span) -> Minute {
     return @glide_along(corridor, edge, part, has_two_segments: true, has_stops: true)
   }
 
-  corridor.stay_off_ground()
+  corridor.stay_off_ground(course)
   on_map = Span { ..span, end: min(start + @steps_on_map(course), end) }
   if moving & corridor.lanes_near_other_segment(@z) != 0 {
     return @glide_along(corridor, edge, on_map, has_two_segments: true, has_stops: false)
   }
 
-  corridor.stay_in_segment(@z)
+  corridor.stay_in_segment(course, @z)
   @glide_along(corridor, edge, on_map, has_two_segments: false, has_stops: false)
 }
 

@@ -46,3 +46,24 @@ pub inline fn nudged_north(drift: F32, hash: u32) -> F32 {
 pub inline fn nudged_up(drift: F32, hash: u32) -> F32 {
   F32(i32.wrap((hash & 0xffc0_0000) ^ 0x8020_0000)).mul_add(vertical_nudge / F32(1 << 31), drift)
 }
+
+// A nudge falls a little short of its limit, which leaves room for rounding.
+pub proof fn level_nudges_are_small(drift: F32, hash: u32) {
+  require drift.abs() <= 20_000.0
+  claim F64(nudged_east(drift, hash)).abs() <= F64(drift).abs() + 1896.1
+  claim F64(nudged_north(drift, hash)).abs() <= F64(drift).abs() + 1896.1
+
+  draw = i32.wrap((fold(hash) <<% 21) ^ 0x8010_0000)
+  prove -0x7ff0_0000 <= draw <= 0x7ff0_0000
+  prove F32(draw).abs() <= 2_146_435_072.0
+  prove 4096.0 <= F32.from_bits((fold(hash) & (2047 << 11)) | 0x4580_0000) <= 6143.0
+}
+
+pub proof fn vertical_nudge_is_small(drift: F32, hash: u32) {
+  require -1e6 <= drift <= 0.0
+  claim F64(drift) * 1.000_000_5 - 18.982 <= F64(nudged_up(drift, hash)) <= 18.982
+
+  draw = i32.wrap((hash & 0xffc0_0000) ^ 0x8020_0000)
+  prove -0x7fe0_0000 <= draw <= 0x7fe0_0000
+  prove F32(draw).abs() <= 2_145_386_496.0
+}

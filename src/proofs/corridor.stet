@@ -1,0 +1,248 @@
+// Why a corridor gives the drifts that a plain step would look up, for a whole burst.
+part of corridor
+
+// Whether a lane could get here in the steps before a burst's last.
+spec fn Corridor.reaches(self, k: Lane, z: F32) -> Bool {
+  z > 0.0
+    and F64(z) <= F64(@high[k]) + 208.95
+    and (@low[k] == -F32.infinity() or F64(z) >= F64(@low[k]) - F64(@sink[k]) + 0.03)
+}
+
+spec fn Corridor.is_right_at(
+  self,
+  k: Lane,
+  course: Course,
+  has_two_segments: Bool,
+  z: F32,
+) -> Bool {
+  identical(@east(k, z), course.east(z))
+    and identical(@north(k, z), course.north(z))
+    and identical(@up(k, z, has_two_segments), course.up(z))
+    and course.up(z) <= 0.0
+    and is_sink_for(@sink[k], course.up(z))
+}
+
+spec fn Corridor.is_shut(self, k: Lane) -> Bool { not @low[k] < @high[k] and not @low[k].is_nan() }
+
+// Either no altitude is inside it, or it's right about all that a lane could reach from inside.
+pub spec fn Corridor.is_safe(self, k: Lane, course: Course, has_two_segments: Bool) -> Bool {
+  opaque
+  0.0 <= @sink[k] <= 1e7
+    and -300.0 <= @high[k] <= 43_772.0
+    and 0.0 < @falls.border[k] <= 44_000.0
+    and (@is_shut(k)
+      or (@low[k] == -F32.infinity() or @low[k] >= @sink[k]) and every z: F32 {
+        if @reaches(k, z) { @is_right_at(k, course, has_two_segments, z) }
+      })
+}
+
+pub spec fn Corridor.is_off_ground(self, k: Lane) -> Bool { @low[k] >= @sink[k] }
+
+spec fn Pairs.has(self, k: Lane, strata: Strata, below: u32, above: u32) -> Bool {
+  identical(@border[k], look_up(strata.tops, below))
+    and identical(@first_below[k], look_up(strata.first, below))
+    and identical(@first_above[k], look_up(strata.first, above))
+    and identical(@second_below[k], look_up(strata.second, below))
+    and identical(@second_above[k], look_up(strata.second, above))
+}
+
+spec fn Corridor.lies_in(self, k: Lane, course: Course, layer: u32, segment: u32) -> Bool {
+  Course { layers, segments, .. } = course
+  floor = greater(look_up(layers.floors, layer), look_up(segments.floors, segment))
+  top = lesser(look_up(layers.tops, layer +% 1), look_up(segments.tops, segment +% 1))
+  layer < 16
+    and segment < 15
+    and @winds.has(k, layers, layer, layer +% 1)
+    and @falls.has(k, segments, segment, segment +% 1)
+    and identical(@sink[k], lesser(look_up(layers.sinks, layer), look_up(segments.sinks, segment)))
+    and identical(@low[k], choose(floor > 0.0, floor + @sink[k], -F32.infinity()))
+    and identical(@high[k], lesser(top, 43_981.0) - 209.0)
+}
+
+proof fn sum_is_no_less(floor: F32, sink: F32) {
+  require floor >= 0.0, 0.0 <= sink <= 1e7
+  claim floor + sink >= floor, floor + sink >= sink
+}
+
+proof fn above_floor(floor: F32, sink: F32, low: F32, z: F32) {
+  require floor >= 0.0, 0.0 <= sink <= 1e7, floor + sink <= low <= 44_000.0, 0.0 < z <= 50_000.0
+  require F64(z) >= F64(low) - F64(sink) + 0.03
+  claim z >= floor
+
+  sum_is_no_less(floor, sink)
+}
+
+proof fn below_top(top: F32, high: F32, z: F32) {
+  require 0.0 < top <= 44_000.0,
+    -300.0 <= high <= top - 209.0,
+    z > 0.0,
+    F64(z) <= F64(high) + 208.95
+  claim z < top
+}
+
+proof fn leaves_room(top: F32) {
+  require 0.0 < top <= 44_000.0
+  claim -300.0 <= top - 209.0 <= top, if top <= 43_981.0 { top - 209.0 <= 43_772.0 }
+}
+
+proof fn starts_safe(corridor: Corridor, k: Lane, course: Course, layer: u32, segment: u32) {
+  require corridor.lies_in(k, course, layer, segment)
+  claim corridor.is_safe(k, course, has_two_segments: true)
+
+  unfold corridor.is_safe(k, course, true)
+  Course { layers, segments, .. } = course
+  prove layers.is_stacked() and segments.is_stacked()
+  floor = greater(layers.floors[layer], segments.floors[segment])
+  top = lesser(lesser(look_up(layers.tops, layer +% 1), segments.tops[segment + 1]), 43_981.0)
+  course_has_borders(course, layer, segment)
+  prove floor >= 0.0 and 0.0 < top <= 43_981.0 and 0.0 <= corridor.sink[k] <= 1e7
+  sum_is_no_less(floor, corridor.sink[k])
+  leaves_room(top)
+  if layer == 15 {
+    floors_rise(layers, 0, 15)
+    prove corridor.is_shut(k)
+  } else if not corridor.is_shut(k) {
+    prove every z: F32 {
+      if corridor.reaches(k, z) { corridor.is_right_at(k, course, true, z) }
+    } by {
+      below_top(top, corridor.high[k], z)
+      if floor > 0.0 { above_floor(floor, corridor.sink[k], corridor.low[k], z) }
+      is_right_within(corridor, k, course, layer, segment, z)
+    }
+  }
+}
+
+proof fn course_has_borders(course: Course, layer: Int, segment: Int) {
+  require 0 <= layer < 16, 0 <= segment < 15
+  claim course.layers.floors[layer] >= 0.0, course.segments.floors[segment] >= 0.0
+  claim 0.0 < course.segments.tops[segment] <= 44_000.0
+
+  prove course.layers.is_stacked() and course.segments.is_stacked()
+  prove course.segments.is_segment(segment + 1)
+}
+
+proof fn is_right_within(
+  corridor: Corridor,
+  k: Lane,
+  course: Course,
+  layer: u32,
+  segment: u32,
+  z: F32,
+) {
+  require corridor.lies_in(k, course, layer, segment), layer < 15, 0.0 < z <= 44_000.0
+  require course.layers.floors[layer] <= z < course.layers.tops[layer + 1]
+  require course.segments.floors[segment] <= z < course.segments.tops[segment + 1]
+  claim corridor.is_right_at(k, course, true, z)
+
+  Course { layers, segments, .. } = course
+  prove layers.is_stacked() and segments.is_stacked()
+  prove layers.floors[layer + 1] == layers.tops[layer]
+    and segments.floors[segment + 1] == segments.tops[segment]
+  finds_layer(course, if z >= layers.tops[layer] { layer + 1 } else { layer }, z)
+  found = if z >= segments.tops[segment] { segment + 1 } else { segment }
+  finds_segment(course, found, z)
+  fall_is_allowed_for(course, layers, layer, found, z)
+  fall_is_allowed_for(course, segments, segment, found, z)
+}
+
+proof fn reaches_less(wide: Corridor, narrow: Corridor, k: Lane, z: F32) {
+  require identical(narrow.sink[k], wide.sink[k]), 0.0 <= wide.sink[k] <= 1e7
+  require wide.low[k] <= narrow.low[k] < narrow.high[k] <= wide.high[k] <= 43_772.0,
+    narrow.high[k] >= -300.0
+  require wide.low[k] == -F32.infinity() or wide.low[k] >= 0.0,
+    narrow.low[k] >= 0.0,
+    narrow.reaches(k, z)
+  claim wide.reaches(k, z)
+}
+
+proof fn stays_off_ground(before: Corridor, after: Corridor, k: Lane, course: Course) {
+  require before.is_safe(k, course, true), identical(after, Corridor { ..before, low: after.low })
+  require identical(after.low[k], greater(before.low[k], before.sink[k]))
+  claim after.is_safe(k, course, true), after.is_off_ground(k)
+
+  unfold before.is_safe(k, course, true)
+  unfold after.is_safe(k, course, true)
+  if not after.is_shut(k) {
+    prove every z: F32 {
+      if after.reaches(k, z) { after.is_right_at(k, course, true, z) }
+    } by {
+      reaches_less(before, after, k, z)
+      prove before.is_right_at(k, course, true, z)
+    }
+  }
+}
+
+proof fn stays_in_segment(
+  before: Corridor,
+  after: Corridor,
+  k: Lane,
+  course: Course,
+  is_above: Bool,
+) {
+  spec border = before.falls.border[k]
+
+  require before.is_safe(k, course, true), before.is_off_ground(k)
+  require identical(after.winds, before.winds),
+    identical(after.sink, before.sink),
+    identical(after.falls.border, before.falls.border)
+  require identical(
+    after.low[k],
+    choose(is_above, greater(before.low[k], border + before.sink[k]), before.low[k]),
+  )
+  require identical(
+    after.high[k],
+    choose(is_above, before.high[k], lesser(before.high[k], border - 209.0)),
+  )
+  require identical(
+    after.falls.first_below[k],
+    choose(is_above, before.falls.first_above[k], before.falls.first_below[k]),
+  )
+  require identical(
+    after.falls.second_below[k],
+    choose(is_above, before.falls.second_above[k], before.falls.second_below[k]),
+  )
+
+  claim after.is_safe(k, course, false), after.is_off_ground(k)
+
+  unfold before.is_safe(k, course, true)
+  unfold after.is_safe(k, course, false)
+  sum_is_no_less(border, before.sink[k])
+  leaves_room(border)
+  if not after.is_shut(k) {
+    prove every z: F32 {
+      if after.reaches(k, z) { after.is_right_at(k, course, false, z) }
+    } by {
+      reaches_less(before, after, k, z)
+      prove before.is_right_at(k, course, true, z)
+      if is_above {
+        above_floor(border, after.sink[k], after.low[k], z)
+      } else {
+        below_top(border, after.high[k], z)
+      }
+
+      prove (z >= border) == is_above
+    }
+  }
+}
+
+// How far a lane can have got, `steps` into a burst that it began inside the corridor.
+pub spec fn Corridor.has_margin(self, k: Lane, z: F32, steps: Int) -> Bool {
+  opaque
+  0 <= steps < 12
+    and @low[k] < @high[k]
+    and has_sunk_at_most(@low[k], @sink[k], z, steps)
+    and has_risen_at_most(@high[k], z, steps)
+}
+
+spec fn has_sunk_at_most(low: F32, sink: F32, z: F32, steps: Int) -> Bool {
+  require 0 <= steps < 12
+
+  low == -F32.infinity()
+    or z.abs() <= 50_000.0 and F64(z) >= F64(low) - F64(steps) * (F64(sink) / 11.0 - 0.004) - 0.001
+}
+
+spec fn has_risen_at_most(high: F32, z: F32, steps: Int) -> Bool {
+  require 0 <= steps < 12
+
+  z <= 50_000.0 and F64(z) <= F64(high) + F64(steps) * 18.99 + 0.001
+}
