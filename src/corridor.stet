@@ -5,7 +5,7 @@ import ./course {
   Course, Strata, ceiling, fall_is_allowed_for, finds_layer, finds_segment, floors_rise,
   is_sink_for, last_below, rise, segment_pair_at,
 }
-import ./noise { vertical_nudge }
+import ./noise { nudged_up, vertical_nudge, vertical_nudge_is_small }
 import ./rows {
   Lane, LaneSet, Row, Words, choose, greater, lanes, lanes_where, lesser, look_up, row_of, words_of,
 }

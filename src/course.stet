@@ -66,6 +66,7 @@ pub fn Strata.is_stacked(self) -> Bool {
   @floors[0] == 0.0
     and @tops[entries - 1] == F32.infinity()
     and (every i in 1..entries { @floors[i] == @tops[i - 1] })
+    and (every i in 0..entries - 1 { @sinks[i] >= rise })
     and every i in 0..entries {
       0.0 < @tops[i] and @floors[i] <= @tops[i] and 0.0 <= @sinks[i] <= 1e7
     }

@@ -22,12 +22,16 @@ pub type Table = [F32; entries]
 
 // Keep `f` short. A long one isn't unrolled, and its rows then go through memory.
 pub inline fn row_of(f: fn(Lane) -> F32) -> Row {
+  claim every k in 0..lanes { identical(result[k], f(k)) }
+
   var row = [F32(0); lanes]
   for k in 0..lanes { row[k] = f(k) }
   row
 }
 
 pub inline fn words_of(f: fn(Lane) -> u32) -> Words {
+  claim every k in 0..lanes { result[k] == f(k) }
+
   var words = [u32(0); lanes]
   for k in 0..lanes { words[k] = f(k) }
   words

@@ -8,7 +8,7 @@ spec fn Corridor.reaches(self, k: Lane, z: F32) -> Bool {
     and (@low[k] == -F32.infinity() or F64(z) >= F64(@low[k]) - F64(@sink[k]) + 0.03)
 }
 
-spec fn Corridor.is_right_at(
+pub spec fn Corridor.is_right_at(
   self,
   k: Lane,
   course: Course,
@@ -31,9 +31,11 @@ pub spec fn Corridor.is_safe(self, k: Lane, course: Course, has_two_segments: Bo
     and -300.0 <= @high[k] <= 43_772.0
     and 0.0 < @falls.border[k] <= 44_000.0
     and (@is_shut(k)
-      or (@low[k] == -F32.infinity() or @low[k] >= @sink[k]) and every z: F32 {
-        if @reaches(k, z) { @is_right_at(k, course, has_two_segments, z) }
-      })
+      or @sink[k] >= 208.0
+        and (@low[k] == -F32.infinity() or @low[k] >= @sink[k])
+        and every z: F32 {
+          if @reaches(k, z) { @is_right_at(k, course, has_two_segments, z) }
+        })
 }
 
 pub spec fn Corridor.is_off_ground(self, k: Lane) -> Bool { @low[k] >= @sink[k] }
@@ -245,4 +247,134 @@ spec fn has_risen_at_most(high: F32, z: F32, steps: Int) -> Bool {
   require 0 <= steps < 12
 
   z <= 50_000.0 and F64(z) <= F64(high) + F64(steps) * 18.99 + 0.001
+}
+
+pub proof fn sets_off(corridor: Corridor, k: Lane, course: Course, has_two_segments: Bool, z: F32) {
+  require corridor.is_safe(k, course, has_two_segments), corridor.has_inside(k, z)
+  claim corridor.has_margin(k, z, 0)
+
+  unfold corridor.is_safe(k, course, has_two_segments)
+  unfold corridor.has_margin(k, z, 0)
+}
+
+proof fn sinks_within(low: F32, sink: F32, z: F32, steps: Int) {
+  require 0 <= steps < 12,
+    0.0 <= sink <= low <= 44_000.0,
+    sink >= 208.0,
+    has_sunk_at_most(low, sink, z, steps)
+  claim F64(z) >= F64(low) - F64(sink) + 0.03, z > 0.0
+
+  cases steps
+}
+
+proof fn rises_within(high: F32, z: F32, steps: Int) {
+  require 0 <= steps < 12, -300.0 <= high <= 43_772.0, z > 0.0, has_risen_at_most(high, z, steps)
+  claim F64(z) <= F64(high) + 208.95, z <= 43_981.0
+
+  cases steps
+}
+
+proof fn sink_is_deep(corridor: Corridor, k: Lane, course: Course, has_two_segments: Bool) {
+  require corridor.is_safe(k, course, has_two_segments)
+  claim corridor.is_shut(k) or corridor.sink[k] >= 208.0
+
+  unfold corridor.is_safe(k, course, has_two_segments)
+}
+
+// Within its margin, a lane gets the drifts of a plain step, and is under the ceiling.
+pub proof fn drifts_alike(
+  corridor: Corridor,
+  k: Lane,
+  course: Course,
+  has_two_segments: Bool,
+  z: F32,
+  steps: Int,
+) {
+  require corridor.is_safe(k, course, has_two_segments),
+    corridor.has_margin(k, z, steps),
+    z > 0.0 or corridor.is_off_ground(k)
+  claim 0.0 < z <= 43_981.0, corridor.is_right_at(k, course, has_two_segments, z)
+
+  sink_is_deep(corridor, k, course, has_two_segments)
+  unfold corridor.is_safe(k, course, has_two_segments)
+  unfold corridor.has_margin(k, z, steps)
+  if corridor.low[k] != -F32.infinity() {
+    sinks_within(corridor.low[k], corridor.sink[k], z, steps)
+  }
+
+  rises_within(corridor.high[k], z, steps)
+  prove corridor.reaches(k, z)
+}
+
+proof fn moves_within(sink: F32, z: F32, up: F32, hash: u32) {
+  spec next = z + nudged_up(up, hash)
+
+  require 0.0 < z <= 43_981.0, up <= 0.0, is_sink_for(sink, up), sink <= 1e7
+
+  claim next < 44_000.0, next >= -2e6, F64(next) <= F64(z) + 18.989
+  claim if sink <= 44_000.0 {
+    next >= -5000.0 and F64(next) >= F64(z) - F64(sink) / 11.0 + 0.005
+  }
+
+  vertical_nudge_is_small(up, hash)
+  prove nudged_up(up, hash) <= 18.983
+  prove next <= z + 18.983
+}
+
+proof fn sinks_further(low: F32, sink: F32, z: F32, next: F32, steps: Int) {
+  require 0 <= steps < 11,
+    208.0 <= sink <= low <= 44_000.0,
+    has_sunk_at_most(low, sink, z, steps),
+    -5000.0 <= next <= 50_000.0
+  require identical(next, z) or F64(next) >= F64(z) - F64(sink) / 11.0 + 0.005
+  claim has_sunk_at_most(low, sink, next, steps + 1)
+
+  cases steps
+}
+
+proof fn rises_further(high: F32, z: F32, next: F32, steps: Int) {
+  require 0 <= steps < 11,
+    -300.0 <= high <= 43_772.0,
+    z > 0.0,
+    has_risen_at_most(high, z, steps),
+    -2e6 <= next <= 44_000.0
+  require identical(next, z) or F64(next) <= F64(z) + 18.989
+  claim has_risen_at_most(high, next, steps + 1)
+
+  cases steps
+}
+
+// It keeps within its margin, whether it takes the step or waits for its birth.
+pub proof fn keeps_margin(
+  corridor: Corridor,
+  k: Lane,
+  course: Course,
+  has_two_segments: Bool,
+  z: F32,
+  steps: Int,
+  hash: u32,
+) {
+  spec next = z + nudged_up(course.up(z), hash)
+
+  require corridor.is_safe(k, course, has_two_segments), corridor.has_margin(k, z, steps), z > 0.0
+
+  claim next < 44_000.0
+  claim steps == 11
+    or corridor.has_margin(k, next, steps + 1) and corridor.has_margin(k, z, steps + 1)
+
+  drifts_alike(corridor, k, course, has_two_segments, z, steps)
+  sink_is_deep(corridor, k, course, has_two_segments)
+  unfold corridor.is_safe(k, course, has_two_segments)
+  unfold corridor.has_margin(k, z, steps)
+  unfold corridor.has_margin(k, next, steps + 1)
+  unfold corridor.has_margin(k, z, steps + 1)
+  moves_within(corridor.sink[k], z, course.up(z), hash)
+  if steps < 11 {
+    rises_further(corridor.high[k], z, next, steps)
+    rises_further(corridor.high[k], z, z, steps)
+    if corridor.low[k] != -F32.infinity() {
+      sinks_further(corridor.low[k], corridor.sink[k], z, next, steps)
+      sinks_further(corridor.low[k], corridor.sink[k], z, z, steps)
+    }
+  }
 }

@@ -1,0 +1,332 @@
+// Why gliding and creeping end on the bits that single steps do.
+part of motion
+
+proof fn one_step(packet: Packet, k: Lane, course: Course, salts: [u32], start: Int, minute: Int) {
+  spec before = packet.stepped(k, course, salts, start, minute)
+
+  require 0 <= start <= minute < salts.size
+
+  claim identical(
+    packet.stepped(k, course, salts, start, minute + 1),
+    if before.is_airborne(course.edge) and packet.births[k] <= minute {
+      before.after_step(course, hash_of(packet.keys[k], salts[minute]))
+    } else {
+      before
+    },
+  )
+
+  unfold packet.stepped(k, course, salts, start, minute + 1)
+}
+
+proof fn never_sets_off(
+  packet: Packet,
+  k: Lane,
+  course: Course,
+  salts: [u32],
+  start: Int,
+  end: Int,
+) {
+  decreases max(end - start, 0)
+  claim if end <= start or packet.births[k] >= end or not packet.spot(k).is_airborne(course.edge) {
+    identical(packet.stepped(k, course, salts, start, end), packet.spot(k))
+  }
+
+  unfold packet.stepped(k, course, salts, start, end)
+  if start < end { never_sets_off(packet, k, course, salts, start, end - 1) }
+}
+
+proof fn all_wait(packet: Packet, course: Course, salts: [u32], start: Int, end: Int) {
+  require end <= start or every birth in packet.births { birth >= end }
+  claim every k in 0..lanes {
+    identical(packet.spot(k), packet.stepped(k, course, salts, start, end))
+  } by {
+    never_sets_off(packet, k, course, salts, start, end)
+  }
+}
+
+proof fn stands_still(after: Packet, before: Packet, course: Course, salts: [u32], now: Int) {
+  require after.is_stepped_from(before, course, salts, now, now)
+  claim identical(after, before)
+
+  all_wait(before, course, salts, now, now)
+  prove every k in 0..lanes { identical(after.spot(k), before.spot(k)) }
+  prove every k in 0..lanes {
+    identical(after.x[k], before.x[k])
+      and identical(after.y[k], before.y[k])
+      and identical(after.z[k], before.z[k])
+  }
+}
+
+proof fn lane_goes_on(
+  first: Packet,
+  middle: Packet,
+  k: Lane,
+  course: Course,
+  salts: [u32],
+  start: Int,
+  stop: Int,
+  end: Int,
+) {
+  require 0 <= start <= stop <= end <= salts.size,
+    middle.is_stepped_from(first, course, salts, start, stop)
+  decreases end - stop
+  claim identical(
+    middle.stepped(k, course, salts, stop, end),
+    first.stepped(k, course, salts, start, end),
+  )
+
+  if stop < end {
+    lane_goes_on(first, middle, k, course, salts, start, stop, end - 1)
+    one_step(first, k, course, salts, start, end - 1)
+    one_step(middle, k, course, salts, stop, end - 1)
+  } else {
+    never_sets_off(middle, k, course, salts, stop, end)
+  }
+}
+
+// Stopping on the way makes no difference to where a packet ends.
+pub proof fn goes_on(
+  first: Packet,
+  middle: Packet,
+  last: Packet,
+  course: Course,
+  salts: [u32],
+  start: Int,
+  stop: Int,
+  end: Int,
+) {
+  require 0 <= start <= stop <= end <= salts.size
+  require middle.is_stepped_from(first, course, salts, start, stop),
+    last.is_stepped_from(middle, course, salts, stop, end)
+  claim last.is_stepped_from(first, course, salts, start, end)
+
+  prove every k in 0..lanes {
+    identical(last.spot(k), first.stepped(k, course, salts, start, end))
+  } by {
+    lane_goes_on(first, middle, k, course, salts, start, stop, end)
+  }
+}
+
+proof fn all_stopped(
+  first: Packet,
+  last: Packet,
+  course: Course,
+  salts: [u32],
+  start: Int,
+  stop: Int,
+  end: Int,
+) {
+  require 0 <= start <= stop <= end <= salts.size,
+    last.is_stepped_from(first, course, salts, start, stop),
+    last.airborne_lanes(course.edge) == 0
+  claim last.is_stepped_from(first, course, salts, start, end)
+
+  zero_has_no_bits()
+  prove every k in 0..lanes {
+    identical(last.spot(k), last.stepped(k, course, salts, stop, end))
+  } by {
+    never_sets_off(last, k, course, salts, stop, end)
+  }
+
+  goes_on(first, last, last, course, salts, start, stop, end)
+}
+
+proof fn is_among(few: LaneSet, more: LaneSet, k: Lane) {
+  claim if few & ~more == 0 and has_bit(few, k) { has_bit(more, k) }
+}
+
+// A distance from the vent leaves room for this many strides, give or take some rounding.
+spec fn leaves_room(meters: F32, edge: F32, stride: F32, steps: Int) -> Bool {
+  0 <= steps <= 10_000
+    and meters.abs() <= 13e6
+    and F64(meters.abs()) + F64(steps) * F64(stride) <= F64(edge) + 20.0
+}
+
+// `is_on_map` overlooks an `x` that's NaN, and so does this.
+spec fn Spot.has_room(self, course: Course, steps: Int) -> Bool {
+  opaque
+  (@x.is_nan() or leaves_room(@x, course.edge, course.stride, steps))
+    and leaves_room(@y, course.edge, course.stride, steps)
+}
+
+spec fn Spot.steps_to_edge(self, course: Course) -> Int {
+  ((course.edge - greater(@x.abs(), @y.abs())) * (1.0 / course.stride)).to_int_clamped(
+    0,
+    max_minutes,
+  )
+}
+
+proof fn divides_room(meters: F32, furthest: F32, edge: F32, stride: F32, steps: Int) {
+  spec room = (edge - furthest) * (1.0 / stride)
+
+  require 0.0 < edge <= 12e6, 1897.0 <= stride <= 20_000.0, meters.abs() <= furthest < edge
+  require 0 <= steps <= room.to_int_clamped(0, max_minutes)
+
+  claim leaves_room(meters, edge, stride, steps)
+
+  prove 0.0 <= room <= 7000.0
+  prove steps <= 7000 and F64(steps) <= F64(room)
+  prove F64(room) * F64(stride) <= F64(edge) - F64(furthest) + 10.0
+  prove F64(steps) * F64(stride) <= F64(room) * F64(stride)
+}
+
+proof fn finds_room(spot: Spot, course: Course, steps: Int) {
+  require spot.is_airborne(course.edge), 0 <= steps <= spot.steps_to_edge(course)
+  claim spot.has_room(course, steps)
+
+  unfold spot.has_room(course, steps)
+  winds_are_within_stride(course, spot.z)
+  furthest = greater(spot.x.abs(), spot.y.abs())
+  divides_room(spot.y, furthest, course.edge, course.stride, steps)
+  if not spot.x.is_nan() {
+    divides_room(spot.x, furthest, course.edge, course.stride, steps)
+  }
+}
+
+proof fn uses_a_stride(meters: F32, drift: F32, change: F32, edge: F32, stride: F32, steps: Int) {
+  require 0.0 < edge <= 12e6,
+    1897.0 <= stride <= 20_000.0,
+    steps > 0,
+    leaves_room(meters, edge, stride, steps)
+  require is_within_stride(drift, stride),
+    change.abs() <= 30_000.0,
+    F64(change).abs() <= F64(drift).abs() + 1896.1
+  claim meters.abs() < edge, leaves_room(meters + change, edge, stride, steps - 1)
+
+  prove F64(steps) * F64(stride) >= 1896.0
+  prove meters.abs() < edge
+  prove F64((meters + change).abs()) <= F64(meters.abs()) + F64(stride) - 0.1
+}
+
+proof fn keeps_room(spot: Spot, course: Course, hash: u32, steps: Int) {
+  spec next = spot.after_step(course, hash)
+
+  require spot.has_room(course, steps), steps > 0
+
+  claim is_on_map(spot.x, spot.y, course.edge), next.has_room(course, steps - 1)
+
+  unfold spot.has_room(course, steps)
+  unfold next.has_room(course, steps - 1)
+  winds_are_within_stride(course, spot.z)
+  (east, north) = (course.east(spot.z), course.north(spot.z))
+  level_nudges_are_small(east, hash)
+  level_nudges_are_small(north, hash)
+  uses_a_stride(spot.y, north, nudged_north(north, hash), course.edge, course.stride, steps)
+  if spot.x.is_nan() {
+    prove next.x.is_nan()
+  } else {
+    uses_a_stride(spot.x, east, nudged_east(east, hash), course.edge, course.stride, steps)
+  }
+}
+
+// The arguments of a call of `glide_along`.
+spec data Glide {
+  packet: Packet,
+  corridor: Corridor,
+  course: Course,
+  salts: List<u32>,
+  start: Int,
+  end: Int,
+  has_two_segments: Bool,
+  has_stops: Bool,
+}
+
+spec fn Glide.carries(self, k: Lane) -> Bool { @packet.spot(k).is_airborne(@course.edge) }
+
+// A glide without stops mustn't have a lane that's unborn, or that could land or leave the map.
+spec fn Glide.may_take(self, k: Lane) -> Bool {
+  @corridor.is_safe(k, @course, @has_two_segments)
+    and (@has_stops
+      or not @carries(k)
+      or @packet.births[k] <= @start
+        and @corridor.is_off_ground(k)
+        and @packet.spot(k).has_room(@course, @end - @start))
+}
+
+spec fn Glide.has_reached(self, k: Lane, spot: Spot, minute: Int) -> Bool {
+  opaque
+  not @carries(k)
+    or identical(spot, @packet.stepped(k, @course, @salts, @start, minute))
+      and (@has_stops or spot.has_room(@course, @end - minute))
+}
+
+spec fn Glide.is_moving(self, k: Lane, spot: Spot) -> Bool {
+  @carries(k) and (not @has_stops or spot.is_airborne(@course.edge))
+}
+
+spec fn Glide.has_margin(self, k: Lane, spot: Spot, steps: Int) -> Bool {
+  opaque
+  steps == burst or not @is_moving(k, spot) or @corridor.has_margin(k, spot.z, steps)
+}
+
+proof fn begins(glide: Glide, k: Lane) {
+  require glide.may_take(k)
+  claim glide.has_reached(k, glide.packet.spot(k), glide.start)
+
+  unfold glide.has_reached(k, glide.packet.spot(k), glide.start)
+  never_sets_off(glide.packet, k, glide.course, glide.salts, glide.start, glide.start)
+}
+
+proof fn begins_burst(glide: Glide, k: Lane, spot: Spot) {
+  require glide.may_take(k), not glide.is_moving(k, spot) or glide.corridor.has_inside(k, spot.z)
+  claim glide.has_margin(k, spot, 0)
+
+  unfold glide.has_margin(k, spot, 0)
+  if glide.is_moving(k, spot) {
+    sets_off(glide.corridor, k, glide.course, glide.has_two_segments, spot.z)
+  }
+}
+
+// What `glide_along` does to a lane in one minute.
+spec fn Glide.after_step(self, k: Lane, spot: Spot, minute: Int) -> Spot {
+  require 0 <= minute < @salts.size
+
+  if @has_stops and not (spot.is_airborne(@course.edge) and @packet.births[k] <= minute) {
+    return spot
+  }
+
+  hash = hash_of(@packet.keys[k], @salts[minute])
+  Spot {
+    x: spot.x + nudged_east(@corridor.east(k, spot.z), hash),
+    y: spot.y + nudged_north(@corridor.north(k, spot.z), hash),
+    z: spot.z + nudged_up(@corridor.up(k, spot.z, @has_two_segments), hash),
+  }
+}
+
+proof fn glides_a_step(glide: Glide, k: Lane, spot: Spot, next: Spot, minute: Int, steps: Int) {
+  require glide.may_take(k),
+    0 <= glide.start <= minute < glide.end <= glide.salts.size,
+    0 <= steps < burst
+  require glide.has_reached(k, spot, minute),
+    glide.has_margin(k, spot, steps),
+    identical(next, glide.after_step(k, spot, minute))
+  claim glide.has_reached(k, next, minute + 1), glide.has_margin(k, next, steps + 1)
+
+  unfold glide.has_reached(k, spot, minute)
+  unfold glide.has_reached(k, next, minute + 1)
+  unfold glide.has_margin(k, spot, steps)
+  unfold glide.has_margin(k, next, steps + 1)
+  one_step(glide.packet, k, glide.course, glide.salts, glide.start, minute)
+  if glide.is_moving(k, spot) {
+    hash = hash_of(glide.packet.keys[k], glide.salts[minute])
+    drifts_alike(glide.corridor, k, glide.course, glide.has_two_segments, spot.z, steps)
+    keeps_margin(glide.corridor, k, glide.course, glide.has_two_segments, spot.z, steps, hash)
+    if not glide.has_stops { keeps_room(spot, glide.course, hash, glide.end - minute) }
+    prove spot.is_airborne(glide.course.edge)
+    prove identical(
+      next,
+      if glide.packet.births[k] <= minute { spot.after_step(glide.course, hash) } else { spot },
+    )
+  }
+}
+
+proof fn ends(glide: Glide, k: Lane, spot: Spot, minute: Int) {
+  require glide.has_reached(k, spot, minute)
+  claim identical(
+    glide.packet.stepped(k, glide.course, glide.salts, glide.start, minute),
+    if glide.carries(k) { spot } else { glide.packet.spot(k) },
+  )
+
+  unfold glide.has_reached(k, spot, minute)
+  never_sets_off(glide.packet, k, glide.course, glide.salts, glide.start, minute)
+}
