@@ -22,8 +22,8 @@ fn widest_map(square_km: SquareKm) -> Grid {
   Grid.covering(min(max_radius_km, max_reach * square_km), square_km)
 }
 
-test "a point that's only just on the map is in a corner cell" (square_km: SquareKm) {
-  grid = widest_map(square_km)
+test "a point that's only just on the map is in a corner cell" {
+  grid = widest_map(each(1..=1000))
   expect grid.edge() <= 4_500_000.0
   (inside, last) = (grid.edge().nextafter(0.0), u32(grid.side() - 1))
   expect grid.cell_at(-inside, inside, 1.0) == 0
@@ -32,13 +32,14 @@ test "a point that's only just on the map is in a corner cell" (square_km: Squar
 
 fn around(value: F32) -> [F32; 3] { [value.nextafter(-1e9), value, value.nextafter(1e9)] }
 
-test "multiplying finds the strip that dividing would, at every border and middle" (
-  square_km: SquareKm,
-) {
-  grid = widest_map(square_km)
-  for half in -2 * grid.reach..=2 * grid.reach {
-    for meters in around(F32(half * square_km * 500)) {
-      expect grid.strip_at(meters) == model.strip_at(grid, meters)
+// The prover can't tell that these products are exact, so this tries every size of square.
+test "multiplying finds the strip that dividing would, at every border and middle" {
+  for square_km in 1..=1000 {
+    grid = widest_map(square_km)
+    for half in -2 * grid.reach..=2 * grid.reach {
+      for meters in around(F32(half * square_km * 500)) {
+        expect grid.strip_at(meters) == model.strip_at(grid, meters)
+      }
     }
   }
 }
