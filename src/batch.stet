@@ -175,12 +175,17 @@ inline fn places_by_height(draws: [u32], bits: CohortBits) -> List<u32> {
 
 pub fn Batch.fly(edit self, course: Course, salts: [u32], end: Minute) {
   claim @now == end, @follows_from(old self, course.edge)
+  claim every i, packet in @packets {
+    packet.is_stepped_from((old self).packets[i], course, salts, old @now, end)
+  }
 
   spec before = self
-  for edit packet in @packets {
+  for i, edit packet in @packets {
     invariant @packets.size == before.packets.size
-    invariant every j in 0..@packets.size {
+    invariant every j in i..@packets.size { identical(@packets[j], before.packets[j]) }
+    invariant every j in 0..i {
       @packets[j].follows_from(before.packets[j], course.edge)
+        and @packets[j].is_stepped_from(before.packets[j], course, salts, @now, end)
     }
 
     packet.fly(course, salts, @now, end)

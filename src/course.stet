@@ -121,6 +121,8 @@ pub spec fn Course.north(self, z: F32) -> F32 {
 pub spec fn Course.up(self, z: F32) -> F32 { @segments.up(segment_at(z), z) }
 
 pub fn Course.new(winds: Winds, micrometers: F64, edge: F32) -> Course {
+  claim identical(result.edge, edge)
+
   var layers = Strata.parted_at(winds[..winds.size - 1].map(layer => F32(layer.top))), fastest = 0.0
   for i, layer in winds {
     distance = layer.knots * meters_per_second_per_knot * step_seconds

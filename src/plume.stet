@@ -30,6 +30,8 @@ pub type Plume {
 }
   claim @streams.sum(stream => stream.release.mass) == @mass
   claim every stream in @streams { stream.release.duration == @duration }
+  // Particles stop at the same edge that they're counted by.
+  claim every stream in @streams { identical(stream.course.edge, @grid.edge()) }
 
 // What's been released by then. It goes by the clock alone, and doesn't look at a particle.
 pub spec fn Plume.released_by(self, now: Minute) -> Int {
