@@ -3,6 +3,8 @@
 // Particles don't affect each other, so a batch of them is made, flown past all the times, counted
 // and dropped. Memory then goes on a census for each time, and not on particles. If there are too
 // many times for that to pay, they're split into legs, and the batches are kept between those.
+part proofs/plume
+
 import cores
 import random
 import ./batch { Batch, Sighting, Stream, usual_size }
@@ -230,22 +232,6 @@ fn Leg.add(edit self, take outcome: Outcome) {
 
   if take job is some(unfinished) { @kept.push(unfinished) }
   @added.push(share)
-}
-
-proof fn adds_up(plume: Plume, jobs: [Job], leg: Leg, is_kept: Bool) {
-  require plume.is_shared_among(jobs),
-    identical(leg.added, jobs.reversed().map(job => plume.share_of(job, is_kept)))
-  claim every census in leg.censuses {
-    total_mass(census.particles) == plume.released_by(census.time)
-  }
-
-  claim if is_kept { plume.is_shared_among(leg.kept) }
-
-  prove every now: Minute {
-    leg.added.sum(share => share.released_by(now)) == plume.released_by(now)
-  }
-
-  prove every share in leg.added { share.is_kept == is_kept }
 }
 
 fn Plume.jobs(self) -> List<Job> {

@@ -1,4 +1,6 @@
 // Shares an eruption's mass among particles, and says when each of them leaves the column.
+part proofs/release
+
 import ./scenario { Scenario, whole_share }
 import ./units { Kilograms, Minute, portion }
 
@@ -73,54 +75,6 @@ pub spec fn Release.birth_of(self, particle: Int) -> Int { particle * @duration 
 pub spec fn Release.released_below(self, end: Int, now: Int) -> Int {
   opaque
   @mass_before(min(end, (min(now, @duration) * @particles).ceil_div(@duration)))
-}
-
-pub proof fn one_more_particle(release: Release, particle: Int, now: Minute) {
-  require 0 <= particle < release.particles
-  claim release.released_below(particle + 1, now) - release.released_below(particle, now)
-    == if release.birth_of(particle) < now { release.mass_of(particle) } else { 0 }
-  claim 0 <= release.birth_of(particle) < release.duration
-
-  unfold release.released_below(particle + 1, now)
-  unfold release.released_below(particle, now)
-  prove (particle < (min(now, release.duration) * release.particles).ceil_div(release.duration))
-    == (release.birth_of(particle) < now)
-}
-
-// Each step of a long division adds the same whole part and remainder, and may carry 1.
-proof fn carries(total: Int, count: Int, steps: Int) {
-  spec owed = steps * (total % count) % count + total % count
-
-  require total >= 0, count > 0, steps >= 0
-
-  claim (steps + 1) * total / count == steps * total / count + total / count + Int(owed >= count)
-  claim (steps + 1) * (total % count) % count == owed - count * Int(owed >= count)
-
-  prove steps * total == steps * (total / count) * count + steps * (total % count)
-  splits(
-    steps * total,
-    count,
-    steps * (total / count) + steps * (total % count) / count,
-    steps * (total % count) % count,
-  )
-  carry = Int(owed >= count)
-  splits(
-    (steps + 1) * total,
-    count,
-    steps * total / count + total / count + carry,
-    owed - count * carry,
-  )
-  splits(
-    (steps + 1) * (total % count),
-    count,
-    steps * (total % count) / count + carry,
-    owed - count * carry,
-  )
-}
-
-proof fn splits(n: Int, count: Int, quotient: Int, remainder: Int) {
-  require n >= 0, 0 <= remainder < count, n == quotient * count + remainder
-  claim n / count == quotient, n % count == remainder
 }
 
 // Passes `visit` each particle's place in `first..end`, its birth, and whether it has a kilogram
