@@ -73,23 +73,16 @@ pub simd fn Batch.new(stream: Stream, first: Int, end: Int) -> Batch {
   var extras = List.filled(packets.size, [u8(0); lanes])
   spec release = stream.release
   spec mass = release.mass / release.particles
-  prove every time: Minute { mass_born(packets, extras, mass, time) == 0 } by {
-    none_born(packets, extras, mass, time)
-  }
 
   stream.release.each_particle(first, end, (i, birth, is_heavy) => {
-    invariant extras.size == packets.size and packets.size == size.ceil_div(lanes)
-    invariant every row in extras {
-      every extra in row { extra <= 1 }
+    // The lanes hold just the particles so far, and those of the rest are still empty.
+    invariant every time: Minute {
+      mass_born(packets, extras, mass, time)
+        == release.released_below(first + i, time) - release.released_below(first, time)
     }
 
     invariant every later in i..size {
       packets[places[later] / lanes].births[places[later] % lanes] == max_minutes
-    }
-
-    invariant every time: Minute {
-      mass_born(packets, extras, mass, time)
-        == release.released_below(first + i, time) - release.released_below(first, time)
     }
 
     spec (packets_before, extras_before) = (packets, extras)
@@ -138,14 +131,12 @@ inline fn places_by_height(draws: [u32], bits: CohortBits) -> List<u32> {
     starts[Int(bucket)] += 1
   }
 
-  proof below_next(buckets, 0)
   for at, edit start in starts {
     invariant total == count_below(buckets, at)
     invariant every b in 0..starts.size {
       starts[b] == if b < at { count_below(buckets, b) } else { count_in(buckets, b) }
     }
 
-    proof below_next(buckets, at)
     (start, total) = (total, total + start)
   }
 
@@ -181,19 +172,9 @@ pub fn Batch.fly(edit self, course: Course, salts: [u32], end: Minute) {
 
   spec before = self
   for i, edit packet in @packets {
-    invariant @packets.size == before.packets.size
     invariant every j in i..@packets.size { identical(@packets[j], before.packets[j]) }
-    invariant every j in 0..i {
-      @packets[j].follows_from(before.packets[j], course.edge)
-        and @packets[j].is_stepped_from(before.packets[j], course, salts, @now, end)
-    }
 
     packet.fly(course, salts, @now, end)
-  }
-
-  prove every time: Minute {
-    mass_born(@packets, @extras, @release.mass / @release.particles, time)
-      == mass_born(before.packets, @extras, @release.mass / @release.particles, time)
   }
 
   @now = end
@@ -255,7 +236,6 @@ pub simd fn Batch.sight(self, grid: Grid, with_ground: Bool) -> Sighting {
   for i, packet in @packets {
     spec seen = @particles_before(i)
 
-    invariant air.mass == mass and ground.mass == mass
     invariant airborne == mass_that_is(seen, grid, :airborne)
     invariant fallen == mass_that_is(seen, grid, :fallen)
     invariant off_map == mass_that_is(seen, grid, :off_map)
@@ -269,7 +249,6 @@ pub simd fn Batch.sight(self, grid: Grid, with_ground: Bool) -> Sighting {
     born = lanes_where(k => packet.births[k] < minute)
     on_map = born & lanes_where(k => is_on_map(packet.x[k], packet.y[k], edge))
     aloft = on_map & lanes_where(k => packet.z[k] > 0.0)
-    prove every k in 0..64 { has_bit(heavy, k) == (k < lanes and @extras[i][k] == 1) }
     prove @picks(i, grid, :airborne, aloft)
     prove @picks(i, grid, :fallen, on_map & ~aloft)
     prove @picks(i, grid, :off_map, born & ~on_map)
@@ -364,13 +343,11 @@ inline fn push_chosen(edit list: List<u32>, marks: Words, chosen: LaneSet) {
     invariant every k in 0..64 { has_bit(left, k) == (k >= from and has_bit(chosen, k)) }
 
     spec lane = masks.first_set_bit(left)
-    prove every k in from..lane { not has_bit(left, k) }
     proof none_chosen(marks, chosen, from, lane)
     list.push(marks[masks.first_set_bit(left)])
     left = masks.clear_first_set_bit(left)
     spec from = lane + 1
   }
 
-  prove every k in from..lanes { not has_bit(left, k) }
   proof none_chosen(marks, chosen, from, lanes)
 }

@@ -38,7 +38,8 @@ pub fn Census.new(time: Minute, take air: Tally, take ground: Tally) -> Census {
   Census { time, air, ground }
 }
 
-// The order in which sightings are added makes no difference.
+// The order in which sightings are added makes no difference. It's called inside a fold, where a
+// proof can't see which census a sighting was meant for, so that much is checked.
 pub fn Census.add(edit self, sighting: Sighting) {
   require sighting.time == @time,
     sighting.grid == @air.grid,

@@ -44,7 +44,6 @@ pub inline fn Corridor.around(course: Course, z: Row) -> Corridor {
   }
 
   prove every k in 0..lanes { corridor.is_safe(k, course, has_two_segments: true) } by {
-    prove corridor.lies_in(k, course, layer[k], segment[k])
     starts_safe(corridor, k, course, layer[k], segment[k])
   }
 
@@ -82,13 +81,7 @@ pub inline fn Corridor.stay_off_ground(edit self, course: Course) {
     @is_safe(k, course, has_two_segments: true) and @is_off_ground(k)
   }
 
-  spec before = self
   for k in 0..lanes { @low[k] = greater(@low[k], @sink[k]) }
-  prove every k in 0..lanes {
-    @is_safe(k, course, has_two_segments: true) and @is_off_ground(k)
-  } by {
-    stays_off_ground(before, self, k, course)
-  }
 }
 
 pub inline fn Corridor.lanes_near_other_segment(self, z: Row) -> LaneSet {

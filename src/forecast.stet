@@ -1,14 +1,16 @@
 // Runs an eruption to each of the chosen times, and keeps what the user is shown.
+part proofs/forecast
+
 import parallel
 import ./bands { Band, Concentration, is_above }
 import ./census { Census, Ledger }
 import ./fallout { Contour }
 import ./fates { Fates, Particle, mass_in }
 import ./grid { Grid }
-import ./shapes { Point, Ring, column_of, encloses, is_center, row_of, surrounds }
 import ./plume { Plume }
 import ./release { Particles }
 import ./scenario { Scenario }
+import ./shapes { Point, Ring, column_of, encloses, is_center, row_of, surrounds }
 import ./tally { has_cell }
 import ./units { Minute }
 
@@ -29,7 +31,7 @@ pub data Snapshot {
   time: Minute,
   ledger: Ledger,
   clouds: List<Cloud>,
-  particles: ProofOnly<List<Particle>>,
+  particles: ProofOnly<List<Particle>>,  // Those that were counted.
 }
 
 // The fallen ash is as it lies at the last of the times.
@@ -122,36 +124,6 @@ fn cloud_in(census: Census, band: Band, limit: Concentration) -> Cloud {
   Cloud { band, area_km2, outlines: region.enclose() }
 }
 
-proof fn cap_hides_nothing(
-  census: Census,
-  band: Band,
-  limit: Concentration,
-  column: Int,
-  row: Int,
-) {
-  spec grid = census.air.grid
-
-  require band.top <= census.air.levels, is_above(census.air.cap, grid, limit)
-
-  claim if grid.has_square(column, row) {
-    every level in band.bottom..band.top {
-      is_above(census.air.counted(grid.number_of(column, row, level)), grid, limit) == is_above(
-        mass_in(census.particles, grid, :airborne, grid.number_of(column, row, level)),
-        grid,
-        limit,
-      )
-    }
-  }
-
-  if grid.has_square(column, row) {
-    prove every level in band.bottom..band.top {
-      0 <= grid.number_of(column, row, level) < census.air.cells()
-    } by {
-      has_cell(census.air, column, row, level)
-    }
-  }
-}
-
 // No ash appears or vanishes, and all of it is out once the eruption is over.
 spec fn is_balanced(snapshot: Snapshot, scenario: Scenario) -> Bool {
   Ledger { released, airborne, fallen, off_map } = snapshot.ledger
@@ -163,9 +135,8 @@ spec fn is_balanced(snapshot: Snapshot, scenario: Scenario) -> Bool {
 spec fn shows_its_particles(snapshot: Snapshot, request: Request) -> Bool {
   opaque
   Snapshot { ledger, clouds, particles, .. } = snapshot
-  Fates { airborne: ledger.airborne, fallen: ledger.fallen, off_map: ledger.off_map }.are_those_of(
-    particles, request.grid,
-  )
+  fates = Fates { airborne: ledger.airborne, fallen: ledger.fallen, off_map: ledger.off_map }
+  fates.are_those_of(particles, request.grid)
     and clouds.size == request.bands.size
     and every i, cloud in clouds {
       cloud.band == request.bands[i]

@@ -64,10 +64,7 @@ pub proof fn number_says_where(grid: Grid, column: Int, row: Int, level: Int) {
   claim column == tile % across * tile_side + number % tile_side
   claim row == tile / across % across * tile_side + number % cells_per_tile / tile_side
 
-  prove tile == (level * across + row / tile_side) * across + column / tile_side
   digits(level * across + row / tile_side, across, column / tile_side)
-  digits(level, across, row / tile_side)
-  prove row / tile_side * across + column / tile_side < across * across
 }
 
 proof fn digits(high: Int, base: Int, low: Int) {

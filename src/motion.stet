@@ -112,11 +112,7 @@ pub simd fn Packet.fly(edit self, course: Course, salts: [u32], start: Minute, e
   claim @follows_from(old self, course.edge)
 
   var earliest = u32(max_minutes)
-  for k in 0..lanes {
-    invariant earliest <= max_minutes and every j in 0..k { earliest <= @births[j] }
-
-    earliest = min(earliest, @births[k])
-  }
+  for k in 0..lanes { earliest = min(earliest, @births[k]) }
 
   var now: Minute = max(start, Int(earliest))
   proof all_wait(self, course, salts, start, min(now, end))
@@ -146,7 +142,6 @@ pub simd fn Packet.fly(edit self, course: Course, salts: [u32], start: Minute, e
 simd fn Packet.creep(edit self, course: Course, span: Span) {
   claim @is_stepped_from(old self, course, span.salts, span.start, span.end)
 
-  proof all_wait(self, course, span.salts, span.start, span.start)
   Course { layers, segments, edge, .. } = course
   var x = @x, y = @y, z = @z
   for minute in span.start..span.end {
@@ -195,10 +190,6 @@ simd fn Packet.creep(edit self, course: Course, span: Span) {
       identical(spot_in(x, y, z, k), @stepped(k, course, span.salts, span.start, minute + 1))
     } by {
       one_step(self, k, course, span.salts, span.start, minute)
-      prove identical(
-        spot_in(next_x, next_y, next_z, k),
-        before.spot(k).after_step(course, hash_of(@keys[k], salt)),
-      )
     }
   }
 
@@ -221,13 +212,6 @@ inline fn Packet.glide(edit self, course: Course, span: Span) -> Minute {
     // Once they've all been born, a cheaper glide may do.
     part = Span { ..span, end: if unborn == 0 { end } else { min(start + burst, end) } }
     return @glide_along(corridor, course, part, has_two_segments: true, has_stops: true)
-  }
-
-  prove unborn == 0
-  prove every k in 0..lanes {
-    if @spot(k).is_airborne(edge) { @births[k] <= start }
-  } by {
-    prove not has_bit(unborn, k)
   }
 
   corridor.stay_off_ground(course)
@@ -314,7 +298,6 @@ inline fn Packet.glide_along(
 
     next = min(now + burst, end)
     prove every k in 0..lanes { glide.has_margin(k, spot_in(x, y, z, k), 0) } by {
-      is_among(moving, corridor.lanes_inside(z), k)
       begins_burst(glide, k, spot_in(x, y, z, k))
     }
 

@@ -55,7 +55,6 @@ pub proof fn level_nudges_are_small(drift: F32, hash: u32) {
 
   draw = i32.wrap((fold(hash) <<% 21) ^ 0x8010_0000)
   prove -0x7ff0_0000 <= draw <= 0x7ff0_0000
-  prove F32(draw).abs() <= 2_146_435_072.0
   prove 4096.0 <= F32.from_bits((fold(hash) & (2047 << 11)) | 0x4580_0000) <= 6143.0
 }
 
@@ -65,5 +64,4 @@ pub proof fn vertical_nudge_is_small(drift: F32, hash: u32) {
 
   draw = i32.wrap((hash & 0xffc0_0000) ^ 0x8020_0000)
   prove -0x7fe0_0000 <= draw <= 0x7fe0_0000
-  prove F32(draw).abs() <= 2_145_386_496.0
 }

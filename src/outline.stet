@@ -3,8 +3,8 @@ part proofs/region, proofs/tracing
 
 import masks
 import ./shapes {
-  Point, Ring, column_of, row_of, is_center, corners_of, crossing, crossings, encloses, is_step,
-  is_walk, misses, path_misses, surrounds, touches, winding,
+  Point, Ring, column_of, corners_of, crossing, crossings, encloses, is_center, is_step, is_walk,
+  misses, path_misses, row_of, surrounds, touches, winding,
 }
 
 // Some squares of a map, which has `side` rows of `side` each. A row has a bit for each square,
@@ -170,14 +170,10 @@ fn Region.links(self, origin: Int) -> Map<Point, Point> {
   var next = Map<Point, Point>()
   proof none_linked(land, next)
   for row in 0..@side + 1 {
+    // Corners are linked in reading order.
     invariant land.is_linked_before(next, origin, origin + row)
 
-    for index in 0..@words_per_row() {
-      invariant land.is_linked_before(next, origin + 64 * index, origin + row)
-
-      @link_corners(edit next, origin, index, row)
-    }
-
+    for index in 0..@words_per_row() { @link_corners(edit next, origin, index, row) }
     proof next_row(land, next, origin + 64 * @words_per_row(), origin + row)
   }
 
@@ -212,10 +208,6 @@ inline fn Region.link_corners(
     corner_bits(self, index, row, k)
   }
 
-  prove every k in 0..64 { has_bit(mixed, k) == land.is_mixed(first + k, origin + row) } by {
-    mixed_bit(northwest, north, south, southwest, k)
-  }
-
   spec var done = 0
   while mixed != 0 {
     invariant 0 <= done <= 64 and land.is_linked_before(next, first + done, origin + row)
@@ -224,7 +216,6 @@ inline fn Region.link_corners(
     }
 
     bit = masks.first_set_bit(mixed)
-    prove every k in done..bit { not has_bit(mixed, k) }
     proof passes_over(land, next, first, done, bit, origin + row)
     mixed = masks.clear_first_set_bit(mixed)
     around = [
@@ -234,13 +225,11 @@ inline fn Region.link_corners(
       is_set(southwest, bit),
     ]
     spec before = next
-    prove land.has_around(first + bit, origin + row, around)
     link_borders(edit next, origin + 64 * index + bit, origin + row, around)
     proof after_linking(land, before, next, first + bit, origin + row, around)
     spec done = bit + 1
   }
 
-  prove every k in done..64 { not has_bit(mixed, k) }
   proof passes_over(land, next, first, done, 64, origin + row)
 }
 
@@ -249,16 +238,14 @@ fn link_borders(edit next: Map<Point, Point>, column: Int, row: Int, around: [Bo
   claim has_added(old next, next, column, row, around, 4)
 
   spec before = next
-  proof none_added(next, column, row, around)
   for i in 0..4 {
-    invariant has_added(before, next, column, row, around, i)
-
     spec so_far = next
     if not around[i] or around[(i + 1) % 4] {
       proof adds_none(before, next, column, row, around, i)
       continue
     }
 
+    // It leaves by the border before the run's first square.
     exit = if not around[(i + 3) % 4] {
       i + 3
     } else if not around[(i + 2) % 4] {
@@ -298,6 +285,7 @@ fn rings_of(take links: Map<Point, Point>) -> List<Ring> {
   var next = links, rings = List<Ring>()
   starts = next.keys()
   for i, start in starts {
+    // Taking out a whole ring leaves only whole rings.
     invariant is_closed(next)
     invariant every from, to in next { all.get(from) == to }
     invariant every j in 0..i { not next.has(starts[j]) }
@@ -354,18 +342,7 @@ fn take_ring(edit next: Map<Point, Point>, start: Point) -> List<Point> {
     }
 
     points.push(at)
-    prove every point: Point {
-      crossings(points + [following], point)
-        == crossings(points, point) + crossing(at, following, point)
-    } by {
-      shapes.one_more(points, following, point)
-    }
-
     at = following
-  }
-
-  prove every point: Point { crossings(points + [at], point) == winding(points, point) } by {
-    shapes.one_more(points, at, point)
   }
 
   points

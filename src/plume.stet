@@ -43,7 +43,8 @@ pub spec fn Plume.released_by(self, now: Minute) -> Int {
 // A stream's particles in `first..end`, and their batch if an earlier leg has made it.
 type Job { stream: Int, first: Int, end: Int, batch: Batch? = none }
 
-// For proofs, the particles that a job has, and whether they're kept for another leg.
+// The particles that a job has, and whether they're kept for another leg. Only proofs need these,
+// but the prover can't follow a proof-only list through `fly_leg`'s fold.
 data Share { release: Release, first: Int, end: Int, is_kept: Bool }
 
 spec fn Share.released_by(self, now: Minute) -> Int {
@@ -288,11 +289,6 @@ fn Plume.fly(self, take job: Job, salts: [u32], times: [Minute], is_kept: Bool) 
   share = Share { release: batch.release, first: batch.first, end: batch.end, is_kept }
   var sightings = List<Sighting>()
   for i, time in times {
-    invariant identical(share_in(batch, is_kept), share)
-    invariant every sighting in sightings {
-      total_mass(sighting.particles) == share.released_by(sighting.time)
-    }
-
     batch.fly(stream.course, salts, time)
     sightings.push(batch.sight(@grid, not is_kept and i == times.size - 1))
   }

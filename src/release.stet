@@ -95,6 +95,8 @@ pub inline fn Release.each_particle(self, first: Int, end: Int, visit: fn(Int, I
     mass_owed += mass_left
     is_heavy = mass_owed >= count
     mass_owed -= count * Int(is_heavy)
+
+    // `Batch.new`'s proof relies on this.
     prove @mass_of(first + i) == @mass / count + Int(is_heavy)
     visit(i, birth, is_heavy)
 

@@ -117,7 +117,6 @@ pub fn Tally.add(edit self, deposits: Deposits) {
   spec before = self
   wanted = @sift(deposits)
   for i, mark in wanted {
-    invariant @is_like(before)
     invariant every cell in 0..@cells() {
       @counted(cell)
         == min(before.counted(cell) + mass_among(wanted[..i], deposits.mass, cell), @cap)
@@ -137,7 +136,6 @@ inline fn Tally.sift(self, deposits: Deposits) -> List<u32> {
   for marks in deposits.marks.chunks(64) {
     invariant 0 <= done <= deposits.marks.size
       and _rest.remaining().flat_map(part => part) == deposits.marks[done..]
-    invariant @has_sifted(deposits, wanted, done)
 
     prove marks == deposits.marks[done..done + marks.size]
     var left = find_unfilled(marks, @starts, @filled)
@@ -149,7 +147,6 @@ inline fn Tally.sift(self, deposits: Deposits) -> List<u32> {
       }
 
       spec bit = masks.first_set_bit(left)
-      prove every k in from..bit { not has_bit(left, k) }
       proof sifts_out(self, deposits, wanted, done + from, done + bit)
       mark = marks[masks.first_set_bit(left)]
       left = masks.clear_first_set_bit(left)
@@ -162,7 +159,6 @@ inline fn Tally.sift(self, deposits: Deposits) -> List<u32> {
       }
     }
 
-    prove every k in from..marks.size { not has_bit(left, k) }
     proof sifts_out(self, deposits, wanted, done + from, done + marks.size)
     spec done += marks.size
   }
@@ -183,14 +179,11 @@ inline fn find_unfilled(marks: [u32], starts: [u32], filled: [u64]) -> u64 {
       has_bit(found, k) == (i + k < marks.size and is_unfilled(marks[i + k], starts, filled))
     }
 
-    proof shifts_in(found, 0, 0)
-    spec later = found
     found = found <<% 1
     cell = mark / 2
     start = starts.get(cell / cells_per_tile) else continue
     place = Int(start) + cell % cells_per_tile
     found |= ~(filled[place / 64] >> (place % 64)) & 1
-    proof shifts_in(later, filled[place / 64], place % 64)
   }
 
   found
@@ -222,14 +215,6 @@ inline fn Tally.add_to_cell(edit self, cell: Size, mass: Int) {
   prove every other in 0..size_of(@masses) {
     mass_at(@masses, other) == if other == place { total } else { mass_at(before.masses, other) }
   }
-
-  prove every other in 0..size_of(@masses) {
-    if is_filled(@filled, other) {
-      is_filled(before.filled, other) or other == place and total == @cap
-    }
-  } by {
-    sets_one(before.filled[place / 64], place % 64, other % 64)
-  }
 }
 
 // Room that isn't used takes no memory, while growing in steps would leave copies behind.
@@ -238,7 +223,6 @@ fn Tally.open_tile(edit self, tile: Size) {
   claim @is_like(old self), @starts[tile] != 0
   claim every cell in 0..@cells() { @counted(cell) == (old self).counted(cell) }
 
-  spec before = self
   used = 64 * @filled.size
   room = (@starts.size + 1) * cells_per_tile - used
   @starts[tile] = u32(used)
@@ -253,14 +237,6 @@ fn Tally.open_tile(edit self, tile: Size) {
       masses.reserve(room)
       masses.grow_by(cells_per_tile, 0)
     }
-  }
-
-  prove every place in 0..size_of(@masses) {
-    mass_at(@masses, place) == mass_at(before.masses, place)
-  }
-
-  prove every place in 0..size_of(@masses) {
-    is_filled(@filled, place) == is_filled(before.filled, place)
   }
 }
 
@@ -341,14 +317,8 @@ inline fn Tally.region_of<T: Plain>(
 
     (west, north) = (tile % across * tile_side, tile / across % across * tile_side)
     for row in 0..min(tile_side, side - north) {
-      invariant region.side == side
-        and search.has_found(region, tile * cells_per_tile + row * tile_side)
-
       cells = masses[start + row * tile_side..][..tile_side]
       bits = masks.bitmask_x16(k => is_enough(cells[k]))
-      prove every k in 0..tile_side {
-        has_bit(bits, k) == (@counted(tile * cells_per_tile + row * tile_side + k) >= least)
-      }
 
       spec before = region
       region.add(west, north + row, bits)

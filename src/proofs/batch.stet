@@ -12,15 +12,6 @@ spec fn rank(buckets: [u32], i: Int) -> Int {
   count_below(buckets, buckets[i]) + count_in(buckets[..i], buckets[i])
 }
 
-proof fn below_next(buckets: [u32], bucket: Int) {
-  claim count_below(buckets, bucket + 1) == count_below(buckets, bucket) + count_in(buckets, bucket)
-  claim count_below(buckets, 0) == 0
-}
-
-proof fn below_rises(buckets: [u32], low: Int, high: Int) {
-  claim if low <= high { count_below(buckets, low) <= count_below(buckets, high) }
-}
-
 proof fn in_rises(buckets: [u32], i: Int, j: Int) {
   require 0 <= i < j <= buckets.size
   claim count_in(buckets[..i], buckets[i]) < count_in(buckets[..j], buckets[i])
@@ -32,9 +23,6 @@ proof fn rank_is_within(buckets: [u32], i: Int) {
     <= rank(buckets, i)
     < count_below(buckets, buckets[i] + 1)
     <= buckets.size
-
-  in_rises(buckets, i, buckets.size)
-  below_next(buckets, buckets[i])
 }
 
 proof fn ranks_differ(buckets: [u32], i: Int, j: Int) {
@@ -43,21 +31,6 @@ proof fn ranks_differ(buckets: [u32], i: Int, j: Int) {
 
   in_rises(buckets, i, j)
   rank_is_within(buckets, i)
-  rank_is_within(buckets, j)
-  below_rises(buckets, buckets[i] + 1, buckets[j])
-  below_rises(buckets, buckets[j] + 1, buckets[i])
-}
-
-proof fn none_born(packets: [Packet], extras: [[u8; lanes]], mass: Int, time: Int) {
-  require every packet in packets {
-    every birth in packet.births { birth >= time }
-  }
-
-  claim mass_born(packets, extras, mass, time) == 0
-
-  prove every i in 0..min(packets.size, extras.size) {
-    lanes_born(packets[i].births, extras[i], mass, time) == 0
-  }
 }
 
 proof fn fills_lane(
@@ -99,8 +72,6 @@ proof fn fills_lane(
     k => if packets[index].births[k] < time { mass + extras[index][k] } else { 0 },
     k => if new_packets[index].births[k] < time { mass + new_extras[index][k] } else { 0 },
   )
-  prove lanes_born(new_packets[index].births, new_extras[index], mass, time)
-    == lanes_born(packets[index].births, extras[index], mass, time) + added
   sum_differs_at(
     range_list(0, packets.size),
     index,
@@ -151,19 +122,12 @@ spec fn Batch.lanes_before(self, i: Int, end: Int) -> [Particle] {
   range_list(0, end).map(k => @particle(i, k))
 }
 
-proof fn one_more_lane(batch: Batch, i: Int, k: Int) {
-  require 0 <= i < batch.packets.size, 0 <= k < lanes
-  claim identical(batch.lanes_before(i, k + 1), batch.lanes_before(i, k) + [batch.particle(i, k)])
-}
-
 proof fn one_more_packet(batch: Batch, i: Int) {
   require 0 <= i < batch.packets.size
   claim identical(
     batch.particles_before(i + 1),
     batch.particles_before(i) + batch.lanes_before(i, lanes),
   )
-
-  unfold batch.particles_before(i + 1)
 }
 
 spec fn ones_below(word: u64, end: Int) -> Int {
@@ -177,22 +141,11 @@ spec fn ones_below(word: u64, end: Int) -> Int {
 proof fn one_more_bit(word: u64, k: Int) {
   require 0 <= k < lanes
   claim ones_below(word, k + 1) == ones_below(word, k) + Int(has_bit(word, k))
-
-  unfold ones_below(word, k + 1)
-  unfold ones_below(word, k)
-  cases k
 }
 
 proof fn all_ones(word: u64) {
   require every k in lanes..64 { not has_bit(word, k) }
   claim ones_below(word, lanes) == word.count_ones()
-
-  unfold ones_below(word, lanes)
-  prove word & all_lanes == word
-}
-
-proof fn both_bits(a: u64, b: u64) {
-  claim every k in 0..64 { has_bit(a & b, k) == (has_bit(a, k) and has_bit(b, k)) }
 }
 
 proof fn weighs_lanes_before(
@@ -212,16 +165,10 @@ proof fn weighs_lanes_before(
   claim mass_that_is(batch.lanes_before(i, end), grid, fate)
     == mass * ones_below(chosen, end) + ones_below(chosen & heavy, end)
 
-  if end == 0 {
-    unfold ones_below(chosen, 0)
-    unfold ones_below(chosen & heavy, 0)
-  } else {
+  if end == 0 {} else {
     weighs_lanes_before(batch, i, grid, fate, chosen, heavy, end - 1)
-    one_more_lane(batch, i, end - 1)
     one_more_bit(chosen, end - 1)
     one_more_bit(chosen & heavy, end - 1)
-    both_bits(chosen, heavy)
-    cases has_bit(chosen, end - 1)
   }
 }
 
@@ -244,10 +191,7 @@ proof fn weighs_lanes(
       + (chosen & heavy).count_ones()
 
   weighs_lanes_before(batch, i, grid, fate, chosen, heavy, lanes)
-  one_more_packet(batch, i)
-  both_bits(chosen, heavy)
   all_ones(chosen)
-  all_ones(chosen & heavy)
 }
 
 proof fn marks_lanes_before(
@@ -272,7 +216,6 @@ proof fn marks_lanes_before(
 
   if end > 0 {
     marks_lanes_before(batch, i, grid, fate, chosen, marks, cell, end - 1)
-    one_more_lane(batch, i, end - 1)
     cases has_bit(chosen, end - 1)
   }
 }
@@ -298,7 +241,6 @@ proof fn marks_lanes(
       + mass_among(chosen_before(marks, chosen, lanes), mass, cell)
 
   marks_lanes_before(batch, i, grid, fate, chosen, marks, cell, lanes)
-  one_more_packet(batch, i)
 }
 
 proof fn marks_none(batch: Batch, i: Int, grid: Grid, fate: Fate, cell: Int) {
@@ -306,9 +248,7 @@ proof fn marks_none(batch: Batch, i: Int, grid: Grid, fate: Fate, cell: Int) {
   claim mass_in(batch.particles_before(i + 1), grid, fate, cell)
     == mass_in(batch.particles_before(i), grid, fate, cell)
 
-  zero_has_no_bits()
   marks_lanes(batch, i, grid, fate, 0, [0; lanes], cell)
-  none_chosen([0; lanes], 0, 0, lanes)
 }
 
 proof fn weighs_born_before(batch: Batch, end: Int) {

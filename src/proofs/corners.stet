@@ -41,14 +41,9 @@ proof fn along(from: Point, to: Point, way: Int, point: Point) {
   claim if touches(from, to, point) { is_alongside(from, to, point) and is_close(from, way, point) }
   claim if is_alongside(from, to, point) and is_close(from, way, point) { touches(from, to, point) }
 
-  unfold crossing(from, to, point)
-  unfold touches(from, to, point)
   (east, south, gap) =
     (to.east - from.east, to.south - from.south, offset(from, way) - offset(point, way))
-  if way == 0 {
-    prove side_of(from, to, point) == -east * gap
-    scaled(-east, gap)
-  } else {
+  if way == 0 {} else {
     prove side_of(from, to, point) == south * gap
     scaled(south, gap)
   }
@@ -79,8 +74,6 @@ proof fn straight_steps(a: Point, b: Point, c: Point) {
   require is_step(a, b), is_step(b, c)
   claim ((b.east - a.east) * (c.south - b.south) == (b.south - a.south) * (c.east - b.east))
     == (way_of(a, b) == way_of(b, c))
-
-  cases b.east - a.east, b.south - a.south
 }
 
 // The ring's point after `i` steps.
@@ -136,11 +129,6 @@ spec fn has_kept_up(corners: [Point], points: [Point], i: Int, point: Point) -> 
 proof fn sets_out(points: [Point], point: Point) {
   require is_walk(points)
   claim has_kept_up([], points, 0, point)
-
-  unfold has_kept_up([], points, 0, point)
-  (start, last) = (points[0], points[points.size - 1])
-  along(last, start, way_into(points, 0), point)
-  along(start, start, way_into(points, 0), point)
 }
 
 proof fn keeps_up(before: [Point], after: [Point], points: [Point], i: Int, point: Point) {
@@ -149,18 +137,9 @@ proof fn keeps_up(before: [Point], after: [Point], points: [Point], i: Int, poin
     == if way_into(points, i) == way_into(points, i + 1) { before } else { before + [points[i]] }
   claim has_kept_up(after, points, i + 1, point)
 
-  unfold has_kept_up(before, points, i, point)
-  unfold has_kept_up(after, points, i + 1, point)
   (at, next) = (points[i], reached(points, i + 1))
-  prove is_step(at, next)
-  prove in_line(at, next, way_into(points, i + 1))
-  prove if misses(points, point) { not touches(at, next, point) }
-  prove crossings_by(points, i + 1, point)
-    == crossings_by(points, i, point) + crossing(at, next, point)
   if way_into(points, i) == way_into(points, i + 1) {
     straight_on(before.last() else points[0], at, next, way_into(points, i), point)
-  } else {
-    one_more(before, at, point)
   }
 }
 
@@ -176,8 +155,6 @@ proof fn closes(corners: [Point], points: [Point], point: Point) {
   require is_walk(points), has_kept_up(corners, points, points.size, point)
   claim draws_alike(corners, points, point)
 
-  unfold has_kept_up(corners, points, points.size, point)
-  along(points[0], points[0], 0, point)
   if corners.last() is some(last) {
     straight_on(last, points[0], corners[0], way_into(points, 0), point)
   }

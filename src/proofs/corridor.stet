@@ -70,8 +70,6 @@ proof fn above_floor(floor: F32, sink: F32, low: F32, z: F32) {
   require floor >= 0.0, 0.0 <= sink <= 1e7, floor + sink <= low <= 44_000.0, 0.0 < z <= 50_000.0
   require F64(z) >= F64(low) - F64(sink) + 0.03
   claim z >= floor
-
-  sum_is_no_less(floor, sink)
 }
 
 proof fn below_top(top: F32, high: F32, z: F32) {
@@ -118,9 +116,6 @@ proof fn course_has_borders(course: Course, layer: Int, segment: Int) {
   require 0 <= layer < 16, 0 <= segment < 15
   claim course.layers.floors[layer] >= 0.0, course.segments.floors[segment] >= 0.0
   claim 0.0 < course.segments.tops[segment] <= 44_000.0
-
-  prove course.layers.is_stacked() and course.segments.is_stacked()
-  prove course.segments.is_segment(segment + 1)
 }
 
 proof fn is_right_within(
@@ -138,8 +133,6 @@ proof fn is_right_within(
 
   Course { layers, segments, .. } = course
   prove layers.is_stacked() and segments.is_stacked()
-  prove layers.floors[layer + 1] == layers.tops[layer]
-    and segments.floors[segment + 1] == segments.tops[segment]
   finds_layer(course, if z >= layers.tops[layer] { layer + 1 } else { layer }, z)
   found = if z >= segments.tops[segment] { segment + 1 } else { segment }
   finds_segment(course, found, z)
@@ -155,23 +148,6 @@ proof fn reaches_less(wide: Corridor, narrow: Corridor, k: Lane, z: F32) {
     narrow.low[k] >= 0.0,
     narrow.reaches(k, z)
   claim wide.reaches(k, z)
-}
-
-proof fn stays_off_ground(before: Corridor, after: Corridor, k: Lane, course: Course) {
-  require before.is_safe(k, course, true), identical(after, Corridor { ..before, low: after.low })
-  require identical(after.low[k], greater(before.low[k], before.sink[k]))
-  claim after.is_safe(k, course, true), after.is_off_ground(k)
-
-  unfold before.is_safe(k, course, true)
-  unfold after.is_safe(k, course, true)
-  if not after.is_shut(k) {
-    prove every z: F32 {
-      if after.reaches(k, z) { after.is_right_at(k, course, true, z) }
-    } by {
-      reaches_less(before, after, k, z)
-      prove before.is_right_at(k, course, true, z)
-    }
-  }
 }
 
 proof fn stays_in_segment(
@@ -206,8 +182,6 @@ proof fn stays_in_segment(
 
   claim after.is_safe(k, course, false), after.is_off_ground(k)
 
-  unfold before.is_safe(k, course, true)
-  unfold after.is_safe(k, course, false)
   sum_is_no_less(border, before.sink[k])
   leaves_room(border)
   if not after.is_shut(k) {
@@ -215,14 +189,11 @@ proof fn stays_in_segment(
       if after.reaches(k, z) { after.is_right_at(k, course, false, z) }
     } by {
       reaches_less(before, after, k, z)
-      prove before.is_right_at(k, course, true, z)
       if is_above {
         above_floor(border, after.sink[k], after.low[k], z)
       } else {
         below_top(border, after.high[k], z)
       }
-
-      prove (z >= border) == is_above
     }
   }
 }
@@ -252,9 +223,6 @@ spec fn has_risen_at_most(high: F32, z: F32, steps: Int) -> Bool {
 pub proof fn sets_off(corridor: Corridor, k: Lane, course: Course, has_two_segments: Bool, z: F32) {
   require corridor.is_safe(k, course, has_two_segments), corridor.has_inside(k, z)
   claim corridor.has_margin(k, z, 0)
-
-  unfold corridor.is_safe(k, course, has_two_segments)
-  unfold corridor.has_margin(k, z, 0)
 }
 
 proof fn sinks_within(low: F32, sink: F32, z: F32, steps: Int) {
@@ -270,15 +238,6 @@ proof fn sinks_within(low: F32, sink: F32, z: F32, steps: Int) {
 proof fn rises_within(high: F32, z: F32, steps: Int) {
   require 0 <= steps < 12, -300.0 <= high <= 43_772.0, z > 0.0, has_risen_at_most(high, z, steps)
   claim F64(z) <= F64(high) + 208.95, z <= 43_981.0
-
-  cases steps
-}
-
-proof fn sink_is_deep(corridor: Corridor, k: Lane, course: Course, has_two_segments: Bool) {
-  require corridor.is_safe(k, course, has_two_segments)
-  claim corridor.is_shut(k) or corridor.sink[k] >= 208.0
-
-  unfold corridor.is_safe(k, course, has_two_segments)
 }
 
 // Within its margin, a lane gets the drifts of a plain step, and is under the ceiling.
@@ -295,15 +254,11 @@ pub proof fn drifts_alike(
     z > 0.0 or corridor.is_off_ground(k)
   claim 0.0 < z <= 43_981.0, corridor.is_right_at(k, course, has_two_segments, z)
 
-  sink_is_deep(corridor, k, course, has_two_segments)
-  unfold corridor.is_safe(k, course, has_two_segments)
-  unfold corridor.has_margin(k, z, steps)
   if corridor.low[k] != -F32.infinity() {
     sinks_within(corridor.low[k], corridor.sink[k], z, steps)
   }
 
   rises_within(corridor.high[k], z, steps)
-  prove corridor.reaches(k, z)
 }
 
 proof fn moves_within(sink: F32, z: F32, up: F32, hash: u32) {
@@ -317,8 +272,6 @@ proof fn moves_within(sink: F32, z: F32, up: F32, hash: u32) {
   }
 
   vertical_nudge_is_small(up, hash)
-  prove nudged_up(up, hash) <= 18.983
-  prove next <= z + 18.983
 }
 
 proof fn sinks_further(low: F32, sink: F32, z: F32, next: F32, steps: Int) {
@@ -328,8 +281,6 @@ proof fn sinks_further(low: F32, sink: F32, z: F32, next: F32, steps: Int) {
     -5000.0 <= next <= 50_000.0
   require identical(next, z) or F64(next) >= F64(z) - F64(sink) / 11.0 + 0.005
   claim has_sunk_at_most(low, sink, next, steps + 1)
-
-  cases steps
 }
 
 proof fn rises_further(high: F32, z: F32, next: F32, steps: Int) {
@@ -340,8 +291,6 @@ proof fn rises_further(high: F32, z: F32, next: F32, steps: Int) {
     -2e6 <= next <= 44_000.0
   require identical(next, z) or F64(next) <= F64(z) + 18.989
   claim has_risen_at_most(high, next, steps + 1)
-
-  cases steps
 }
 
 // It keeps within its margin, whether it takes the step or waits for its birth.
@@ -363,17 +312,10 @@ pub proof fn keeps_margin(
     or corridor.has_margin(k, next, steps + 1) and corridor.has_margin(k, z, steps + 1)
 
   drifts_alike(corridor, k, course, has_two_segments, z, steps)
-  sink_is_deep(corridor, k, course, has_two_segments)
-  unfold corridor.is_safe(k, course, has_two_segments)
-  unfold corridor.has_margin(k, z, steps)
-  unfold corridor.has_margin(k, next, steps + 1)
-  unfold corridor.has_margin(k, z, steps + 1)
   moves_within(corridor.sink[k], z, course.up(z), hash)
   if steps < 11 {
-    rises_further(corridor.high[k], z, next, steps)
     rises_further(corridor.high[k], z, z, steps)
     if corridor.low[k] != -F32.infinity() {
-      sinks_further(corridor.low[k], corridor.sink[k], z, next, steps)
       sinks_further(corridor.low[k], corridor.sink[k], z, z, steps)
     }
   }

@@ -13,13 +13,9 @@ pub proof fn finds_layer(course: Course, layer: Int, z: F32) {
   require 0 <= layer < entries, course.layers.floors[layer] <= z < course.layers.tops[layer]
   claim last_below(course.layers.floors, z) == layer
 
-  prove course.layers.is_stacked()
   prove every i in 0..entries { (z >= course.layers.floors[i]) == (i <= layer) } by {
     if i < layer { floors_rise(course.layers, i, layer) }
-    if i > layer { floors_rise(course.layers, layer, i) }
   }
-
-  cases layer
 }
 
 proof fn segments_rise(low: F32, high: F32) {

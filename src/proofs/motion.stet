@@ -14,8 +14,6 @@ proof fn one_step(packet: Packet, k: Lane, course: Course, salts: [u32], start: 
       before
     },
   )
-
-  unfold packet.stepped(k, course, salts, start, minute + 1)
 }
 
 proof fn never_sets_off(
@@ -31,7 +29,6 @@ proof fn never_sets_off(
     identical(packet.stepped(k, course, salts, start, end), packet.spot(k))
   }
 
-  unfold packet.stepped(k, course, salts, start, end)
   if start < end { never_sets_off(packet, k, course, salts, start, end - 1) }
 }
 
@@ -39,22 +36,12 @@ proof fn all_wait(packet: Packet, course: Course, salts: [u32], start: Int, end:
   require end <= start or every birth in packet.births { birth >= end }
   claim every k in 0..lanes {
     identical(packet.spot(k), packet.stepped(k, course, salts, start, end))
-  } by {
-    never_sets_off(packet, k, course, salts, start, end)
   }
 }
 
 proof fn stands_still(after: Packet, before: Packet, course: Course, salts: [u32], now: Int) {
   require after.is_stepped_from(before, course, salts, now, now)
   claim identical(after, before)
-
-  all_wait(before, course, salts, now, now)
-  prove every k in 0..lanes { identical(after.spot(k), before.spot(k)) }
-  prove every k in 0..lanes {
-    identical(after.x[k], before.x[k])
-      and identical(after.y[k], before.y[k])
-      and identical(after.z[k], before.z[k])
-  }
 }
 
 proof fn lane_goes_on(
@@ -77,10 +64,6 @@ proof fn lane_goes_on(
 
   if stop < end {
     lane_goes_on(first, middle, k, course, salts, start, stop, end - 1)
-    one_step(first, k, course, salts, start, end - 1)
-    one_step(middle, k, course, salts, stop, end - 1)
-  } else {
-    never_sets_off(middle, k, course, salts, stop, end)
   }
 }
 
@@ -121,7 +104,6 @@ proof fn all_stopped(
     last.airborne_lanes(course.edge) == 0
   claim last.is_stepped_from(first, course, salts, start, end)
 
-  zero_has_no_bits()
   prove every k in 0..lanes {
     identical(last.spot(k), last.stepped(k, course, salts, stop, end))
   } by {
@@ -129,10 +111,6 @@ proof fn all_stopped(
   }
 
   goes_on(first, last, last, course, salts, start, stop, end)
-}
-
-proof fn is_among(few: LaneSet, more: LaneSet, k: Lane) {
-  claim if few & ~more == 0 and has_bit(few, k) { has_bit(more, k) }
 }
 
 // A distance from the vent leaves room for this many strides, give or take some rounding.
@@ -163,24 +141,15 @@ proof fn divides_room(meters: F32, furthest: F32, edge: F32, stride: F32, steps:
   require 0 <= steps <= room.to_int_clamped(0, max_minutes)
 
   claim leaves_room(meters, edge, stride, steps)
-
-  prove 0.0 <= room <= 7000.0
-  prove steps <= 7000 and F64(steps) <= F64(room)
-  prove F64(room) * F64(stride) <= F64(edge) - F64(furthest) + 10.0
-  prove F64(steps) * F64(stride) <= F64(room) * F64(stride)
 }
 
 proof fn finds_room(spot: Spot, course: Course, steps: Int) {
   require spot.is_airborne(course.edge), 0 <= steps <= spot.steps_to_edge(course)
   claim spot.has_room(course, steps)
 
-  unfold spot.has_room(course, steps)
   winds_are_within_stride(course, spot.z)
   furthest = greater(spot.x.abs(), spot.y.abs())
   divides_room(spot.y, furthest, course.edge, course.stride, steps)
-  if not spot.x.is_nan() {
-    divides_room(spot.x, furthest, course.edge, course.stride, steps)
-  }
 }
 
 proof fn uses_a_stride(meters: F32, drift: F32, change: F32, edge: F32, stride: F32, steps: Int) {
@@ -195,7 +164,6 @@ proof fn uses_a_stride(meters: F32, drift: F32, change: F32, edge: F32, stride: 
 
   prove F64(steps) * F64(stride) >= 1896.0
   prove meters.abs() < edge
-  prove F64((meters + change).abs()) <= F64(meters.abs()) + F64(stride) - 0.1
 }
 
 proof fn keeps_room(spot: Spot, course: Course, hash: u32, steps: Int) {
@@ -205,8 +173,6 @@ proof fn keeps_room(spot: Spot, course: Course, hash: u32, steps: Int) {
 
   claim is_on_map(spot.x, spot.y, course.edge), next.has_room(course, steps - 1)
 
-  unfold spot.has_room(course, steps)
-  unfold next.has_room(course, steps - 1)
   winds_are_within_stride(course, spot.z)
   (east, north) = (course.east(spot.z), course.north(spot.z))
   level_nudges_are_small(east, hash)
@@ -262,16 +228,12 @@ spec fn Glide.has_margin(self, k: Lane, spot: Spot, steps: Int) -> Bool {
 proof fn begins(glide: Glide, k: Lane) {
   require glide.may_take(k)
   claim glide.has_reached(k, glide.packet.spot(k), glide.start)
-
-  unfold glide.has_reached(k, glide.packet.spot(k), glide.start)
-  never_sets_off(glide.packet, k, glide.course, glide.salts, glide.start, glide.start)
 }
 
 proof fn begins_burst(glide: Glide, k: Lane, spot: Spot) {
   require glide.may_take(k), not glide.is_moving(k, spot) or glide.corridor.has_inside(k, spot.z)
   claim glide.has_margin(k, spot, 0)
 
-  unfold glide.has_margin(k, spot, 0)
   if glide.is_moving(k, spot) {
     sets_off(glide.corridor, k, glide.course, glide.has_two_segments, spot.z)
   }
@@ -302,17 +264,11 @@ proof fn glides_a_step(glide: Glide, k: Lane, spot: Spot, next: Spot, minute: In
     identical(next, glide.after_step(k, spot, minute))
   claim glide.has_reached(k, next, minute + 1), glide.has_margin(k, next, steps + 1)
 
-  unfold glide.has_reached(k, spot, minute)
-  unfold glide.has_reached(k, next, minute + 1)
-  unfold glide.has_margin(k, spot, steps)
-  unfold glide.has_margin(k, next, steps + 1)
-  one_step(glide.packet, k, glide.course, glide.salts, glide.start, minute)
   if glide.is_moving(k, spot) {
     hash = hash_of(glide.packet.keys[k], glide.salts[minute])
     drifts_alike(glide.corridor, k, glide.course, glide.has_two_segments, spot.z, steps)
     keeps_margin(glide.corridor, k, glide.course, glide.has_two_segments, spot.z, steps, hash)
     if not glide.has_stops { keeps_room(spot, glide.course, hash, glide.end - minute) }
-    prove spot.is_airborne(glide.course.edge)
     prove identical(
       next,
       if glide.packet.births[k] <= minute { spot.after_step(glide.course, hash) } else { spot },
@@ -326,7 +282,4 @@ proof fn ends(glide: Glide, k: Lane, spot: Spot, minute: Int) {
     glide.packet.stepped(k, glide.course, glide.salts, glide.start, minute),
     if glide.carries(k) { spot } else { glide.packet.spot(k) },
   )
-
-  unfold glide.has_reached(k, spot, minute)
-  never_sets_off(glide.packet, k, glide.course, glide.salts, glide.start, minute)
 }

@@ -17,9 +17,6 @@ proof fn adds_up(plume: Plume, jobs: [Job], leg: Leg, is_kept: Bool) {
       } else {
         true
       }
-  } by {
-    unfold plume.share_of(job, is_kept)
-    unfold plume.share_of(job, true)
   }
 
   prove every now: Minute {
@@ -36,14 +33,5 @@ proof fn adds_up(plume: Plume, jobs: [Job], leg: Leg, is_kept: Bool) {
     if is_kept {
       leg.kept.sum(job => plume.share_of(job, true).released_by(now)) == plume.released_by(now)
     }
-  } by {
-    prove leg.added.sum(share => if share.is_kept { share.released_by(now) } else { 0 })
-      == leg.added.sum(share => share.released_by(now))
-    prove leg.kept.sum(job => plume.share_of(job, true).released_by(now))
-      == leg.kept.sum(job => if job.batch is some(batch) {
-        share_in(batch, true).released_by(now)
-      } else {
-        0
-      })
   }
 }

@@ -1,25 +1,10 @@
 // Why adding to a region, and growing it, set just the right bits.
 part of outline
 
-proof fn places_differ(across: Int, row: Int, index: Int, other_row: Int, other_index: Int) {
-  require 0 <= index < across, 0 <= other_index < across
-  claim (row * across + index == other_row * across + other_index)
-    == (row == other_row and index == other_index)
-}
-
 proof fn place_splits(across: Int, rows: Int, row: Int, index: Int) {
   require 0 <= index < across, 0 <= row < rows
   claim 0 <= row * across + index < rows * across
   claim (row * across + index) % across == index, (row * across + index) / across == row
-}
-
-proof fn shifted_in(word: u64, bits: u64, shift: Int, k: Int) {
-  require 0 <= shift < 64, 0 <= k < 64
-  claim has_bit(word | (bits <<% shift), k) == (has_bit(word, k) or has_bit(bits, k - shift))
-}
-
-proof fn below_leading_zeros(bits: u64, k: Int) {
-  claim if has_bit(bits, k) { k < 64 - bits.leading_zeros() }
 }
 
 proof fn after_adding(before: [u64], after: [u64], side: Int, column: Int, row: Int, bits: u64) {
@@ -38,24 +23,6 @@ proof fn after_adding(before: [u64], after: [u64], side: Int, column: Int, row: 
 
   claim every x: Int {
     if has_bit(bits, x - column) { x < side }
-  }
-
-  prove every x: Int {
-    if has_bit(bits, x - column) { x < side and x / 64 == column / 64 }
-  } by {
-    below_leading_zeros(bits, x - column)
-  }
-
-  prove every x: Int {
-    every y: Int {
-      bit_in(after, side, x, y)
-        == (bit_in(before, side, x, y) or y == row and has_bit(bits, x - column))
-    }
-  } by {
-    if 0 <= x and x / 64 <= side / 64 {
-      places_differ(side / 64 + 1, row, column / 64, y, x / 64)
-      shifted_in(before[at], bits, column % 64, x % 64)
-    }
   }
 }
 
@@ -120,13 +87,10 @@ proof fn grown_bit(region: Region, words: [u64], x: Int, y: Int) {
     every row in y - 2..=y {
       if region.includes(column, row) { 0 <= column < region.side and 0 <= row < region.side }
     }
-  } by {
-    on_map(region, column, row)
   }
 
   if 0 <= x and x / 64 < across and 0 <= y < side {
     place_splits(across, side, y, x / 64)
-    prove word_in(words, side, x / 64, y) == grown_word_of(region, x / 64, y)
     widened_bit(three_rows(region, x / 64, y), three_rows(region, x / 64 - 1, y), x % 64)
     three_rows_bit(region, x, y)
     three_rows_bit(region, x - 1, y)

@@ -7,8 +7,6 @@ pub proof fn one_more_particle(release: Release, particle: Int, now: Minute) {
     == if release.birth_of(particle) < now { release.mass_of(particle) } else { 0 }
   claim 0 <= release.birth_of(particle) < release.duration
 
-  unfold release.released_below(particle + 1, now)
-  unfold release.released_below(particle, now)
   prove (particle < (min(now, release.duration) * release.particles).ceil_div(release.duration))
     == (release.birth_of(particle) < now)
 }
@@ -22,25 +20,11 @@ proof fn carries(total: Int, count: Int, steps: Int) {
   claim (steps + 1) * total / count == steps * total / count + total / count + Int(owed >= count)
   claim (steps + 1) * (total % count) % count == owed - count * Int(owed >= count)
 
-  prove steps * total == steps * (total / count) * count + steps * (total % count)
   splits(
     steps * total,
     count,
     steps * (total / count) + steps * (total % count) / count,
     steps * (total % count) % count,
-  )
-  carry = Int(owed >= count)
-  splits(
-    (steps + 1) * total,
-    count,
-    steps * total / count + total / count + carry,
-    owed - count * carry,
-  )
-  splits(
-    (steps + 1) * (total % count),
-    count,
-    steps * (total % count) / count + carry,
-    owed - count * carry,
   )
 }
 

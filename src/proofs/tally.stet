@@ -7,20 +7,6 @@ spec fn is_unfilled(mark: u32, starts: [u32], filled: [u64]) -> Bool {
     and not is_filled(filled, Int(start) + cell % cells_per_tile)
 }
 
-proof fn shifts_in(found: u64, word: u64, bit: Int) {
-  require 0 <= bit < 64
-  claim every k in 0..64 { has_bit(found <<% 1, k) == has_bit(found, k - 1) }
-  claim every k in 0..64 {
-    has_bit((found <<% 1) | (~(word >> bit) & 1), k)
-      == if k == 0 { not has_bit(word, bit) } else { has_bit(found, k - 1) }
-  }
-}
-
-proof fn sets_one(word: u64, bit: Int, k: Int) {
-  require 0 <= bit < 64, 0 <= k < 64
-  claim has_bit(word | (u64(1) << bit), k) == (has_bit(word, k) or k == bit)
-}
-
 // Of the first `count` marks, `wanted` has all that fall in a cell which isn't full.
 spec fn Tally.has_sifted(self, deposits: Deposits, wanted: [u32], count: Int) -> Bool {
   0 <= count <= deposits.marks.size and every cell in 0..@cells() {
@@ -44,11 +30,7 @@ proof fn sifts_out(tally: Tally, deposits: Deposits, wanted: [u32], from: Int, t
   decreases to - from
   claim tally.has_sifted(deposits, wanted, to)
 
-  if from < to {
-    sifts_out(tally, deposits, wanted, from, to - 1)
-    cell = deposits.marks[to - 1] / 2
-    prove cell >= tally.cells() or tally.counted(cell) == tally.cap
-  }
+  if from < to { sifts_out(tally, deposits, wanted, from, to - 1) }
 }
 
 spec data Search { tally: Tally, bottom: Int, top: Int, least: Int }
@@ -70,22 +52,6 @@ spec fn Search.has_found(self, region: Region, end: Int) -> Bool {
   }
 }
 
-proof fn in_levels(search: Search, column: Int, row: Int) {
-  spec grid = search.tally.grid
-
-  require grid.has_square(column, row), search.bottom >= 0
-
-  claim every level in search.bottom..search.top {
-    search.bottom * grid.tiles_per_level() * cells_per_tile
-      <= grid.number_of(column, row, level)
-      < search.top * grid.tiles_per_level() * cells_per_tile
-  } by {
-    number_says_where(grid, column, row, level)
-    prove search.bottom * grid.tiles_per_level() <= level * grid.tiles_per_level()
-    prove (level + 1) * grid.tiles_per_level() <= search.top * grid.tiles_per_level()
-  }
-}
-
 proof fn none_found(search: Search, region: Region) {
   spec first = search.bottom * search.tally.grid.tiles_per_level() * cells_per_tile
 
@@ -95,13 +61,6 @@ proof fn none_found(search: Search, region: Region) {
     }
 
   claim search.has_found(region, first)
-
-  prove every column: Int {
-    every row: Int { not search.finds_before(column, row, first) }
-  } by {
-    unfold search.finds_before(column, row, first)
-    if search.tally.grid.has_square(column, row) { in_levels(search, column, row) }
-  }
 }
 
 proof fn all_found(search: Search, region: Region) {
@@ -116,7 +75,6 @@ proof fn all_found(search: Search, region: Region) {
     }
   } by {
     unfold search.finds_before(column, row, end)
-    if search.tally.grid.has_square(column, row) { in_levels(search, column, row) }
   }
 }
 
@@ -143,16 +101,6 @@ proof fn passes_tile(search: Search, region: Region, tile: Int, rows: Int) {
     }
   } by {
     unfold search.finds_before(column, row, from)
-    unfold search.finds_before(column, row, to)
-    if grid.has_square(column, row) {
-      prove every level in search.bottom..search.top {
-        if from <= grid.number_of(column, row, level) < to {
-          search.tally.counted(grid.number_of(column, row, level)) == 0
-        }
-      } by {
-        number_says_where(grid, column, row, level)
-      }
-    }
   }
 }
 
@@ -185,10 +133,6 @@ proof fn finds_row(search: Search, before: Region, after: Region, tile: Int, lin
       after.includes(column, row) == search.finds_before(column, row, first + tile_side)
     }
   } by {
-    unfold search.finds_before(column, row, first)
-    unfold search.finds_before(column, row, first + tile_side)
-    on_map(after, column, row)
-    prove if has_bit(bits, column - west) { 0 <= column - west < tile_side }
     if grid.has_square(column, row) {
       prove every level in search.bottom..search.top {
         if first <= grid.number_of(column, row, level) < first + tile_side {
@@ -199,27 +143,13 @@ proof fn finds_row(search: Search, before: Region, after: Region, tile: Int, lin
       }
 
       if row == north + line and 0 <= column - west < tile_side {
-        tile_is_numbered(grid, search.bottom, search.top, tile)
         prove grid.number_of(column, row, tile / across / across) == first + (column - west)
       }
     }
   }
 }
 
-proof fn tile_is_numbered(grid: Grid, bottom: Int, top: Int, tile: Int) {
-  spec across = grid.tiles_per_side()
-
-  require 0 <= bottom, bottom * grid.tiles_per_level() <= tile < top * grid.tiles_per_level()
-
-  claim bottom <= tile / across / across < top
-  claim tile == (tile / across / across * across + tile / across % across) * across + tile % across
-
-  prove bottom * across <= tile / across < top * across
-}
-
 pub proof fn has_cell(tally: Tally, column: Int, row: Int, level: Int) {
   require tally.grid.has_square(column, row), 0 <= level < tally.levels
   claim 0 <= tally.grid.number_of(column, row, level) < tally.cells()
-
-  in_levels(Search { tally, bottom: 0, top: tally.levels, least: 1 }, column, row)
 }

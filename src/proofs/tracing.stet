@@ -131,42 +131,9 @@ spec fn Land.is_linked_before(self, links: Map<Point, Point>, column: Int, row: 
     }
 }
 
-proof fn within(land: Land, column: Int, row: Int) {
-  claim if land.has_square(column, row) {
-    0 <= column - land.origin < land.region.side and 0 <= row - land.origin < land.region.side
-  }
-
-  unfold land.has_square(column, row)
-  on_map(land.region, column - land.origin, row - land.origin)
-}
-
-proof fn start_is_within(land: Land, from: Point) {
-  spec corner = land.corner_after(from)
-  claim if land.is_start(from) {
-    0 <= corner.0 - land.origin <= land.region.side
-      and 0 <= corner.1 - land.origin <= land.region.side
-  }
-
-  within(land, corner.0, corner.1)
-  within(land, corner.0 - 1, corner.1)
-  within(land, corner.0, corner.1 - 1)
-  within(land, corner.0 - 1, corner.1 - 1)
-}
-
 proof fn none_linked(land: Land, links: Map<Point, Point>) {
   require links.size == 0
   claim land.is_linked_before(links, land.origin, land.origin)
-
-  unfold land.is_linked_before(links, land.origin, land.origin)
-  prove every from: Point { not land.starts_before(from, land.origin, land.origin) } by {
-    unfold land.starts_before(from, land.origin, land.origin)
-    start_is_within(land, from)
-  }
-
-  prove every center: Point { land.crossings_before(center, land.origin, land.origin) == 0 } by {
-    within(land, column_of(center), row_of(center))
-    within(land, land.origin - 1, row_of(center))
-  }
 }
 
 proof fn next_row(land: Land, links: Map<Point, Point>, column: Int, row: Int) {
@@ -174,22 +141,10 @@ proof fn next_row(land: Land, links: Map<Point, Point>, column: Int, row: Int) {
   claim land.is_linked_before(links, land.origin, row + 1)
 
   unfold land.is_linked_before(links, column, row)
-  unfold land.is_linked_before(links, land.origin, row + 1)
   prove every from: Point {
     land.starts_before(from, land.origin, row + 1) == land.starts_before(from, column, row)
   } by {
     unfold land.starts_before(from, land.origin, row + 1)
-    unfold land.starts_before(from, column, row)
-    start_is_within(land, from)
-  }
-
-  prove every center: Point {
-    land.crossings_before(center, land.origin, row + 1)
-      == land.crossings_before(center, column, row)
-  } by {
-    within(land, column_of(center), row_of(center))
-    within(land, land.origin - 1, row_of(center))
-    within(land, column - 1, row_of(center))
   }
 }
 
@@ -204,31 +159,6 @@ proof fn corner_bits(region: Region, index: Int, row: Int, k: Int) {
 
   prove has_bit((here <<% 1) | (west >> 63), k)
     == if k == 0 { has_bit(west, 63) } else { has_bit(here, k - 1) }
-}
-
-proof fn mixed_bit(a: u64, b: u64, c: u64, d: u64, k: Int) {
-  require 0 <= k < 64
-  claim has_bit((a ^ b) | (b ^ c) | (c ^ d), k)
-    == (has_bit(a, k) != has_bit(b, k)
-      or has_bit(b, k) != has_bit(c, k)
-      or has_bit(c, k) != has_bit(d, k))
-}
-
-// The lines that begin at a corner are those that come in by one of its borders.
-proof fn starts_at(land: Land, from: Point, column: Int, row: Int) {
-  claim land.starts_before(from, column + 1, row)
-    == (land.starts_before(from, column, row) or land.comes_in(from, column, row))
-  claim not (land.starts_before(from, column, row) and land.comes_in(from, column, row))
-
-  unfold land.starts_before(from, column, row)
-  unfold land.starts_before(from, column + 1, row)
-}
-
-spec fn Land.comes_in(self, from: Point, column: Int, row: Int) -> Bool {
-  i = border_at(from, column, row)
-  is_border(from, column, row, i)
-    and @has_nth(column, row, i)
-    and not @has_nth(column, row, turned(i, 1))
 }
 
 spec fn border_at(point: Point, column: Int, row: Int) -> Int {
@@ -258,27 +188,7 @@ proof fn passes_over(
   decreases to - from
   claim land.is_linked_before(links, first + to, row)
 
-  if from < to {
-    passes_over(land, links, first, from, to - 1, row)
-    passes_one(land, links, first + (to - 1), row)
-  }
-}
-
-proof fn passes_one(land: Land, links: Map<Point, Point>, column: Int, row: Int) {
-  require land.is_linked_before(links, column, row), not land.is_mixed(column, row)
-  claim land.is_linked_before(links, column + 1, row)
-
-  unfold land.is_linked_before(links, column, row)
-  unfold land.is_linked_before(links, column + 1, row)
-  prove every from: Point {
-    land.starts_before(from, column + 1, row) == land.starts_before(from, column, row)
-  } by {
-    starts_at(land, from, column, row)
-  }
-
-  prove every center: Point {
-    land.crossings_before(center, column + 1, row) == land.crossings_before(center, column, row)
-  }
+  if from < to { passes_over(land, links, first, from, to - 1, row) }
 }
 
 spec fn is_entry(around: [Bool; 4], i: Int) -> Bool {
@@ -342,12 +252,6 @@ spec fn has_added(
     }
 }
 
-proof fn none_added(links: Map<Point, Point>, column: Int, row: Int, around: [Bool; 4]) {
-  claim has_added(links, links, column, row, around, 0)
-
-  unfold has_added(links, links, column, row, around, 0)
-}
-
 proof fn adds_none(
   before: Map<Point, Point>,
   after: Map<Point, Point>,
@@ -358,42 +262,6 @@ proof fn adds_none(
 ) {
   require has_added(before, after, column, row, around, i), not is_entry(around, i)
   claim has_added(before, after, column, row, around, i + 1)
-
-  unfold has_added(before, after, column, row, around, i)
-  unfold has_added(before, after, column, row, around, i + 1)
-  prove every from: Point {
-    enters(from, column, row, around, i + 1) == enters(from, column, row, around, i)
-  }
-
-  prove every center: Point {
-    crossings_added(center, column, row, around, i + 1)
-      == crossings_added(center, column, row, around, i)
-  }
-}
-
-proof fn link_crosses(
-  from: Point,
-  to: Point,
-  column: Int,
-  row: Int,
-  entry: Int,
-  exit: Int,
-  center: Point,
-) {
-  require 0 <= entry < 4,
-    0 <= exit < 4,
-    is_border(from, column, row, entry),
-    is_border(to, column, row, exit),
-    is_center(center)
-  claim crossing(from, to, center)
-    == if row_of(center) == row - 1 and column_of(center) < column {
-      Int(entry == 0) - Int(exit == 0)
-    } else {
-      0
-    }
-
-  unfold crossing(from, to, center)
-  cases entry, exit
 }
 
 proof fn adds_one(
@@ -428,15 +296,6 @@ proof fn adds_one(
     enters(point, column, row, around, i + 1)
       == (point == from or enters(point, column, row, around, i))
   }
-
-  prove every center: Point {
-    if is_center(center) {
-      crossings_added(center, column, row, around, i + 1)
-        == crossings_added(center, column, row, around, i) + crossing(from, to, center)
-    }
-  } by {
-    link_crosses(from, to, column, row, i, exit_for(around, i), center)
-  }
 }
 
 proof fn after_linking(
@@ -451,15 +310,11 @@ proof fn after_linking(
   require has_added(before, after, column, row, around, 4)
   claim land.is_linked_before(after, column + 1, row)
 
-  unfold land.is_linked_before(before, column, row)
   unfold land.is_linked_before(after, column + 1, row)
-  unfold has_added(before, after, column, row, around, 4)
   prove every from: Point {
     land.starts_before(from, column + 1, row)
         == (land.starts_before(from, column, row) or enters(from, column, row, around, 4))
       and not (land.starts_before(from, column, row) and enters(from, column, row, around, 4))
-  } by {
-    starts_at(land, from, column, row)
   }
 
   prove every from, to in after {
@@ -467,43 +322,22 @@ proof fn after_linking(
         and is_border(to, column, row, exit_for(around, border_at(from, column, row))) {
       land.is_link(from, to)
     }
-  } by {
-    unfold land.is_link(from, to)
-  }
-
-  prove every center: Point {
-    land.crossings_before(center, column + 1, row)
-      == land.crossings_before(center, column, row)
-        + crossings_added(center, column, row, around, 4)
   }
 }
 
 proof fn link_goes_on(land: Land, from: Point, to: Point) {
   require land.is_link(from, to)
   claim is_step(from, to), land.is_start(to)
-
-  unfold land.is_link(from, to)
-  cases land.corner_after(from).2
 }
 
 proof fn links_never_merge(land: Land, from: Point, other: Point, to: Point) {
   require land.is_link(from, to), land.is_link(other, to)
   claim from == other
-
-  unfold land.is_link(from, to)
-  unfold land.is_link(other, to)
-  cases land.corner_after(from).2, land.corner_after(other).2
 }
 
 proof fn link_keeps_away(land: Land, from: Point, to: Point, center: Point) {
   require land.is_link(from, to), is_center(center), land.is_solid_around(center)
   claim not touches(from, to, center)
-
-  unfold land.is_link(from, to)
-  unfold touches(from, to, center)
-  (column, row, _) = land.corner_after(from)
-  prove land.is_mixed(column, row)
-  prove not (0 <= column - column_of(center) <= 1 and 0 <= row - row_of(center) <= 1)
 }
 
 proof fn all_linked(land: Land, links: Map<Point, Point>) {
@@ -522,12 +356,8 @@ proof fn all_linked(land: Land, links: Map<Point, Point>) {
     if is_center(center) and land.is_solid_around(center) { all_miss(links, center) }
   }
 
-  unfold land.is_linked_before(links, land.origin, end)
   prove every from: Point {
     land.starts_before(from, land.origin, end) == land.is_start(from)
-  } by {
-    unfold land.starts_before(from, land.origin, end)
-    start_is_within(land, from)
   }
 
   prove every from, to in links { is_step(from, to) and land.is_start(to) } by {
@@ -540,13 +370,6 @@ proof fn all_linked(land: Land, links: Map<Point, Point>) {
     }
   } by {
     links_never_merge(land, from, other, to)
-  }
-
-  prove every center: Point {
-    land.crossings_before(center, land.origin, end) == Int(land.has(center.east, center.south))
-  } by {
-    within(land, column_of(center), row_of(center))
-    within(land, land.origin - 1, row_of(center))
   }
 
   prove every center: Point {
