@@ -15,7 +15,8 @@
    the map, to the kilogram, and when the eruption is over all of it has been released.
 2. Every cell above the chosen concentration lies wholly inside an outline of its band.
 3. One SIMD step puts a particle where a plain step would, within the tolerance.
-4. The same scenario and seed give the same picture, whichever other times are asked for.
+4. The same scenario and seed give the same picture, whichever other times are asked for, on any
+   number of cores and with any width of vector.
 5. Ash that has fallen or left the map stays where it is.
 6. A scenario with a mistake in it is refused with the reason, and is never guessed at.
 
@@ -24,7 +25,8 @@
 - The map is flat, with true distances and bearings from the vent. Winds keep their direction on the
   map, so far from the vent a "west" wind no longer follows a parallel.
 - The ground is at sea level everywhere. Grains only leave the air by falling: there's no rain or
-  clumping. They're taken to weigh 2,300 kg/m³, and fall through the standard atmosphere.
+  clumping. They're taken to weigh 2,300 kg/m³, and fall through the standard atmosphere, which
+  is taken to keep one temperature from 11 km up.
 - Ash comes out at an even rate, a whole particle at a time. It starts straight above the vent, with
   three quarters of it in the upper half of the column.
 - Time goes in whole minutes. A duration is rounded to one, and an `--at` that isn't one is refused.

@@ -16,9 +16,9 @@ FL200-FL350 and FL350-FL550 after 6, 12 and 18 hours. `--help` lists the options
 
 | On four cores with AVX-512 | Particles | Time | Memory |
 |-|-|-|-|
-| The first example above | 1 million | 0.04 s | 4 MB |
-| examples/two-days.txt, on a 3,000 km map, every 3 h to 48 h | 20 million | 1.7 s | 13 MB |
-| The same | 100 million | 8.5 s | 15 MB |
+| The first example above | 1 million | 0.04 s | 9 MB |
+| examples/two-days.txt, on a 3,000 km map, every 3 h to 48 h | 20 million | 1.7 s | 23 MB |
+| The same | 100 million | 8.5 s | 35 MB |
 
 With AVX2 alone, a run takes nearly three times as long. Particles aren't usually kept in memory.
 They are, at 21 bytes each, if there are more than 128 times, or so many that their maps could take
@@ -43,26 +43,42 @@ and 3 if the output can't be written.
 ## How sure it is
 
 **Proved**, for every run that finishes:
-- Once the eruption is over, the kilograms released are its whole mass.
-- The concentration is turned into kilograms per cell exactly: a cell is above one just when it's
-  above the other. Adding up the cells and marking their squares are only tested.
+- **No ash appears or vanishes.** At each chosen time, the particles that are counted weigh exactly
+  what has been released by then, and the totals for airborne, fallen and off the map are theirs.
+  Once the eruption is over, that's its whole mass. There's one result for each time, in order.
+- **Every cell above the concentration lies wholly inside an outline of its band,** and no outline
+  touches it. A square's center is inside only if that square, or one next to it, has such a cell.
+  A cell's mass is that of the airborne particles in it, and is compared with no rounding.
+- **Fallen ash is in the right contours.** A square's center is inside a load's contour just when at
+  least that load has fallen on the square by the last time.
+- **The SIMD shortcuts change nothing.** However a batch glides or creeps, each particle ends on
+  just the bits that it would by single 32-bit steps, one a minute from its birth. Stopping on the
+  way makes no difference, and a particle that has landed or left the map doesn't move again.
 
-**Checked on every run:** at each chosen time, the kilograms released equal those airborne, fallen
-and carried off the map. If they didn't, the program would stop with no picture. That the counting
-always passes this check, and printing the totals, are only tested.
+The proofs stop at these places, which are only tested:
+- Finding the cell that holds a position. It's tried at every border, for every size of square.
+- Writing the outlines into the picture, working out the areas, and printing the totals.
+- Whether a single step is right. The proof uses the program's own nudges and its tables of wind
+  and fall, and doesn't say where particles start or which grain size's tables a batch is given.
+
+They also take it on trust from Stet's library that work on several cores has a plain loop's result.
+
+**Checked on every run.** If one of these failed, the program would stop with no picture.
+- The tables of wind and fall leave the margins that gliding needs. The proof of the shortcuts
+  rests on this. That every allowed scenario passes is only tested.
+- Each batch's count is added to the right time and map, and the cells are counted high enough and
+  far enough for the bands, the concentration and the loads.
+- The range of every number that's entered, and any index or sum that the compiler couldn't prove
+  safe. The totals are also checked to balance, though the proof of the counting doesn't need that.
 
 **Tested**
-- A whole run's ledgers and marked squares are exactly those of the slow model in src/model.tests,
-  which moves one particle at a time. A packet's positions match the model's to the bit, even if
-  every nudge is the largest there is. The two share the formula for falling speed, and the plan of
-  how mass and births are shared out.
-- Every cell above the concentration lies wholly inside an outline. This is tried on all regions of
-  a 3 by 3 map, on random larger ones, and on outlines that are read back from the picture.
-- One SIMD step agrees with the plain step in src/plain.tests, within the tolerance in NOTES.md.
-  The two share the formula for falling speed, which has its own tests.
-- A seed gives the same result again, whichever other times are asked for.
-- Ash that has fallen or left the map stays there.
+- One SIMD step agrees with the plain 64-bit step in src/plain.tests, within the tolerance in
+  NOTES.md. The plain step has its own atmosphere, and finds the falling speed in another way.
+- A whole run's totals, areas and outlines are exactly those of the slow model in src/model.tests,
+  which moves one particle at a time, on maps up to the widest. So is every cell after a full batch
+  has glided for eight hours. The model takes its falling speed from the plain step.
+- The outlines and the shading of fallen ash are read back from the picture, by its titles and its
+  legend, and compared with the model's cells.
+- A seed gives the same result whichever other times are asked for. It gives the same report and
+  picture on one core or several, and with no vectors, AVX2 or the widest that the machine has.
 - Mistakes in a scenario or an option are refused with the reason.
-
-**Also checked at run time:** the range of every number that's entered, and any index or sum that
-the compiler couldn't prove safe.

@@ -4,8 +4,8 @@ import ./basemap
 import ./fallout { Contour, Load }
 import ./forecast { Forecast, Request, Snapshot }
 import ./grid { Grid }
-import ./shapes { Ring }
 import ./scenario { Location, Scenario }
+import ./shapes { Ring }
 import ./units { time_label }
 
 // These are in pixels.
