@@ -97,3 +97,12 @@ test "the ends of the ranges are accepted" {
   expect parse(shortest + "mass 0.001 t").mass == 1
   expect parse(shortest + "mass 1e13 t").mass == max_kilograms
 }
+
+fn with_shares(percents: [Text]) -> Text {
+  shortest.replace("grain 30 um 100 %", percents.map(share => "grain 30 um {share} %").join("\n"))
+}
+
+test "shares with five decimal places are accepted if they add up to 100" {
+  expect complaint(with_shares(["33.33333", "33.33333", "33.33334"])) == "accepted"
+  expect complaint(with_shares(["99.21875", "0.78125"])) == "accepted"
+}
