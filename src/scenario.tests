@@ -1,3 +1,5 @@
+import random
+
 const shortest = "height 9 km\nduration 6 h\ngrain 30 um 100 %\nwind below 9 km from 270 at 30 kt\n"
 
 fn complaint(text: Str) -> Text {
@@ -105,4 +107,26 @@ fn with_shares(percents: [Text]) -> Text {
 test "shares with five decimal places are accepted if they add up to 100" {
   expect complaint(with_shares(["33.33333", "33.33333", "33.33334"])) == "accepted"
   expect complaint(with_shares(["99.21875", "0.78125"])) == "accepted"
+}
+
+test "shares are judged by their true total, however finely it's cut" (seed: u64) {
+  var rng = random.new(seed)
+  (millionths, verdict) = each(
+    (1_000_000, "accepted"),
+    (999_999, "the grains add up to 99.9999%, and not to 100%"),
+    (1_000_001, "the grains add up to 100.0001%, and not to 100%"),
+  )
+
+  // These are in billionths of the mass, which is seven places of a percentage.
+  var cuts: List<Int> = [0, 500_000_000, 1000 * millionths]
+  step = Int(10).pow(rng.below(8))
+  for _ in 0..rng.below(40) { cuts.push(rng.below(1000 * millionths) / step * step) }
+  cuts.sort()
+  shares = List.filled_by(cuts.size - 1, i => cuts[i + 1] - cuts[i])
+
+  text = with_shares(shares.map(share => "{share}e-7"))
+  expect complaint(text) == verdict
+  if verdict == "accepted" {
+    for i, grain in parse(text).grains { expect (1000 * grain.share - shares[i]).abs() <= 1000 }
+  }
 }
