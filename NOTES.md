@@ -31,6 +31,8 @@
   three quarters of it in the upper half of the column.
 - Time goes in whole minutes. A duration is rounded to one, and an `--at` that isn't one is refused.
   Times are shown in order, once each.
+- The grains' shares can have any number of places, and their total has to round to 100.0000%. Each
+  is kept to within a millionth of the mass. Heights are rounded to meters, and the mass to kilograms.
 - Each grain size gets its share of `--particles`, rounded up, and at least one.
 - Bands begin and end at multiples of FL050, and may overlap. A flight level is taken as a height
   above sea level, and one on a boundary belongs to the band above.

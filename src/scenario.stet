@@ -40,13 +40,17 @@ table Keyword | form: Str {
   wind        | "wind below 3 km from 290 at 25 kt"
 }
 
+// A grain whose share hasn't been checked against the others yet.
+data DraftGrain { micrometers: F64, share: Int }
+
 // What the lines so far have said.
 type Draft {
   vent: Location? = none,
   height: Int? = none,
   duration: Minute? = none,
   mass: Kilograms? = none,
-  grains: List<Grain> = [],
+  grains: List<DraftGrain> = [],
+  percent: F64 = 0.0,  // The grains' total, before any rounding.
   winds: List<Layer> = [],
 }
 
@@ -79,7 +83,7 @@ pub fn parse(text: Str) -> Scenario {
     height,
     duration,
     mass: draft.mass else usual_mass(height, duration),
-    grains: draft.grains,
+    grains: draft.grains.map(grain => Grain { micrometers: grain.micrometers, share: grain.share }),
     winds: draft.winds,
   }
 }
@@ -108,10 +112,10 @@ fn Draft.add(edit self, words: [Str]) {
       kilograms = 1000.0 * number(tonnes, "the mass", 0.001, F64(max_kilograms / 1000))
       set_once(edit @mass, whole(kilograms), keyword)
     }
-    ["grain", size, "um", percent, "%"] => @grains.push(Grain {
-      micrometers: number(size, "a grain's size", 0.1, 64_000.0),
-      share: whole(10_000.0 * number(percent, "a grain's share", 0.0, 100.0)),
-    })
+    ["grain", size, "um", percent, "%"] => @add_grain(
+      number(size, "a grain's size", 0.1, 64_000.0),
+      number(percent, "a grain's share", 0.0, 100.0),
+    )
     ["wind", "below", km, "km", "from", bearing, "at", speed, "kt"] => @add_layer(Layer {
       top: whole(1000.0 * number(km, "a layer's top", 0.001, 100.0)),
       bearing: number(bearing, "a wind's direction", 0.0, 360.0),
@@ -119,6 +123,13 @@ fn Draft.add(edit self, words: [Str]) {
     })
     else => fail Mistake { message: "expected a line like `{keyword.form}`" }
   }
+}
+
+// It's the running total that's rounded, so that the shares' errors don't add up.
+fn Draft.add_grain(edit self, micrometers: F64, percent: F64) {
+  before = whole(10_000.0 * @percent)
+  @percent += percent
+  @grains.push(DraftGrain { micrometers, share: whole(10_000.0 * @percent) - before })
 }
 
 fn Draft.add_layer(edit self, layer: Layer) {

@@ -109,6 +109,11 @@ test "shares with five decimal places are accepted if they add up to 100" {
   expect complaint(with_shares(["99.21875", "0.78125"])) == "accepted"
 }
 
+test "a whole share beside others is refused, even where their total rounds either way" {
+  expect complaint(with_shares(["{each(1..200)}5e-5", "100"]))
+    .starts_with("the grains add up to 100.0")
+}
+
 test "shares are judged by their true total, however finely it's cut" (seed: u64) {
   var rng = random.new(seed)
   (millionths, verdict) = each(
