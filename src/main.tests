@@ -73,6 +73,17 @@ test "it warns when there are too few particles for the limit" with scenarios {
   })
 }
 
+test "it goes by the heaviest particle that there is, and not by the average" with scenarios {
+  with_tool(() => {
+    // A cell may hold 1.524 kg, and most of these particles weigh 2.
+    fine = "--at 0m --radius 5 --square 1 --above 0.001 --particles 510000"
+    expect run_command("in {fine}").stderr.contains("try more --particles")
+
+    // A cell may hold 762 t, and the two grain sizes get particles of 400 and 600.
+    expect run_command("in --radius 100 --above 5 --particles 1").stderr == ""
+  })
+}
+
 test "a mistake in the scenario is refused with its place" with scenarios {
   with_tool(() => {
     write_file("high", eruption.replace("height 9", "height 90"))
