@@ -1,5 +1,7 @@
 // These tests run the real main on a simulated machine.
+import random
 import server/scenarios { CommandResult, read_file, run_command, write_file }
+import ./model
 
 const eruption = """
   height 9 km
@@ -81,6 +83,29 @@ test "it goes by the heaviest particle that there is, and not by the average" wi
 
     // A cell may hold 762 t, and the two grain sizes get particles of 400 and 600.
     expect run_command("in --radius 100 --above 5 --particles 1").stderr == ""
+  })
+}
+
+test "it warns just when one of the model's particles would put a cell above the limit" (seed: u64)
+    with scenarios {
+  var rng = random.new(seed)
+  (particles, percent, micrograms) = (rng.between(1, 12), rng.below(101), rng.below(20))
+
+  // A cell is 1.524 cubic km, so this makes the average particle about enough to fill one.
+  kilograms = max(particles * micrograms * 1524 / 1000 + rng.between(-10, 30), 1)
+  text = eruption
+    .replace("1000 t", "{kilograms}e-3 t")
+    .replace("10 um 40", "10 um {percent}")
+    .replace("1000 um 60", "1000 um {100 - percent}")
+  masses = [0, 1].flat_map(place => model.particle_masses(scenario.parse(text), place, particles))
+  with_tool(() => {
+    write_file("in", text)
+    outcome = run_command(
+      "in --at 0m --radius 1 --square 1 --above {micrograms}e-3 --particles {particles}"
+    )
+    expect outcome.exit_code == 0
+    expect outcome.stderr.contains("try more --particles")
+      == masses.any(mass => 1000 * mass > 1524 * micrograms)
   })
 }
 

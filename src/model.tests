@@ -31,15 +31,12 @@ pub fn counts(
   var number = u32.wrap(rng.next())
   for place, grain in scenario.grains {
     lines = fall_lines(grain.micrometers)
-    earlier = scenario.grains[..place].sum(other => other.share)
-    grain_mass = piece(scenario.mass, earlier, earlier + grain.share, 1_000_000)
-    count = max((particles * grain.share + 999_999) / 1_000_000, 1)
-    for index in 0..count {
+    masses = particle_masses(scenario, place, particles)
+    for index, mass in masses {
       key = hash(number)
       number = number +% 1
       z = F32(scenario.height) * (F32((hash(~key) >> 8) + 1) / F32(1 << 24)).sqrt()
-      (mass, birth) =
-        (piece(grain_mass, index, index + 1, count), index * scenario.duration / count)
+      birth = index * scenario.duration / masses.size
       var particle = Particle { x: 0.0, y: 0.0, z, key }, now = birth
       for i, time in times {
         while now < time and particle.is_airborne(grid.edge()) {
@@ -53,6 +50,15 @@ pub fn counts(
   }
 
   counted
+}
+
+// The kilograms in each particle of the grain size that's at this place in the scenario.
+pub fn particle_masses(scenario: Scenario, place: Int, particles: Int) -> List<Int> {
+  share = scenario.grains[place].share
+  earlier = scenario.grains[..place].sum(other => other.share)
+  grain_mass = piece(scenario.mass, earlier, earlier + share, 1_000_000)
+  count = max((particles * share + 999_999) / 1_000_000, 1)
+  List.filled_by(count, index => piece(grain_mass, index, index + 1, count))
 }
 
 // What lies between two cuts of a mass, which are `from / whole` and `to / whole` of the way along.
