@@ -11,7 +11,7 @@ import ./forecast { Request }
 import ./grid { Grid, SquareKm, max_radius_km, max_reach }
 import ./release { Particles }
 import ./report
-import ./scenario { Mistake }
+import ./scenario { Mistake, Scenario }
 import ./units { Minute, max_minutes }
 
 type Time = Duration
@@ -66,6 +66,13 @@ fn Options.request(self) -> Request {
   }
 }
 
+fn has_too_few_particles(eruption: Scenario, request: Request) -> Bool {
+  most = bands.most_allowed(request.grid, request.limit)
+
+  // allow(slow-guard): The shares are only added up once more.
+  release.plan(eruption, request.particles).any(planned => planned.heaviest_particle() > most)
+}
+
 fn complain(exit_code: u8, message: Str) -> u8 {
   io.report(exit_code, "ash: {system.unquoted_line(message)}")
 }
@@ -85,7 +92,7 @@ fn main() -> u8 {
   }
 
   request = options.request()
-  if eruption.mass / request.particles > bands.most_allowed(request.grid, request.limit) {
+  if has_too_few_particles(eruption, request) {
     Log.line("ash: one particle is enough to put a cell above the limit, so try more --particles")
   }
 

@@ -63,6 +63,8 @@ pub fn Release.mass_of_first(self, count: Int) -> Kilograms {
   portion(@mass, count, @particles)
 }
 
+pub fn Release.heaviest_particle(self) -> Kilograms { @mass.ceil_div(@particles) }
+
 pub spec fn Release.mass_before(self, particle: Int) -> Int { @mass * particle / @particles }
 
 pub spec fn Release.mass_of(self, particle: Int) -> Int {
