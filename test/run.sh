@@ -15,3 +15,7 @@ tr -d , < first | awk '/^T\+/ && NF == 5 { rows++; if ($2 != $3 + $4 + $5) bad =
 # With this many times, the cores hand batches on from leg to leg. That changes none of the rows.
 "$PROGRAM" "$example" $(for minute in $(seq 6 6 1080); do echo "--at ${minute}m"; done) > many
 [ "$(grep -E '^T\+(06|12|18):00' many | tr -s ' ')" = "$(grep '^T+' first | tr -s ' ')" ]
+
+# A picture that's sent to standard output is the same picture.
+"$PROGRAM" "$example" --out /dev/stdout > printed.svg
+cmp ash.svg printed.svg
