@@ -1,0 +1,41 @@
+#!/bin/sh
+# Wherever the built program, $PROGRAM, sends its picture and its standard output, both the picture
+# and the report arrive whole. If they'd end up in one place, the report goes to standard error.
+set -eu
+
+example="$(dirname "$0")/../examples/eyjafjallajokull.txt"
+
+run() { "$PROGRAM" "$example" --at 10m "$@" 2> errors || echo "exit code $?" >> errors; }
+
+run -o picture > report
+grep -q '</svg>' picture
+grep -q '^T+00:10' report
+ln -s ash.svg link
+
+for out in ash.svg ./ash.svg link; do
+  run -o $out | cmp - report
+  cmp ash.svg picture
+  cmp errors /dev/null
+done
+
+for out in ash.svg ./ash.svg link /dev/stdout /dev/fd/1; do
+  run -o $out > ash.svg
+  cmp ash.svg picture
+  cmp errors report
+done
+
+for out in /dev/stdout /dev/fd/1; do
+  run -o $out | cmp - picture
+  cmp errors report
+done
+
+# Throwing both away prints nothing.
+run -o /dev/null > /dev/null
+cmp errors /dev/null
+
+# A report that's lost on standard error is still lost output.
+if [ -w /dev/full ]; then
+  code=0
+  "$PROGRAM" "$example" --at 10m > ash.svg 2> /dev/full || code=$?
+  [ $code -eq 3 ]
+fi
