@@ -18,4 +18,4 @@ tr -d , < first | awk '/^T\+/ && NF == 5 { rows++; if ($2 != $3 + $4 + $5) bad =
 
 # A picture that's sent to standard output is the same picture.
 "$PROGRAM" "$example" --out /dev/stdout > printed.svg
-cmp ash.svg printed.svg
+cmp second.svg printed.svg
