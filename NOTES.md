@@ -42,4 +42,5 @@
 - `--radius` is rounded up to whole squares beyond the vent's own, and can be at most 500 of them.
 - Fallen ash is drawn as it lies at the last chosen time. Less than 0.1 g/m² isn't shaded.
 - The picture replaces any file of its name, except the scenario.
+- If the picture goes to standard output's own file or pipe, the tables go to standard error.
 - The coasts are a rough sketch, and play no part in the result.

@@ -5,6 +5,7 @@
 import cli
 import io
 import system
+import unix { Stderr }
 import ./bands { Band, Concentration }
 import ./chart
 import ./forecast { Request }
@@ -77,6 +78,18 @@ fn complain(exit_code: u8, message: Str) -> u8 {
   io.report(exit_code, "ash: {system.unquoted_line(message)}")
 }
 
+// If the picture goes where standard output does, the tables would spoil it or be lost, so they go
+// to standard error. A terminal or /dev/null can take both.
+fn deliver(out: Path, picture: Str, tables: Str) {
+  is_shared = io.is_same_file(out, "/dev/stdout") and io.stat(out)?.kind != :char_device
+  io.save_or_print(out, add => add(picture))
+  if not is_shared {
+    io.write_stdout(tables)
+  } else if Stderr.write(tables) is :failed(reason) {
+    fail io.error("/dev/stderr", reason)
+  }
+}
+
 fn main() -> u8 {
   options = cli.read<Options>("ash") catch e { return cli.report(e) }
   text = io.read_text(options.scenario.path()) catch e { return complain(2, "{e}") }
@@ -97,10 +110,7 @@ fn main() -> u8 {
   }
 
   outcome = forecast.run(eruption, request)
-  {
-    io.save_or_print(out, add => add(chart.draw(eruption, request, outcome)))
-    io.write_stdout(report.text(request, outcome))
-  } catch e {
+  deliver(out, chart.draw(eruption, request, outcome), report.text(request, outcome)) catch e {
     return complain(3, "output was lost: {e}")
   }
 
