@@ -68,6 +68,12 @@ test "the picture can't take the scenario's place, and one that can't be saved i
   })
 }
 
+test "a picture whose name can't even be looked up is lost output too" with scenarios {
+  with_tool(() => {
+    expect run_command("in {small} -o {"a".repeat(300)}").exit_code == 3
+  })
+}
+
 test "it warns when there are too few particles for the limit" with scenarios {
   with_tool(() => {
     expect run_command("in --radius 100 --particles 32").stderr.contains("try more --particles")
