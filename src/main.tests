@@ -1,6 +1,6 @@
 // These tests run the real main on a simulated machine.
 import random
-import server/scenarios { CommandResult, read_file, run_command, write_file }
+import server/scenarios { CommandResult, main_host, read_file, run_command, write_file }
 import ./model
 
 const eruption = """
@@ -71,6 +71,32 @@ test "the picture can't take the scenario's place, and one that can't be saved i
 test "a picture whose name can't even be looked up is lost output too" with scenarios {
   with_tool(() => {
     expect run_command("in {small} -o {"a".repeat(300)}").exit_code == 3
+  })
+}
+
+type Obstacle = long_name | no_folder | file_for_folder | is_folder | denied | full_disk
+
+test "whatever keeps the picture from being saved, it exits with 3 and leaves the old one"
+    with scenarios {
+  obstacle = each(Obstacle.all)
+  out: Text = match obstacle {
+    :long_name => "a".repeat(256)
+    :no_folder => "nowhere/ash.svg"
+    :file_for_folder => "ash.svg/ash.svg"
+    :is_folder => "."
+    :denied | :full_disk => "ash.svg"
+  }
+
+  with_tool(() => {
+    write_file("ash.svg", "old")
+    main_host().edit_disk(disk => {
+      if obstacle is :denied { disk.denied = ["ash.svg"] }
+      if obstacle is :full_disk { disk.free_bytes = 0 }
+    })
+
+    outcome = run_command("in {small} --at 1m -o {out}")
+    expect outcome.exit_code == 3 and outcome.stderr.starts_with("ash: output was lost")
+    expect outcome.stdout == "" and read_file("ash.svg") == "old"
   })
 }
 
