@@ -78,6 +78,8 @@ fn complain(exit_code: u8, message: Str) -> u8 {
   io.report(exit_code, "ash: {system.unquoted_line(message)}")
 }
 
+fn output_lost(cause: io.Error) -> u8 { complain(3, "output was lost: {cause}") }
+
 // If the picture goes where standard output does, the tables would spoil it or be lost, so they go
 // to standard error. A terminal or /dev/null can take both.
 fn deliver(out: Path, picture: Str, tables: Str) {
@@ -94,7 +96,7 @@ fn main() -> u8 {
   options = cli.read<Options>("ash") catch e { return cli.report(e) }
   text = io.read_text(options.scenario.path()) catch e { return complain(2, "{e}") }
   out: Path = options.out?.path() else "ash.svg"
-  is_input = io.is_same_file(out, options.scenario.path()) catch e { return complain(2, "{e}") }
+  is_input = io.is_same_file(out, options.scenario.path()) catch e { return output_lost(e) }
   if is_input {
     return complain(2, "the picture would overwrite the scenario")
   }
@@ -111,7 +113,7 @@ fn main() -> u8 {
 
   outcome = forecast.run(eruption, request)
   deliver(out, chart.draw(eruption, request, outcome), report.text(request, outcome)) catch e {
-    return complain(3, "output was lost: {e}")
+    return output_lost(e)
   }
 
   0
