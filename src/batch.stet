@@ -165,6 +165,7 @@ inline fn places_by_height(draws: [u32], bits: CohortBits) -> List<u32> {
 }
 
 pub fn Batch.fly(edit self, course: Course, salts: [u32], end: Minute) {
+  require @now <= end  // Turning the clock back would have those steps taken again.
   claim @now == end, @follows_from(old self, course.edge)
   claim every i, packet in @packets {
     packet.is_stepped_from((old self).packets[i], course, salts, old @now, end)
