@@ -132,3 +132,40 @@ test "each square is shaded as the legend says, for the ash that has fallen by t
 
 expect scale_bar(Grid.covering(1500, 10)).text().contains("h93v-5")
 expect scale_bar(Grid.covering(1500, 10)).text().contains(">500 km<")
+
+const calm_hour = "vent 64 N 19.5 W\nheight 8.5 km\nduration 1 h\nmass 5000 t\ngrain 10 um 100 %\nwind below 9 km from 0 at 0 kt"
+
+expect summary(scenario.parse(calm_hour))
+  == "A 8.5 km column at 64°N 19.5°W releases 5,000 t of ash by T+01:00."
+
+test "each band has a color of its own, which is the one beside its name in the legend" {
+  bands = List.filled_by(each(1, 2, 3, 6, 29), i => Band { bottom: i, top: i + 1 })
+  grid = Grid.covering(50, 10)
+  request = Request { times: [5], bands, limit: 0.2, grid, particles: 50, seed: 0 }
+  eruption = scenario.parse(calm_hour)
+  lines = panel_titled(draw(eruption, request, forecast.run(eruption, request)), "T+00:05").lines()
+  var colors = Set<Text>()
+  for band in bands {
+    shape = lines.first_where(line => line.contains(">{band}</title>")) else panic("it's drawn")
+    label = lines.find_where(line => line.contains(">{band}</text>")) else panic("it's named")
+    color = attribute(lines[label - 1], "fill")
+    expect attribute(shape, "fill") == color and attribute(shape, "stroke") == color
+    colors.add(color)
+  }
+
+  expect colors.size == bands.size
+}
+
+test "a place is drawn in the square that ash above it is counted in" {
+  grid = Grid.covering(each(400, 500), each(1, 3, 10, 75))
+  vent = Location { latitude: 64.0, longitude: -19.5 }
+  place = Location { latitude: each(62.0, 66.5), longitude: each(-24.0, -14.5) }
+  (east, north) = basemap.project(vent, place)
+  square = [east, -north].map(km => model.strip_at(grid, F32(1000.0 * km)))
+
+  // A pixel is written to a tenth, which is a fifth of the smallest square.
+  for axis, pixels in projected([place], vent, grid).trim_prefix("M").split(',').list() {
+    part = (pixels.to_float() else panic("it's a number")) / F64(map_size)
+    expect (part * F64(grid.side())).is_near(F64(square[axis]) + 0.5, 0.6)
+  }
+}

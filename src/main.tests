@@ -43,6 +43,23 @@ test "the usual times, bands and limit are those that the help gives" with scena
   })
 }
 
+test "it has a column for each band that's asked for, in that order" with scenarios {
+  with_tool(() => {
+    lines =
+      run_command("in {small} --at 1h --above 0.01 --band 200-350 --band 0-200").stdout.lines()
+    expect lines[3].ends_with("mg/m³  FL200-FL350  SFC-FL200")
+    expect lines[4].words().list() == ["T+01:00", "1,200", "1,300"]
+  })
+}
+
+test "a kill, a power cut or a failing disk leaves the old picture or the whole new one"
+    with scenarios {
+  with_tool(() => {
+    write_file("ash.svg", "old")
+    scenarios.check_all_or_nothing("in --radius 10 --particles 40 --at 1m")
+  })
+}
+
 test "it saves the picture, and the seed decides what's in it" with scenarios {
   with_tool(() => {
     for options in ["", "-o same.svg", "-o other.svg --seed 1"] {
