@@ -9,6 +9,15 @@
   would hide a thin, dense sheet of ash.
 - **What tolerance?** One minute's SIMD step ends within 1 m of the plain step's on each level axis.
   In height it's within 1% of the distance fallen, plus 1 cm.
+- **Should ash that leaves the map be able to blow back?** It can't, so `--radius` is more than a
+  zoom. Where low winds oppose high ones, a 200 km map can outline half of what a wide map does over
+  the same ground. The alternative is to carry ash on the widest map, and only draw part of it.
+- **Should there be a warning about ash that's in no band?** There's none. The usual bands end at
+  FL550, about 17 km, so most of a 30 km column's ash is counted as airborne but isn't drawn.
+- **Is the fall good enough high up?** The air keeps one temperature from 11 km up, so grains fall up
+  to 13% too fast at 40 km. Their slip through thin air is left out, which would make a 10 µm grain
+  fall 1.2 times as fast at 20 km, and 7 times at 40. A step keeps the speed and wind that it starts
+  with, so a 2 mm grain, which drops 560 m a minute at 10 km, can miss a thin layer.
 
 ## Rules that must always hold
 1. No ash appears or vanishes. What's been released equals what's airborne, fallen and carried off
@@ -37,10 +46,12 @@
 - Bands begin and end at multiples of FL050, and may overlap. A flight level is taken as a height
   above sea level, and one on a boundary belongs to the band above.
 - An outline leaves about one square to spare, and clear air within it may be drawn as a hole. The
-  printed areas leave out that margin.
+  printed areas leave out that margin. Where ash reaches the map's edge, the frame cuts its line off.
 - There's a warning if one particle's mass is enough to put a cell above the concentration.
 - `--radius` is rounded up to whole squares beyond the vent's own, and can be at most 500 of them.
 - Fallen ash is drawn as it lies at the last chosen time. Less than 0.1 g/m² isn't shaded.
+- The picture's heading gives the mass rounded up to whole tonnes.
+- A scenario is UTF-8. Its lines end with LF or CR LF, so a comment runs on past a lone CR.
 - The picture replaces any file of its name, except the scenario.
 - If the picture goes to standard output's own file or pipe, the tables go to standard error.
 - The coasts are a rough sketch, and play no part in the result.

@@ -56,8 +56,10 @@ and 3 if the output can't be written.
   way makes no difference, and a particle that has landed or left the map doesn't move again.
 
 The proofs stop at these places, which are only tested:
+- Reading the scenario and the options, and how the mass is split among the grain sizes.
 - Finding the cell that holds a position. It's tried at every border, for every size of square.
-- Writing the outlines into the picture, working out the areas, and printing the totals.
+- Drawing the picture, with its outlines, legend and land, working out the areas, printing the
+  totals, and the warning about too few particles.
 - Whether a single step is right. The proof uses the program's own nudges and its tables of wind
   and fall, and doesn't say where particles start or which grain size's tables a batch is given.
 
@@ -66,8 +68,8 @@ They also take it on trust from Stet's library that work on several cores has a 
 **Checked on every run.** If one of these failed, the program would stop with no picture.
 - The tables of wind and fall leave the margins that gliding needs. The proof of the shortcuts
   rests on this. That every allowed scenario passes is only tested.
-- Each batch's count is added to the right time and map, and the cells are counted high enough and
-  far enough for the bands, the concentration and the loads.
+- A batch's clock never goes back, its count is added to the right time and map, and the cells are
+  counted high enough and far enough for the bands, the concentration and the loads.
 - The range of every number that's entered, and any index or sum that the compiler couldn't prove
   safe. The totals are also checked to balance, though the proof of the counting doesn't need that.
 
@@ -78,7 +80,9 @@ They also take it on trust from Stet's library that work on several cores has a 
   which moves one particle at a time, on maps up to the widest. So is every cell after a full batch
   has glided for eight hours. The model takes its falling speed from the plain step.
 - The outlines and the shading of fallen ash are read back from the picture, by its titles and its
-  legend, and compared with the model's cells.
+  legend, and compared with the model's cells. The land is drawn to the same scale as the ash.
 - A seed gives the same result whichever other times are asked for. It gives the same report and
   picture on one core or several, and with no vectors, AVX2 or the widest that the machine has.
 - Mistakes in a scenario or an option are refused with the reason.
+- The picture and the report both arrive whole, even if the picture is sent to standard output. A
+  kill, a power cut or a failing disk leaves the old picture or the whole new one.
