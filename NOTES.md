@@ -1,41 +1,31 @@
 # Notes
 
 ## Open questions about the spec
-- **How much ash is there?** The spec gives a height and a duration but no mass. Unless the scenario
-  has a `mass`, it's 5% of what Mastin's relation gives for the height, which is the share that is
-  usually taken to get beyond the volcano.
-- **What is a cell?** Here it's a square of the map, 5,000 ft deep. A band's outline takes in a
-  square if any of its cells in the band is above the concentration. Averaging over the whole band
-  would hide a thin, dense sheet of ash.
-- **What tolerance?** One minute's SIMD step ends within 1 m of the plain step's on each level axis.
-  In height it's within 1% of the distance fallen, plus 1 cm.
-- **Should ash that leaves the map be able to blow back?** It can't, so `--radius` is more than a
-  zoom. Where low winds oppose high ones, a 200 km map can outline half of what a wide map does over
-  the same ground. The alternative is to carry ash on the widest map, and only draw part of it.
-- **Should there be a warning about ash that's in no band?** There's none. The usual bands end at
-  FL550, about 17 km, so most of a 30 km column's ash is counted as airborne but isn't drawn.
-- **Is the fall good enough high up?** The air keeps one temperature from 11 km up, so grains fall up
-  to 13% too fast at 40 km. Their slip through thin air is left out, which would make a 10 µm grain
-  fall 1.2 times as fast at 20 km, and 7 times at 40. A step keeps the speed and wind that it starts
-  with, so a 2 mm grain, which drops 560 m a minute at 10 km, can miss a thin layer.
+None.
 
 ## Rules that must always hold
 1. No ash appears or vanishes. What's been released equals what's airborne, fallen and carried off
    the map, to the kilogram, and when the eruption is over all of it has been released.
 2. Every cell above the chosen concentration lies wholly inside an outline of its band.
-3. One SIMD step puts a particle where a plain step would, within the tolerance.
+3. One minute's SIMD step ends within 1 m of the plain step's on each level axis. In height it's
+   within 1% of the distance fallen, plus 1 cm.
 4. The same scenario and seed give the same picture, whichever other times are asked for, on any
    number of cores and with any width of vector.
 5. Ash that has fallen or left the map stays where it is.
 6. A scenario with a mistake in it is refused with the reason, and is never guessed at.
 
 ## Other rules that a user would notice
+- Unless the scenario has a `mass`, it's 5% of what Mastin's relation gives for the height.
+- A cell is a square of the map, 5,000 ft deep. A band's outline takes in a square if any of its
+  cells in the band is above the concentration.
 - A layer's wind is the same everywhere and at all times. The top layer's also blows above its top.
 - The map is flat, with true distances and bearings from the vent. Winds keep their direction on the
   map, so far from the vent a "west" wind no longer follows a parallel.
 - The ground is at sea level everywhere. Grains only leave the air by falling: there's no rain or
   clumping. They're taken to weigh 2,300 kg/m³, and fall through the standard atmosphere, which
-  is taken to keep one temperature from 11 km up.
+  is taken to keep one temperature from 11 km up. Their slip through thin air is left out.
+- A step lasts a minute, and keeps the speed and wind that it starts with, so a coarse grain can
+  miss a thin layer.
 - Ash comes out at an even rate, a whole particle at a time. It starts straight above the vent, with
   three quarters of it in the upper half of the column.
 - Time goes in whole minutes. A duration is rounded to one, and an `--at` that isn't one is refused.
@@ -48,6 +38,8 @@
 - An outline leaves about one square to spare, and clear air within it may be drawn as a hole. The
   printed areas leave out that margin. Where ash reaches the map's edge, the frame cuts its line off.
 - There's a warning if one particle's mass is enough to put a cell above the concentration.
+- There's a warning if the column is above FL550 (16,764 m) and no `--band` is given. It comes after
+  the one about particles. Both go to standard error, and change nothing else.
 - `--radius` is rounded up to whole squares beyond the vent's own, and can be at most 500 of them.
 - Fallen ash is drawn as it lies at the last chosen time. Less than 0.1 g/m² isn't shaded.
 - The picture's heading gives the mass rounded up to whole tonnes.
