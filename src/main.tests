@@ -36,6 +36,31 @@ test "it prints the ledger and the areas at each time, in order and once each" w
   })
 }
 
+test "a small map shows the ash that low winds bring back" with scenarios {
+  with_tool(() => {
+    write_file(
+      "in",
+      """
+        height 12 km
+        duration 3 h
+        grain 30 um 40 %
+        grain 60 um 35 %
+        grain 100 um 25 %
+        wind below 5 km from 360 at 25 kt
+        wind below 12 km from 180 at 30 kt
+        """,
+    )
+    expect run_command("in --radius 200 --at 18h --particles 2000").stdout == """
+      Ash in kg       Released     Airborne       Fallen    Off the map
+      T+18:00    2,288,751,204  230,019,502  652,294,095  1,406,437,607
+
+      km² above 0.2 mg/m³  SFC-FL200  FL200-FL350  FL350-FL550
+      T+18:00                 16,400            0            0
+
+      """
+  })
+}
+
 test "the usual times, bands and limit are those that the help gives" with scenarios {
   usual = "--at 6h --at 12h --at 18h --band 0-200 --band 200-350 --band 350-550 --above 0.2"
   with_tool(() => {
