@@ -41,6 +41,11 @@ pub fn Grid.tiles_per_level(self) -> Int { @tiles_per_side() * @tiles_per_side()
 // The distance in meters from the vent to each edge.
 pub fn Grid.edge(self) -> F32 { F32(@side() * @square_km * 500) }
 
+// The same for the widest map of these squares, even if it would have too many of them to draw.
+pub fn far_edge(square_km: SquareKm) -> F32 {
+  F32((2 * max_radius_km.ceil_div(square_km) + 1) * square_km * 500)
+}
+
 // Cells are numbered by level, then by tile, and then row by row within the tile.
 pub spec fn Grid.number_of(self, column: Int, row: Int, level: Int) -> Int {
   across = @tiles_per_side()

@@ -22,6 +22,15 @@ fn widest_map(square_km: SquareKm) -> Grid {
   Grid.covering(min(max_radius_km, max_reach * square_km), square_km)
 }
 
+test "the far edge is that of the widest map, whether or not it can be drawn" {
+  for square_km in 1..=1000 {
+    expect far_edge(square_km) == model.far_edge_for(square_km)
+    expect (far_edge(square_km) == widest_map(square_km).edge()) == (square_km >= 6)
+  }
+
+  expect [1, 7, 10].map(km => far_edge(km)) == [3_000_500.0, 3_006_500.0, 3_005_000.0]
+}
+
 test "a point that's only just on the map is in a corner cell" {
   grid = widest_map(each(1..=1000))
   expect grid.edge() <= 4_500_000.0

@@ -29,6 +29,7 @@ pub fn counts(
 ) -> List<Count> {
   var counted = List.filled(times.size, Count {}), rng = random.new(seed)
   var number = u32.wrap(rng.next())
+  far_edge = far_edge_for(grid.square_km)
   for place, grain in scenario.grains {
     lines = fall_lines(grain.micrometers)
     masses = particle_masses(scenario, place, particles)
@@ -39,17 +40,24 @@ pub fn counts(
       birth = index * scenario.duration / masses.size
       var particle = Particle { x: 0.0, y: 0.0, z, key }, now = birth
       for i, time in times {
-        while now < time and particle.is_airborne(grid.edge()) {
+        while now < time and particle.is_airborne(far_edge) {
           particle.step(scenario.winds, lines, u32(now))
           now += 1
         }
 
-        if birth < time { counted[i].add(grid, particle, mass) }
+        if birth < time { counted[i].add(grid, far_edge, particle, mass) }
       }
     }
   }
 
   counted
+}
+
+// Ash is followed across the vent's own square, and then across enough whole ones to make 3,000 km.
+pub fn far_edge_for(square_km: Int) -> F32 {
+  var km = 0
+  while km < 3000 { km += square_km }
+  F32(500 * square_km + 1000 * km)
 }
 
 // The kilograms in each particle of the grain size that's at this place in the scenario.
@@ -76,9 +84,9 @@ pub fn fall_lines(micrometers: F64) -> List<Line> {
   })
 }
 
-pub fn Particle.is_airborne(self, edge: F32) -> Bool { @z > 0.0 and @is_on_map(edge) }
+pub fn Particle.is_airborne(self, edge: F32) -> Bool { @z > 0.0 and @is_within(edge) }
 
-fn Particle.is_on_map(self, edge: F32) -> Bool { @x.abs() < edge and @y.abs() < edge }
+fn Particle.is_within(self, edge: F32) -> Bool { @x.abs() < edge and @y.abs() < edge }
 
 pub fn Particle.step(edit self, winds: [Layer], lines: [Line], minute: u32) {
   wind = winds.first_where(layer => @z < F32(layer.top)) else winds[winds.size - 1]
@@ -95,9 +103,9 @@ fn nudge(draw: u32, count: Int, limit: F32) -> F32 {
   (F32(draw) - 0.5 * F32(count - 1)) * (2.0 * limit / F32(count))
 }
 
-fn Count.add(edit self, grid: Grid, particle: Particle, mass: Int) {
+fn Count.add(edit self, grid: Grid, far_edge: F32, particle: Particle, mass: Int) {
   @released += mass
-  if not particle.is_on_map(grid.edge()) {
+  if not particle.is_within(far_edge) or not particle.is_within(grid.edge()) {
     @off_map += mass
     return
   }

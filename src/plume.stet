@@ -11,7 +11,7 @@ import ./batch { Batch, Sighting, Stream, usual_size }
 import ./census { Census, Ledger }
 import ./course { Course }
 import ./fates { Fates, total_mass }
-import ./grid { Grid, cells_per_square }
+import ./grid { Grid, cells_per_square, far_edge }
 import ./noise
 import ./release { Particles, Release }
 import ./scenario { Scenario }
@@ -32,8 +32,8 @@ pub type Plume {
 }
   claim @streams.sum(stream => stream.release.mass) == @mass
   claim every stream in @streams { stream.release.duration == @duration }
-  // Particles stop at the same edge that they're counted by.
-  claim every stream in @streams { identical(stream.course.edge, @grid.edge()) }
+  // Particles stop at the far edge, however far the map reaches.
+  claim every stream in @streams { identical(stream.course.edge, far_edge(@grid.square_km)) }
 
 // What's been released by then. It goes by the clock alone, and doesn't look at a particle.
 pub spec fn Plume.released_by(self, now: Minute) -> Int {

@@ -27,16 +27,12 @@ fn censuses_at(
   particles: Particles,
   seed: u64 = 0,
   batch_size: Particles = 100,
+  grid: Grid = small_map,
 ) -> List<Census> {
-  plume = Plume.new(scenario.parse(text), small_map, particles, seed, batch_size)
-  air = Tally.new(small_map, cells_per_square, max_kilograms)
+  plume = Plume.new(scenario.parse(text), grid, particles, seed, batch_size)
+  air = Tally.new(grid, cells_per_square, max_kilograms)
   var all = List<Census>()
-  plume.carry(
-    times,
-    air,
-    Tally.new(small_map, 1, max_kilograms),
-    (_, censuses) => all.extend(censuses),
-  )
+  plume.carry(times, air, Tally.new(grid, 1, max_kilograms), (_, censuses) => all.extend(censuses))
   all
 }
 
@@ -148,6 +144,14 @@ test "three quarters of the ash starts in the upper half of the column" {
   expect F64(upper).is_near(750_000.0, 15_000.0)
 }
 
+fn modeled_fates(count: model.Count) -> Fates {
+  Fates {
+    airborne: count.air.values().sum(),
+    fallen: count.ground.values().sum(),
+    off_map: count.off_map,
+  }
+}
+
 test "a full batch that glides for hours leaves every cell of the usual map as the model does" {
   eruption = scenario.parse("""
     height 16 km
@@ -170,11 +174,7 @@ test "a full batch that glides for hours leaves every cell of the usual map as t
 
   counts = model.counts(eruption, grid, particles, 3, times)
   for i, count in counts {
-    expect all[i].fates == Fates {
-      airborne: count.air.values().sum(),
-      fallen: count.ground.values().sum(),
-      off_map: count.off_map,
-    }
+    expect all[i].fates == modeled_fates(count)
 
     cells =
       List.filled_by(cells_per_square, level => all[i].air.region(level, level + 1, 1).count())
@@ -189,4 +189,66 @@ test "a full batch that glides for hours leaves every cell of the usual map as t
   }
 
   expect counts[1].off_map > 0 and not counts[1].ground.is_empty()
+}
+
+// The kilograms at each `(east, south, level)` that has any, up to `reach` squares from the vent's.
+fn cells_within(tally: Tally, reach: Int) -> Map<(Int, Int, Int), Kilograms> {
+  var cells = Map<(Int, Int, Int), Kilograms>()
+  for east in -reach..=reach {
+    for south in -reach..=reach {
+      (column, row) = (u32(tally.grid.reach + east), u32(tally.grid.reach + south))
+      for level in 0..tally.levels {
+        mass = tally.mass_in(tally.grid.cell(column, row, u32(level)))
+        if mass > 0 { cells[(east, south, level)] = mass }
+      }
+    }
+  }
+
+  cells
+}
+
+fn expect_same_cells(small: Census, wide: Census) {
+  reach = small.air.grid.reach
+  (air, ground) = (cells_within(wide.air, reach), cells_within(wide.ground, reach))
+  expect cells_within(small.air, reach) == air and cells_within(small.ground, reach) == ground
+
+  (airborne, fallen) = (air.values().sum(), ground.values().sum())
+  released = wide.fates.airborne + wide.fates.fallen + wide.fates.off_map
+  expect small.fates == Fates { airborne, fallen, off_map: released - airborne - fallen }
+}
+
+// Its high wind carries ash away, and its low one brings it back as it sinks.
+fn there_and_back(micrometers: Int, bearing: Int, knots: Int) -> Text {
+  """
+    height 10 km
+    duration 1 h
+    mass 1000.003 t
+    grain {micrometers} um 100 %
+    wind below 5 km from {(bearing + 180) % 360} at {knots} kt
+    wind below 10 km from {bearing} at {knots} kt
+    """
+}
+
+test "every cell of a small map holds just the ash that it does on a wider one" (seed: u64) {
+  var rng = random.new(seed)
+  text = there_and_back(rng.between(60, 400), rng.below(360), rng.below([40, 400][rng.below(2)]))
+  (time, square_km) = (rng.below(500), [1, 5, 7, 10, 40, 1000][rng.below(6)])
+  radius = rng.between(1, min(8 * square_km, 2000))
+  wider = rng.between(radius + square_km, min(500 * square_km, 3000))
+  expect_same_cells(
+    censuses_at(text, [time], 200, seed, grid: Grid.covering(radius, square_km))[0],
+    censuses_at(text, [time], 200, seed, grid: Grid.covering(wider, square_km))[0],
+  )
+}
+
+test "ash comes back from anywhere short of the far edge, and never from there" {
+  text = there_and_back(60, each(0, 90, 180, 270), 400)
+  (grid, times) = (Grid.covering(500, each(1, 5, 7, 999)), List.filled_by(24, i => Minute(30 * i)))
+  counts = model.counts(scenario.parse(text), grid, 200, 0, times)
+  for i, census in censuses_at(text, times, 200, grid: grid) {
+    expect census.fates == modeled_fates(counts[i])
+  }
+
+  // It takes about eight hours to go to the far edge and back, or twelve with the largest squares.
+  expect counts[15].air.size > 0 and (counts[23].air.size > 0) == (grid.square_km == 999)
 }
