@@ -4,20 +4,26 @@
 None.
 
 ## Rules that must always hold
-1. No ash appears or vanishes. What's been released equals what's airborne, fallen and carried off
-   the map, to the kilogram, and when the eruption is over all of it has been released.
+1. No ash appears or vanishes. What's been released equals what's airborne, fallen and off the map,
+   to the kilogram, and when the eruption is over all of it has been released.
 2. Every cell above the chosen concentration lies wholly inside an outline of its band.
 3. One minute's SIMD step ends within 1 m of the plain step's on each level axis. In height it's
    within 1% of the distance fallen, plus 1 cm.
 4. The same scenario and seed give the same picture, whichever other times are asked for, on any
    number of cores and with any width of vector.
-5. Ash that has fallen or left the map stays where it is.
+5. Ash that has landed, or has reached the far edge, never moves again.
 6. A scenario with a mistake in it is refused with the reason, and is never guessed at.
+7. Every cell of a small map holds just the ash that it holds on any wider map with the same
+   squares, in the air and on the ground. `--radius` chooses what's shown, and never where ash goes.
 
 ## Other rules that a user would notice
 - Unless the scenario has a `mass`, it's 5% of what Mastin's relation gives for the height.
 - A cell is a square of the map, 5,000 ft deep. A band's outline takes in a square if any of its
   cells in the band is above the concentration.
+- The far edge is 3,000 km out, rounded up to whole squares beyond the vent's own, even for squares
+  too small to draw so wide a map. Short of it, ash moves and lands off the map as it does on it.
+- Airborne and Fallen are the ash on the chosen map at that time. Off the map is all the rest, in
+  the air or on the ground, so it can go down. Outlines, areas and shading go by the map's own cells.
 - A layer's wind is the same everywhere and at all times. The top layer's also blows above its top.
 - The map is flat, with true distances and bearings from the vent. Winds keep their direction on the
   map, so far from the vent a "west" wind no longer follows a parallel.

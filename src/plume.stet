@@ -124,7 +124,7 @@ pub fn Plume.new(
   for planned in releases {
     streams.push(Stream {
       release: planned,
-      course: Course.new(scenario.winds, planned.micrometers, grid.edge()),
+      course: Course.new(scenario.winds, planned.micrometers, far_edge(grid.square_km)),
       height: scenario.height,
       first_number,
     })

@@ -51,7 +51,7 @@ fn masses(tally: Tally) -> List<Kilograms> {
 
 expect census_at(mixed, 0, 100).fates == Fates { airborne: 0, fallen: 0, off_map: 0 }
 
-test "the ledger balances, and what has fallen or left never comes back" (
+test "the ledger balances, and what has fallen never comes back" (
   particles: SomeParticles,
   waits: [Wait; 4],
   seed: u64,
@@ -64,7 +64,6 @@ test "the ledger balances, and what has fallen or left never comes back" (
     Ledger { released, airborne, fallen, off_map } = plume.ledger(after)
     expect released == airborne + fallen + off_map
     expect now < 120 or released == 1_000_003
-    expect off_map >= before.fates.off_map
 
     var on_ground = 0
     for cell in 0..cells_per_level {
@@ -251,4 +250,15 @@ test "ash comes back from anywhere short of the far edge, and never from there" 
 
   // It takes about eight hours to go to the far edge and back, or twelve with the largest squares.
   expect counts[15].air.size > 0 and (counts[23].air.size > 0) == (grid.square_km == 999)
+}
+
+test "what has left the widest map never comes back" (
+  particles: SomeParticles,
+  waits: [Wait; 4],
+  seed: u64,
+) {
+  times = List.filled_by(waits.size, i => Minute(240 + waits[..i + 1].sum()))
+  (text, grid) = (there_and_back(60, 270, 400), Grid.covering(3000, 100))
+  censuses = censuses_at(text, times, particles, seed, grid: grid)
+  expect censuses.map(census => census.fates.off_map).is_sorted()
 }
