@@ -240,6 +240,21 @@ test "every cell of a small map holds just the ash that it does on a wider one" 
   )
 }
 
+test "so does a cell whose western border is the small map's edge, with ash exactly on that" {
+  // A minute of this wind and the smallest nudge against it come to exactly 1,500 m.
+  text = """
+    height 9 km
+    duration 0.02 h
+    mass 8 t
+    grain 10 um 100 %
+    wind below 9 km from 90 at 48.626121 kt
+    """
+  expect_same_cells(
+    censuses_at(text, [1], 8000, grid: Grid.covering(1, 1))[0],
+    censuses_at(text, [1], 8000, grid: Grid.covering(5, 1))[0],
+  )
+}
+
 test "ash comes back from anywhere short of the far edge, and never from there" {
   text = there_and_back(60, each(0, 90, 180, 270), 400)
   (grid, times) = (Grid.covering(500, each(1, 5, 7, 999)), List.filled_by(24, i => Minute(30 * i)))
