@@ -105,13 +105,11 @@ fn nudge(draw: u32, count: Int, limit: F32) -> F32 {
 
 fn Count.add(edit self, grid: Grid, far_edge: F32, particle: Particle, mass: Int) {
   @released += mass
-  if not particle.is_within(far_edge) or not particle.is_within(grid.edge()) {
-    @off_map += mass
-    return
-  }
-
   (column, row) = (strip_at(grid, particle.x), strip_at(grid, -particle.y))
-  if particle.z > 0.0 {
+  has_square = 0 <= column <= 2 * grid.reach and 0 <= row <= 2 * grid.reach
+  if not has_square or not particle.is_within(far_edge) {
+    @off_map += mass
+  } else if particle.z > 0.0 {
     @air.get_or_insert((column, row, level_at(particle.z)), 0) += mass
   } else {
     @ground.get_or_insert((column, row), 0) += mass
@@ -120,7 +118,7 @@ fn Count.add(edit self, grid: Grid, far_edge: F32, particle: Particle, mass: Int
 
 pub fn strip_at(grid: Grid, meters: F32) -> Int {
   ((F64(meters) + F64(grid.edge())) / F64(grid.square_km * 1000)).floor().to_int()
-    else panic("the point is on the map")
+    else panic("the distance is finite")
 }
 
 pub fn level_at(altitude: F32) -> Int {
