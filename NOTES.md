@@ -24,6 +24,7 @@ None.
   too small to draw so wide a map. Short of it, ash moves and lands off the map as it does on it.
 - Airborne and Fallen are the ash on the chosen map at that time. Off the map is all the rest, in
   the air or on the ground, so it can go down. Outlines, areas and shading go by the map's own cells.
+- Ash exactly on a border belongs to the square east or south of it, unless that's the far edge.
 - A layer's wind is the same everywhere and at all times. The top layer's also blows above its top.
 - The map is flat, with true distances and bearings from the vent. Winds keep their direction on the
   map, so far from the vent a "west" wind no longer follows a parallel.

@@ -5,7 +5,7 @@ import masks
 import ./course { Course }
 import ./fates { Fate, Fates, Particle, mass_in, mass_that_is, total_mass }
 import ./grid { Grid }
-import ./motion { Packet, is_on_map }
+import ./motion { Packet }
 import ./noise { mix }
 import ./release { Release, one_more_particle }
 import ./rows { LaneSet, Words, all_lanes, lanes, lanes_where, words_of }
@@ -218,7 +218,7 @@ pub simd fn Batch.sight(self, grid: Grid, with_ground: Bool) -> Sighting {
   mass = @release.mass / @release.particles
   var air = Deposits { mass }, ground = Deposits { mass }
   var airborne = 0, fallen = 0, off_map = 0
-  (edge, minute) = (grid.edge(), u32(@now))
+  (extent, minute) = (grid.extent(), u32(@now))
   proof weighs_what_is_born(self)
   if @release.birth(@first) >= @now {
     proof weightless(self, grid)
@@ -248,7 +248,7 @@ pub simd fn Batch.sight(self, grid: Grid, with_ground: Bool) -> Sighting {
     extras = words_of(k => u32(@extras[i][k]))
     heavy = lanes_where(k => extras[k] != 0)
     born = lanes_where(k => packet.births[k] < minute)
-    on_map = born & lanes_where(k => is_on_map(packet.x[k], packet.y[k], edge))
+    on_map = born & lanes_where(k => extent.has(packet.x[k], packet.y[k]))
     aloft = on_map & lanes_where(k => packet.z[k] > 0.0)
     prove @picks(i, grid, :airborne, aloft)
     prove @picks(i, grid, :fallen, on_map & ~aloft)

@@ -1,6 +1,5 @@
 // What can become of a particle, and what it means to count particles rightly.
 import ./grid { Grid }
-import ./motion { is_on_map }
 import ./units { Kilograms }
 
 // What has become of the particles that have been born.
@@ -12,7 +11,7 @@ pub spec data Particle { x: F32, y: F32, z: F32, mass: Int } where mass >= 0
 pub spec type Fate = airborne | fallen | off_map
 
 pub spec fn Particle.fate(self, grid: Grid) -> Fate {
-  if not is_on_map(@x, @y, grid.edge()) { :off_map } else if @z > 0.0 { :airborne } else { :fallen }
+  if not grid.extent().has(@x, @y) { :off_map } else if @z > 0.0 { :airborne } else { :fallen }
 }
 
 pub spec fn Particle.cell(self, grid: Grid) -> Int { grid.cell_at(@x, @y, @z) }

@@ -1,5 +1,6 @@
 // The map's squares, and the cells of air that are stacked on each of them.
 import ./course { ceiling }
+import ./rows { greater, lesser }
 
 // A cell is 5,000 ft deep, which is 50 flight levels.
 pub const flight_levels_per_cell = 50
@@ -44,6 +45,20 @@ pub fn Grid.edge(self) -> F32 { F32(@side() * @square_km * 500) }
 // The same for the widest map of these squares, even if it would have too many of them to draw.
 pub fn far_edge(square_km: SquareKm) -> F32 {
   F32((2 * max_radius_km.ceil_div(square_km) + 1) * square_km * 500)
+}
+
+// The distances east and south of the vent that are on a map, from `low` up to but not `high`.
+pub data Extent { low: F32, high: F32 }
+
+// A square has its western and northern borders, so a map has to have those edges, or its cells
+// would hold less than a wider map's. Ash that has stopped at the far edge is on no map.
+pub fn Grid.extent(self) -> Extent {
+  far = far_edge(@square_km)
+  Extent { low: -lesser(@edge(), far.nextafter(0.0)), high: lesser(@edge(), far) }
+}
+
+pub inline fn Extent.has(self, east: F32, north: F32) -> Bool {
+  (@low <= lesser(east, -north)) & (greater(east, -north) < @high)
 }
 
 // Cells are numbered by level, then by tile, and then row by row within the tile.
