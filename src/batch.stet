@@ -181,7 +181,7 @@ pub fn Batch.fly(edit self, course: Course, salts: [u32], end: Minute) {
   @now = end
 }
 
-// It has the same particles as before, and those that had landed or left haven't moved.
+// It has the same particles as before, and those that had stopped haven't moved.
 pub spec fn Batch.follows_from(self, before: Batch, edge: F32) -> Bool {
   identical(
     (@release, @first, @end, @extras),

@@ -39,7 +39,7 @@ pub data Strata {
 pub data Course {
   layers: Strata,    // The wind's drift is `first` to the east and `second` to the north.
   segments: Strata,  // The drift upward is `first + second * z`, which is below 0.
-  edge: F32,         // The map reaches this far from the vent on each axis.
+  edge: F32,         // Ash stops for good this far from the vent on each axis.
   stride: F32,       // No step goes this far on a level axis.
 } where is_fit_for_gliding(layers, segments, edge, stride)
 

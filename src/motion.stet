@@ -1,7 +1,7 @@
 // Moves particles a minute at a time, 48 side by side in vector lanes.
 //
 // Positions are meters east and north of the vent, and above sea level. A particle's position is
-// all that says what has become of it: it stops for good at the ground or the edge of the map.
+// all that says what has become of it: it stops for good at the ground or the far edge.
 //
 // There are two ways to take steps, and they give the same bits. Creeping looks everything up in
 // every step. Gliding looks up a corridor, and goes on for as long as no lane could get out of it.
@@ -29,17 +29,17 @@ pub data Packet {
 // The minutes in `start..end`, and the salts for all the minutes up to the one after those.
 type Span { salts: [u32], start: Minute, end: Minute } where start <= end < salts.size
 
-pub inline fn is_on_map(x: F32, y: F32, edge: F32) -> Bool {
+inline fn is_within(x: F32, y: F32, edge: F32) -> Bool {
   claim x.is_nan() or y.is_nan() or result == (x.abs() < edge and y.abs() < edge)
 
   greater(x.abs(), y.abs()) < edge
 }
 
 inline fn is_airborne(x: F32, y: F32, z: F32, edge: F32) -> Bool {
-  (z > 0.0) & is_on_map(x, y, edge)
+  (z > 0.0) & is_within(x, y, edge)
 }
 
-// Its lanes have the same particles as before, and those that had landed or left haven't moved.
+// Its lanes have the same particles as before, and those that had stopped haven't moved.
 pub spec fn Packet.follows_from(self, before: Packet, edge: F32) -> Bool {
   @keys == before.keys and @births == before.births and every k in 0..lanes {
     is_airborne(before.x[k], before.y[k], before.z[k], edge)
@@ -206,7 +206,7 @@ inline fn Packet.glide(edit self, course: Course, span: Span) -> Minute {
   (edge, moving) = (course.edge, @airborne_lanes(course.edge))
   var corridor = Corridor.around(course, @z)
   inner_edge = edge - F32(burst) * course.stride
-  near_edge = ~lanes_where(k => is_on_map(@x[k], @y[k], inner_edge))
+  near_edge = ~lanes_where(k => is_within(@x[k], @y[k], inner_edge))
   unborn = moving & lanes_where(k => @births[k] > u32(start))
   if moving & (unborn | near_edge | corridor.lanes_near_ground(@z)) != 0 {
     // Once they've all been born, a cheaper glide may do.
@@ -215,17 +215,17 @@ inline fn Packet.glide(edit self, course: Course, span: Span) -> Minute {
   }
 
   corridor.stay_off_ground(course)
-  on_map = Span { ..span, end: min(start + @steps_on_map(course), end) }
+  within_edge = Span { ..span, end: min(start + @steps_within_edge(course), end) }
   if moving & corridor.lanes_near_other_segment(@z) != 0 {
-    return @glide_along(corridor, course, on_map, has_two_segments: true, has_stops: false)
+    return @glide_along(corridor, course, within_edge, has_two_segments: true, has_stops: false)
   }
 
   corridor.stay_in_segment(course, @z)
-  @glide_along(corridor, course, on_map, has_two_segments: false, has_stops: false)
+  @glide_along(corridor, course, within_edge, has_two_segments: false, has_stops: false)
 }
 
-// How many steps every airborne lane can take and still be on the map.
-inline fn Packet.steps_on_map(self, course: Course) -> u32 {
+// How many steps every airborne lane can take and still be short of the far edge.
+inline fn Packet.steps_within_edge(self, course: Course) -> u32 {
   claim every k in 0..lanes {
     every count in 0..=result {
       if @spot(k).is_airborne(course.edge) { @spot(k).has_room(course, count) }

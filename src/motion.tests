@@ -169,7 +169,7 @@ test "a glide's margins hold even if every nudge is the largest, and goes the sa
   expect_modeled_flight(packet, winds, F64(300.0).pow(rng.float()), far_edge, salts, _ => 0)
 }
 
-test "a particle doesn't move before its birth, on the ground or off the map" {
+test "a particle doesn't move before its birth, on the ground or at the far edge" {
   var packet = packet_at(5000.0, 0)
   packet.births[0] = 50
   packet.z[1] = 0.0
@@ -179,7 +179,7 @@ test "a particle doesn't move before its birth, on the ground or off the map" {
   course = Course.new(calm, 10.0, far_edge)
   packet.fly(course, first_salts, 0, 50)
   for k in 0..lanes { expect (packet.position(k) == before.position(k)) == (k < 4) }
-  expect [1, 2, 3, 4].map(k => (is_on_map(packet.x[k], packet.y[k], far_edge), packet.z[k] > 0.0))
+  expect [1, 2, 3, 4].map(k => (is_within(packet.x[k], packet.y[k], far_edge), packet.z[k] > 0.0))
     == [(true, false), (false, true), (false, true), (true, true)]
 
   packet.fly(course, first_salts, 50, 51)

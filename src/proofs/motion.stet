@@ -120,7 +120,7 @@ spec fn leaves_room(meters: F32, edge: F32, stride: F32, steps: Int) -> Bool {
     and F64(meters.abs()) + F64(steps) * F64(stride) <= F64(edge) + 20.0
 }
 
-// `is_on_map` overlooks an `x` that's NaN, and so does this.
+// `is_within` overlooks an `x` that's NaN, and so does this.
 spec fn Spot.has_room(self, course: Course, steps: Int) -> Bool {
   opaque
   (@x.is_nan() or leaves_room(@x, course.edge, course.stride, steps))
@@ -171,7 +171,7 @@ proof fn keeps_room(spot: Spot, course: Course, hash: u32, steps: Int) {
 
   require spot.has_room(course, steps), steps > 0
 
-  claim is_on_map(spot.x, spot.y, course.edge), next.has_room(course, steps - 1)
+  claim is_within(spot.x, spot.y, course.edge), next.has_room(course, steps - 1)
 
   winds_are_within_stride(course, spot.z)
   (east, north) = (course.east(spot.z), course.north(spot.z))
@@ -199,7 +199,7 @@ spec data Glide {
 
 spec fn Glide.carries(self, k: Lane) -> Bool { @packet.spot(k).is_airborne(@course.edge) }
 
-// A glide without stops mustn't have a lane that's unborn, or that could land or leave the map.
+// A glide without stops mustn't have a lane that's unborn, or that could land or reach the edge.
 spec fn Glide.may_take(self, k: Lane) -> Bool {
   @corridor.is_safe(k, @course, @has_two_segments)
     and (@has_stops
