@@ -12,6 +12,9 @@ Build it with `stet release -o out/ash`, and then:
 The first saves ash.svg, which any browser shows. It outlines the ash above 0.2 mg/m³ in SFC-FL200,
 FL200-FL350 and FL350-FL550 after 6, 12 and 18 hours. `--help` lists the options.
 
+If the column rises above FL550 and no `--band` is given, a warning says to use one to see the ash
+up there. Falling speeds are rough above FL550.
+
 ## Speed
 
 | On four cores with AVX-512 | Particles | Time | Memory |

@@ -9,7 +9,7 @@ import unix { Stderr }
 import ./bands { Band, Concentration }
 import ./chart
 import ./forecast { Request }
-import ./grid { Grid, SquareKm, max_radius_km, max_reach }
+import ./grid { Grid, SquareKm, cell_meters_deep, max_radius_km, max_reach }
 import ./release { Particles }
 import ./report
 import ./scenario { Mistake, Scenario }
@@ -74,6 +74,10 @@ fn has_too_few_particles(eruption: Scenario, request: Request) -> Bool {
   release.plan(eruption, request.particles).any(planned => planned.heaviest_particle() > most)
 }
 
+fn is_above_usual_bands(eruption: Scenario) -> Bool {
+  usual_bands.all(band => eruption.height > band.top * cell_meters_deep)
+}
+
 fn complain(exit_code: u8, message: Str) -> u8 {
   io.report(exit_code, "ash: {system.unquoted_line(message)}")
 }
@@ -109,6 +113,10 @@ fn main() -> u8 {
   request = options.request()
   if has_too_few_particles(eruption, request) {
     Log.line("ash: one particle is enough to put a cell above the limit, so try more --particles")
+  }
+
+  if options.band.is_empty() and is_above_usual_bands(eruption) {
+    Log.line("ash: the column rises above FL550, so use --band to see the ash up there")
   }
 
   outcome = forecast.run(eruption, request)

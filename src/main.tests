@@ -183,6 +183,51 @@ test "it warns just when one of the model's particles would put a cell above the
   })
 }
 
+const high_warning = "ash: the column rises above FL550, so use --band to see the ash up there\n"
+
+fn with_column(km: Str, scene: fn()) {
+  with_tool(() => {
+    write_file("in", eruption.replace("height 9", "height {km}").replace("below 9", "below 40"))
+    scene()
+  })
+}
+
+test "it warns when the column, rounded to meters, is above FL550" with scenarios {
+  (km, warns) = each(
+    ("0.1", false),
+    ("16.764", false),
+    ("16.7644", false),
+    ("16.7645", true),
+    ("16.765", true),
+    ("40", true),
+  )
+
+  with_column(km, () => {
+    outcome = run_command("in {small} --at 0m --at 1m")
+    expect outcome.exit_code == 0 and outcome.stderr == if warns { high_warning } else { "" }
+  })
+}
+
+test "any --band silences that warning, which changes nothing else" with scenarios {
+  command = "in {small} --at 1h --above 0.01"
+  with_column("20", () => {
+    expect run_command("{command} --band 0-50").stderr == ""
+
+    quiet = run_command("{command} --band 0-200 --band 200-350 --band 350-550 -o quiet.svg")
+    expect quiet.stderr == ""
+    expect run_command(command) == CommandResult { ..quiet, stderr: high_warning }
+    expect read_file("ash.svg") == read_file("quiet.svg")
+  })
+}
+
+test "it comes after the warning about too few particles" with scenarios {
+  with_column("20", () => {
+    expect run_command("in --at 1m --particles 32").stderr
+      == "ash: one particle is enough to put a cell above the limit, so try more --particles\n"
+        + high_warning
+  })
+}
+
 test "a mistake in the scenario is refused with its place" with scenarios {
   with_tool(() => {
     write_file("high", eruption.replace("height 9", "height 90"))
