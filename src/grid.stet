@@ -61,6 +61,16 @@ pub inline fn Extent.has(self, east: F32, north: F32) -> Bool {
   (@low <= lesser(east, -north)) & (greater(east, -north) < @high)
 }
 
+// Both the counting and its claims ask an extent what's on the map, so this says what it answers.
+pub proof fn extent_is_the_map(grid: Grid, east: F32, north: F32) {
+  spec (edge, far) = (grid.edge(), far_edge(grid.square_km))
+
+  require not east.is_nan(), not north.is_nan()
+
+  claim grid.extent().has(east, north)
+    == (-edge <= east < edge and -edge < north <= edge and east.abs() < far and north.abs() < far)
+}
+
 // Cells are numbered by level, then by tile, and then row by row within the tile.
 pub spec fn Grid.number_of(self, column: Int, row: Int, level: Int) -> Int {
   across = @tiles_per_side()
