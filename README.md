@@ -12,6 +12,9 @@ Build it with `stet release -o out/ash`, and then:
 The first saves ash.svg, which any browser shows. It outlines the ash above 0.2 mg/m³ in SFC-FL200,
 FL200-FL350 and FL350-FL550 after 6, 12 and 18 hours. `--help` lists the options.
 
+`--radius` only chooses what's shown. Ash is always followed to the far edge, which is that of a
+3,000 km map, so it can leave a smaller map and blow back, and "Off the map" can go down.
+
 If the column rises above FL550 and no `--band` is given, a warning says to use one to see the ash
 up there. Falling speeds are rough above FL550.
 
@@ -25,7 +28,7 @@ up there. Falling speeds are rough above FL550.
 
 With AVX2 alone, a run takes nearly three times as long. Particles aren't usually kept in memory.
 They are, at 21 bytes each, if there are more than 128 times, or so many that their maps could take
-more room than the particles would.
+more room than the particles would. A small map can take as long as the widest.
 
 ## A scenario
 
@@ -56,13 +59,16 @@ and 3 if the output can't be written.
   least that load has fallen on the square by the last time.
 - **The SIMD shortcuts change nothing.** However a batch glides or creeps, each particle ends on
   just the bits that it would by single 32-bit steps, one a minute from its birth. Stopping on the
-  way makes no difference, and a particle that has landed or left the map doesn't move again.
+  way makes no difference, and a particle that has landed or reached the far edge never moves again.
+- **The far edge doesn't depend on the radius.** A particle is counted as on the map just when it's
+  within the map's edges, or on the western or northern one, and is short of the far edge.
 
 The proofs stop at these places, which are only tested:
 - Reading the scenario and the options, and how the mass is split among the grain sizes.
 - Finding the cell that holds a position. It's tried at every border, for every size of square.
+- How far out the far edge is. That's tried for every size of square too.
 - Drawing the picture, with its outlines, legend and land, working out the areas, printing the
-  totals, and the warning about too few particles.
+  totals, and the two warnings.
 - Whether a single step is right. The proof uses the program's own nudges and its tables of wind
   and fall, and doesn't say where particles start or which grain size's tables a batch is given.
 
@@ -82,7 +88,9 @@ They also take it on trust from Stet's library that work on several cores has a 
 - A whole run's totals, areas and outlines are exactly those of the slow model in src/model.tests,
   which moves one particle at a time, on maps up to the widest. So is every cell after a full batch
   has glided for eight hours. The model takes its falling speed from the plain step.
-- The outlines and the shading of fallen ash are read back from the picture, by its titles and its
+- Every cell of a small map holds just the ash that it does on a wider one, in the air and on the
+  ground. That's tried with opposed winds, and with ash exactly on each edge.
+ fallen ash are read back from the picture, by its titles and its
   legend, and compared with the model's cells. The land is drawn to the same scale as the ash.
 - A seed gives the same result whichever other times are asked for. It gives the same report and
   picture on one core or several, and with no vectors, AVX2 or the widest that the machine has.
