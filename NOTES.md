@@ -15,6 +15,11 @@ None.
 6. A scenario with a mistake in it is refused with the reason, and is never guessed at.
 7. Every cell of a small map holds just the ash that it holds on any wider map with the same
    squares, in the air and on the ground. `--radius` chooses what's shown, and never where ash goes.
+8. Every cell of the map that's above the concentration lies wholly inside one of the advisory's
+   polygons for its time and band, when the corners are plotted on the map just as they're printed.
+9. No polygon has more than seven corners.
+10. Neither `--advisory` nor a start changes the tables or the outlines. Without `--advisory`, no
+    polygon is worked out, printed or drawn.
 
 ## Other rules that a user would notice
 - Unless the scenario has a `mass`, it's 5% of what Mastin's relation gives for the height.
@@ -54,3 +59,21 @@ None.
 - The picture replaces any file of its name, except the scenario.
 - If the picture goes to standard output's own file or pipe, the tables go to standard error.
 - The coasts are a rough sketch, and play no part in the result.
+- A scenario may have one line like `start 2010-04-14 09:00 UTC`, with just that many digits: a real
+  date from 1900 to 2099, and a time from 00:00 to 23:59. Only the advisory shows it.
+- With `--advisory`, a blank line and the advisory follow the tables, wherever those go. Its times
+  and bands are in their order. A band has a line for each polygon, or else `NO VA EXP`, and a time
+  with any ash off the map, even fallen ash, ends with `RMK: ASH OFF THE MAP IS LEFT OUT`.
+- Polygons are worked out exactly, on the flat map. Each square of a band's area has its sides moved
+  out by 10 km, and begins as its own cloud. Clouds whose convex hulls overlap or touch, even at a
+  point, become one, until none do.
+- Each hull gives one polygon. While that has more than seven corners, the side that adds the least
+  area is dropped, by extending the two beside it until they meet beyond it, if they ever would.
+  A tie goes to the earliest side, clockwise from the first corner as it then is.
+- A shape's first corner is its topmost, and the leftmost of those. Polygons are listed by their
+  hulls' first corners, and corners go clockwise from the first. A point along a side is no corner.
+- Polygons may overlap, and aren't cut at the map's edge, though the picture's frame hides the rest.
+- A position is on a globe of radius 6,371 km, to the nearest minute. After rounding, the equator is
+  N, and 0° and 180° are E. Every corner is printed, even if two round alike.
+- The picture's polygons are dashed and unfilled, in their band's color, over all the outlines.
+  Their corners aren't rounded to minutes.
