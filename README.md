@@ -90,7 +90,7 @@ They also take it on trust from Stet's library that work on several cores has a 
   has glided for eight hours. The model takes its falling speed from the plain step.
 - Every cell of a small map holds just the ash that it does on a wider one, in the air and on the
   ground. That's tried with opposed winds, and with ash exactly on each edge.
- fallen ash are read back from the picture, by its titles and its
+- The outlines and the shading of fallen ash are read back from the picture, by its titles and its
   legend, and compared with the model's cells. The land is drawn to the same scale as the ash.
 - A seed gives the same result whichever other times are asked for. It gives the same report and
   picture on one core or several, and with no vectors, AVX2 or the widest that the machine has.
