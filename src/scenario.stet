@@ -1,4 +1,5 @@
 // The eruption and the winds that an adviser enters, and the text file that they're read from.
+import time { Date, TimeOfDay }
 import ./units { Kilograms, Minute, max_kilograms, max_minutes }
 
 pub const max_layers = 16
@@ -25,6 +26,7 @@ pub data Scenario {
   mass: Kilograms,
   grains: List<Grain>,
   winds: Winds,
+  start: Moment? = none,
 } where duration > 0, mass > 0
 
 pub data Mistake { line: Int? = none, message: Text }
@@ -38,6 +40,7 @@ table Keyword | form: Str {
   mass        | "mass 500000 t"
   grain       | "grain 30 um 20 %"
   wind        | "wind below 3 km from 290 at 25 kt"
+  start       | "start 2010-04-14 09:00 UTC"
 }
 
 // A grain whose share hasn't been checked against the others yet.
@@ -52,6 +55,7 @@ type Draft {
   grains: List<DraftGrain> = [],
   percent: F64 = 0.0,  // The grains' total, before any rounding.
   winds: List<Layer> = [],
+  start: Moment? = none,
 }
 
 pub fn parse(text: Str) -> Scenario {
@@ -85,6 +89,7 @@ pub fn parse(text: Str) -> Scenario {
     mass: draft.mass else usual_mass(height, duration),
     grains: draft.grains.map(grain => Grain { micrometers: grain.micrometers, share: grain.share }),
     winds: draft.winds,
+    start: draft.start,
   }
 }
 
@@ -121,6 +126,9 @@ fn Draft.add(edit self, words: [Str]) {
       bearing: number(bearing, "a wind's direction", 0.0, 360.0),
       knots: number(speed, "a wind's speed", 0.0, 400.0),
     })
+    ["start", date, clock, "UTC"] => {
+      set_once(edit @start, start_date(date).at(start_time(clock)), keyword)
+    }
     else => fail Mistake { message: "expected a line like `{keyword.form}`" }
   }
 }
@@ -159,6 +167,16 @@ fn missing(keyword: Keyword) -> Mistake {
 fn number(word: Str, what: Str, low: F64, high: F64) -> F64 {
   if word.to_float() is some(value) and low <= value <= high { return value }
   fail Mistake { message: "{what} has to be a number from {low} to {high}" }
+}
+
+fn start_date(word: Str) -> Date {
+  if Date.parse(word) is some(date) and 1900 <= date.year <= 2099 { return date }
+  fail Mistake { message: "the start's date has to be a real one from 1900-01-01 to 2099-12-31" }
+}
+
+fn start_time(word: Str) -> TimeOfDay {
+  if word.size == "HH:MM".size and TimeOfDay.parse(word) is some(clock) { return clock }
+  fail Mistake { message: "the start's time has to be from 00:00 to 23:59" }
 }
 
 fn whole(value: F64) -> Int { value.round().to_int() else panic("its range was checked") }

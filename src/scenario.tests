@@ -1,4 +1,5 @@
 import random
+import time
 
 const shortest = "height 9 km\nduration 6 h\ngrain 30 um 100 %\nwind below 9 km from 270 at 30 kt\n"
 
@@ -18,6 +19,7 @@ test "every kind of line is read, around comments and blank lines" {
 
     duration 1.5 h
     mass 2e3 t
+    start 2010-04-14 09:00 UTC
     grain 0.5 um 33.3 %
     grain 100 um 66.7 %
     wind below 3 km from 290 at 25 kt
@@ -37,6 +39,7 @@ test "every kind of line is read, around comments and blank lines" {
       Layer { top: 3000, bearing: 290.0, knots: 25.0 },
       Layer { top: 12_000, bearing: 0.0, knots: 0.0 },
     ],
+    start: Moment.from_seconds(1_271_235_600),
   }
 }
 
@@ -50,7 +53,7 @@ test "the mass comes from the height and duration if it isn't given" {
 
 test "a bad line is refused with its number and the reason" {
   expect complaint(shortest + "winds")
-    == "5: a line has to start with one of vent, height, duration, mass, grain, wind"
+    == "5: a line has to start with one of vent, height, duration, mass, grain, wind, start"
   expect complaint(shortest + "mass 5 kg") == "5: expected a line like `mass 500000 t`"
   expect complaint(shortest + "height 9 km") == "5: the height was already given"
   expect complaint(shortest + "height 9000 km") == "5: the height has to be a number from 0.1 to 40"
@@ -134,4 +137,63 @@ test "shares are judged by their true total, however finely it's cut" (seed: u64
   if verdict == "accepted" {
     for i, grain in parse(text).grains { expect (1000 * grain.share - shares[i]).abs() <= 1000 }
   }
+}
+
+expect parse(shortest).start is none
+
+test "a start can be any real minute from 1900 to 2099" {
+  date = each("1900-01-01", "1969-12-31", "2000-02-29", "2028-02-29", "2099-12-31")
+  clock = each("00:00", "09:05", "23:59")
+  start = parse("{shortest}start {date} {clock} UTC").start
+  expect start.map(at => time.format(at)) == "{date}T{clock}:00.000Z"
+}
+
+test "a start's date has to be real, in range and written in full" {
+  date = each(
+    "1899-12-31",
+    "2100-01-01",
+    "1900-02-29",
+    "2027-02-29",
+    "2010-04-31",
+    "2010-13-01",
+    "2010-00-10",
+    "2010-04-00",
+    "2010-4-14",
+    "2010-04-4",
+    "10-04-14",
+    "02010-04-14",
+    "2010-+4-14",
+    "2010/04/14",
+    "20100414",
+    "2010-04-é",
+  )
+  expect complaint("{shortest}start {date} 09:00 UTC")
+    == "5: the start's date has to be a real one from 1900-01-01 to 2099-12-31"
+}
+
+test "a start's time has just two digits of hours and two of minutes" {
+  clock = each(
+    "24:00",
+    "23:60",
+    "9:00",
+    "09:0",
+    "009:00",
+    "09",
+    "0900",
+    "09:00:00",
+    "09:00:00.0",
+    "+9:00",
+    "-0:00",
+    "09.00",
+    "09:00Z",
+  )
+  expect complaint("{shortest}start 2010-04-14 {clock} UTC")
+    == "5: the start's time has to be from 00:00 to 23:59"
+}
+
+test "a start is in UTC, and is only given once" {
+  expect complaint("{shortest}start 2010-04-14 09:00 {each("", "utc", "GMT", "UTC UTC")}")
+    == "5: expected a line like `start 2010-04-14 09:00 UTC`"
+  expect complaint(shortest + "start 2010-04-14 09:00 UTC\n".repeat(2))
+    == "6: the start was already given"
 }
