@@ -34,3 +34,29 @@ pub fn share_a_point(one: [(Int, Int)], other: [(Int, Int)]) -> Bool {
 
   true
 }
+
+// The corners of a square, in km, with each of its sides moved out by 10 km.
+pub fn enlarged(square: (Int, Int), km: Int) -> List<(Int, Int)> {
+  (x, y) = (square.0 * km, square.1 * km)
+  [(x - 10, y - 10), (x + km + 10, y - 10), (x + km + 10, y + km + 10), (x - 10, y + km + 10)]
+}
+
+pub fn hulls(squares: [(Int, Int)], km: Int) -> List<List<(Int, Int)>> {
+  var clouds = squares.map(square => enlarged(square, km))
+  while touching_pair(clouds) is some((i, j)) {
+    other = clouds.remove(j)
+    clouds[i] = wrap(clouds[i] + other)
+  }
+
+  clouds.sorted_by(cloud => (cloud[0].1, cloud[0].0))
+}
+
+fn touching_pair(clouds: [List<(Int, Int)>]) -> (Int, Int)? {
+  for j in 0..clouds.size {
+    for i in 0..j {
+      if share_a_point(clouds[i], clouds[j]) { return (i, j) }
+    }
+  }
+
+  none
+}
