@@ -1,5 +1,6 @@
 // Works out the advisory's shapes slowly, just as NOTES.md words them. It shares no code with the
 // program, which has to match it exactly. Points are `(east, south)`.
+import big { Integer }
 
 // It's above 0 if the way from a through b to c turns clockwise.
 fn turn(a: (Int, Int), b: (Int, Int), c: (Int, Int)) -> Int {
@@ -59,4 +60,96 @@ fn touching_pair(clouds: [List<(Int, Int)>]) -> (Int, Int)? {
   }
 
   none
+}
+
+// An exact fraction, whose `under` is above 0.
+data Ratio { over: Integer, under: Integer }
+
+fn Ratio.new(n: Int) -> Ratio {
+  Ratio { over: Integer.from_int(n), under: Integer.from_int(1) }
+}
+
+fn Ratio.minus(self, other: Ratio) -> Ratio {
+  Ratio { over: @over.mul(other.under).sub(other.over.mul(@under)), under: @under.mul(other.under) }
+}
+
+fn Ratio.times(self, other: Ratio) -> Ratio {
+  Ratio { over: @over.mul(other.over), under: @under.mul(other.under) }
+}
+
+fn Ratio.compare(self, other: Ratio) -> Int { @minus(other).over.sign() }
+
+fn Ratio.float(self) -> F64 {
+  @over.divide_to_float(@under) else panic("it's near the map")
+}
+
+// A corner, and two points on the line that leaves it.
+data Corner { x: Ratio, y: Ratio, a: (Int, Int), b: (Int, Int) }
+
+pub fn polygon(hull: [(Int, Int)]) -> List<(F64, F64)> {
+  var corners = List.filled_by(hull.size, i => {
+    Corner { x: Ratio(hull[i].0), y: Ratio(hull[i].1), a: hull[i], b: hull[(i + 1) % hull.size] }
+  })
+
+  while corners.size > 7 { corners = from_first(with_one_less(corners)) }
+  corners.map(corner => (corner.x.float(), corner.y.float()))
+}
+
+fn with_one_less(corners: [Corner]) -> List<Corner> {
+  n = corners.size
+  var best: (Ratio, Int, Corner)? = none
+  for i, from in corners {
+    to = corners[(i + 1) % n]
+    tip = crossing(corners[(i + n - 1) % n], to) else continue
+
+    // It's twice the triangle's, and is below 0 if the tip is behind the side.
+    area = tip.x.minus(from.x)
+      .times(to.y.minus(from.y))
+      .minus(tip.y.minus(from.y).times(to.x.minus(from.x)))
+    if area.over.sign() <= 0 or best is some((least, _, _)) and area.compare(least) >= 0 {
+      continue
+    }
+
+    best = (area, i, tip)
+  }
+
+  (_, dropped, joint) = best else panic("some side can go")
+  List.filled_by(n - 2, i => corners[(dropped + 2 + i) % n]) + [joint]
+}
+
+// Where the lines that leave two corners cross.
+fn crossing(first: Corner, second: Corner) -> Corner? {
+  (near, far) = (turn(second.a, second.b, first.a), turn(second.a, second.b, first.b))
+  if near == far { return none }
+  scale = Ratio {
+    over: Integer.from_int((near - far).sign()),
+    under: Integer.from_int((near - far).abs()),
+  }
+
+  Corner {
+    ..second,
+    x: Ratio(first.b.0 * near - first.a.0 * far).times(scale),
+    y: Ratio(first.b.1 * near - first.a.1 * far).times(scale),
+  }
+}
+
+fn from_first(corners: [Corner]) -> List<Corner> {
+  var first = 0
+  for i, corner in corners {
+    if (corner.y.compare(corners[first].y), corner.x.compare(corners[first].x)) < (0, 0) {
+      first = i
+    }
+  }
+
+  corners[first..] + corners[..first]
+}
+
+// Whether they have the same corners in the same order, each to within this many km.
+pub fn are_alike(one: [(F64, F64)], other: [(F64, F64)], km: F64) -> Bool {
+  if one.size != other.size { return false }
+  for i, (x, y) in one {
+    if not (x - other[i].0).hypot(y - other[i].1) <= km { return false }
+  }
+
+  true
 }
