@@ -4,10 +4,12 @@ part proofs/forecast
 import parallel
 import ./bands { Band, Concentration, is_above }
 import ./census { Census, Ledger }
+import ./clusters
 import ./fallout { Contour }
 import ./fates { Fates, Particle, mass_in }
 import ./grid { Grid }
 import ./plume { Plume }
+import ./polygon { Polygon }
 import ./release { Particles }
 import ./scenario { Scenario }
 import ./shapes { Point, Ring, column_of, encloses, is_center, row_of, surrounds }
@@ -21,11 +23,12 @@ pub data Request {
   grid: Grid,
   particles: Particles,
   seed: u64,
+  with_advisory: Bool = false,
 } where not times.is_empty(), times.is_sorted()
 
 // The ash that's above the limit in one band. Its area is that of the squares, without the margin
-// that the outlines leave around them.
-pub data Cloud { band: Band, area_km2: Int, outlines: List<Ring> }
+// that the outlines leave around them. It only has polygons if an advisory was asked for.
+pub data Cloud { band: Band, area_km2: Int, outlines: List<Ring>, polygons: List<Polygon> }
 
 pub data Snapshot {
   time: Minute,
@@ -79,7 +82,9 @@ fn snapshots_of(censuses: [Census], plume: Plume, request: Request) -> List<Snap
 
   var clouds = parallel.map(
     censuses,
-    census => request.bands.map(band => cloud_in(census, band, request.limit)),
+    census => request.bands.map(
+      band => cloud_in(census, band, request.limit, request.with_advisory)
+    ),
   )
   var snapshots = List<Snapshot>()
   spec all_clouds = clouds
@@ -107,7 +112,7 @@ spec fn is_taken_from(snapshot: Snapshot, census: Census, plume: Plume, request:
     and (census.air.grid != request.grid or shows_its_particles(snapshot, request))
 }
 
-fn cloud_in(census: Census, band: Band, limit: Concentration) -> Cloud {
+fn cloud_in(census: Census, band: Band, limit: Concentration, with_advisory: Bool) -> Cloud {
   claim result.band == band, outlines_the_ash(result, census.particles, census.air.grid, limit)
 
   region = bands.affected(census.air, band, limit)
@@ -121,7 +126,12 @@ fn cloud_in(census: Census, band: Band, limit: Concentration) -> Cloud {
   }
 
   area_km2 = region.count() * census.air.grid.square_km.pow(2)
-  Cloud { band, area_km2, outlines: region.enclose() }
+  var polygons = List<Polygon>()
+  if with_advisory {
+    polygons = clusters.hulls(region, census.air.grid.square_km).map(hull => Polygon.around(hull))
+  }
+
+  Cloud { band, area_km2, outlines: region.enclose(), polygons }
 }
 
 // No ash appears or vanishes, and all of it is out once the eruption is over.

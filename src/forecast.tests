@@ -1,10 +1,11 @@
 import random { Rng }
+import ./drafting
 import ./fallout { Load }
 import ./model { Count }
 import ./outline { Region }
 import ./scenario
 
-fn modeled_cloud(count: Count, request: Request, band: Band) -> Cloud {
+fn modeled_squares(count: Count, request: Request, band: Band) -> List<(Int, Int)> {
   km2 = request.grid.square_km.pow(2)
   var squares = Set<(Int, Int)>()
   for (column, row, level), mass in count.air {
@@ -12,10 +13,16 @@ fn modeled_cloud(count: Count, request: Request, band: Band) -> Cloud {
     if is_above and band.bottom <= level < band.top { squares.add((column, row)) }
   }
 
+  squares.keys()
+}
+
+fn modeled_cloud(count: Count, request: Request, band: Band) -> Cloud {
+  squares = modeled_squares(count, request, band)
   Cloud {
     band,
-    area_km2: squares.size * km2,
-    outlines: region_at(request.grid, squares.keys()).enclose(),
+    area_km2: squares.size * request.grid.square_km.pow(2),
+    outlines: region_at(request.grid, squares).enclose(),
+    polygons: [],
   }
 }
 
@@ -164,4 +171,33 @@ test "so does a run on the usual map, on the widest, and where a row just fills 
 
   (_, ledger, clouds) = expected.snapshots[2]
   expect ledger.fallen > 0 and ledger.off_map > 0 and clouds.all(cloud => cloud.area_km2 > 0)
+}
+
+test "an advisory adds the slow model's polygons, and changes nothing else" (seed: u64) {
+  var rng = random.new(seed)
+  eruption = any_eruption(edit rng)
+  request = Request {
+    times: [rng.below(60), rng.between(60, 240)],
+    bands: [any_band(edit rng), Band { bottom: 0, top: 29 }],
+    limit: if rng.below(2) == 0 { 0 } else { 0.2 },
+    grid: Grid { reach: rng.below(70), square_km: [1, 4, 7, 10, 25, 1000][rng.below(6)] },
+    particles: rng.between(1, 60),
+    seed,
+    with_advisory: true,
+  }
+
+  counts = model.counts(eruption, request.grid, request.particles, seed, request.times)
+  var findings = found(eruption, request)
+  for i, count in counts {
+    for edit cloud in findings.snapshots[i].2 {
+      hulls = drafting.hulls(modeled_squares(count, request, cloud.band), request.grid.square_km)
+      polygons = replace(edit cloud.polygons, [])
+      expect polygons.size == hulls.size
+      for j, hull in hulls {
+        expect drafting.are_alike(polygons[j].corners(), drafting.polygon(hull), 1e-6)
+      }
+    }
+  }
+
+  expect findings == modeled(eruption, request)
 }
