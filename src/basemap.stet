@@ -39,3 +39,18 @@ pub fn project(vent: Location, place: Location) -> (F64, F64) {
   (distance, bearing) = (earth_radius_km * east.hypot(north).atan2(up), east.atan2(north))
   (distance * bearing.sin(), distance * bearing.cos())
 }
+
+// Undoes `project`. The longitude is within 180° of the vent's, so it may be past the date line.
+pub fn locate(vent: Location, east: F64, north: F64) -> Location {
+  (from, arc, bearing) =
+    (vent.latitude.to_radians(), east.hypot(north) / earth_radius_km, east.atan2(north))
+
+  // These are toward the pole, toward the equator on the vent's meridian, and east of that.
+  polar = from.sin() * arc.cos() + from.cos() * arc.sin() * bearing.cos()
+  outward = from.cos() * arc.cos() - from.sin() * arc.sin() * bearing.cos()
+  eastward = arc.sin() * bearing.sin()
+  Location {
+    latitude: polar.atan2(outward.hypot(eastward)).to_degrees(),
+    longitude: vent.longitude + eastward.atan2(outward).to_degrees(),
+  }
+}

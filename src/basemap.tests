@@ -22,3 +22,12 @@ test "Iceland's coast encloses about its 103,000 square km" {
 
   expect area.abs().is_near(103_000.0, 6000.0)
 }
+
+test "a point is located where the map would put it back, even at the pole or far past the edge" {
+  vent = each(keflavik, degrees(60, -30), degrees(72, -5))
+  to_pole = project(vent, degrees(90, 0)).1
+  east = each(-9000.0, -4500.0, -0.5, 0.0, 700.0, 4500.0)
+  north = each(-9000.0, -15.0, 0.0, to_pole - 0.01, to_pole, to_pole + 0.01, 4500.0)
+  (x, y) = project(vent, locate(vent, east, north))
+  expect x.is_near(east, 1e-6) and y.is_near(north, 1e-6)
+}
