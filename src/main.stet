@@ -6,6 +6,7 @@ import cli
 import io
 import system
 import unix { Stderr }
+import ./advisory
 import ./bands { Band, Concentration }
 import ./chart
 import ./forecast { Request }
@@ -32,6 +33,7 @@ data Options {
   square: SquareKm = 10,             // the width of the map's squares
   particles: Particles = 1_000_000,  // more give smoother outlines
   seed: u64 = 0,                     // chooses the random nudges
+  advisory: Bool,                    // also write an advisory, and draw its polygons
 } where radius <= max_reach * square, "--radius can be at most 500 times --square"
 
 Options is cli.Cli {
@@ -64,6 +66,7 @@ fn Options.request(self) -> Request {
     grid: Grid.covering(@radius, @square),
     particles: @particles,
     seed: @seed,
+    with_advisory: @advisory,
   }
 }
 
@@ -120,9 +123,9 @@ fn main() -> u8 {
   }
 
   outcome = forecast.run(eruption, request)
-  deliver(out, chart.draw(eruption, request, outcome), report.text(request, outcome)) catch e {
-    return output_lost(e)
-  }
+  var tables = report.text(request, outcome)
+  if request.with_advisory { tables.add("\n{advisory.text(eruption, request, outcome)}") }
+  deliver(out, chart.draw(eruption, request, outcome), tables) catch e { return output_lost(e) }
 
   0
 }

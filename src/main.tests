@@ -264,3 +264,65 @@ test "an option that's out of range is refused by name" with scenarios {
     expect outcome.stderr.lines()[0].contains(option)
   })
 }
+
+const calm = """
+  height 3 km
+  duration 1 h
+  mass 100 t
+  grain 10 um 100 %
+  wind below 3 km from 0 at 0 kt
+  """
+
+test "with --advisory, a blank line and the advisory follow the tables" with scenarios {
+  options = "--at 0m --at 1m --above 0 --band 50-100 --band 0-50 --band 950-1000 --particles 1000"
+  with_tool(() => {
+    write_file("in", calm)
+    expect run_command("in --advisory {options}").stdout == """
+      Ash in kg  Released  Airborne  Fallen  Off the map
+      T+00:00           0         0       0            0
+      T+00:01       1,700     1,700       0            0
+
+      km² above 0 mg/m³  FL050-FL100  SFC-FL050  FL950-FL1000
+      T+00:00                      0          0             0
+      T+00:01                    100        100             0
+
+      VA ADVISORY
+      STATUS: EXER
+      PSN: N6454 W01836
+      ASH ABOVE: 0 MG/M3
+      FCST VA CLD T+00:00
+      FL050/100 NO VA EXP
+      SFC/FL050 NO VA EXP
+      FL950/1000 NO VA EXP
+      FCST VA CLD T+00:01
+      FL050/100 N6502 W01855 - N6502 W01817 - N6446 W01817 - N6446 W01855
+      SFC/FL050 N6502 W01855 - N6502 W01817 - N6446 W01817 - N6446 W01855
+      FL950/1000 NO VA EXP
+
+      """
+  })
+}
+
+test "a start changes nothing without --advisory, and neither changes the tables" with scenarios {
+  options = "{small} --at 1h --at 3h --above 0.01"
+  with_tool(() => {
+    write_file("dated", "start 2010-04-14 09:00 UTC\n{eruption}")
+    plain = run_command("in {options}")
+    expect run_command("dated {options} -o dated.svg") == plain
+    expect read_file("dated.svg") == read_file("ash.svg")
+    for file in ["in", "dated"] {
+      expect run_command("{file} {options} --advisory").stdout
+        .starts_with("{plain.stdout}\nVA ADVISORY\n")
+    }
+  })
+}
+
+test "a wrong or second start is a mistake in the scenario" with scenarios {
+  (starts, line) = each(("start 2027-02-29 09:00 UTC\n", 1), ("start 2010-04-14 09:00 UTC\n", 2))
+  with_tool(() => {
+    write_file("in", starts.repeat(line) + calm)
+    outcome = run_command("in --advisory")
+    expect outcome.exit_code == 1 and outcome.stdout == ""
+    expect outcome.stderr.starts_with("ash: in:{line}: the start")
+  })
+}
