@@ -1,4 +1,8 @@
+import random
+import ./clusters
 import ./forecast
+import ./model
+import ./outline { Region }
 import ./scenario
 
 fn position_at(latitude: F64, longitude: F64) -> Text { position(Location { latitude, longitude }) }
@@ -61,4 +65,111 @@ test "the start is in the heading, and just the times with ash off the map get t
     RMK: ASH OFF THE MAP IS LEFT OUT
 
     """
+}
+
+fn degrees_in(word: Str) -> F64 {
+  digits = word[1..].parse_digits(10) else panic("digits follow the letter")
+  degrees = F64(digits / 100) + F64(digits % 100) / 60.0
+  if word[0] is 'S' | 'W' { -degrees } else { degrees }
+}
+
+// Plots printed corners as the picture plots a coast, in km east and north of the vent.
+fn plotted(corners: Str, vent: Location) -> List<(F64, F64)> {
+  corners.split_text(" - ").map(corner => basemap.project(vent, Location {
+    latitude: degrees_in(corner[..5]),
+    longitude: degrees_in(corner[6..]),
+  }))
+}
+
+// It does if the square's center is inside, and no side so much as touches the square. Rounding can
+// dent a polygon, so this doesn't take it to be convex.
+fn holds_square(corners: [(F64, F64)], grid: Grid, column: Int, row: Int) -> Bool {
+  km = F64(grid.square_km)
+  (east, north, half) = (km * F64(column - grid.reach), km * F64(grid.reach - row), km / 2.0)
+  around = corners.map(((x, y)) => (x - east, y - north))
+  var is_inside = false
+  for i, (x, y) in around {
+    (next_x, next_y) = around[(i + 1) % around.size]
+    is_alongside =
+      max(min(x, next_x), min(y, next_y)) <= half and min(max(x, next_x), max(y, next_y)) >= -half
+    sweep = x * next_y - y * next_x
+    if is_alongside and sweep.abs() <= half * ((next_x - x).abs() + (next_y - y).abs()) {
+      return false
+    }
+
+    if (y > 0.0) != (next_y > 0.0) and sweep / (next_y - y) > 0.0 { is_inside = not is_inside }
+  }
+
+  is_inside
+}
+
+test "the check refuses a square that's outside, or that a side cuts" {
+  (grid, diamond) = (Grid.covering(10, 10), [(0.0, 11.0), (11.0, 0.0), (0.0, -11.0), (-11.0, 0.0)])
+  expect holds_square(diamond, grid, 1, 1)
+  expect not holds_square(diamond, grid, each(-3, 0, 2, 5), 1)
+}
+
+test "every cell above the limit is wholly inside a polygon that's printed for its time and band" (
+  seed: u64,
+) {
+  var rng = random.new(seed)
+  eruption = scenario.parse("""
+    vent {60.0 + 12.0 * rng.float()} N {5.0 + 25.0 * rng.float()} W
+    height 12 km
+    duration 6 h
+    mass 1e12 t
+    grain {rng.between(1, 60)} um 100 %
+    wind below 6 km from {rng.below(360)} at {rng.below(60)} kt
+    wind below 9 km from {rng.between(175, 185)} at 400 kt  # Over the pole.
+    wind below 12 km from {rng.below(360)} at {rng.below(400)} kt
+    """)
+  square_km = [1, 6, 10, 25, 999][rng.below(5)]
+  request = Request {
+    times: [60, 360],
+    bands: [Band { bottom: 0, top: 5 }, Band { bottom: 4, top: 9 }],
+    limit: 0.2,
+    grid: Grid.covering(min(3000, 300 * square_km), square_km),
+    particles: 100,
+    seed,
+    with_advisory: true,
+  }
+
+  parts = text(eruption, request, forecast.run(eruption, request)).split_text("FCST VA CLD ").list()
+  var cells_above = 0
+  for i, count in model.counts(eruption, request.grid, request.particles, seed, request.times) {
+    expect parts[i + 1].starts_with(["T+01:00", "T+06:00"][i])
+    for j, band in request.bands {
+      polygons = parts[i + 1].lines()
+        .filter_map(line => line.strip_prefix(["SFC/FL250 ", "FL200/450 "][j]))
+        .filter(rest => rest != "NO VA EXP")
+        .map(corners => plotted(corners, eruption.vent))
+      expect polygons.all(corners => 4 <= corners.size <= 7)
+      for (column, row, level), mass in count.air {
+        if band.bottom <= level < band.top and F64(mass) > 0.2 * 1524.0 * F64(square_km).powi(2) {
+          expect polygons.any(corners => holds_square(corners, request.grid, column, row))
+          cells_above += 1
+        }
+      }
+    }
+  }
+
+  expect cells_above > 0
+}
+
+test "so are squares in the very corners of the widest maps, where a minute is longest" (
+  seed: u64,
+) {
+  var rng = random.new(seed)
+  vent = Location { latitude: [60.0, 72.0][rng.below(2)], longitude: [-5.0, -30.0][rng.below(2)] }
+  grid = Grid.covering(3000, [100, 333, 749, 999][rng.below(4)])
+  last = grid.side() - 1
+  squares = List.filled_by(rng.below(40), _ => (rng.between(0, last), rng.between(0, last)))
+    + [(0, 0), (last, 0), (0, last), (last, last)]
+  var region = Region.new(grid.side())
+  for (column, row) in squares { region.add(column, row) }
+  polygons = clusters.hulls(region, grid.square_km)
+    .map(hull => plotted(positions(Polygon.around(hull), vent, grid), vent))
+  for (column, row) in squares {
+    expect polygons.any(corners => holds_square(corners, grid, column, row))
+  }
 }
