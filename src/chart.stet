@@ -4,6 +4,7 @@ import ./basemap
 import ./fallout { Contour, Load }
 import ./forecast { Forecast, Request, Snapshot }
 import ./grid { Grid }
+import ./polygon { Polygon }
 import ./scenario { Location, Scenario }
 import ./shapes { Ring }
 import ./units { time_label }
@@ -89,6 +90,7 @@ fn air_panel(snapshot: Snapshot, request: Request) -> Panel {
     keys: [],
   }
 
+  var on_top = List<Html>()
   for i, cloud in snapshot.clouds {
     color = "hsl({360 * i / snapshot.clouds.size}, 70%, 40%)"
     label = "{cloud.band}"
@@ -97,9 +99,27 @@ fn air_panel(snapshot: Snapshot, request: Request) -> Panel {
       <path d="{path(cloud.outlines)}" fill="{color}" fill-opacity="0.22" stroke="{color}"><title>{label}</title></path>
 
       """)
+    for polygon in cloud.polygons { on_top.push(dashed(polygon, color, request.grid)) }
   }
 
+  panel.shapes.append(on_top)
   panel
+}
+
+fn dashed(polygon: Polygon, color: Str, grid: Grid) -> Html {
+  half_square_km = F64(grid.square_km) / 2.0
+  points = polygon.corners().map(((east, south)) => {
+    "{(east / half_square_km).to_fixed(4)},{(south / half_square_km).to_fixed(4)}"
+  })
+
+  """
+    <path d="M{points.join(" ")}Z" fill="none" stroke="{color}" stroke-dasharray="{in_half_squares(4.0, grid)}"/>
+
+    """
+}
+
+fn in_half_squares(pixels: F64, grid: Grid) -> Text {
+  (pixels * F64(2 * grid.side()) / F64(map_size)).to_fixed(4)
 }
 
 fn ground_panel(contours: [Contour], request: Request) -> Panel {
@@ -125,7 +145,7 @@ table shade(load: Load) -> Str {
 // The map is measured in half squares, as the rings are, so that drawing doesn't round them.
 fn Panel.drawn(self, grid: Grid) -> Html {
   span = 2 * grid.side()
-  line_width = (1.5 * F64(span) / F64(map_size)).to_fixed(4)
+  line_width = in_half_squares(1.5, grid)
   middle = map_size / 2
   """
     <text y="-8" font-size="15" font-weight="bold">{@title}</text>

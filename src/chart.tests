@@ -1,5 +1,6 @@
 import random
 import ./bands { Band }
+import ./drafting
 import ./forecast
 import ./geometry { surrounds, surrounds_square }
 import ./model
@@ -167,5 +168,50 @@ test "a place is drawn in the square that ash above it is counted in" {
   for axis, pixels in projected([place], vent, grid).trim_prefix("M").split(',').list() {
     part = (pixels.to_float() else panic("it's a number")) / F64(map_size)
     expect (part * F64(grid.side())).is_near(F64(square[axis]) + 0.5, 0.6)
+  }
+}
+
+// Reads a dashed path's corners back, in km from the map's northwest corner.
+fn dashed_corners(line: Str, grid: Grid) -> List<(F64, F64)> {
+  steps = attribute(line, "d")
+  points = steps.strip_prefix("M")?.strip_suffix("Z") else panic("it's closed")
+  points.words().map(point => {
+    [x, y] = point.split(',').filter_map(number => number.to_float()) else panic("it's a pair")
+    (x * F64(grid.square_km) / 2.0, y * F64(grid.square_km) / 2.0)
+  })
+}
+
+test "an advisory adds just the model's polygons, dashed and unfilled in their band's color" {
+  eruption = scenario.parse(calm_hour.replace("from 0 at 0 kt", "from 300 at 90 kt"))
+  grid = Grid.covering(300, each(3, 10, 999))
+  plain = Request {
+    times: [0, 40, 120],
+    bands: [Band { bottom: 0, top: 4 }, Band { bottom: 9, top: 11 }, Band { bottom: 4, top: 7 }],
+    limit: 0,
+    grid,
+    particles: 12,
+    seed: 3,
+  }
+
+  advised = Request { ..plain, with_advisory: true }
+  picture = draw(eruption, advised, forecast.run(eruption, advised))
+  expect picture.contains("stroke-dasharray")
+  expect picture.lines().filter(line => not line.contains("stroke-dasharray"))
+    == draw(eruption, plain, forecast.run(eruption, plain)).lines()
+
+  for i, count in model.counts(eruption, grid, plain.particles, plain.seed, plain.times) {
+    lines = panel_titled(picture, "{time_label(plain.times[i])}: ash above").lines()
+    dashes = lines.filter(line => line.contains("stroke-dasharray"))
+    expect dashes.all(line => attribute(line, "fill") == "none")
+    for band in plain.bands {
+      outline = lines.first_where(line => line.contains(">{band}</title>")) else panic("it's drawn")
+      drawn = dashes.filter(line => attribute(line, "stroke") == attribute(outline, "stroke"))
+      cells = count.air.keys().filter(cell => band.bottom <= cell.2 < band.top)
+      hulls = drafting.hulls(cells.map(cell => (cell.0, cell.1)), grid.square_km)
+      expect drawn.size == hulls.size
+      for j, hull in hulls {
+        expect drafting.are_alike(dashed_corners(drawn[j], grid), drafting.polygon(hull), 0.05)
+      }
+    }
   }
 }
