@@ -3,6 +3,7 @@
 set -eu
 
 cat > scenario <<END
+start 2099-12-31 23:59 UTC
 height 40 km
 duration 8784 h
 mass 1e13 t
@@ -14,7 +15,7 @@ for layer in $(seq 16); do
 done
 
 "$PROGRAM" scenario --particles 100000000 --radius 3000 --square 6 --at 8784h \
-  --band 0-1450 --above 1000 > report
+  --band 0-1450 --above 1000 --advisory > report
 
 # The shell's integers are exact at this size, where awk's aren't.
 sed -n 2p report | tr -d , > ledger
@@ -25,3 +26,5 @@ read -r _ released airborne fallen off_map < ledger
 [ "$fallen" -gt 0 ]
 [ "$off_map" -gt 0 ]
 grep -q '<path d="M.*<title>SFC-FL1450</title>' ash.svg
+grep -q '^FCST VA CLD T+8784:00 01/2359Z$' report
+grep -q '^SFC/FL1450 N[0-9]' report

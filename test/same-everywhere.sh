@@ -39,6 +39,7 @@ compare() {
 
 compare "$project/examples/two-days.txt" --particles 60000 --radius 3000 --at 5h --at 30h --at 48h
 compare rough --particles 100000 --band 0-500 --band 500-1450 --above 2 --at 100m --at 7h
+compare rough --particles 3000 --above 0 --at 100m --at 7h --advisory
 
 # With this many times, batches are kept from one leg to the next.
 compare rough --particles 30000 --radius 400 $(for minute in $(seq 2 2 280); do echo "--at ${minute}m"; done)

@@ -29,6 +29,12 @@ for out in /dev/stdout /dev/fd/1; do
   cmp errors report
 done
 
+# An advisory goes wherever the tables do.
+run --advisory -o advised.svg > advised
+grep -q '^VA ADVISORY' advised
+run --advisory -o /dev/stdout | cmp - advised.svg
+cmp errors advised
+
 # Throwing both away prints nothing.
 run -o /dev/null > /dev/null
 cmp errors /dev/null
