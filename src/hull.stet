@@ -1,4 +1,5 @@
 // The smallest convex shape around some spots on the map. It's all in whole numbers, so it's exact.
+part proofs/hull
 
 // Kilometers from the map's northwest corner.
 pub data Spot { east: Int, south: Int }
@@ -14,9 +15,12 @@ pub type Hull {
   left: Int,
   right: Int,
 }
+  claim @corners.size >= 3, is_convex(@corners)
 
 // It's above 0 for a spot on the side's right, and in proportion to how far off that is.
 pub fn Side.depth(self, spot: Spot) -> Int {
+  claim result == depth_of(self, spot)
+
   (@to.east - @from.east) * (spot.south - @from.south)
     - (@to.south - @from.south) * (spot.east - @from.east)
 }
@@ -26,9 +30,13 @@ pub fn Spot.reading_order(self) -> (Int, Int) { (@south, @east) }
 
 // The spots mustn't all be on one line.
 pub fn Hull.around(spots: [Spot]) -> Hull {
+  claim takes_in(result.corners, spots)
+
   var ordered = spots.sorted_by(spot => spot.reading_order())
   ordered.dedup()
-  (down, up) = (chain(ordered), chain(ordered.reversed()))
+  (down, up) = (chain(ordered, proof_only(true)), chain(ordered.reversed(), proof_only(false)))
+  if down.size + up.size < 5 { panic("the spots are all on one line") }
+  proof chains_close(down, up, ordered)
   corners = down[..down.size - 1] + up[..up.size - 1]
   var left = corners[0].east, right = corners[0].east
   for corner in corners {
@@ -39,10 +47,23 @@ pub fn Hull.around(spots: [Spot]) -> Hull {
 }
 
 // Half of a hull, clockwise from the first spot to the last. This is Andrew's monotone chain.
-fn chain(spots: [Spot]) -> List<Spot> {
+fn chain(spots: [Spot], is_down: ProofOnly<Bool>) -> List<Spot> {
+  proved require are_in_order(spots, is_down)
+  claim is_chain_of(result, spots, is_down)
+
   var corners = List<Spot>()
-  for spot in spots {
-    while corners is [.., from, to] and Side { from, to }.depth(spot) <= 0 { _ = corners.pop() }
+  for at, spot in spots {
+    invariant is_chain_of(corners, spots[..at], is_down)
+
+    proof before_popping(corners, spots, at, is_down)
+    while corners is [.., from, to] and Side { from, to }.depth(spot) <= 0 {
+      invariant is_ready_for(corners, spots[..at], spot, is_down)
+
+      proof after_popping(corners, spots[..at], spot, is_down)
+      _ = corners.pop()
+    }
+
+    proof after_pushing(corners, spots[..at], spot, is_down)
     corners.push(spot)
   }
 
@@ -51,6 +72,8 @@ fn chain(spots: [Spot]) -> List<Spot> {
 
 // The side that leaves the i-th corner.
 pub fn Hull.side(self, i: Size) -> Side {
+  claim result.bounds(@corners)
+
   Side { from: @corners[i], to: @corners[if i + 1 == @corners.size { 0 } else { i + 1 }] }
 }
 
@@ -70,4 +93,36 @@ fn Hull.shuts_out(self, other: Hull) -> Bool {
   }
 
   false
+}
+
+spec fn depth_of(side: Side, spot: Spot) -> Int {
+  (side.to.east - side.from.east) * (spot.south - side.from.south)
+    - (side.to.south - side.from.south) * (spot.east - side.from.east)
+}
+
+// The spot is on the side's right, or on its line.
+pub spec fn Side.admits(self, spot: Spot) -> Bool {
+  opaque
+  depth_of(self, spot) >= 0
+}
+
+pub spec fn Side.bounds(self, spots: [Spot]) -> Bool {
+  every spot in spots { @admits(spot) }
+}
+
+// No line has the corners on one side and any of the spots on the other.
+pub spec fn takes_in(corners: [Spot], spots: [Spot]) -> Bool {
+  every side: Side {
+    if side.bounds(corners) { side.bounds(spots) }
+  }
+}
+
+spec fn side_of(corners: [Spot], i: Int) -> Side {
+  require 0 <= i < corners.size
+
+  Side { from: corners[i], to: corners[if i + 1 == corners.size { 0 } else { i + 1 }] }
+}
+
+spec fn is_convex(corners: [Spot]) -> Bool {
+  every i in 0..corners.size { side_of(corners, i).bounds(corners) }
 }
