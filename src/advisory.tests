@@ -167,8 +167,8 @@ test "so are squares in the very corners of the widest maps, where a minute is l
     + [(0, 0), (last, 0), (0, last), (last, last)]
   var region = Region.new(grid.side())
   for (column, row) in squares { region.add(column, row) }
-  polygons = clusters.hulls(region, grid.square_km)
-    .map(hull => plotted(positions(Polygon.around(hull), vent, grid), vent))
+  polygons = clusters.polygons(region, grid.square_km)
+    .map(polygon => plotted(positions(polygon, vent, grid), vent))
   for (column, row) in squares {
     expect polygons.any(corners => holds_square(corners, grid, column, row))
   }

@@ -114,6 +114,9 @@ spec fn is_taken_from(snapshot: Snapshot, census: Census, plume: Plume, request:
 
 fn cloud_in(census: Census, band: Band, limit: Concentration, with_advisory: Bool) -> Cloud {
   claim result.band == band, outlines_the_ash(result, census.particles, census.air.grid, limit)
+  claim if with_advisory {
+    fences_the_ash(result, census.particles, census.air.grid, limit)
+  }
 
   region = bands.affected(census.air, band, limit)
   prove every column: Int {
@@ -128,7 +131,7 @@ fn cloud_in(census: Census, band: Band, limit: Concentration, with_advisory: Boo
   area_km2 = region.count() * census.air.grid.square_km.pow(2)
   var polygons = List<Polygon>()
   if with_advisory {
-    polygons = clusters.hulls(region, census.air.grid.square_km).map(hull => Polygon.around(hull))
+    polygons = clusters.polygons(region, census.air.grid.square_km)
   }
 
   Cloud { band, area_km2, outlines: region.enclose(), polygons }
@@ -151,6 +154,8 @@ spec fn shows_its_particles(snapshot: Snapshot, request: Request) -> Bool {
     and every i, cloud in clouds {
       cloud.band == request.bands[i]
         and outlines_the_ash(cloud, particles, request.grid, request.limit)
+        and (not request.with_advisory
+          or fences_the_ash(cloud, particles, request.grid, request.limit))
     }
 }
 
@@ -170,6 +175,23 @@ spec fn outlines_the_ash(
         and (not surrounds(cloud.outlines, center) or any x in column - 1..=column + 1 {
           any y in row - 1..=row + 1 { is_affected(x, y, cloud.band, particles, grid, limit) }
         })
+    }
+  }
+}
+
+// Each affected square is inside all the sides of one polygon, with 10 km to spare.
+spec fn fences_the_ash(
+  cloud: Cloud,
+  particles: [Particle],
+  grid: Grid,
+  limit: Concentration,
+) -> Bool {
+  opaque
+  every column: Int {
+    every row: Int {
+      if is_affected(column, row, cloud.band, particles, grid, limit) {
+        clusters.is_fenced_in(cloud.polygons, column, row, grid.square_km)
+      }
     }
   }
 }

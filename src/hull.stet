@@ -95,15 +95,24 @@ fn Hull.shuts_out(self, other: Hull) -> Bool {
   false
 }
 
-spec fn depth_of(side: Side, spot: Spot) -> Int {
-  (side.to.east - side.from.east) * (spot.south - side.from.south)
-    - (side.to.south - side.from.south) * (spot.east - side.from.east)
+spec fn depth_at(side: Side, east: Int, south: Int) -> Int {
+  (side.to.east - side.from.east) * (south - side.from.south)
+    - (side.to.south - side.from.south) * (east - side.from.east)
 }
+
+spec fn depth_of(side: Side, spot: Spot) -> Int { depth_at(side, spot.east, spot.south) }
 
 // The spot is on the side's right, or on its line.
 pub spec fn Side.admits(self, spot: Spot) -> Bool {
   opaque
   depth_of(self, spot) >= 0
+}
+
+// The same for all four corners of a rectangle.
+pub spec fn Side.clears(self, left: Int, top: Int, right: Int, bottom: Int) -> Bool {
+  opaque
+  min(depth_at(self, left, top), depth_at(self, right, top)) >= 0
+    and min(depth_at(self, left, bottom), depth_at(self, right, bottom)) >= 0
 }
 
 pub spec fn Side.bounds(self, spots: [Spot]) -> Bool {

@@ -6,11 +6,14 @@ const max_corners = 7
 // It has some of a hull's sides, each extended until it meets the next. They're in order of their
 // direction, clockwise from due east, so the first always leaves the polygon's first corner.
 pub type Polygon { pub readonly sides: List<Side> }
+  claim 3 <= @sides.size <= 7
 
 // An exact area. A map is under 9,000 km wide, which keeps both parts within 112 bits.
 data Area { numerator: i128, denominator: i128 }
 
 pub fn Polygon.around(cloud: Hull) -> Polygon {
+  claim every side in result.sides { side.bounds(cloud.corners) }
+
   var sides = List.filled_by(cloud.corners.size, i => cloud.side(i))
   while sides.size > max_corners { _ = sides.remove(cheapest_to_drop(sides)) }
   Polygon { sides }
@@ -18,6 +21,8 @@ pub fn Polygon.around(cloud: Hull) -> Polygon {
 
 // In kilometers east and south of the map's northwest corner, clockwise from the first.
 pub fn Polygon.corners(self) -> List<(F64, F64)> {
+  claim result.size <= 7
+
   List.filled_by(@sides.size, i => meeting(@sides[(i + @sides.size - 1) % @sides.size], @sides[i]))
 }
 

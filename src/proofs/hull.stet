@@ -229,3 +229,24 @@ proof fn chains_close(down: [Spot], up: [Spot], spots: [Spot]) {
     if side.bounds(corners) { side.bounds(down) and side.bounds(up) }
   }
 }
+
+pub proof fn clears_by_corners(side: Side, first: Spot, last: Spot) {
+  claim side.clears(first.east, first.south, last.east, last.south)
+    == (side.admits(first)
+      and side.admits(last)
+      and side.admits(Spot { ..first, east: last.east })
+      and side.admits(Spot { ..last, east: first.east }))
+}
+
+pub proof fn clears_part(
+  side: Side,
+  left: Int,
+  top: Int,
+  right: Int,
+  bottom: Int,
+  from: Int,
+  to: Int,
+) {
+  require left <= from <= to <= right
+  claim if side.clears(left, top, right, bottom) { side.clears(from, top, to, bottom) }
+}
