@@ -2,7 +2,7 @@
 part proofs/clusters
 
 import ./grid { SquareKm }
-import ./hull { Hull, Side, Spot, clears_by_corners, clears_part, takes_in }
+import ./hull { Hull, Side, Spot, clears_part, takes_in }
 import ./outline { Region, on_map }
 import ./polygon { Polygon }
 
@@ -50,7 +50,6 @@ fn strips(region: Region, row: Int, square_km: SquareKm) -> List<Hull> {
   }
 
   var found = List<Hull>(), first = 0
-  proof on_map(region, region.side, row)
   for column in 0..region.side + 1 {
     invariant 0 <= first <= column and (first == column or region.includes(column - 1, row))
     invariant every x in 0..first {
@@ -106,8 +105,6 @@ fn take_touching(edit others: List<Hull>, cloud: Hull) -> List<Spot> {
 
   var corners = List<Spot>(), i = others.size
   while i > 0 and others[i - 1].bottom >= cloud.top {
-    invariant every other in old others { others.has(other) or is_among(other.corners, corners) }
-
     i -= 1
     if cloud.touches(others[i]) { corners.extend(others.remove(i).corners) }
   }

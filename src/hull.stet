@@ -55,8 +55,8 @@ fn chain(spots: [Spot], is_down: ProofOnly<Bool>) -> List<Spot> {
   for at, spot in spots {
     invariant is_chain_of(corners, spots[..at], is_down)
 
-    proof before_popping(corners, spots, at, is_down)
     while corners is [.., from, to] and Side { from, to }.depth(spot) <= 0 {
+      // The spots beyond the last corner are on the right of a line from there to this one.
       invariant is_ready_for(corners, spots[..at], spot, is_down)
 
       proof after_popping(corners, spots[..at], spot, is_down)

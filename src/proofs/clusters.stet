@@ -52,7 +52,6 @@ proof fn spans_its_squares(
       if side.bounds(corners) { clears_square(side, column, row, km) }
     }
   } by {
-    clears_by_corners(side, spots[0], spots[3])
     clears_part(side, left, top, right, bottom, column * km - 10, (column + 1) * km + 10)
   }
 }

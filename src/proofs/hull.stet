@@ -24,35 +24,17 @@ spec fn is_fenced(corners: [Spot], spots: [Spot]) -> Bool {
   every i in 1..corners.size { Side { from: corners[i - 1], to: corners[i] }.bounds(spots) }
 }
 
-// Among steps that all go onward, being clockwise of another is transitive.
-proof fn turns_add_up(ux: Int, uy: Int, vx: Int, vy: Int, wx: Int, wy: Int, is_down: Bool) {
-  require is_onward(ux, uy, is_down), not is_onward(-vx, -vy, is_down), is_onward(wx, wy, is_down)
-  require ux * vy - uy * vx >= 0, vx * wy - vy * wx >= 0
-  claim ux * wy - uy * wx >= 0
-
-  prove (ux * wy - uy * wx) * vy == (ux * vy - uy * vx) * wy + (vx * wy - vy * wx) * uy
-}
-
 spec fn is_clockwise(u: Side, v: Side) -> Bool {
   (u.to.east - u.from.east) * (v.to.south - v.from.south)
       - (u.to.south - u.from.south) * (v.to.east - v.from.east)
     >= 0
 }
 
+// Among sides that all go onward, being clockwise of another is transitive.
 proof fn sides_add_up(u: Side, v: Side, w: Side, is_down: Bool) {
   require not precedes(u.to, u.from, is_down), precedes(v.from, v.to, is_down)
   require not precedes(w.to, w.from, is_down), is_clockwise(u, v), is_clockwise(v, w)
   claim is_clockwise(u, w)
-
-  turns_add_up(
-    u.to.east - u.from.east,
-    u.to.south - u.from.south,
-    v.to.east - v.from.east,
-    v.to.south - v.from.south,
-    w.to.east - w.from.east,
-    w.to.south - w.from.south,
-    is_down,
-  )
 }
 
 spec fn line(from: Spot, to: Spot) -> Side { Side { from, to } }
@@ -151,15 +133,6 @@ spec fn is_chain_of(corners: [Spot], spots: [Spot], is_down: Bool) -> Bool {
     }
 }
 
-proof fn before_popping(corners: [Spot], spots: [Spot], at: Int, is_down: Bool) {
-  require 0 <= at < spots.size,
-    are_in_order(spots, is_down),
-    is_chain_of(corners, spots[..at], is_down)
-  claim is_ready_for(corners, spots[..at], spots[at], is_down)
-
-  if at > 0 { admits_its_ends(spots[at - 1], spots[at]) }
-}
-
 proof fn after_popping(corners: [Spot], done: [Spot], next: Spot, is_down: Bool) {
   require corners.size >= 2, is_ready_for(corners, done, next, is_down)
   require depth_of(line(corners[corners.size - 2], corners[corners.size - 1]), next) <= 0
@@ -215,27 +188,7 @@ proof fn chains_close(down: [Spot], up: [Spot], spots: [Spot]) {
 
   corners = down[..down.size - 1] + up[..up.size - 1]
   prove every corner in corners { spots.has(corner) }
-  prove every i in 0..corners.size { side_of(corners, i).bounds(spots) } by {
-    if i < down.size - 1 {
-      prove side_of(corners, i) == line(down[i], down[i + 1])
-    } else {
-      prove side_of(corners, i) == line(up[i - down.size + 1], up[i - down.size + 2])
-    }
-  }
-
-  prove every i in 0..down.size { down[i] == corners[i] }
-  prove every i in 0..up.size - 1 { up[i] == corners[down.size - 1 + i] }
-  prove every side: Side {
-    if side.bounds(corners) { side.bounds(down) and side.bounds(up) }
-  }
-}
-
-pub proof fn clears_by_corners(side: Side, first: Spot, last: Spot) {
-  claim side.clears(first.east, first.south, last.east, last.south)
-    == (side.admits(first)
-      and side.admits(last)
-      and side.admits(Spot { ..first, east: last.east })
-      and side.admits(Spot { ..last, east: first.east }))
+  prove every i in 0..corners.size { side_of(corners, i).bounds(spots) }
 }
 
 pub proof fn clears_part(
