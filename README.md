@@ -18,6 +18,29 @@ FL200-FL350 and FL350-FL550 after 6, 12 and 18 hours. `--help` lists the options
 If the column rises above FL550 and no `--band` is given, a warning says to use one to see the ash
 up there. Falling speeds are rough above FL550.
 
+## The advisory
+
+With `--advisory`, a written advisory follows the tables. This one is from the first example, with
+`--advisory --at 6h`, and with the line `start 2010-04-14 09:00 UTC` added to its scenario:
+
+    VA ADVISORY
+    STATUS: EXER
+    PSN: N6338 W01937
+    ERUPTION: 20100414/0900Z
+    ASH ABOVE: 0.2 MG/M3
+    FCST VA CLD T+06:00 14/1500Z
+    SFC/FL200 N6346 W02024 - N6345 W01747 - N6139 W01156 - N6030 W01213 - N6040 W01630 - N6117 W02039 - N6233 W02148
+    FL200/350 N6355 W01956 - N6335 W01226 - N6249 W01043 - N6201 W01018 - N6045 W01040 - N6031 W01451 - N6314 W01955
+    FL350/550 N6401 W01635 - N6343 W01203 - N6256 W01100 - N6159 W01116 - N6207 W01348 - N6321 W01955 - N6355 W01956
+
+Each separate cloud gets a polygon of at most seven corners, which leaves at least 10 km around its
+squares before the corners are rounded to minutes. A band with none says `NO VA EXP`, and a remark
+says when ash off the map is left out. Without a start, there are no dates or UTC times. The picture
+shows the polygons dashed, in their band's color.
+
+**A polygon's sides are straight on this map, and not on other charts.** This map has true distances
+and bearings from the vent. On another, straight lines between the same corners can leave ash out.
+
 ## Speed
 
 | On four cores with AVX-512 | Particles | Time | Memory |
@@ -28,11 +51,13 @@ up there. Falling speeds are rough above FL550.
 
 With AVX2 alone, a run takes nearly three times as long. Particles aren't usually kept in memory.
 They are, at 21 bytes each, if there are more than 128 times, or so many that their maps could take
-more room than the particles would. A small map can take as long as the widest.
+more room than the particles would. A small map can take as long as the widest. An ordinary
+advisory adds a few milliseconds, and one with thousands of specks adds well under a second.
 
 ## A scenario
 
     vent 63.63 N 19.62 W   # optional: the middle of Iceland if it's left out
+    start 2010-04-14 09:00 UTC   # optional: gives the advisory its dates and times
     height 9 km            # the top of the column, above sea level
     duration 6 h
     mass 500000 t          # optional: estimated from the height if it's left out
@@ -55,6 +80,9 @@ and 3 if the output can't be written.
 - **Every cell above the concentration lies wholly inside an outline of its band,** and no outline
   touches it. A square's center is inside only if that square, or one next to it, has such a cell.
   A cell's mass is that of the airborne particles in it, and is compared with no rounding.
+- **With `--advisory`, each of those cells is inside every side of one polygon** for its time and
+  band, with 10 km to spare. That's of the exact sides, before any corner is worked out or rounded.
+  No polygon has more than seven corners.
 - **Fallen ash is in the right contours.** A square's center is inside a load's contour just when at
   least that load has fallen on the square by the last time.
 - **The SIMD shortcuts change nothing.** However a batch glides or creeps, each particle ends on
@@ -69,6 +97,8 @@ The proofs stop at these places, which are only tested:
 - How far out the far edge is. That's tried for every size of square too.
 - Drawing the picture, with its outlines, legend and land, working out the areas, printing the
   totals, and the two warnings.
+- That the polygons are just those that NOTES.md describes, and no larger. Also finding their corners
+  from their sides, turning those into positions, and writing and drawing the advisory.
 - Whether a single step is right. The proof uses the program's own nudges and its tables of wind
   and fall, and doesn't say where particles start or which grain size's tables a batch is given.
 
@@ -79,6 +109,7 @@ They also take it on trust from Stet's library that work on several cores has a 
   rests on this. That every allowed scenario passes is only tested.
 - A batch's clock never goes back, its count is added to the right time and map, and the cells are
   counted high enough and far enough for the bands, the concentration and the loads.
+- A hull has three corners or more, and a polygon with too many has a side that can be dropped.
 - The range of every number that's entered, and any index or sum that the compiler couldn't prove
   safe. The totals are also checked to balance, though the proof of the counting doesn't need that.
 
@@ -92,6 +123,11 @@ They also take it on trust from Stet's library that work on several cores has a 
   ground. That's tried with opposed winds, and with ash exactly on each edge.
 - The outlines and the shading of fallen ash are read back from the picture, by its titles and its
   legend, and compared with the model's cells. The land is drawn to the same scale as the ash.
+- The advisory's clouds and polygons are those of the slow model in src/drafting.tests, ties included.
+  Its printed corners are plotted back on the map, and wholly take in each of the model's cells above
+  the concentration. That's tried over the pole, and in the corners of the widest maps.
+- A start changes nothing but the advisory, and `--advisory` only adds that and its dashed polygons,
+  which are read back from the picture.
 - A seed gives the same result whichever other times are asked for. It gives the same report and
   picture on one core or several, and with no vectors, AVX2 or the widest that the machine has.
 - Mistakes in a scenario or an option are refused with the reason.
