@@ -1,7 +1,11 @@
 # Notes
 
 ## Open questions about the spec
-None.
+- What should `--round` print when the nearest multiples would leave ash out? Its ticket asks for the
+  nearest, and doesn't mention rule 8. But a polygon has 10 km to spare, and `--round 30` can move a
+  corner by 28 km of latitude, which flattens a small cloud's to a line. For now rule 8 wins: in just
+  those cases, some corners go to multiples that are further out. The other choices are to refuse
+  such a run, or to let rounded polygons leave ash out.
 
 ## Rules that must always hold
 1. No ash appears or vanishes. What's been released equals what's airborne, fallen and off the map,
@@ -20,6 +24,9 @@ None.
 9. No polygon has more than seven corners.
 10. Neither `--advisory` nor a start changes the tables or the outlines. Without `--advisory`, no
     polygon is worked out, printed or drawn.
+11. With `--round`, every printed corner's latitude and longitude are multiples of that many minutes.
+12. `--round` changes only the corners in the advisory's text. The tables, the picture and the rest
+    of the advisory are as they are without it.
 
 ## Other rules that a user would notice
 - Unless the scenario has a `mass`, it's 5% of what Mastin's relation gives for the height.
@@ -73,7 +80,13 @@ None.
 - A shape's first corner is its topmost, and the leftmost of those. Polygons are listed by their
   hulls' first corners, and corners go clockwise from the first. A point along a side is no corner.
 - Polygons may overlap, and aren't cut at the map's edge, though the picture's frame hides the rest.
-- A position is on a globe of radius 6,371 km, to the nearest minute. After rounding, the equator is
-  N, and 0° and 180° are E. Every corner is printed, even if two round alike.
+- A position is on a globe of radius 6,371 km. `PSN` is to the nearest minute, and an exact corner
+  goes to the nearest multiple of `--round` minutes, or of 1 without it. After rounding, the equator
+  is N, and 0° and 180° are E. Rounding drops no corner, even if two round alike, and reorders none.
+- If the nearest multiples would leave a square of a band's area in none of the band's polygons, the
+  first polygon that had it with 10 km to spare gets other multiples. Its sides move out until its
+  rounded corners take in its squares, and then each corner in turn goes back as far as they allow.
+  The band's other polygons keep the nearest multiples. There's no warning.
+- `--round` is 1, 5, 10, 15 or 30, and needs `--advisory`, even if it's 1.
 - The picture's polygons are dashed and unfilled, in their band's color, over all the outlines.
-  Their corners aren't rounded to minutes.
+  Their corners aren't rounded at all.
