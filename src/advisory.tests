@@ -1,27 +1,12 @@
 import random
+import ./basemap
 import ./clusters
 import ./forecast
+import ./grid { Grid }
 import ./model
 import ./outline { Region }
-import ./scenario
-
-fn position_at(latitude: F64, longitude: F64) -> Text { position(Location { latitude, longitude }) }
-
-test "a position is to the nearest minute, which is never 60" {
-  expect position_at(63.63, -19.62) == "N6338 W01937"
-  expect position_at(63.9916, -19.9916) == "N6359 W01959"
-  expect position_at(63.9917, -19.9917) == "N6400 W02000"
-  expect position_at(89.999, 99.999) == "N9000 E10000"
-  expect position_at(-5.5, 3.05) == "S0530 E00303"
-}
-
-test "after rounding, the equator is N, and 0° and 180° are E" {
-  expect position_at(each(-0.008, 0.0, 0.008), each(-0.008, 0.0, 0.008)) == "N0000 E00000"
-  expect position_at(-0.009, -0.009) == "S0001 W00001"
-  expect position_at(80.0, each(-180.008, -180.0, -179.992, 179.992, 180.0)) == "N8000 E18000"
-  expect position_at(80.0, -179.99) == "N8000 W17959"
-  expect position_at(80.0, -180.01) == "N8000 E17959"
-}
+import ./rounding { Rounding }
+import ./scenario { Location }
 
 expect levels(Band { bottom: 0, top: 4 }) == "SFC/FL200"
 expect levels(Band { bottom: 1, top: 29 }) == "FL050/1450"
@@ -167,8 +152,8 @@ test "so are squares in the very corners of the widest maps, where a minute is l
     + [(0, 0), (last, 0), (0, last), (last, last)]
   var region = Region.new(grid.side())
   for (column, row) in squares { region.add(column, row) }
-  polygons = clusters.polygons(region, grid.square_km)
-    .map(polygon => plotted(positions(polygon, vent, grid), vent))
+  polygons = Rounding { vent, grid, step: 1 }.positions(clusters.polygons(region, grid.square_km))
+    .map(corners => plotted(listed(corners), vent))
   for (column, row) in squares {
     expect polygons.any(corners => holds_square(corners, grid, column, row))
   }

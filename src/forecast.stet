@@ -10,7 +10,9 @@ import ./fates { Fates, Particle, mass_in }
 import ./grid { Grid }
 import ./plume { Plume }
 import ./polygon { Polygon }
+import ./position { Position, Step }
 import ./release { Particles }
+import ./rounding { Rounding }
 import ./scenario { Scenario }
 import ./shapes { Point, Ring, column_of, encloses, is_center, row_of, surrounds }
 import ./tally { has_cell }
@@ -24,11 +26,18 @@ pub data Request {
   particles: Particles,
   seed: u64,
   with_advisory: Bool = false,
+  round: Step = 1,
 } where not times.is_empty(), times.is_sorted()
 
 // The ash that's above the limit in one band. Its area is that of the squares, without the margin
 // that the outlines leave around them. It only has polygons if an advisory was asked for.
-pub data Cloud { band: Band, area_km2: Int, outlines: List<Ring>, polygons: List<Polygon> }
+pub data Cloud {
+  band: Band,
+  area_km2: Int,
+  outlines: List<Ring>,
+  polygons: List<Polygon>,
+  positions: List<List<Position>>,  // Each polygon's corners, as they're printed.
+}
 
 pub data Snapshot {
   time: Minute,
@@ -53,6 +62,7 @@ pub fn run(scenario: Scenario, request: Request) -> Forecast {
 
   plume = Plume.new(scenario, request.grid, request.particles, request.seed)
   air = bands.tally_for(request.grid, request.bands, request.limit)
+  rounding = Rounding { vent: scenario.vent, grid: request.grid, step: request.round }
   var snapshots = List<Snapshot>(), fallen = List<Contour>()
   plume.carry(request.times, air, fallout.tally_for(request.grid), (done, censuses) => {
     invariant snapshots.size == done
@@ -67,7 +77,7 @@ pub fn run(scenario: Scenario, request: Request) -> Forecast {
       fallout.are_contours_of(fallen, snapshots[done - 1].particles, request.grid)
     }
 
-    snapshots.append(snapshots_of(censuses, plume, request))
+    snapshots.append(snapshots_of(censuses, plume, request, rounding))
     if done + censuses.size == request.times.size {
       fallen = fallout.contours(censuses[censuses.size - 1])
     }
@@ -76,14 +86,19 @@ pub fn run(scenario: Scenario, request: Request) -> Forecast {
   Forecast { snapshots, fallen }
 }
 
-fn snapshots_of(censuses: [Census], plume: Plume, request: Request) -> List<Snapshot> {
+fn snapshots_of(
+  censuses: [Census],
+  plume: Plume,
+  request: Request,
+  rounding: Rounding,
+) -> List<Snapshot> {
   claim result.size == censuses.size
   claim every i, snapshot in result { is_taken_from(snapshot, censuses[i], plume, request) }
 
   var clouds = parallel.map(
     censuses,
     census => request.bands.map(
-      band => cloud_in(census, band, request.limit, request.with_advisory)
+      band => cloud_in(census, band, request.limit, request.with_advisory, rounding)
     ),
   )
   var snapshots = List<Snapshot>()
@@ -112,7 +127,13 @@ spec fn is_taken_from(snapshot: Snapshot, census: Census, plume: Plume, request:
     and (census.air.grid != request.grid or shows_its_particles(snapshot, request))
 }
 
-fn cloud_in(census: Census, band: Band, limit: Concentration, with_advisory: Bool) -> Cloud {
+fn cloud_in(
+  census: Census,
+  band: Band,
+  limit: Concentration,
+  with_advisory: Bool,
+  rounding: Rounding,
+) -> Cloud {
   claim result.band == band, outlines_the_ash(result, census.particles, census.air.grid, limit)
   claim if with_advisory {
     fences_the_ash(result, census.particles, census.air.grid, limit)
@@ -129,12 +150,13 @@ fn cloud_in(census: Census, band: Band, limit: Concentration, with_advisory: Boo
   }
 
   area_km2 = region.count() * census.air.grid.square_km.pow(2)
-  var polygons = List<Polygon>()
+  var polygons = List<Polygon>(), positions = List<List<Position>>()
   if with_advisory {
     polygons = clusters.polygons(region, census.air.grid.square_km)
+    positions = rounding.positions(polygons)
   }
 
-  Cloud { band, area_km2, outlines: region.enclose(), polygons }
+  Cloud { band, area_km2, outlines: region.enclose(), polygons, positions }
 }
 
 // No ash appears or vanishes, and all of it is out once the eruption is over.

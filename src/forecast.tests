@@ -23,6 +23,7 @@ fn modeled_cloud(count: Count, request: Request, band: Band) -> Cloud {
     area_km2: squares.size * request.grid.square_km.pow(2),
     outlines: region_at(request.grid, squares).enclose(),
     polygons: [],
+    positions: [],
   }
 }
 
@@ -193,6 +194,7 @@ test "an advisory adds the slow model's polygons, and changes nothing else" (see
       hulls = drafting.hulls(modeled_squares(count, request, cloud.band), request.grid.square_km)
       polygons = replace(edit cloud.polygons, [])
       expect polygons.size == hulls.size
+      expect replace(edit cloud.positions, []).size == hulls.size
       for j, hull in hulls {
         expect drafting.are_alike(polygons[j].corners(), drafting.polygon(hull), 1e-6)
       }
