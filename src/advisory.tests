@@ -2,6 +2,7 @@ import random
 import ./basemap
 import ./clusters
 import ./forecast
+import ./geometry { holds_square }
 import ./grid { Grid }
 import ./model
 import ./outline { Region }
@@ -64,34 +65,6 @@ fn plotted(corners: Str, vent: Location) -> List<(F64, F64)> {
     latitude: degrees_in(corner[..5]),
     longitude: degrees_in(corner[6..]),
   }))
-}
-
-// It does if the square's center is inside, and no side so much as touches the square. Rounding can
-// dent a polygon, so this doesn't take it to be convex.
-fn holds_square(corners: [(F64, F64)], grid: Grid, column: Int, row: Int) -> Bool {
-  km = F64(grid.square_km)
-  (east, north, half) = (km * F64(column - grid.reach), km * F64(grid.reach - row), km / 2.0)
-  around = corners.map(((x, y)) => (x - east, y - north))
-  var is_inside = false
-  for i, (x, y) in around {
-    (next_x, next_y) = around[(i + 1) % around.size]
-    is_alongside =
-      max(min(x, next_x), min(y, next_y)) <= half and min(max(x, next_x), max(y, next_y)) >= -half
-    sweep = x * next_y - y * next_x
-    if is_alongside and sweep.abs() <= half * ((next_x - x).abs() + (next_y - y).abs()) {
-      return false
-    }
-
-    if (y > 0.0) != (next_y > 0.0) and sweep / (next_y - y) > 0.0 { is_inside = not is_inside }
-  }
-
-  is_inside
-}
-
-test "the check refuses a square that's outside, or that a side cuts" {
-  (grid, diamond) = (Grid.covering(10, 10), [(0.0, 11.0), (11.0, 0.0), (0.0, -11.0), (-11.0, 0.0)])
-  expect holds_square(diamond, grid, 1, 1)
-  expect not holds_square(diamond, grid, each(-3, 0, 2, 5), 1)
 }
 
 test "every cell above the limit is wholly inside a polygon that's printed for its time and band" (

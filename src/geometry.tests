@@ -1,4 +1,5 @@
 // Says whether rings surround a point or a square, as a program that draws them would.
+import ./grid { Grid }
 import ./outline { Region }
 import ./shapes { Point, Ring }
 
@@ -48,4 +49,32 @@ fn touches(from: Point, to: Point, center: Point) -> Bool {
     and max(from.south, to.south) >= center.south - 1
     and (east * (center.south - from.south) - south * (center.east - from.east)).abs()
       <= east.abs() + south.abs()
+}
+
+// It does if the square's center is inside, and no side so much as touches the square. Rounding can
+// dent a polygon, so this doesn't take it to be convex. Corners are km east and north of the vent.
+pub fn holds_square(corners: [(F64, F64)], grid: Grid, column: Int, row: Int) -> Bool {
+  km = F64(grid.square_km)
+  (east, north, half) = (km * F64(column - grid.reach), km * F64(grid.reach - row), km / 2.0)
+  around = corners.map(((x, y)) => (x - east, y - north))
+  var is_inside = false
+  for i, (x, y) in around {
+    (next_x, next_y) = around[(i + 1) % around.size]
+    is_alongside =
+      max(min(x, next_x), min(y, next_y)) <= half and min(max(x, next_x), max(y, next_y)) >= -half
+    sweep = x * next_y - y * next_x
+    if is_alongside and sweep.abs() <= half * ((next_x - x).abs() + (next_y - y).abs()) {
+      return false
+    }
+
+    if (y > 0.0) != (next_y > 0.0) and sweep / (next_y - y) > 0.0 { is_inside = not is_inside }
+  }
+
+  is_inside
+}
+
+test "the check refuses a square that's outside, or that a side cuts" {
+  (grid, diamond) = (Grid.covering(10, 10), [(0.0, 11.0), (11.0, 0.0), (0.0, -11.0), (-11.0, 0.0)])
+  expect holds_square(diamond, grid, 1, 1)
+  expect not holds_square(diamond, grid, each(-3, 0, 2, 5), 1)
 }
