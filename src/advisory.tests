@@ -6,6 +6,7 @@ import ./geometry { holds_square }
 import ./grid { Grid }
 import ./model
 import ./outline { Region }
+import ./position { Step }
 import ./rounding { Rounding }
 import ./scenario { Location }
 
@@ -90,6 +91,7 @@ test "every cell above the limit is wholly inside a polygon that's printed for i
     particles: 100,
     seed,
     with_advisory: true,
+    round: Step(each(1, 5, 10, 15, 30)),
   }
 
   parts = text(eruption, request, forecast.run(eruption, request)).split_text("FCST VA CLD ").list()
@@ -125,8 +127,10 @@ test "so are squares in the very corners of the widest maps, where a minute is l
     + [(0, 0), (last, 0), (0, last), (last, last)]
   var region = Region.new(grid.side())
   for (column, row) in squares { region.add(column, row) }
-  polygons = Rounding { vent, grid, step: 1 }.positions(clusters.polygons(region, grid.square_km))
-    .map(corners => plotted(listed(corners), vent))
+  polygons = Rounding { vent, grid, step: Step(each(1, 5, 10, 15, 30)) }.positions(
+    clusters.polygons(region, grid.square_km),
+    region,
+  ).map(corners => plotted(listed(corners), vent))
   for (column, row) in squares {
     expect polygons.any(corners => holds_square(corners, grid, column, row))
   }

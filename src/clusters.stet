@@ -22,6 +22,12 @@ pub fn polygons(region: Region, square_km: SquareKm) -> List<Polygon> {
   widened
 }
 
+// Whether the polygon has the square inside it, with the whole margin to spare.
+pub fn has_room_for(fence: Polygon, column: Int, row: Int, square_km: SquareKm) -> Bool {
+  spots = enlarged_corners(column, column + 1, row, square_km)
+  fence.sides.all(side => spots.all(spot => side.depth(spot) >= 0))
+}
+
 // No two of the hulls touch, and they're in the reading order of their first corners. A hull only
 // grows when it's joined to another, so the order of joining makes no difference to the result.
 fn hulls(region: Region, square_km: SquareKm) -> List<Hull> {
@@ -68,17 +74,21 @@ fn strips(region: Region, row: Int, square_km: SquareKm) -> List<Hull> {
 fn enlarged(first: Int, end: Int, row: Int, square_km: SquareKm) -> Hull {
   claim every column in first..end { spans(result.corners, column, row, square_km) }
 
+  spots = enlarged_corners(first, end, row, square_km)
+  strip = Hull.around(spots)
+  proof spans_its_squares(strip.corners, spots, first, end, row, square_km)
+  strip
+}
+
+fn enlarged_corners(first: Int, end: Int, row: Int, square_km: SquareKm) -> [Spot; 4] {
   (left, right) = (first * square_km - margin_km, end * square_km + margin_km)
   (top, bottom) = (row * square_km - margin_km, (row + 1) * square_km + margin_km)
-  spots = [
+  [
     Spot { east: left, south: top },
     Spot { east: right, south: top },
     Spot { east: left, south: bottom },
     Spot { east: right, south: bottom },
   ]
-  strip = Hull.around(spots)
-  proof spans_its_squares(strip.corners, spots, first, end, row, square_km)
-  strip
 }
 
 // Grows a cloud until it touches no other. It takes in the waiting ones too, so that a large cloud

@@ -153,7 +153,7 @@ fn cloud_in(
   var polygons = List<Polygon>(), positions = List<List<Position>>()
   if with_advisory {
     polygons = clusters.polygons(region, census.air.grid.square_km)
-    positions = rounding.positions(polygons)
+    positions = rounding.positions(polygons, region)
   }
 
   Cloud { band, area_km2, outlines: region.enclose(), polygons, positions }

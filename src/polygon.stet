@@ -26,6 +26,23 @@ pub fn Polygon.corners(self) -> List<(F64, F64)> {
   List.filled_by(@sides.size, i => meeting(@sides[(i + @sides.size - 1) % @sides.size], @sides[i]))
 }
 
+// Where those corners would be if every side were moved out by this much.
+pub fn Polygon.corners_beyond(self, km: F64) -> List<(F64, F64)> {
+  List.filled_by(@sides.size, i => {
+    (side, next) = (@sides[(i + @sides.size - 1) % @sides.size], @sides[i])
+    (corner, out, next_out) = (meeting(side, next), outward(side), outward(next))
+    reach = km / (1.0 + out.0 * next_out.0 + out.1 * next_out.1)
+    (corner.0 + reach * (out.0 + next_out.0), corner.1 + reach * (out.1 + next_out.1))
+  })
+}
+
+// One kilometer at right angles to the side, on its left.
+fn outward(side: Side) -> (F64, F64) {
+  (east, south) = (F64(side.to.east - side.from.east), F64(side.to.south - side.from.south))
+  length = east.hypot(south)
+  (south / length, -east / length)
+}
+
 fn meeting(side: Side, next: Side) -> (F64, F64) {
   Side { from, to } = side
   along = F64(next.depth(from)) / F64(bend(side, next))

@@ -30,6 +30,12 @@ test "dropping the top makes a new first corner, which needn't be at a whole kil
     == [(2.5, -0.5)] + floats([(5, 2), (5, 3), (3, 5), (2, 5), (0, 3), (0, 2)])
 }
 
+test "moving the sides out by the radius of a triangle's inner circle doubles it about that center" {
+  spots = [(0, 0), (40, 0), (0, 30)].map(((east, south)) => Spot { east, south })
+  moved = Polygon.around(Hull.around(spots)).corners_beyond(10.0)
+  expect are_alike(moved, floats([(-10, -10), (70, -10), (-10, 50)]), a_millimeter)
+}
+
 test "a side stays, however short, if those beside it are parallel or spread apart" {
   flare = each(0, 1)
   left = Side { from: Spot { east: flare, south: 9 }, to: Spot { east: 0, south: 0 } }

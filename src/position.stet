@@ -23,6 +23,10 @@ fn nearest_multiple(degrees: F64, step: Step) -> Int {
   steps * step
 }
 
+pub fn Position.location(self) -> Location {
+  Location { latitude: F64(@north) / 60.0, longitude: F64(@east) / 60.0 }
+}
+
 pub Position is Shown {
   fn text(self) -> Text {
     latitude = if @north < 0 { "S{angle(-@north, 2)}" } else { "N{angle(@north, 2)}" }
