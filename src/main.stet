@@ -11,6 +11,7 @@ import ./bands { Band, Concentration }
 import ./chart
 import ./forecast { Request }
 import ./grid { Grid, SquareKm, cell_meters_deep, max_radius_km, max_reach }
+import ./position { Step }
 import ./release { Particles }
 import ./report
 import ./scenario { Mistake, Scenario }
@@ -34,7 +35,17 @@ data Options {
   particles: Particles = 1_000_000,  // more give smoother outlines
   seed: u64 = 0,                     // chooses the random nudges
   advisory: Bool,                    // also write an advisory, and draw its polygons
-} where radius <= max_reach * square, "--radius can be at most 500 times --square"
+  round: Text?,                      // round the advisory's corners: 1 (default), 5, 10, 15 or 30
+}
+  where radius <= max_reach * square, "--radius can be at most 500 times --square",
+    advisory or round is none, "--round needs --advisory",
+    step_in(round) is not none, "--round has to be 1, 5, 10, 15 or 30"
+
+// Options keeps --round as text, so that --advisory is asked for whatever the value is.
+fn step_in(round: Text?) -> Step? {
+  text = round else return 1
+  Step.of(try text.to_int())
+}
 
 Options is cli.Cli {
   scenario as "SCENARIO",
@@ -43,7 +54,8 @@ Options is cli.Cli {
   band as "--band FL-FL",
   above as "--above MG",
   radius as "--radius KM",
-  square as "--square KM"
+  square as "--square KM",
+  round as "--round MINUTES"
 }
 
 const usual_times: List<Minute> = [6 * 60, 12 * 60, 18 * 60]
@@ -67,6 +79,7 @@ fn Options.request(self) -> Request {
     particles: @particles,
     seed: @seed,
     with_advisory: @advisory,
+    round: step_in(@round) else panic("--round was checked as it was read"),
   }
 }
 

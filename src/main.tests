@@ -326,3 +326,62 @@ test "a wrong or second start is a mistake in the scenario" with scenarios {
     expect outcome.stderr.starts_with("ash: in:{line}: the start")
   })
 }
+
+test "--round takes only its five values, and is refused without --advisory" with scenarios {
+  with_tool(() => {
+    write_file("in", calm)
+    wrong: List<Text> = ["20", "0", "2", "60", "-5", "7.5", "ten"]
+    for value in wrong {
+      outcome = run_command("in --advisory --round {value}")
+      expect outcome.exit_code == 2 and outcome.stdout == ""
+      expect outcome.stderr.lines()[0].contains("--round")
+    }
+
+    for value in wrong + ["1", "5", "10", "15", "30"] {
+      outcome = run_command("in --round {value}")
+      expect outcome.exit_code == 2 and outcome.stdout == ""
+      expect outcome.stderr.lines()[0].contains("--advisory")
+    }
+
+    expect read_file("ash.svg") is none
+    expect run_command("--help").stdout.contains("--round MINUTES")
+  })
+}
+
+// The words after a polygon's band. Any other line has none.
+fn corners_in(line: Str) -> List<Str> {
+  line.words().filter(word => line.contains(" - ") and not word.has('/') and word != "-")
+}
+
+test "--round makes each corner a multiple, and changes nothing else" with scenarios {
+  command = "in {small} --at 0m --at 1h --at 3h --above 0.01 --advisory"
+  step = each(1, 5, 10, 15, 30)
+  with_tool(() => {
+    write_file("in", "start 2010-04-14 09:00 UTC\nvent 63.63 N 19.62 W\n{eruption}")
+    (plain, round) = (run_command(command), run_command("{command} --round {step} -o round.svg"))
+    expect CommandResult { ..round, stdout: plain.stdout } == plain
+    expect (round == plain) == (step == 1)
+    expect read_file("round.svg") == read_file("ash.svg")
+
+    (before, after) = (plain.stdout.lines(), round.stdout.lines())
+    expect after.size == before.size
+    for i, line in after {
+      corners = corners_in(line)
+      expect corners.size == corners_in(before[i]).size and line.cut(' ').0 == before[i].cut(' ').0
+      expect line == before[i] or not corners.is_empty()
+      for word in corners {
+        expect word.last_bytes(2).to_int() is some(minutes) and minutes < 60 and minutes % step == 0
+      }
+    }
+  })
+}
+
+test "a small cloud isn't flattened by --round 30, though all its corners are nearest to N6500"
+    with scenarios {
+  with_tool(() => {
+    write_file("in", calm)
+    expect run_command(
+      "in --advisory --round 30 --at 1m --above 0 --band 0-50 --particles 1000"
+    ).stdout.ends_with("SFC/FL050 N6500 W01900 - N6500 W01830 - N6430 W01800 - N6430 W01900\n")
+  })
+}

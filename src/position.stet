@@ -2,7 +2,7 @@
 import ./scenario { Location }
 
 // Positions are rounded to a multiple of this many minutes.
-pub type Step = Int where it is 1 | 5 | 10 | 15 | 30, "has to be 1, 5, 10, 15 or 30"
+pub type Step = Int where it is 1 | 5 | 10 | 15 | 30
 
 // In minutes.
 pub data Position { north: Int, east: Int }
