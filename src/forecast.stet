@@ -12,7 +12,7 @@ import ./plume { Plume }
 import ./polygon { Polygon }
 import ./position { Position, Step }
 import ./release { Particles }
-import ./rounding { Rounding }
+import ./rounding { Rounding, are_round_corners }
 import ./scenario { Scenario }
 import ./shapes { Point, Ring, column_of, encloses, is_center, row_of, surrounds }
 import ./tally { has_cell }
@@ -92,6 +92,7 @@ fn snapshots_of(
   request: Request,
   rounding: Rounding,
 ) -> List<Snapshot> {
+  proved require rounding.step == request.round
   claim result.size == censuses.size
   claim every i, snapshot in result { is_taken_from(snapshot, censuses[i], plume, request) }
 
@@ -137,6 +138,7 @@ fn cloud_in(
   claim result.band == band, outlines_the_ash(result, census.particles, census.air.grid, limit)
   claim if with_advisory {
     fences_the_ash(result, census.particles, census.air.grid, limit)
+      and are_round_corners(result.positions, result.polygons, rounding.step)
   }
 
   region = bands.affected(census.air, band, limit)
@@ -177,7 +179,8 @@ spec fn shows_its_particles(snapshot: Snapshot, request: Request) -> Bool {
       cloud.band == request.bands[i]
         and outlines_the_ash(cloud, particles, request.grid, request.limit)
         and (not request.with_advisory
-          or fences_the_ash(cloud, particles, request.grid, request.limit))
+          or fences_the_ash(cloud, particles, request.grid, request.limit)
+            and are_round_corners(cloud.positions, cloud.polygons, request.round))
     }
 }
 

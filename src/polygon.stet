@@ -28,6 +28,8 @@ pub fn Polygon.corners(self) -> List<(F64, F64)> {
 
 // Where those corners would be if every side were moved out by this much.
 pub fn Polygon.corners_beyond(self, km: F64) -> List<(F64, F64)> {
+  claim result.size == @sides.size
+
   List.filled_by(@sides.size, i => {
     (side, next) = (@sides[(i + @sides.size - 1) % @sides.size], @sides[i])
     (corner, out, next_out) = (meeting(side, next), outward(side), outward(next))

@@ -11,6 +11,8 @@ const half_turn = 180 * 60
 
 // The longitude is brought into range after it's rounded, so that 180° is always east.
 pub fn Position.nearest(place: Location, step: Step) -> Position {
+  claim result.is_multiple_of(step), -180 * 60 < result.east <= 180 * 60
+
   east = nearest_multiple(place.longitude, step)
   Position {
     north: nearest_multiple(place.latitude, step),
@@ -19,6 +21,8 @@ pub fn Position.nearest(place: Location, step: Step) -> Position {
 }
 
 fn nearest_multiple(degrees: F64, step: Step) -> Int {
+  claim result % step == 0
+
   steps = (60.0 * degrees / F64(step)).round().to_int() else panic("an angle is finite")
   steps * step
 }
@@ -37,4 +41,8 @@ pub Position is Shown {
 
 fn angle(minutes: Int, degree_digits: Size) -> Text {
   "{(minutes / 60).zero_pad(degree_digits)}{(minutes % 60).zero_pad(2)}"
+}
+
+pub spec fn Position.is_multiple_of(self, minutes: Step) -> Bool {
+  @north % minutes == 0 and @east % minutes == 0
 }

@@ -19,6 +19,8 @@ pub data Rounding { vent: Location, grid: Grid, step: Step }
 
 // The corners of each of the region's polygons, in order.
 pub fn Rounding.positions(self, polygons: [Polygon], region: Region) -> List<List<Position>> {
+  claim are_round_corners(result, polygons, @step)
+
   nearest = polygons.map(polygon => @rounded(polygon.corners()))
 
   // Whole minutes are always within the 10 km that a polygon has to spare.
@@ -61,8 +63,14 @@ fn Rounding.taking_in(
   polygon: Polygon,
   take nearest: List<Position>,
 ) -> List<Position> {
+  proved require has_round_corners(polygon, nearest, @step)
+  claim has_round_corners(polygon, result, @step), @takes_in(result, squares)
+
   var corners = nearest, too_tight = List<List<Position>>()
   while not @takes_in(corners, squares) {
+    invariant has_round_corners(polygon, corners, @step)
+    invariant every earlier in too_tight { has_round_corners(polygon, earlier, @step) }
+
     too_tight.push(corners)
     steps_out = 0.2 * F64(too_tight.size)
     if steps_out > most_steps_out { panic("rounding can't move a side in this far") }
@@ -70,7 +78,11 @@ fn Rounding.taking_in(
   }
 
   for i in 0..corners.size {
+    invariant has_round_corners(polygon, corners, @step)
+
     for earlier in too_tight {
+      invariant has_round_corners(polygon, corners, @step)
+
       further = replace(edit corners[i], earlier[i])
       if further == earlier[i] or @takes_in(corners, squares) { break }
       corners[i] = further
@@ -93,6 +105,8 @@ fn Rounding.plotted(self, corners: [Position]) -> Plot {
 }
 
 fn Rounding.rounded(self, corners: [(F64, F64)]) -> List<Position> {
+  claim result.size == corners.size, every corner in result { corner.is_multiple_of(@step) }
+
   corners.map(((east, south)) => {
     place = basemap.locate(@vent, east - @middle(), @middle() - south)
     Position.nearest(place, @step)
@@ -101,3 +115,18 @@ fn Rounding.rounded(self, corners: [(F64, F64)]) -> List<Position> {
 
 // The vent is this many kilometers east and south of the map's northwest corner.
 fn Rounding.middle(self) -> F64 { F64(@grid.side() * @grid.square_km) / 2.0 }
+
+// Every polygon has a position for each of its corners, and all of those are multiples of the step.
+pub spec fn are_round_corners(
+  positions: [List<Position>],
+  polygons: [Polygon],
+  step: Step,
+) -> Bool {
+  opaque
+  positions.size == polygons.size
+    and every i, polygon in polygons { has_round_corners(polygon, positions[i], step) }
+}
+
+spec fn has_round_corners(polygon: Polygon, corners: [Position], step: Step) -> Bool {
+  corners.size == polygon.sides.size and every corner in corners { corner.is_multiple_of(step) }
+}
