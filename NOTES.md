@@ -87,6 +87,6 @@
   first polygon that had it with 10 km to spare gets other multiples. Its sides move out until its
   rounded corners take in its squares, and then each corner in turn goes back as far as they allow.
   The band's other polygons keep the nearest multiples. There's no warning.
-- `--round` is 1, 5, 10, 15 or 30, and needs `--advisory`, even if it's 1.
+- Without `--advisory`, any `--round` is refused for that, even 1 or a value that's wrong anyway.
 - The picture's polygons are dashed and unfilled, in their band's color, over all the outlines.
   Their corners aren't rounded at all.

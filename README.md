@@ -41,6 +41,21 @@ shows the polygons dashed, in their band's color.
 **A polygon's sides are straight on this map, and not on other charts.** This map has true distances
 and bearings from the vent. On another, straight lines between the same corners can leave ash out.
 
+### Round figures
+
+`--round MINUTES` gives the corners to the nearest 1, 5, 10, 15 or 30 minutes, to be read aloud and
+plotted by hand. It needs `--advisory`. With `--round 15`, the first polygon above becomes:
+
+    SFC/FL200 N6345 W02030 - N6345 W01745 - N6145 W01200 - N6030 W01215 - N6045 W01630 - N6115 W02045 - N6230 W02145
+
+Nothing else changes. `PSN` stays to the nearest minute, and the picture's dashed polygons aren't
+rounded.
+
+**Where the nearest multiples would leave ash out, some corners go further out instead.** Rounding
+can move a side in by more than its 10 km to spare, and even flatten a small cloud's polygon to a
+line. So if a cell above the concentration wouldn't be wholly inside any of its band's polygons, the
+one around it gets other multiples, which take it in. That's common with 30, and occasional with 15.
+
 ## Speed
 
 | On four cores with AVX-512 | Particles | Time | Memory |
@@ -83,6 +98,8 @@ and 3 if the output can't be written.
 - **With `--advisory`, each of those cells is inside every side of one polygon** for its time and
   band, with 10 km to spare. That's of the exact sides, before any corner is worked out or rounded.
   No polygon has more than seven corners.
+- **Rounding drops no polygon or corner,** and the latitude and longitude that it gives each corner
+  are multiples of `--round`.
 - **Fallen ash is in the right contours.** A square's center is inside a load's contour just when at
   least that load has fallen on the square by the last time.
 - **The SIMD shortcuts change nothing.** However a batch glides or creeps, each particle ends on
@@ -98,7 +115,7 @@ The proofs stop at these places, which are only tested:
 - Drawing the picture, with its outlines, legend and land, working out the areas, printing the
   totals, and the two warnings.
 - That the polygons are just those that NOTES.md describes, and no larger. Also finding their corners
-  from their sides, turning those into positions, and writing and drawing the advisory.
+  from their sides, choosing the right multiples for those, and writing and drawing the advisory.
 - Whether a single step is right. The proof uses the program's own nudges and its tables of wind
   and fall, and doesn't say where particles start or which grain size's tables a batch is given.
 
@@ -110,6 +127,8 @@ They also take it on trust from Stet's library that work on several cores has a 
 - A batch's clock never goes back, its count is added to the right time and map, and the cells are
   counted high enough and far enough for the bands, the concentration and the loads.
 - A hull has three corners or more, and a polygon with too many has a side that can be dropped.
+- With `--round` above 1, the rounded corners are plotted back on the map, and each cell above the
+  concentration is wholly inside one polygon. That such corners are always found is only tested.
 - The range of every number that's entered, and any index or sum that the compiler couldn't prove
   safe. The totals are also checked to balance, though the proof of the counting doesn't need that.
 
@@ -125,7 +144,9 @@ They also take it on trust from Stet's library that work on several cores has a 
   legend, and compared with the model's cells. The land is drawn to the same scale as the ash.
 - The advisory's clouds and polygons are those of the slow model in src/drafting.tests, ties included.
   Its printed corners are plotted back on the map, and wholly take in each of the model's cells above
-  the concentration. That's tried over the pole, and in the corners of the widest maps.
+  the concentration. That's tried with each `--round`, over the pole, and in the widest maps' corners.
+- A polygon's corners are the nearest multiples, unless some of its ash would then be in no polygon.
+  `--round` changes nothing else in the report, and nothing in the picture.
 - A start changes nothing but the advisory, and `--advisory` only adds that and its dashed polygons,
   which are read back from the picture.
 - A seed gives the same result whichever other times are asked for. It gives the same report and
