@@ -88,47 +88,50 @@ and 3 if the output can't be written.
 
 ## How sure it is
 
+A cell is one of the map's squares, 5,000 ft deep. Ash that's off the map, or in none of the chosen
+bands, is in the totals but gets no outline or polygon.
+
 **Proved**, for every run that finishes:
-- **No ash appears or vanishes.** At each chosen time, the particles that are counted weigh exactly
-  what has been released by then, and the totals for airborne, fallen and off the map are theirs.
+- **No ash appears or vanishes.** At each chosen time, the totals for airborne, fallen and off the
+  map are the masses of the particles in each place, and add up to exactly what has been released.
   Once the eruption is over, that's its whole mass. There's one result for each time, in order.
 - **Every cell above the concentration lies wholly inside an outline of its band,** and no outline
   touches it. A square's center is inside only if that square, or one next to it, has such a cell.
   A cell's mass is that of the airborne particles in it, and is compared with no rounding.
 - **With `--advisory`, each of those cells is inside every side of one polygon** for its time and
-  band, with 10 km to spare. That's of the exact sides, before any corner is worked out or rounded.
-  No polygon has more than seven corners.
-- **Rounding drops no polygon or corner,** and the latitude and longitude that it gives each corner
-  are multiples of `--round`.
-- **Fallen ash is in the right contours.** A square's center is inside a load's contour just when at
-  least that load has fallen on the square by the last time.
-- **The SIMD shortcuts change nothing.** However a batch glides or creeps, each particle ends on
-  just the bits that it would by single 32-bit steps, one a minute from its birth. Stopping on the
-  way makes no difference, and a particle that has landed or reached the far edge never moves again.
+  band, with 10 km to spare. That's proved of the exact sides, and not of the printed corners.
+- **A polygon has at most seven corners, and as many after rounding.** Each rounded corner's latitude
+  and longitude are multiples of `--round`.
+- **Fallen ash is in the right contours.** A square's center is inside the contour for 1 g/m², or any
+  other in the legend, just when at least that much has fallen on the square by the last time.
+- **The SIMD shortcuts change nothing.** Each particle ends exactly where the program's own single
+  steps would take it, one a minute from its release. Stopping on the way makes no difference, and a
+  particle that has landed or reached the far edge never moves again.
 - **The far edge doesn't depend on the radius.** A particle is counted as on the map just when it's
   within the map's edges, or on the western or northern one, and is short of the far edge.
 
 The proofs stop at these places, which are only tested:
 - Reading the scenario and the options, and how the mass is split among the grain sizes.
-- Finding the cell that holds a position. It's tried at every border, for every size of square.
-- How far out the far edge is. That's tried for every size of square too.
-- Drawing the picture, with its outlines, legend and land, working out the areas, printing the
-  totals, and the two warnings.
-- That the polygons are just those that NOTES.md describes, and no larger. Also finding their corners
-  from their sides, choosing the right multiples for those, and writing and drawing the advisory.
-- Whether a single step is right. The proof uses the program's own nudges and its tables of wind
-  and fall, and doesn't say where particles start or which grain size's tables a batch is given.
+- Where particles start, and whether a single step is right. That takes in its wind, its grain's
+  falling speed, its nudge, and telling when a particle has landed or reached the far edge.
+- How far out the map's edges and the far edge are, and which cell holds a position.
+- That a polygon's sides join up into the shape that NOTES.md describes, and no larger one.
+- Where its corners are: finding them from the sides, giving them a latitude and longitude, and
+  choosing the right multiples. So it isn't proved that the printed corners take in the ash.
+- Working out the areas, and all that's printed or drawn: the tables, the advisory, the two warnings
+  and the picture.
 
 They also take it on trust from Stet's library that work on several cores has a plain loop's result.
 
 **Checked on every run.** If one of these failed, the program would stop with no picture.
-- The tables of wind and fall leave the margins that gliding needs. The proof of the shortcuts
-  rests on this. That every allowed scenario passes is only tested.
-- A batch's clock never goes back, its count is added to the right time and map, and the cells are
-  counted high enough and far enough for the bands, the concentration and the loads.
-- A hull has three corners or more, and a polygon with too many has a side that can be dropped.
-- With `--round` above 1, the rounded corners are plotted back on the map, and each cell above the
-  concentration is wholly inside one polygon. That such corners are always found is only tested.
+- The winds and falling speeds are within the bounds that the proof of the SIMD shortcuts needs. That
+  every allowed scenario passes is only tested.
+- A particle's clock never goes back, it's counted at the right time and on the right map, and the
+  cells are counted high enough and far enough for the bands, the concentration and the contours.
+- A polygon has three corners or more, and one with too many has a side that can be dropped.
+- Only with `--round` above 1, the rounded corners are plotted back on the map, and each cell above
+  the concentration is wholly inside one polygon. That this check is right, and that such corners are
+  always found, is only tested.
 - The range of every number that's entered, and any index or sum that the compiler couldn't prove
   safe. The totals are also checked to balance, though the proof of the counting doesn't need that.
 
