@@ -49,3 +49,52 @@ README.md or NOTES.md allows each of these, but each could hurt a user. `small.t
    `small.txt`, the mass is taken as part of the comment, and 1,387,180 t are released.
 7. **Should it be an error when the tables have nowhere to go?** With `-o a.svg > a.svg 2>&1`, the
    picture is saved, the tables are lost, and the exit code is 0.
+
+## 2027-01-08, at f4bc903 (a second look, where the first didn't)
+
+**No bug found.**
+
+### What was tried
+- Four pictures, rendered and looked at: both of README.md's, the widest map, and a 4 km map with ten
+  bands. The coasts, outlines, dashed polygons, shading and legends are all in place.
+- 16,000 random runs, compared exactly with a separate program that takes the same single steps, and
+  draws polygons by the tickets' words in exact fractions. Every total and area agreed. So did 226,000
+  polygons, but for an exact half, which may go either way. The 38,000 that `--round` moved outward
+  were just those that NOTES.md says, and held their ash. Polygons weren't compared in the 676 bands
+  with over 700 squares.
+- The fall's tolerance, by the program's formula, swept over the grain sizes and altitudes. The worst
+  case uses 59% of it.
+- Four runs saving one picture while it's read, 300 runs sent a signal near their end, a limit on
+  file size, and closed, piped and appended streams. No picture was spoiled, and no stray file left.
+  Also a hard link to the scenario, names that are long or aren't UTF-8, and options given twice.
+- Large loads that meet, with 100 million particles: a 39-day eruption at 156 times (55 s, 2.3 GB),
+  and two days at 192 times on 6 km squares (105 s, 2.2 GB). `--round` added 0.1 s to 2,500 specks.
+- README.md's 1.7 s load took 6 s here, on four cores with AVX-512. So did a build of 8fa68db, which
+  gave that figure, so no later change slowed it.
+
+### For the owner to decide
+These go on from the seven above, and use the same `small.txt`.
+
+8. **Should the warning about particles come sooner?** Just short of it, the areas are well off. Give
+   the first example `duration 936 h`, and use `--at 18h --above 5`. SFC-FL200 has 104,400 km² and no
+   warning, and two other seeds agree, so it looks settled. With 100 million particles it has 69,400.
+9. **Should that warning cover fallen ash too?** It only looks at the air. Give `small.txt`
+   `duration 936 h`, and use `--at 18h --above 2`. With no warning, 1,600 km² of specks are shaded, all
+   as 1 g/m². With 100 million particles, about 13,000 km² are shaded, and none of it reaches 1 g/m².
+10. **Should a west wind follow a parallel?** Only NOTES.md says that it doesn't. `small.txt --at 36h
+    --radius 3000 --advisory` has a wind from 270 at 64°54′ N, and puts the cloud between 54°46′ and
+    59°30′ N. An adviser who enters true directions would look for it 600 km or more further north.
+11. **Should the output say when ash has stuck at the far edge?** A ticket asked for that edge, but a
+    strong jet reaches it in 11 hours, and then ash that would blow back is missing from the map.
+    With the scenario below, `--at 42h` has 100 km² in SFC-FL200. The separate program has 29,300
+    with no far edge. The remark is the same as for ash that's only out of view.
+
+        height 12 km
+        duration 1 h
+        grain 30 um 100 %
+        wind below 9 km from 90 at 60 kt
+        wind below 12 km from 270 at 150 kt
+
+12. **Should `mass 500.000 t` be queried?** That's how half a million is written in Iceland. Added to
+    `small.txt`, it's read as 500 t, and `--at 6h --advisory` says `NO VA EXP` in every band.
+    `500000` gives 32,600 km² in SFC-FL200, and `500,000` is refused.
