@@ -228,6 +228,21 @@ test "it comes after the warning about too few particles" with scenarios {
   })
 }
 
+const drift_warning = "ash: some ash drifts above FL550, so use --band to see the ash up there\n"
+
+test "ash that drifts above FL550 from a lower column is mentioned" with scenarios {
+  with_tool(() => {
+    write_file(
+      "in",
+      "height 16.5 km\nduration 6 h\ngrain 10 um 100 %\nwind below 16.5 km from 270 at 40 kt\n",
+    )
+    outcome = run_command("in --advisory --at 18h --particles 8000")
+    expect outcome.stderr.ends_with(drift_warning)
+    expect outcome.stdout.ends_with("\nRMK: ASH ABOVE FL550 IS LEFT OUT\n")
+    expect read_file("ash.svg")?.count(">Ash above FL550 is left out<") == 1
+  })
+}
+
 test "a mistake in the scenario is refused with its place" with scenarios {
   with_tool(() => {
     write_file("high", eruption.replace("height 9", "height 90"))
