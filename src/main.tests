@@ -1,7 +1,9 @@
 // These tests run the real main on a simulated machine.
 import random
 import server/scenarios { CommandResult, main_host, read_file, run_command, write_file }
+import ./geometry { surrounds_square }
 import ./model
+import ./reading { drawn_outlines, panel_titled }
 
 const eruption = """
   height 9 km
@@ -240,6 +242,54 @@ test "ash that drifts above FL550 from a lower column is mentioned" with scenari
     expect outcome.stderr.ends_with(drift_warning)
     expect outcome.stdout.ends_with("\nRMK: ASH ABOVE FL550 IS LEFT OUT\n")
     expect read_file("ash.svg")?.count(">Ash above FL550 is left out<") == 1
+  })
+}
+
+test "with no --band, each cell above the limit is outlined, or else its time says what's left out" (
+  seed: u64,
+) with scenarios {
+  var rng = random.new(seed)
+  meters = [rng.between(100, 40_000), rng.between(16_600, 16_800), 16_764][rng.below(3)]
+  text = """
+    height {meters}e-3 km
+    duration 0.5 h
+    mass 400 t
+    grain {[1, 30, 300][rng.below(3)]} um 100 %
+    wind below 16 km from {rng.below(360)} at {rng.below(40)} kt
+    wind below 40 km from {rng.below(360)} at {rng.below(80)} kt
+    """
+  (grid, micrograms) = (Grid.covering(100, 10), [0, 7, 20][rng.below(3)])
+  times: List<Minute> = [0, 10, 45, 120]
+  counts = model.counts(scenario.parse(text), grid, 400, seed, times)
+  options = "--radius 100 --particles 400 --seed {seed} --above {micrograms}e-3"
+  with_advisory = rng.below(2) == 0
+  with_tool(() => {
+    write_file("in", text)
+    at = times.map(time => "--at {time}m").join(" ")
+    outcome = run_command("in {options} {at} {if with_advisory { "--advisory" } else { "" }}")
+    picture = read_file("ash.svg") else panic("it was saved")
+    parts = outcome.stdout.split_text("FCST VA CLD ").list()
+    var is_any_left_out = false
+    for i, count in counts {
+      is_left_out = count.air.any(((column, row, level), mass) => {
+        10 * mass > 1524 * micrograms and not usual_bands.any(band => {
+          band.bottom <= level < band.top
+            and surrounds_square(drawn_outlines(picture, times[i], band), column, row)
+        })
+      })
+
+      panel = panel_titled(picture, "{units.time_label(times[i])}: ash above")
+      expect panel.count(">Ash above FL550 is left out<") == Int(is_left_out)
+      if with_advisory {
+        expect parts[i + 1].count("RMK: ASH ABOVE FL550 IS LEFT OUT\n") == Int(is_left_out)
+      }
+
+      is_any_left_out = is_any_left_out or is_left_out
+    }
+
+    expect not panel_titled(picture, "Fallen ash").contains("FL550")
+    expect outcome.stderr.count(high_warning) == Int(meters > 16_764)
+    expect outcome.stderr.count(drift_warning) == Int(meters <= 16_764 and is_any_left_out)
   })
 }
 
