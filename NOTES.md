@@ -27,6 +27,8 @@
 11. With `--round`, every printed corner's latitude and longitude are multiples of that many minutes.
 12. `--round` changes only the corners in the advisory's text. The tables, the picture and the rest
     of the advisory are as they are without it.
+13. With no `--band`, every cell of the map above the concentration is inside an outline, or else its
+    time's map, and any advisory, say that ash above FL550 is left out.
 
 ## Other rules that a user would notice
 - Unless the scenario has a `mass`, it's 5% of what Mastin's relation gives for the height.
@@ -57,8 +59,10 @@
 - An outline leaves about one square to spare, and clear air within it may be drawn as a hole. The
   printed areas leave out that margin. Where ash reaches the map's edge, the frame cuts its line off.
 - There's a warning if one particle's mass is enough to put a cell above the concentration.
-- There's a warning if the column is above FL550 (16,764 m) and no `--band` is given. It comes after
-  the one about particles. Both go to standard error, and change nothing else.
+- The column is above FL550 if it's above 16,764 m. Either warning about FL550 comes after the one
+  about particles. Warnings go to standard error, once each, and change nothing else.
+- A map's notes each have a line between it and its legend, so they cover nothing. A picture only
+  makes room for them if it has some.
 - `--radius` is rounded up to whole squares beyond the vent's own, and can be at most 500 of them.
 - Fallen ash is drawn as it lies at the last chosen time. Less than 0.1 g/m² isn't shaded.
 - The picture's heading gives the mass rounded up to whole tonnes.
@@ -69,8 +73,9 @@
 - A scenario may have one line like `start 2010-04-14 09:00 UTC`, with just that many digits: a real
   date from 1900 to 2099, and a time from 00:00 to 23:59. Only the advisory shows it.
 - With `--advisory`, a blank line and the advisory follow the tables, wherever those go. Its times
-  and bands are in their order. A band has a line for each polygon, or else `NO VA EXP`, and a time
-  with any ash off the map, even fallen ash, ends with `RMK: ASH OFF THE MAP IS LEFT OUT`.
+  and bands are in their order. A band has a line for each polygon, or else `NO VA EXP`. After the
+  bands, a time with high ash has `RMK: ASH ABOVE FL550 IS LEFT OUT`, and then one with any ash off
+  the map, even fallen ash, has `RMK: ASH OFF THE MAP IS LEFT OUT`.
 - Polygons are worked out exactly, on the flat map. Each square of a band's area has its sides moved
   out by 10 km, and begins as its own cloud. Clouds whose convex hulls overlap or touch, even at a
   point, become one, until none do.

@@ -15,8 +15,11 @@ FL200-FL350 and FL350-FL550 after 6, 12 and 18 hours. `--help` lists the options
 `--radius` only chooses what's shown. Ash is always followed to the far edge, which is that of a
 3,000 km map, so it can leave a smaller map and blow back, and "Off the map" can go down.
 
-If the column rises above FL550 and no `--band` is given, a warning says to use one to see the ash
-up there. Falling speeds are rough above FL550.
+The usual bands stop at FL550. With no `--band`, a time has *high ash* if `--band 550-1450` would give
+it an area above 0. Its map then says "Ash above FL550 is left out", and so does its part of any
+advisory. A warning says to use `--band` if the column rises above FL550, or else if some ash drifts
+up there and gives a time high ash. Any `--band` turns all of that off. Falling speeds are rough
+above FL550.
 
 ## The advisory
 
@@ -65,7 +68,7 @@ one around it gets other multiples, which take it in. That's common with 30, and
 | The same | 100 million | 8.5 s | 35 MB |
 
 With AVX2 alone, a run takes nearly three times as long. Particles aren't usually kept in memory.
-They are, at 21 bytes each, if there are more than 128 times, or so many that their maps could take
+They are, at 21 bytes each, if there are more than 128 times, or so many that their bands could take
 more room than the particles would. A small map can take as long as the widest. An ordinary
 advisory adds a few milliseconds, and one with thousands of specks adds well under a second.
 

@@ -24,6 +24,7 @@ pub fn text(scenario: Scenario, request: Request, forecast: Forecast) -> Text {
       for corners in cloud.positions { out.add("{levels(cloud.band)} {listed(corners)}\n") }
     }
 
+    if snapshot.has_high_ash { out.add("RMK: ASH ABOVE FL550 IS LEFT OUT\n") }
     if snapshot.ledger.off_map != 0 { out.add("RMK: ASH OFF THE MAP IS LEFT OUT\n") }
   }
 

@@ -10,6 +10,15 @@ pub type Concentration = Decimal(3) where 0 <= it <= 1000
 // The cells of each square from `bottom` up to but not including `top`.
 pub data Band { bottom: Int, top: Int } where 0 <= bottom < top <= cells_per_square
 
+pub const usual_bands: List<Band> = [
+  Band { bottom: 0, top: 4 },
+  Band { bottom: 4, top: 7 },
+  Band { bottom: 7, top: 11 },
+]
+
+// All the air above those, from FL550 up.
+pub const high_band = Band { bottom: 11, top: cells_per_square }
+
 pub Band is Shown {
   fn text(self) -> Text {
     bottom = if @bottom == 0 { "SFC" } else { flight_level(@bottom) }

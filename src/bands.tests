@@ -26,3 +26,4 @@ test "FL200 is at 6,096 m, and belongs to the band above it" {
 
 expect Band.read(each("0-50", "SFC-FL050", "000-050")).map(band => "{band}") == "SFC-FL050"
 expect Band.read(each("", "200", "200-", "200-200", "350-200", "0-210", "0-1500", "-50-50")) is none
+expect Band.read("550-1450") == high_band

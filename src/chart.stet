@@ -15,13 +15,15 @@ const margin = 24
 const header_height = 76
 const title_height = 24
 const key_height = 22
+const note_height = 20
 
 const keys_per_row = 5
 
 // A line of the legend.
 data Key { color: Text, label: Text }
 
-data Panel { title: Text, shapes: List<Html>, keys: List<Key> }
+// Its notes say what the map leaves out. Each has a line between the map and the legend.
+data Panel { title: Text, shapes: List<Html>, keys: List<Key>, notes: List<Text> = [] }
 
 pub fn draw(scenario: Scenario, request: Request, forecast: Forecast) -> Text {
   var panels = forecast.snapshots.map(snapshot => air_panel(snapshot, request))
@@ -29,7 +31,9 @@ pub fn draw(scenario: Scenario, request: Request, forecast: Forecast) -> Text {
 
   columns = (panels.size - 1).isqrt() + 1
   key_rows = max(request.bands.size, Load.all.size).ceil_div(keys_per_row)
-  (pitch_x, pitch_y) = (map_size + margin, title_height + map_size + key_rows * key_height + margin)
+  note_rows = panels.map(panel => panel.notes.size).max() else panic("there's a map of fallen ash")
+  below_map = note_rows * note_height + key_rows * key_height
+  (pitch_x, pitch_y) = (map_size + margin, title_height + map_size + below_map + margin)
   (width, height) =
     (margin + columns * pitch_x, header_height + panels.size.ceil_div(columns) * pitch_y)
 
@@ -103,6 +107,7 @@ fn air_panel(snapshot: Snapshot, request: Request) -> Panel {
   }
 
   panel.shapes.append(on_top)
+  if snapshot.has_high_ash { panel.notes.push("Ash above FL550 is left out") }
   panel
 }
 
@@ -154,7 +159,7 @@ fn Panel.drawn(self, grid: Grid) -> Html {
     {@shapes}</svg>
     <path d="M{middle} {middle - 6}l5 9h-10z" stroke="#fff"/>
     <rect width="{map_size}" height="{map_size}" fill="none" stroke="#555"/>
-    {scale_bar(grid)}{legend(@keys)}
+    {scale_bar(grid)}{note_lines(@notes)}{legend(@keys, map_size + @notes.size * note_height)}
     """
 }
 
@@ -174,11 +179,21 @@ fn scale_bar(grid: Grid) -> Html {
     """
 }
 
-fn legend(keys: [Key]) -> List<Html> {
+fn note_lines(notes: [Text]) -> List<Html> {
+  var lines = List<Html>()
+  for i, note in notes {
+    y = map_size + (i + 1) * note_height
+    lines.push("<text y='{y}' font-size='14' font-weight='bold'>{note}</text>\n")
+  }
+
+  lines
+}
+
+fn legend(keys: [Key], top: Int) -> List<Html> {
   var entries = List<Html>()
   for i, key in keys {
     x = i % keys_per_row * (map_size / keys_per_row)
-    y = map_size + 10 + i / keys_per_row * key_height
+    y = top + 10 + i / keys_per_row * key_height
     entries.push("""
       <rect x="{x}" y="{y}" width="12" height="12" fill="{key.color}"/>
       <text x="{x + 16}" y="{y + 10}" font-size="11">{key.label}</text>

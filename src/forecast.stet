@@ -2,7 +2,7 @@
 part proofs/forecast
 
 import parallel
-import ./bands { Band, Concentration, is_above }
+import ./bands { Band, Concentration, high_band, is_above }
 import ./census { Census, Ledger }
 import ./clusters
 import ./fallout { Contour }
@@ -25,6 +25,7 @@ pub data Request {
   grid: Grid,
   particles: Particles,
   seed: u64,
+  seeks_high_ash: Bool = false,
   with_advisory: Bool = false,
   round: Step = 1,
 } where not times.is_empty(), times.is_sorted()
@@ -43,6 +44,7 @@ pub data Snapshot {
   time: Minute,
   ledger: Ledger,
   clouds: List<Cloud>,
+  has_high_ash: Bool,  // It was sought, and a cell of `high_band` is above the limit.
   particles: ProofOnly<List<Particle>>,  // Those that were counted.
 }
 
@@ -61,10 +63,16 @@ pub fn run(scenario: Scenario, request: Request) -> Forecast {
   )
 
   plume = Plume.new(scenario, request.grid, request.particles, request.seed)
-  air = bands.tally_for(request.grid, request.bands, request.limit)
+  counted = if request.seeks_high_ash { request.bands + [high_band] } else { request.bands }
+  air = bands.tally_for(request.grid, counted, request.limit)
+  ground = fallout.tally_for(request.grid)
   rounding = Rounding { vent: scenario.vent, grid: request.grid, step: request.round }
+
+  // The high air is mostly empty. Allowing for it to fill would make ordinary runs keep all their
+  // particles, which takes ten times the memory.
+  bytes_per_time = bands.tally_for(request.grid, request.bands, request.limit).most_bytes()
   var snapshots = List<Snapshot>(), fallen = List<Contour>()
-  plume.carry(request.times, air, fallout.tally_for(request.grid), (done, censuses) => {
+  plume.carry(request.times, air, ground, bytes_per_time, (done, censuses) => {
     invariant snapshots.size == done
     invariant every i, snapshot in snapshots {
       i < request.times.size
@@ -102,6 +110,10 @@ fn snapshots_of(
       band => cloud_in(census, band, request.limit, request.with_advisory, rounding)
     ),
   )
+  are_high = parallel.map(
+    censuses,
+    census => request.seeks_high_ash and has_ash_in(census, high_band, request.limit),
+  )
   var snapshots = List<Snapshot>()
   spec all_clouds = clouds
   for i, census in censuses {
@@ -114,6 +126,7 @@ fn snapshots_of(
       time: census.time,
       ledger: plume.ledger(census),
       clouds: replace(edit clouds[i], []),
+      has_high_ash: are_high[i],
       particles: census.particles,
     })
   }
@@ -159,6 +172,10 @@ fn cloud_in(
   }
 
   Cloud { band, area_km2, outlines: region.enclose(), polygons, positions }
+}
+
+fn has_ash_in(census: Census, band: Band, limit: Concentration) -> Bool {
+  not bands.affected(census.air, band, limit).is_empty()
 }
 
 // No ash appears or vanishes, and all of it is out once the eruption is over.

@@ -7,7 +7,7 @@ import io
 import system
 import unix { Stderr }
 import ./advisory
-import ./bands { Band, Concentration }
+import ./bands { Band, Concentration, usual_bands }
 import ./chart
 import ./forecast { Request }
 import ./grid { Grid, SquareKm, cell_meters_deep, max_radius_km, max_reach }
@@ -60,12 +60,6 @@ Options is cli.Cli {
 
 const usual_times: List<Minute> = [6 * 60, 12 * 60, 18 * 60]
 
-const usual_bands: List<Band> = [
-  Band { bottom: 0, top: 4 },
-  Band { bottom: 4, top: 7 },
-  Band { bottom: 7, top: 11 },
-]
-
 fn Options.request(self) -> Request {
   var times = @at.map(time => Minute(time.seconds() / 60)).sorted()
   times.dedup()
@@ -78,6 +72,7 @@ fn Options.request(self) -> Request {
     grid: Grid.covering(@radius, @square),
     particles: @particles,
     seed: @seed,
+    seeks_high_ash: @band.is_empty(),
     with_advisory: @advisory,
     round: step_in(@round) else panic("--round was checked as it was read"),
   }
@@ -131,11 +126,16 @@ fn main() -> u8 {
     Log.line("ash: one particle is enough to put a cell above the limit, so try more --particles")
   }
 
-  if options.band.is_empty() and is_above_usual_bands(eruption) {
+  warns_of_column = request.seeks_high_ash and is_above_usual_bands(eruption)
+  if warns_of_column {
     Log.line("ash: the column rises above FL550, so use --band to see the ash up there")
   }
 
   outcome = forecast.run(eruption, request)
+  if not warns_of_column and outcome.snapshots.any(snapshot => snapshot.has_high_ash) {
+    Log.line("ash: some ash drifts above FL550, so use --band to see the ash up there")
+  }
+
   var tables = report.text(request, outcome)
   if request.with_advisory { tables.add("\n{advisory.text(eruption, request, outcome)}") }
   deliver(out, chart.draw(eruption, request, outcome), tables) catch e { return output_lost(e) }

@@ -210,7 +210,7 @@ test "it warns when the column, rounded to meters, is above FL550" with scenario
   })
 }
 
-test "any --band silences that warning, which changes nothing else" with scenarios {
+test "any --band silences that warning and the note, and nothing else changes" with scenarios {
   command = "in {small} --at 1h --above 0.01"
   with_column("20", () => {
     expect run_command("{command} --band 0-50").stderr == ""
@@ -218,7 +218,10 @@ test "any --band silences that warning, which changes nothing else" with scenari
     quiet = run_command("{command} --band 0-200 --band 200-350 --band 350-550 -o quiet.svg")
     expect quiet.stderr == ""
     expect run_command(command) == CommandResult { ..quiet, stderr: high_warning }
-    expect read_file("ash.svg") == read_file("quiet.svg")
+    (some(noted), some(plain)) =
+      (read_file("ash.svg"), read_file("quiet.svg")) else panic("they were saved")
+    expect noted.contains("is left out") and not plain.contains("is left out")
+    expect reading.without_notes(noted) == reading.without_notes(plain)
   })
 }
 
@@ -232,7 +235,8 @@ test "it comes after the warning about too few particles" with scenarios {
 
 const drift_warning = "ash: some ash drifts above FL550, so use --band to see the ash up there\n"
 
-test "ash that drifts above FL550 from a lower column is mentioned" with scenarios {
+test "ash that drifts above FL550 from a lower column is mentioned, unless there's a --band"
+    with scenarios {
   with_tool(() => {
     write_file(
       "in",
@@ -242,6 +246,10 @@ test "ash that drifts above FL550 from a lower column is mentioned" with scenari
     expect outcome.stderr.ends_with(drift_warning)
     expect outcome.stdout.ends_with("\nRMK: ASH ABOVE FL550 IS LEFT OUT\n")
     expect read_file("ash.svg")?.count(">Ash above FL550 is left out<") == 1
+
+    banded = run_command("in --advisory --at 18h --particles 8000 --band 350-550")
+    expect not banded.stderr.contains("FL550") and not banded.stdout.contains("RMK")
+    expect read_file("ash.svg")?.count("left out") == 0
   })
 }
 

@@ -78,6 +78,8 @@ pub fn Region.add(edit self, column: Size, row: Size, bits: u64 = 1) {
 
 pub fn Region.count(self) -> Int { @words.sum(word => word.count_ones()) }
 
+pub fn Region.is_empty(self) -> Bool { @words.all(word => word == 0) }
+
 // Returns rings that pass halfway between the squares in the region and those outside it. These cut
 // off the region's corners, so they suit shading, but not a warning.
 pub fn Region.trace(self) -> List<Ring> {

@@ -150,8 +150,15 @@ pub fn Plume.ledger(self, census: Census) -> Ledger {
 
 // Passes `look` the censuses of each leg in turn, so that it gets one for each time, and says how
 // many came before them. The tallies begin as copies of `air` and `ground`, though only the last
-// time's has the ground.
-pub fn Plume.carry(self, times: [Minute], air: Tally, ground: Tally, look: fn(Int, [Census])) {
+// time's has the ground. Legs are planned for each time's air to take `bytes_per_time`.
+pub fn Plume.carry(
+  self,
+  times: [Minute],
+  air: Tally,
+  ground: Tally,
+  bytes_per_time: Int,
+  look: fn(Int, [Census]),
+) {
   proved require air.grid == @grid, ground.grid == @grid, air.is_empty(), ground.is_empty()
   claim before pass_on(_, censuses, _) {
     every census in censuses { total_mass(census.particles) == @released_by(census.time) }
@@ -159,7 +166,7 @@ pub fn Plume.carry(self, times: [Minute], air: Tally, ground: Tally, look: fn(In
 
   salts = noise.salts(times.last() else 0)
   var jobs = @jobs(), done = 0
-  per_leg = @times_per_leg(times.size, air)
+  per_leg = @times_per_leg(times.size, bytes_per_time)
   while done < times.size {
     invariant 0 <= done <= times.size
     invariant done == times.size or @is_shared_among(jobs)
@@ -269,15 +276,15 @@ fn Plume.jobs(self) -> List<Job> {
   jobs
 }
 
-// Even if ash fills the map, this never takes more memory than it would to hold all the particles
-// and an Int for each cell.
-fn Plume.times_per_leg(self, times: Int, air: Tally) -> Int {
+// At that many bytes each, a leg's times never take more memory than it would to hold all the
+// particles and an Int for each cell.
+fn Plume.times_per_leg(self, times: Int, bytes_per_time: Int) -> Int {
   claim result > 0
 
   cell_bytes = 8 * @grid.squares() * cells_per_square
   particle_bytes = bytes_per_particle * @streams.sum(stream => stream.release.particles)
-  fits = times * air.most_bytes() <= cell_bytes + particle_bytes
-  (if fits { times } else { cell_bytes / air.most_bytes() }).clamp(1, max_leg_times)
+  fits = times * bytes_per_time <= cell_bytes + particle_bytes
+  (if fits { times } else { cell_bytes / bytes_per_time }).clamp(1, max_leg_times)
 }
 
 fn Plume.fly(self, take job: Job, salts: [u32], times: [Minute], is_kept: Bool) -> Outcome {

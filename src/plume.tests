@@ -32,7 +32,13 @@ fn censuses_at(
   plume = Plume.new(scenario.parse(text), grid, particles, seed, batch_size)
   air = Tally.new(grid, cells_per_square, max_kilograms)
   var all = List<Census>()
-  plume.carry(times, air, Tally.new(grid, 1, max_kilograms), (_, censuses) => all.extend(censuses))
+  plume.carry(
+    times,
+    air,
+    Tally.new(grid, 1, max_kilograms),
+    air.most_bytes(),
+    (_, censuses) => all.extend(censuses),
+  )
   all
 }
 
@@ -100,7 +106,8 @@ test "the times are one leg unless their censuses could outweigh the particles" 
   grid = Grid.covering(3000, 10)
   (plume, air) =
     (Plume.new(scenario.parse(mixed), grid, 20_000_000, 0), Tally.new(grid, 11, 30_481))
-  expect [1, 16, 50, 70, 3000].map(times => plume.times_per_leg(times, air)) == [1, 16, 50, 10, 10]
+  expect [1, 16, 50, 70, 3000].map(times => plume.times_per_leg(times, air.most_bytes()))
+    == [1, 16, 50, 10, 10]
 }
 
 test "in the end, coarse ash has fallen and fine ash has gone" {
@@ -164,10 +171,12 @@ test "a full batch that glides for hours leaves every cell of the usual map as t
     """)
   (grid, particles, times) = (Grid.covering(1500, 10), usual_size + 1, [Minute(180), 480])
   var all = List<Census>()
+  air = Tally.new(grid, cells_per_square, max_kilograms)
   Plume.new(eruption, grid, particles, 3).carry(
     times,
-    Tally.new(grid, cells_per_square, max_kilograms),
+    air,
     Tally.new(grid, 1, max_kilograms),
+    air.most_bytes(),
     (_, censuses) => all.extend(censuses),
   )
 

@@ -34,3 +34,20 @@ pub fn attribute(line: Str, name: Str) -> Text {
   (_, rest) = line.replace("'", `"`).cut_text(" {name}=\"")
   (rest else panic("it has that attribute")).cut('"').0
 }
+
+// Notes push the legends and the lower maps down, so this also leaves out how far down those are,
+// and the size of the page.
+pub fn without_notes(picture: Str) -> List<Text> {
+  page_height = attribute(picture.lines()[0], "height")
+  picture.lines().filter(line => not line.ends_with("is left out</text>")).map(line => {
+    if line.starts_with("<svg xmlns") or line.ends_with(`fill="#fff"/>`) {
+      line.replace("{page_height}\"", "")
+    } else if line.starts_with("<g ") {
+      line.cut_last(' ').0
+    } else if line.contains(`height="12"`) or line.contains(`font-size="11"`) {
+      line.replace(" y=\"{attribute(line, "y")}\"", "")
+    } else {
+      line
+    }
+  })
+}
