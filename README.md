@@ -103,6 +103,9 @@ bands, is in the totals but gets no outline or polygon.
   A cell's mass is that of the airborne particles in it, and is compared with no rounding.
 - **With `--advisory`, each of those cells is inside every side of one polygon** for its time and
   band, with 10 km to spare. That's proved of the exact sides, and not of the printed corners.
+- **The usual bands hide no ash.** When high ash is looked for, every cell of the map that's above the
+  concentration is inside an outline of its band, or else its time is found to have high ash. That's
+  found just when such a cell is above FL550, and never when it isn't looked for.
 - **A polygon has at most seven corners, and as many after rounding.** Each rounded corner's latitude
   and longitude are multiples of `--round`.
 - **Fallen ash is in the right contours.** A square's center is inside the contour for 1 g/m², or any
@@ -114,15 +117,16 @@ bands, is in the totals but gets no outline or polygon.
   within the map's edges, or on the western or northern one, and is short of the far edge.
 
 The proofs stop at these places, which are only tested:
-- Reading the scenario and the options, and how the mass is split among the grain sizes.
+- Reading the scenario and the options, looking for high ash just when there's no `--band`, and how
+  the mass is split among the grain sizes.
 - Where particles start, and whether a single step is right. That takes in its wind, its grain's
   falling speed, its nudge, and telling when a particle has landed or reached the far edge.
 - How far out the map's edges and the far edge are, and which cell holds a position.
 - That a polygon's sides join up into the shape that NOTES.md describes, and no larger one.
 - Where its corners are: finding them from the sides, giving them a latitude and longitude, and
   choosing the right multiples. So it isn't proved that the printed corners take in the ash.
-- Working out the areas, and all that's printed or drawn: the tables, the advisory, the two warnings
-  and the picture.
+- Working out the areas, and all that's printed or drawn: the tables, the advisory and its remarks,
+  the warnings, and the picture and its notes.
 
 They also take it on trust from Stet's library that work on several cores has a plain loop's result.
 
@@ -131,6 +135,7 @@ They also take it on trust from Stet's library that work on several cores has a 
   every allowed scenario passes is only tested.
 - A particle's clock never goes back, it's counted at the right time and on the right map, and the
   cells are counted high enough and far enough for the bands, the concentration and the contours.
+  High ash is only looked for with the usual bands.
 - A polygon has three corners or more, and one with too many has a side that can be dropped.
 - Only with `--round` above 1, the rounded corners are plotted back on the map, and each cell above
   the concentration is wholly inside one polygon. That this check is right, and that such corners are
@@ -148,6 +153,8 @@ They also take it on trust from Stet's library that work on several cores has a 
   ground. That's tried with opposed winds, and with ash exactly on each edge.
 - The outlines and the shading of fallen ash are read back from the picture, by its titles and its
   legend, and compared with the model's cells. The land is drawn to the same scale as the ash.
+- With no `--band`, a time's map and its part of the advisory mention high ash just when one of the
+  model's cells above the concentration is in none of the picture's outlines for its height.
 - The advisory's clouds and polygons are those of the slow model in src/drafting.tests, ties included.
   Its printed corners are plotted back on the map, and wholly take in each of the model's cells above
   the concentration. That's tried with each `--round`, over the pole, and in the widest maps' corners.

@@ -2,12 +2,13 @@
 part proofs/forecast
 
 import parallel
-import ./bands { Band, Concentration, high_band, is_above }
+import ./bands { Band, Concentration, high_band, is_above, usual_bands }
 import ./census { Census, Ledger }
 import ./clusters
 import ./fallout { Contour }
 import ./fates { Fates, Particle, mass_in }
-import ./grid { Grid }
+import ./grid { Grid, cells_per_square }
+import ./outline { Region }
 import ./plume { Plume }
 import ./polygon { Polygon }
 import ./position { Position, Step }
@@ -28,7 +29,7 @@ pub data Request {
   seeks_high_ash: Bool = false,
   with_advisory: Bool = false,
   round: Step = 1,
-} where not times.is_empty(), times.is_sorted()
+} where not times.is_empty(), times.is_sorted(), not seeks_high_ash or bands == usual_bands
 
 // The ash that's above the limit in one band. Its area is that of the squares, without the margin
 // that the outlines leave around them. It only has polygons if an advisory was asked for.
@@ -56,6 +57,11 @@ pub fn run(scenario: Scenario, request: Request) -> Forecast {
   claim every i, snapshot in result.snapshots { snapshot.time == request.times[i] }
   claim every snapshot in result.snapshots { is_balanced(snapshot, scenario) }
   claim every snapshot in result.snapshots { shows_its_particles(snapshot, request) }
+  claim every snapshot in result.snapshots { tells_of_high_ash(snapshot, request) }
+  claim if request.seeks_high_ash {
+    every snapshot in result.snapshots { hides_no_ash(snapshot, request.grid, request.limit) }
+  }
+
   claim fallout.are_contours_of(
     result.fallen,
     result.snapshots[request.times.size - 1].particles,
@@ -79,6 +85,7 @@ pub fn run(scenario: Scenario, request: Request) -> Forecast {
         and snapshot.time == request.times[i]
         and is_balanced(snapshot, scenario)
         and shows_its_particles(snapshot, request)
+        and tells_of_high_ash(snapshot, request)
     }
 
     invariant if done == request.times.size {
@@ -90,6 +97,12 @@ pub fn run(scenario: Scenario, request: Request) -> Forecast {
       fallen = fallout.contours(censuses[censuses.size - 1])
     }
   })
+
+  prove every snapshot in snapshots {
+    if request.seeks_high_ash { hides_no_ash(snapshot, request.grid, request.limit) }
+  } by {
+    bands_leave_no_gap(snapshot, request)
+  }
 
   Forecast { snapshots, fallen }
 }
@@ -138,7 +151,8 @@ spec fn is_taken_from(snapshot: Snapshot, census: Census, plume: Plume, request:
   snapshot.time == census.time
     and identical(snapshot.particles, census.particles)
     and (census.time < plume.duration or snapshot.ledger.released == plume.mass)
-    and (census.air.grid != request.grid or shows_its_particles(snapshot, request))
+    and (census.air.grid != request.grid
+      or shows_its_particles(snapshot, request) and tells_of_high_ash(snapshot, request))
 }
 
 fn cloud_in(
@@ -154,16 +168,7 @@ fn cloud_in(
       and are_round_corners(result.positions, result.polygons, rounding.step)
   }
 
-  region = bands.affected(census.air, band, limit)
-  prove every column: Int {
-    every row: Int {
-      region.includes(column, row)
-        == is_affected(column, row, band, census.particles, census.air.grid, limit)
-    }
-  } by {
-    cap_hides_nothing(census, band, limit, column, row)
-  }
-
+  region = region_in(census, band, limit)
   area_km2 = region.count() * census.air.grid.square_km.pow(2)
   var polygons = List<Polygon>(), positions = List<List<Position>>()
   if with_advisory {
@@ -175,7 +180,22 @@ fn cloud_in(
 }
 
 fn has_ash_in(census: Census, band: Band, limit: Concentration) -> Bool {
-  not bands.affected(census.air, band, limit).is_empty()
+  claim result == is_any_affected(band, census.particles, census.air.grid, limit)
+
+  not region_in(census, band, limit).is_empty()
+}
+
+fn region_in(census: Census, band: Band, limit: Concentration) -> Region {
+  claim every column: Int {
+    every row: Int {
+      result.includes(column, row)
+        == is_affected(column, row, band, census.particles, census.air.grid, limit)
+    }
+  } by {
+    cap_hides_nothing(census, band, limit, column, row)
+  }
+
+  bands.affected(census.air, band, limit)
 }
 
 // No ash appears or vanishes, and all of it is out once the eruption is over.
@@ -199,6 +219,29 @@ spec fn shows_its_particles(snapshot: Snapshot, request: Request) -> Bool {
           or fences_the_ash(cloud, particles, request.grid, request.limit)
             and are_round_corners(cloud.positions, cloud.polygons, request.round))
     }
+}
+
+spec fn tells_of_high_ash(snapshot: Snapshot, request: Request) -> Bool {
+  opaque
+  snapshot.has_high_ash
+    == (request.seeks_high_ash
+      and is_any_affected(high_band, snapshot.particles, request.grid, request.limit))
+}
+
+// However high it is, a cell above the limit is inside its band's outlines, or there's high ash.
+spec fn hides_no_ash(snapshot: Snapshot, grid: Grid, limit: Concentration) -> Bool {
+  opaque
+  snapshot.has_high_ash or every center: Point {
+    (column, row) = (column_of(center), row_of(center))
+    every level in 0..cells_per_square {
+      mass = mass_in(snapshot.particles, grid, :airborne, grid.number_of(column, row, level))
+      if is_center(center) and grid.has_square(column, row) and is_above(mass, grid, limit) {
+        any cloud in snapshot.clouds {
+          cloud.band.bottom <= level < cloud.band.top and encloses(cloud.outlines, center)
+        }
+      }
+    }
+  }
 }
 
 // Each affected square is wholly inside the outlines, and any that they surround is near one.
@@ -249,5 +292,17 @@ spec fn is_affected(
 ) -> Bool {
   grid.has_square(column, row) and any level in band.bottom..band.top {
     is_above(mass_in(particles, grid, :airborne, grid.number_of(column, row, level)), grid, limit)
+  }
+}
+
+spec fn is_any_affected(
+  band: Band,
+  particles: [Particle],
+  grid: Grid,
+  limit: Concentration,
+) -> Bool {
+  opaque
+  any column: Int {
+    any row: Int { is_affected(column, row, band, particles, grid, limit) }
   }
 }

@@ -2,7 +2,6 @@ import random { Rng }
 import ./drafting
 import ./fallout { Load }
 import ./model { Count }
-import ./outline { Region }
 import ./scenario
 
 fn modeled_squares(count: Count, request: Request, band: Band) -> List<(Int, Int)> {

@@ -78,7 +78,18 @@ pub fn Region.add(edit self, column: Size, row: Size, bits: u64 = 1) {
 
 pub fn Region.count(self) -> Int { @words.sum(word => word.count_ones()) }
 
-pub fn Region.is_empty(self) -> Bool { @words.all(word => word == 0) }
+pub fn Region.is_empty(self) -> Bool {
+  claim result == every column: Int {
+    every row: Int { not @includes(column, row) }
+  }
+
+  if @words.find_where(word => word != 0) is some(at) {
+    proof word_has_square(self, at)
+    return false
+  }
+
+  true
+}
 
 // Returns rings that pass halfway between the squares in the region and those outside it. These cut
 // off the region's corners, so they suit shading, but not a warning.

@@ -1,4 +1,5 @@
-// Why a tally that stops at its cap still shows which cells are above the limit.
+// Why a tally that stops at its cap still shows which cells are above the limit, and why the
+// usual bands and high ash cover all of those.
 part of forecast
 
 proof fn cap_hides_nothing(
@@ -29,4 +30,10 @@ proof fn cap_hides_nothing(
       has_cell(census.air, column, row, level)
     }
   }
+}
+
+proof fn bands_leave_no_gap(snapshot: Snapshot, request: Request) {
+  require request.seeks_high_ash
+  require shows_its_particles(snapshot, request), tells_of_high_ash(snapshot, request)
+  claim hides_no_ash(snapshot, request.grid, request.limit)
 }

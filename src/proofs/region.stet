@@ -30,6 +30,14 @@ pub proof fn on_map(region: Region, column: Int, row: Int) {
   claim if region.includes(column, row) { 0 <= column < region.side and 0 <= row < region.side }
 }
 
+proof fn word_has_square(region: Region, at: Int) {
+  spec across = region.side / 64 + 1
+
+  require 0 <= at < region.words.size, region.words[at] != 0
+
+  claim region.includes(64 * (at % across) + masks.first_set_bit(region.words[at]), at / across)
+}
+
 spec fn three_rows(region: Region, index: Int, row: Int) -> u64 {
   Region { words, side } = region
   word_in(words, side, index, row)
