@@ -45,6 +45,7 @@ test "the start is in the heading, and just the times with ash off the map get t
     PSN: N6454 W01836
     ERUPTION: 19000102/0304Z
     ASH ABOVE: 10 MG/M3
+    SIDES: STRAIGHT ONLY ON AN AZIMUTHAL EQUIDISTANT CHART CENTERED ON PSN
     FCST VA CLD T+00:01 02/0305Z
     FL350/550 NO VA EXP
     FCST VA CLD T+01:00 02/0404Z

@@ -363,6 +363,7 @@ test "with --advisory, a blank line and the advisory follow the tables" with sce
       STATUS: EXER
       PSN: N6454 W01836
       ASH ABOVE: 0 MG/M3
+      SIDES: STRAIGHT ONLY ON AN AZIMUTHAL EQUIDISTANT CHART CENTERED ON PSN
       FCST VA CLD T+00:00
       FL050/100 NO VA EXP
       SFC/FL050 NO VA EXP

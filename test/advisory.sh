@@ -52,6 +52,7 @@ STATUS: EXER
 PSN: N6338 W01937
 ERUPTION: 20100414/0900Z
 ASH ABOVE: 0.2 MG/M3
+SIDES: STRAIGHT ONLY ON AN AZIMUTHAL EQUIDISTANT CHART CENTERED ON PSN
 FCST VA CLD T+06:00 14/1500Z
 SFC/FL200 N6346 W02024 - N6345 W01747 - N6139 W01156 - N6030 W01213 - N6040 W01630 - N6117 W02039 - N6233 W02148
 FL200/350 N6355 W01956 - N6335 W01226 - N6249 W01043 - N6201 W01018 - N6045 W01040 - N6031 W01451 - N6314 W01955
@@ -94,6 +95,7 @@ STATUS: EXER
 PSN: N6338 W01903
 ERUPTION: 20280228/2245Z
 ASH ABOVE: 2 MG/M3
+SIDES: STRAIGHT ONLY ON AN AZIMUTHAL EQUIDISTANT CHART CENTERED ON PSN
 FCST VA CLD T+01:15 29/0000Z
 SFC/FL200 N6424 W01922 - N6424 W01844 - N6329 W01620 - N6301 W01622 - N6302 W01746 - N6325 W02046 - N6345 W02047
 FCST VA CLD T+05:00 29/0345Z
@@ -127,6 +129,7 @@ VA ADVISORY
 STATUS: EXER
 PSN: N6454 W01836
 ASH ABOVE: 0 MG/M3
+SIDES: STRAIGHT ONLY ON AN AZIMUTHAL EQUIDISTANT CHART CENTERED ON PSN
 FCST VA CLD T+12:00
 SFC/FL200 N6534 W01829 - N6534 W01750 - N6518 W01751 - N6518 W01830
 SFC/FL200 N6529 W01948 - N6529 W01909 - N6513 W01908 - N6513 W01947
@@ -163,6 +166,7 @@ STATUS: EXER
 PSN: N7105 W00810
 ERUPTION: 20261231/1800Z
 ASH ABOVE: 0.2 MG/M3
+SIDES: STRAIGHT ONLY ON AN AZIMUTHAL EQUIDISTANT CHART CENTERED ON PSN
 FCST VA CLD T+06:00 01/0000Z
 FL200/350 N8231 W00943 - N8230 W00312 - N8202 W00152 - N8057 W00237 - N7803 W00502 - N7804 W01014 - N8217 W01120
 FCST VA CLD T+13:00 01/0700Z

@@ -52,6 +52,7 @@ STATUS: EXER
 PSN: N6338 W01937
 ERUPTION: 20100414/0900Z
 ASH ABOVE: 0.2 MG/M3
+SIDES: STRAIGHT ONLY ON AN AZIMUTHAL EQUIDISTANT CHART CENTERED ON PSN
 FCST VA CLD T+06:00 14/1500Z
 SFC/FL200 N6345 W02025 - N6345 W01745 - N6140 W01155 - N6030 W01215 - N6040 W01630 - N6115 W02040 - N6235 W02150
 FL200/350 N6355 W01955 - N6335 W01225 - N6250 W01045 - N6200 W01020 - N6045 W01040 - N6030 W01450 - N6315 W01955
@@ -77,6 +78,7 @@ STATUS: EXER
 PSN: N6338 W01937
 ERUPTION: 20100414/0900Z
 ASH ABOVE: 0.2 MG/M3
+SIDES: STRAIGHT ONLY ON AN AZIMUTHAL EQUIDISTANT CHART CENTERED ON PSN
 FCST VA CLD T+06:00 14/1500Z
 SFC/FL200 N6350 W02020 - N6350 W01750 - N6140 W01200 - N6030 W01210 - N6040 W01630 - N6120 W02040 - N6230 W02150
 FL200/350 N6400 W02000 - N6340 W01230 - N6250 W01040 - N6200 W01020 - N6040 W01040 - N6030 W01450 - N6310 W02000
@@ -94,6 +96,7 @@ STATUS: EXER
 PSN: N6338 W01937
 ERUPTION: 20100414/0900Z
 ASH ABOVE: 0.2 MG/M3
+SIDES: STRAIGHT ONLY ON AN AZIMUTHAL EQUIDISTANT CHART CENTERED ON PSN
 FCST VA CLD T+06:00 14/1500Z
 SFC/FL200 N6346 W02024 - N6345 W01747 - N6139 W01156 - N6030 W01213 - N6040 W01630 - N6117 W02039 - N6233 W02148
 FL200/350 N6355 W01956 - N6335 W01226 - N6249 W01043 - N6201 W01018 - N6045 W01040 - N6031 W01451 - N6314 W01955
@@ -121,6 +124,7 @@ VA ADVISORY
 STATUS: EXER
 PSN: N6425 W01720
 ASH ABOVE: 0.2 MG/M3
+SIDES: STRAIGHT ONLY ON AN AZIMUTHAL EQUIDISTANT CHART CENTERED ON PSN
 FCST VA CLD T+09:00
 FL200/350 N6400 E00100 - N6330 E00400 - N6230 E00415 - N6215 E00245 - N6230 E00000 - N6300 W00030 - N6345 E00000
 FL350/550 NO VA EXP
@@ -148,6 +152,7 @@ STATUS: EXER
 PSN: N6359 W01942
 ERUPTION: 20270301/0607Z
 ASH ABOVE: 0.2 MG/M3
+SIDES: STRAIGHT ONLY ON AN AZIMUTHAL EQUIDISTANT CHART CENTERED ON PSN
 FCST VA CLD T+02:00 01/0807Z
 SFC/FL200 N6400 W02000 - N6400 W01900 - N6330 W01830 - N6230 W01830 - N6230 W02000
 FL200/350 NO VA EXP
@@ -175,6 +180,7 @@ VA ADVISORY
 STATUS: EXER
 PSN: N7105 W00810
 ASH ABOVE: 0.2 MG/M3
+SIDES: STRAIGHT ONLY ON AN AZIMUTHAL EQUIDISTANT CHART CENTERED ON PSN
 FCST VA CLD T+14:00
 FL200/350 N8250 E18000 - N8250 E17020 - N8700 E16800 - N8720 E17220 - N8710 W17030 - N8640 W16920 - N8430 W17430
 END
