@@ -61,12 +61,13 @@ fn degrees_in(word: Str) -> F64 {
   if word[0] is 'S' | 'W' { -degrees } else { degrees }
 }
 
+fn place_in(position: Str) -> Location {
+  Location { latitude: degrees_in(position[..5]), longitude: degrees_in(position[6..]) }
+}
+
 // Plots printed corners as the picture plots a coast, in km east and north of the vent.
 fn plotted(corners: Str, vent: Location) -> List<(F64, F64)> {
-  corners.split_text(" - ").map(corner => basemap.project(vent, Location {
-    latitude: degrees_in(corner[..5]),
-    longitude: degrees_in(corner[6..]),
-  }))
+  corners.split_text(" - ").map(corner => basemap.project(vent, place_in(corner)))
 }
 
 test "every cell above the limit is wholly inside a polygon that's printed for its time and band" (
@@ -134,5 +135,54 @@ test "so are squares in the very corners of the widest maps, where a minute is l
   ).map(corners => plotted(listed(corners), vent))
   for (column, row) in squares {
     expect polygons.any(corners => holds_square(corners, grid, column, row))
+  }
+}
+
+// The center of the azimuthal equidistant chart that an advisory asks for, if it does.
+fn chart_named_in(advisory: Str) -> Location? {
+  lines = advisory.lines()
+  sides = "SIDES: STRAIGHT ONLY ON AN AZIMUTHAL EQUIDISTANT CHART CENTERED ON "
+  [name] = lines.filter_map(line => line.strip_prefix(sides)) else return none
+  [center] = lines.filter_map(line => line.strip_prefix("{name}: ")) else return none
+  place_in(center)
+}
+
+test "someone who has only the advisory can draw polygons around each cell's center" (seed: u64) {
+  var rng = random.new(seed)
+  eruption = scenario.parse("""
+    vent {60.0 + 12.0 * rng.float()} N {5.0 + 25.0 * rng.float()} W
+    {["", "start 2010-04-14 09:00 UTC"][rng.below(2)]}
+    height 12 km
+    duration 6 h
+    grain 10 um 100 %
+    wind below 6 km from {rng.below(360)} at {rng.below(400)} kt
+    wind below 12 km from {rng.below(360)} at {rng.below(400)} kt
+    """)
+  grid = Grid.covering(3000, [10, 25, 200][rng.below(3)])
+  request = Request {
+    times: [360],
+    bands: [Band { bottom: 0, top: 29 }],
+    limit: 0,
+    grid,
+    particles: 100,
+    seed,
+    with_advisory: true,
+    round: Step([1, 5, 10, 15, 30][rng.below(5)]),
+  }
+
+  advisory = text(eruption, request, forecast.run(eruption, request))
+  center = chart_named_in(advisory) else panic("the advisory doesn't say which chart to use")
+  polygons = advisory.lines()
+    .filter_map(line => line.strip_prefix("SFC/FL1450 "))
+    .map(corners => plotted(corners, center))
+  cells = model.counts(eruption, grid, request.particles, seed, request.times)[0].air.keys()
+  expect not cells.is_empty()
+  for (column, row, _) in cells {
+    km = [column - grid.reach, grid.reach - row].map(squares => F64(squares * grid.square_km))
+    (east, north) = basemap.project(center, basemap.locate(eruption.vent, km[0], km[1]))
+    expect polygons.any(corners => {
+      around = corners.map(((x, y)) => (x - east, y - north))
+      holds_square(around, Grid { reach: 0, square_km: 1 }, 0, 0)
+    })
   }
 }
