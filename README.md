@@ -31,6 +31,7 @@ With `--advisory`, a written advisory follows the tables. This one is from the f
     PSN: N6338 W01937
     ERUPTION: 20100414/0900Z
     ASH ABOVE: 0.2 MG/M3
+    SIDES: STRAIGHT ONLY ON AN AZIMUTHAL EQUIDISTANT CHART CENTERED ON PSN
     FCST VA CLD T+06:00 14/1500Z
     SFC/FL200 N6346 W02024 - N6345 W01747 - N6139 W01156 - N6030 W01213 - N6040 W01630 - N6117 W02039 - N6233 W02148
     FL200/350 N6355 W01956 - N6335 W01226 - N6249 W01043 - N6201 W01018 - N6045 W01040 - N6031 W01451 - N6314 W01955
@@ -41,8 +42,9 @@ squares before the corners are rounded to minutes. A band with none says `NO VA 
 says when ash off the map is left out. Without a start, there are no dates or UTC times. The picture
 shows the polygons dashed, in their band's color.
 
-**A polygon's sides are straight on this map, and not on other charts.** This map has true distances
-and bearings from the vent. On another, straight lines between the same corners can leave ash out.
+**A polygon's sides are straight on this map, and not on other charts,** as the `SIDES` line says.
+This map has true distances and bearings from the vent. On another, straight lines between the same
+corners can leave ash out.
 
 ### Round figures
 
@@ -158,6 +160,7 @@ They also take it on trust from Stet's library that work on several cores has a 
 - The advisory's clouds and polygons are those of the slow model in src/drafting.tests, ties included.
   Its printed corners are plotted back on the map, and wholly take in each of the model's cells above
   the concentration. That's tried with each `--round`, over the pole, and in the widest maps' corners.
+  On the chart that the advisory names, around `PSN` as it's printed, they take in each cell's center.
 - A polygon's corners are the nearest multiples, unless some of its ash would then be in no polygon.
   `--round` changes nothing else in the report, and nothing in the picture.
 - A start changes nothing but the advisory, and `--advisory` only adds that and its dashed polygons,

@@ -17,6 +17,7 @@ pub fn text(scenario: Scenario, request: Request, forecast: Forecast) -> Text {
   }
 
   out.add("ASH ABOVE: {request.limit.text().without_trailing_zeros()} MG/M3\n")
+  out.add("SIDES: STRAIGHT ONLY ON AN AZIMUTHAL EQUIDISTANT CHART CENTERED ON PSN\n")
   for snapshot in forecast.snapshots {
     out.add("FCST VA CLD {when(scenario.start, snapshot.time)}\n")
     for cloud in snapshot.clouds {
