@@ -301,6 +301,20 @@ test "with no --band, each cell above the limit is outlined, or else its time sa
   })
 }
 
+test "a map that the ash has left says so" with scenarios {
+  with_tool(() => {
+    write_file(
+      "in",
+      "height 9 km\nduration 6 h\ngrain 10 um 100 %\nwind below 9 km from 270 at 40 kt\n",
+    )
+    expect run_command("in --at 3h --at 18h --radius 500 --particles 2000").exit_code == 0
+    picture = read_file("ash.svg") else panic("it was saved")
+    expect ["T+03:00", "T+18:00", "Fallen ash"].map(
+      title => panel_titled(picture, title).count(">Ash off the map is left out<")
+    ) == [0, 1, 1]
+  })
+}
+
 test "a mistake in the scenario is refused with its place" with scenarios {
   with_tool(() => {
     write_file("high", eruption.replace("height 9", "height 90"))
