@@ -1,10 +1,10 @@
 import random
-import ./bands { Band }
+import ./bands { Band, usual_bands }
 import ./drafting
 import ./forecast
 import ./geometry { surrounds, surrounds_square }
 import ./model
-import ./reading { attribute, drawn_outlines, panel_titled, rings_in }
+import ./reading { attribute, drawn_outlines, is_note, panel_titled, rings_in }
 import ./scenario
 
 // Reads the map of fallen ash as a person would: each shape in the order that it's painted, with
@@ -179,6 +179,73 @@ test "an advisory adds just the model's polygons, dashed and unfilled in their b
       for j, hull in hulls {
         expect drafting.are_alike(dashed_corners(drawn[j], grid), drafting.polygon(hull), 0.05)
       }
+    }
+  }
+}
+
+fn pixels(text: Str) -> Int { text.to_int() else panic("the layout is in whole pixels") }
+
+// From the top of a line's lettering or swatch to its bottom, with room for descenders.
+fn rows_covered(line: Str) -> (Int, Int) {
+  y = pixels(attribute(line, "y"))
+  if line.starts_with("<rect") { return (y, y + pixels(attribute(line, "height"))) }
+  size = pixels(attribute(line, "font-size"))
+  (y - size, y + size.ceil_div(3))
+}
+
+// Each note is below its map, and shares no row of pixels with other lettering or a swatch. All of
+// those end before the titles of the maps below, or the page's edge.
+fn check_notes_cover_nothing(picture: Str) {
+  panels = picture.split_text("translate(").list()[1..]
+  tops = panels.map(panel => pixels(panel.cut(')').0.words().list()[1]))
+  for i, panel in panels {
+    lines = panel.lines().filter(line => line.contains("font-size") or line.contains(`height="12"`))
+    covered = lines.map(line => rows_covered(line))
+    end = tops.first_where(top => top > tops[i]).map(top => top + covered[0].0)
+      else pixels(attribute(picture.lines()[0], "height"))
+    for j, (top, bottom) in covered {
+      expect tops[i] + bottom <= end
+      if is_note(lines[j]) {
+        expect top > map_size and covered.count(other => other.0 < bottom and top < other.1) == 1
+      }
+    }
+  }
+}
+
+test "each map's notes say just what the model has it leave out, and cover nothing" (seed: u64) {
+  var rng = random.new(seed)
+  eruption = scenario.parse("""
+    height {rng.between(5, 30)} km
+    duration 0.2 h
+    mass {["0.003", "5000"][rng.below(2)]} t
+    grain {[10, 500, 4000][rng.below(3)]} um 100 %
+    wind below 4 km from 90 at {rng.below(100)} kt  # This can bring ash back.
+    wind below 30 km from 270 at {rng.below(60)} kt
+    """)
+  seeks_high_ash = rng.below(3) > 0
+  chosen_bands = List.filled_by(rng.between(1, 12), i => Band { bottom: i, top: i + 1 })
+  request = Request {
+    times: List.filled_by(rng.between(1, 6), i => units.Minute(20 * i + rng.below(20))),
+    bands: if seeks_high_ash { usual_bands } else { chosen_bands },
+    limit: 0,
+    grid: Grid { reach: rng.below(6), square_km: 10 },
+    particles: 50,
+    seed,
+    seeks_high_ash,
+    with_advisory: rng.below(2) == 0,
+  }
+
+  picture = draw(eruption, request, forecast.run(eruption, request))
+  check_notes_cover_nothing(picture)
+  for i, count in model.counts(eruption, request.grid, request.particles, seed, request.times) {
+    is_high = seeks_high_ash and count.air.any((cell, mass) => 50 * cell.2 >= 550 and mass > 0)
+    is_off = count.air.values().sum() + count.ground.values().sum() != count.released
+    panel = panel_titled(picture, "{time_label(request.times[i])}: ash above")
+    expect panel.count(">Ash above FL550 is left out<") == Int(is_high)
+    expect panel.count(">Ash off the map is left out<") == Int(is_off)
+    if i == request.times.size - 1 {
+      expect panel_titled(picture, "Fallen ash").count(">Ash off the map is left out<")
+        == Int(is_off)
     }
   }
 }

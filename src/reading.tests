@@ -35,11 +35,13 @@ pub fn attribute(line: Str, name: Str) -> Text {
   (rest else panic("it has that attribute")).cut('"').0
 }
 
+pub fn is_note(line: Str) -> Bool { line.ends_with("is left out</text>") }
+
 // Notes push the legends and the lower maps down, so this also leaves out how far down those are,
 // and the size of the page.
 pub fn without_notes(picture: Str) -> List<Text> {
   page_height = attribute(picture.lines()[0], "height")
-  picture.lines().filter(line => not line.ends_with("is left out</text>")).map(line => {
+  picture.lines().filter(line => not is_note(line)).map(line => {
     if line.starts_with("<svg xmlns") or line.ends_with(`fill="#fff"/>`) {
       line.replace("{page_height}\"", "")
     } else if line.starts_with("<g ") {
