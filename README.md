@@ -13,7 +13,9 @@ The first saves ash.svg, which any browser shows. It outlines the ash above 0.2 
 FL200-FL350 and FL350-FL550 after 6, 12 and 18 hours. `--help` lists the options.
 
 `--radius` only chooses what's shown. Ash is always followed to the far edge, which is that of a
-3,000 km map, so it can leave a smaller map and blow back, and "Off the map" can go down.
+3,000 km map, so it can leave a smaller map and blow back, and "Off the map" can go down. Whenever
+that isn't 0, the time's map says "Ash off the map is left out". So does the map of fallen ash, by
+the last time.
 
 The usual bands stop at FL550. With no `--band`, a time has *high ash* if `--band 550-1450` would give
 it an area above 0. Its map then says "Ash above FL550 is left out", and so does its part of any
@@ -157,6 +159,8 @@ They also take it on trust from Stet's library that work on several cores has a 
   legend, and compared with the model's cells. The land is drawn to the same scale as the ash.
 - With no `--band`, a time's map and its part of the advisory mention high ash just when one of the
   model's cells above the concentration is in none of the picture's outlines for its height.
+- A map says that ash is off it just when the model has some there. No note covers a map or other
+  lettering.
 - The advisory's clouds and polygons are those of the slow model in src/drafting.tests, ties included.
   Its printed corners are plotted back on the map, and wholly take in each of the model's cells above
   the concentration. That's tried with each `--round`, over the pole, and in the widest maps' corners.

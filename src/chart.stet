@@ -1,7 +1,7 @@
 // Draws a forecast as one SVG picture, with a map for each time and a map of fallen ash.
 import markup
 import ./basemap
-import ./fallout { Contour, Load }
+import ./fallout { Load }
 import ./forecast { Forecast, Request, Snapshot }
 import ./grid { Grid }
 import ./polygon { Polygon }
@@ -27,7 +27,7 @@ data Panel { title: Text, shapes: List<Html>, keys: List<Key>, notes: List<Text>
 
 pub fn draw(scenario: Scenario, request: Request, forecast: Forecast) -> Text {
   var panels = forecast.snapshots.map(snapshot => air_panel(snapshot, request))
-  panels.push(ground_panel(forecast.fallen, request))
+  panels.push(ground_panel(forecast))
 
   columns = (panels.size - 1).isqrt() + 1
   key_rows = max(request.bands.size, Load.all.size).ceil_div(keys_per_row)
@@ -108,6 +108,7 @@ fn air_panel(snapshot: Snapshot, request: Request) -> Panel {
 
   panel.shapes.append(on_top)
   if snapshot.has_high_ash { panel.notes.push("Ash above FL550 is left out") }
+  panel.note_ash_off_map(snapshot)
   panel
 }
 
@@ -127,16 +128,26 @@ fn in_half_squares(pixels: F64, grid: Grid) -> Text {
   (pixels * F64(2 * grid.side()) / F64(map_size)).to_fixed(4)
 }
 
-fn ground_panel(contours: [Contour], request: Request) -> Panel {
-  time = request.times[request.times.size - 1]
-  var panel = Panel { title: "Fallen ash at {time_label(time)}, at least", shapes: [], keys: [] }
-  for contour in contours {
+fn ground_panel(forecast: Forecast) -> Panel {
+  last = forecast.snapshots[forecast.snapshots.size - 1]
+  var panel = Panel {
+    title: "Fallen ash at {time_label(last.time)}, at least",
+    shapes: [],
+    keys: [],
+  }
+
+  for contour in forecast.fallen {
     color = shade(contour.load)
     panel.keys.push(Key { color, label: "{F64(contour.load.milligrams_per_m2) / 1000.0} g/m²" })
     panel.shapes.push("<path d='{path(contour.rings)}' fill='{color}'/>\n")
   }
 
+  panel.note_ash_off_map(last)
   panel
+}
+
+fn Panel.note_ash_off_map(edit self, snapshot: Snapshot) {
+  if snapshot.ledger.off_map != 0 { @notes.push("Ash off the map is left out") }
 }
 
 table shade(load: Load) -> Str {

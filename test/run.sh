@@ -9,6 +9,9 @@ example="$(dirname "$0")/../examples/eyjafjallajokull.txt"
 cmp first second
 cmp ash.svg second.svg
 
+# Nothing is left out of this picture, so it has no notes and no room for any.
+[ "$(cksum < ash.svg)" = "3407463578 59266" ]
+
 # The ledger has three rows, and each of them balances.
 tr -d , < first | awk '/^T\+/ && NF == 5 { rows++; if ($2 != $3 + $4 + $5) bad = 1 } END { exit bad || rows != 3 }'
 

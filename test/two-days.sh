@@ -7,4 +7,7 @@ set -eu
   --square 10 $(for hour in $(seq 3 3 48); do echo "--at ${hour}h"; done) > report
 
 [ "$(cksum < report)" = "838715851 2230" ]
-[ "$(cksum < ash.svg)" = "1830383877 185602" ]
+[ "$(grep '^<path' ash.svg | cksum)" = "2084490582 172046" ]
+
+# This one is of the whole picture, whose later maps say that ash is off them.
+[ "$(cksum < ash.svg)" = "2176065711 186349" ]
