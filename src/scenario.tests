@@ -103,6 +103,11 @@ test "the ends of the ranges are accepted" {
   expect parse(shortest + "mass 1e13 t").mass == max_kilograms
 }
 
+test "half a million as it's written in Iceland isn't read as 500" {
+  expect complaint(shortest + "mass 500.000 t")
+    == "5: the point in 500.000 could mark thousands, so write 500000 if it does, or else 500"
+}
+
 fn with_shares(percents: [Text]) -> Text {
   shortest.replace("grain 30 um 100 %", percents.map(share => "grain 30 um {share} %").join("\n"))
 }
