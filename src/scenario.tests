@@ -108,6 +108,45 @@ test "half a million as it's written in Iceland isn't read as 500" {
     == "5: the point in 500.000 could mark thousands, so write 500000 if it does, or else 500"
 }
 
+fn kilograms_in(tonnes: Str) -> Int { parse("{shortest}mass {tonnes} t").mass }
+
+test "a mass is refused just when it has two meanings, and each can be written as the message says" (
+  seed: u64,
+) {
+  var rng = random.new(seed)
+  (sign, size, places) = (["", "+"][rng.below(2)], each(0..=4), each(0..=4))
+  digits = List.filled_by(size + places, _ => "{rng.below(2) * rng.between(1, 9)}").join("")
+  all_digits = digits.to_int() else 0
+  kilograms = F64(1000 * all_digits) / F64(10.0).powi(places)
+  word = "{digits[..size]}.{digits[size..]}"
+  verdict = complaint("{shortest}mass {sign}{word} t")
+
+  // Iceland has a point where English has a comma.
+  if word == all_digits.with_commas().replace(",", ".") {
+    expect verdict.starts_with("5: ") and verdict.contains("thousands")
+    advice = verdict.cut_text(" write ").1 else panic("it says what to write")
+    expect advice.words().filter(part => part[0].is_digit()).map(mass => kilograms_in(mass))
+      == [1000 * all_digits, all_digits]
+  } else if kilograms < 1.0 {
+    expect verdict.starts_with("5: the mass has to be a number")
+  } else {
+    expect (F64(kilograms_in("{sign}{word}")) - kilograms).abs() <= 0.5
+  }
+}
+
+test "three places are still read in a mass that can't be thousands, and on other lines" {
+  expect ["0.125", "1.25", "1.2500", "1234.567", "1.250e0", "1.2e3"].map(mass => kilograms_in(mass))
+    == [125, 1250, 1250, 1_234_567, 1250, 1_200_000]
+  expect parse("""
+    vent 64.900 N 18.600 W  # not mass 500.000 t
+    height 9.000 km
+    duration 6.000 h
+    grain 30.000 um 100.000 %
+    wind below 9.000 km from 270.000 at 30.000 kt
+    """)
+    == parse(shortest)
+}
+
 fn with_shares(percents: [Text]) -> Text {
   shortest.replace("grain 30 um 100 %", percents.map(share => "grain 30 um {share} %").join("\n"))
 }
