@@ -90,6 +90,11 @@ advisory adds a few milliseconds, and one with thousands of specks adds well und
     wind below 3 km from 340 at 20 kt   # from the lowest layer up
     wind below 9 km from 290 at 45 kt   # the last has to reach the column's top
 
+A mass such as `500.000` could be 500 or half a million, so it's refused, and the message shows how to
+write each. That's any mass that, after any `+`, is just one to three digits that don't start with 0,
+a point and three digits. In `0.125`, `1.25`, `1.2500`, `1234.567` and other lines' numbers, the point
+is a decimal point.
+
 The exit code is 1 for a mistake in the scenario, 2 for a wrong option or a file that can't be read,
 and 3 if the output can't be written.
 

@@ -114,6 +114,7 @@ fn Draft.add(edit self, words: [Str]) {
       set_once(edit @duration, whole(minutes), keyword)
     }
     ["mass", tonnes, "t"] => {
+      refuse_thousands(tonnes)
       kilograms = 1000.0 * number(tonnes, "the mass", 0.001, F64(max_kilograms / 1000))
       set_once(edit @mass, whole(kilograms), keyword)
     }
@@ -167,6 +168,21 @@ fn missing(keyword: Keyword) -> Mistake {
 fn number(word: Str, what: Str, low: F64, high: F64) -> F64 {
   if word.to_float() is some(value) and low <= value <= high { return value }
   fail Mistake { message: "{what} has to be a number from {low} to {high}" }
+}
+
+// In Iceland, 500.000 is half a million, and a mass's range is wide enough for either meaning.
+fn refuse_thousands(word: Str) {
+  unsigned = word.trim_prefix("+")
+  (before, some(after)) = unsigned.cut('.') else return
+  digits = before + after
+  is_grouped = 1 <= before.size <= 3 and not before.starts_with("0") and after.size == 3
+  if not is_grouped or not digits.bytes.all(byte => byte.is_digit()) { return }
+
+  // This has the same value, and doesn't have three places.
+  decimal = if after.ends_with("0") { unsigned.without_trailing_zeros() } else { unsigned + "0" }
+  fail Mistake {
+    message: "the point in {word} could mark thousands, so write {digits} if it does, or else {decimal}",
+  }
 }
 
 fn start_date(word: Str) -> Date {
