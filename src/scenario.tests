@@ -43,6 +43,11 @@ test "every kind of line is read, around comments and blank lines" {
   }
 }
 
+test "a line after a comment and a lone CR isn't silently dropped" {
+  expect complaint(shortest + "# a small test\rmass 5 t\n")
+    == "5: the comment holds a line break (U+000D), but only LF or CR LF can end a line"
+}
+
 test "the mass comes from the height and duration if it isn't given" {
   // Mastin's own form is H = 2 V^0.241, for V cubic meters a second of rock at 2,500 kg each.
   expected = 0.05 * 2500.0 * F64(4.5).pow(1.0 / 0.241) * 6.0 * 3600.0
