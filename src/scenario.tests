@@ -48,6 +48,43 @@ test "a line after a comment and a lone CR isn't silently dropped" {
     == "5: the comment holds a line break (U+000D), but only LF or CR LF can end a line"
 }
 
+test "a comment is refused if it holds any kind of line break, and otherwise changes nothing" (
+  seed: u64,
+) {
+  var rng = random.new(seed)
+  code = [
+    rng.below(0x20),
+    rng.between(0x80, 0x88),
+    rng.between(0x2026, 0x202b),
+    rng.below(0xd800),
+  ][each(0..4)]
+
+  // An LF just ends the comment. Å shares its last byte with U+0085.
+  character = if code == '\n' { 'Å' } else { Char.of(u32(code)) else panic("it's no surrogate") }
+  (before, after) = (["", " í # "][rng.below(2)], ["", "mass 5 t"][rng.below(2)])
+  lines = shortest.split('\n').list()
+  at = rng.below(lines.size)
+  text = List
+    .filled_by(lines.size, i => {
+      lines[i] + if i == at { "#{before}{character}{after}" } else { "" }
+    })
+    .join(["\n", "\r\n"][rng.below(2)])
+
+  // These are the other characters after which Unicode has to start a new line.
+  breaks = ["\r", "\u{b}", "\u{c}", "\u{85}", "\u{2028}", "\u{2029}"]
+  if breaks.any(line_break => text.replace("\r\n", "\n").contains(line_break)) {
+    expect complaint(text).starts_with("{at + 1}: ") and complaint(text).contains("line break")
+  } else {
+    expect parse(text) == parse(shortest)
+  }
+}
+
+test "that's so at the very end of a line or of the file, and only LFs count toward its line" {
+  line_break = each("\r", "\u{b}", "\u{c}", "\u{85}", "\u{2028}", "\u{2029}")
+  expect complaint("\r\u{c}{shortest}#{line_break}{each("", "\r\n", "mass 5 t\n")}")
+    .starts_with("5: the comment holds a line break")
+}
+
 test "the mass comes from the height and duration if it isn't given" {
   // Mastin's own form is H = 2 V^0.241, for V cubic meters a second of rock at 2,500 kg each.
   expected = 0.05 * 2500.0 * F64(4.5).pow(1.0 / 0.241) * 6.0 * 3600.0
