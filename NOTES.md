@@ -66,7 +66,7 @@
 - `--radius` is rounded up to whole squares beyond the vent's own, and can be at most 500 of them.
 - Fallen ash is drawn as it lies at the last chosen time. Less than 0.1 g/m² isn't shaded.
 - The picture's heading gives the mass rounded up to whole tonnes.
-- A scenario is UTF-8. Its lines end with LF or CR LF, so a comment runs on past a lone CR.
+- A scenario is UTF-8. Outside a comment, a lone CR or a form feed counts as a space.
 - The picture replaces any file of its name, except the scenario.
 - If the picture goes to standard output's own file or pipe, the tables go to standard error.
 - The coasts are a rough sketch, and play no part in the result.

@@ -95,6 +95,9 @@ write each. That's any mass that, after any `+`, is just one to three digits tha
 a point and three digits. In `0.125`, `1.25`, `1.2500`, `1234.567` and other lines' numbers, the point
 is a decimal point.
 
+Lines end with LF or CR LF, and are numbered by their LFs. A comment that holds any other line break is
+a mistake: a lone CR, a vertical tab, a form feed, U+0085, U+2028 or U+2029.
+
 The exit code is 1 for a mistake in the scenario, 2 for a wrong option or a file that can't be read,
 and 3 if the output can't be written.
 

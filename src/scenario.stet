@@ -33,6 +33,9 @@ pub data Mistake { line: Int? = none, message: Text }
 
 const middle_of_iceland = Location { latitude: 64.9, longitude: -18.6 }
 
+// Some editors start a new line at these, so what follows wouldn't look like part of a comment.
+const other_line_breaks: List<Char> = ['\r', '\u{b}', '\u{c}', '\u{85}', '\u{2028}', '\u{2029}']
+
 table Keyword | form: Str {
   vent        | "vent 63.63 N 19.62 W"
   height      | "height 9 km"
@@ -63,8 +66,7 @@ pub fn parse(text: Str) -> Scenario {
 
   var draft = Draft {}
   for index, line in text.trim_prefix("\u{feff}").lines() {
-    (statement, _) = line.cut('#')
-    draft.add(statement.words().list()) catch e {
+    draft.add(without_comment(line).words().list()) catch e {
       fail Mistake { line: index + 1, message: e.message }
     }
   }
@@ -91,6 +93,20 @@ pub fn parse(text: Str) -> Scenario {
     winds: draft.winds,
     start: draft.start,
   }
+}
+
+fn without_comment(line: Str) -> Str {
+  (statement, some(comment)) = line.cut('#') else return line
+  for character in comment.chars {
+    if other_line_breaks.has(character) {
+      code = Int(character).hex(4).upper_ascii()
+      fail Mistake {
+        message: "the comment holds a line break (U+{code}), but only LF or CR LF can end a line",
+      }
+    }
+  }
+
+  statement
 }
 
 fn Draft.add(edit self, words: [Str]) {
