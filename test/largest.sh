@@ -28,3 +28,10 @@ read -r _ released airborne fallen off_map < ledger
 grep -q '<path d="M.*<title>SFC-FL1450</title>' ash.svg
 grep -q '^FCST VA CLD T+8784:00 01/2359Z$' report
 grep -q '^SFC/FL1450 N[0-9]' report
+
+# With no --band, the same ash is counted, and what's left out is mentioned.
+"$PROGRAM" scenario --particles 100000000 --radius 3000 --square 6 --at 8784h \
+  --above 1000 --advisory > usual
+[ "$(sed -n 2p usual)" = "$(sed -n 2p report)" ]
+[ "$(grep -c '^RMK: ' usual)" -eq 2 ]
+[ "$(grep -c 'is left out<' ash.svg)" -eq 3 ]
