@@ -1,11 +1,7 @@
 # Notes
 
 ## Open questions about the spec
-- What should `--round` print when the nearest multiples would leave ash out? Its ticket asks for the
-  nearest, and doesn't mention rule 8. But a polygon has 10 km to spare, and `--round 30` can move a
-  corner by 28 km of latitude, which flattens a small cloud's to a line. For now rule 8 wins: in just
-  those cases, some corners go to multiples that are further out. The other choices are to refuse
-  such a run, or to let rounded polygons leave ash out.
+None.
 
 ## Rules that must always hold
 1. No ash appears or vanishes. What's been released equals what's airborne, fallen and off the map,
@@ -21,6 +17,7 @@
    squares, in the air and on the ground. `--radius` chooses what's shown, and never where ash goes.
 8. Every cell of the map that's above the concentration lies wholly inside one of the advisory's
    polygons for its time and band, when the corners are plotted on the map just as they're printed.
+   With `--round`, this outranks giving the nearest multiple.
 9. No polygon has more than seven corners.
 10. Neither `--advisory` nor a start changes the tables or the outlines. Without `--advisory`, no
     polygon is worked out, printed or drawn.
@@ -40,8 +37,6 @@
   the air or on the ground, so it can go down. Outlines, areas and shading go by the map's own cells.
 - Ash exactly on a border belongs to the square east or south of it, unless that's the far edge.
 - A layer's wind is the same everywhere and at all times. The top layer's also blows above its top.
-- The map is flat, with true distances and bearings from the vent. Winds keep their direction on the
-  map, so far from the vent a "west" wind no longer follows a parallel.
 - The ground is at sea level everywhere. Grains only leave the air by falling: there's no rain or
   clumping. They're taken to weigh 2,300 kg/m³, and fall through the standard atmosphere, which
   is taken to keep one temperature from 11 km up. Their slip through thin air is left out.

@@ -62,6 +62,18 @@ rounded.
 can move a side in by more than its 10 km to spare, and even flatten a small cloud's polygon to a
 line. So if a cell above the concentration wouldn't be wholly inside any of its band's polygons, the
 one around it gets other multiples, which take it in. That's common with 30, and occasional with 15.
+A rounded polygon may cross itself.
+
+## Limits
+
+- Wide squares thin the ash, and can make a band look clear.
+- Areas and fallen ash can be rough with no warning about particles, above all early in a long
+  eruption, so try more `--particles` to see whether they change.
+- Winds keep their direction on the flat map, so far from the vent a west wind no longer follows a
+  parallel.
+- Ash at the far edge never blows back, whatever the winds below it.
+- The tables are lost if both standard output and standard error go to the picture's file, as with
+  `-o a.svg > a.svg 2>&1`.
 
 ## Speed
 
@@ -179,6 +191,7 @@ They also take it on trust from Stet's library that work on several cores has a 
   which are read back from the picture.
 - A seed gives the same result whichever other times are asked for. It gives the same report and
   picture on one core or several, and with no vectors, AVX2 or the widest that the machine has.
-- Mistakes in a scenario or an option are refused with the reason.
+- Mistakes in a scenario or an option are refused with the reason. Those include a mass with two
+  meanings, and a comment with a line break.
 - The picture and the report both arrive whole, even if the picture is sent to standard output. A
   kill, a power cut or a failing disk leaves the old picture or the whole new one.
