@@ -7,8 +7,7 @@ import ./scenario { Scenario }
 import ./units { Minute, time_label }
 
 pub fn text(scenario: Scenario, request: Request, forecast: Forecast) -> Text {
-  // Otherwise there would be no polygons, and every band would be called clear.
-  require request.with_advisory
+  require request.advisory_step is not none
 
   var out = "VA ADVISORY\nSTATUS: EXER\nPSN: {Position.nearest(scenario.vent, 1)}\n"
   if scenario.start is some(start) {
@@ -21,8 +20,9 @@ pub fn text(scenario: Scenario, request: Request, forecast: Forecast) -> Text {
   for snapshot in forecast.snapshots {
     out.add("FCST VA CLD {when(scenario.start, snapshot.time)}\n")
     for cloud in snapshot.clouds {
-      if cloud.polygons.is_empty() { out.add("{levels(cloud.band)} NO VA EXP\n") }
-      for corners in cloud.positions { out.add("{levels(cloud.band)} {listed(corners)}\n") }
+      polygons = cloud.polygons else panic("a forecast for an advisory has polygons")
+      if polygons.is_empty() { out.add("{levels(cloud.band)} NO VA EXP\n") }
+      for polygon in polygons { out.add("{levels(cloud.band)} {listed(polygon.corners)}\n") }
     }
 
     if snapshot.has_high_ash { out.add("RMK: ASH ABOVE FL550 IS LEFT OUT\n") }

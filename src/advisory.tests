@@ -7,8 +7,9 @@ import ./grid { Grid }
 import ./model
 import ./outline { Region }
 import ./position { Step }
-import ./rounding { Rounding }
+import ./rounding
 import ./scenario { Location }
+import ./sheet { Sheet }
 
 expect levels(Band { bottom: 0, top: 4 }) == "SFC/FL200"
 expect levels(Band { bottom: 1, top: 29 }) == "FL050/1450"
@@ -36,7 +37,7 @@ test "the start is in the heading, and just the times with ash off the map get t
     grid: Grid.covering(20, 10),
     particles: 10,
     seed: 0,
-    with_advisory: true,
+    advisory_step: 1,
   }
 
   expect text(eruption, request, forecast.run(eruption, request)) == """
@@ -92,8 +93,7 @@ test "every cell above the limit is wholly inside a polygon that's printed for i
     grid: Grid.covering(min(3000, 300 * square_km), square_km),
     particles: 100,
     seed,
-    with_advisory: true,
-    round: Step(each(1, 5, 10, 15, 30)),
+    advisory_step: Step(each(1, 5, 10, 15, 30)),
   }
 
   parts = text(eruption, request, forecast.run(eruption, request)).split_text("FCST VA CLD ").list()
@@ -129,10 +129,9 @@ test "so are squares in the very corners of the widest maps, where a minute is l
     + [(0, 0), (last, 0), (0, last), (last, last)]
   var region = Region.new(grid.side())
   for (column, row) in squares { region.add(column, row) }
-  polygons = Rounding { vent, grid, step: Step(each(1, 5, 10, 15, 30)) }.positions(
-    clusters.polygons(region, grid.square_km),
-    region,
-  ).map(corners => plotted(listed(corners), vent))
+  exact = clusters.polygons(region, grid.square_km)
+  polygons = rounding.round(exact, region, Sheet { vent, grid }, Step(each(1, 5, 10, 15, 30)))
+    .map(polygon => plotted(listed(polygon.corners), vent))
   for (column, row) in squares {
     expect polygons.any(corners => holds_square(corners, grid, column, row))
   }
@@ -166,8 +165,7 @@ test "someone who has only the advisory can draw polygons around each cell's cen
     grid,
     particles: 100,
     seed,
-    with_advisory: true,
-    round: Step([1, 5, 10, 15, 30][rng.below(5)]),
+    advisory_step: Step([1, 5, 10, 15, 30][rng.below(5)]),
   }
 
   advisory = text(eruption, request, forecast.run(eruption, request))

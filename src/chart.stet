@@ -103,7 +103,9 @@ fn air_panel(snapshot: Snapshot, request: Request) -> Panel {
       <path d="{path(cloud.outlines)}" fill="{color}" fill-opacity="0.22" stroke="{color}"><title>{label}</title></path>
 
       """)
-    for polygon in cloud.polygons { on_top.push(dashed(polygon, color, request.grid)) }
+    if cloud.polygons is some(polygons) {
+      on_top.append(polygons.map(polygon => dashed(polygon.exact, color, request.grid)))
+    }
   }
 
   panel.shapes.append(on_top)

@@ -160,7 +160,7 @@ test "an advisory adds just the model's polygons, dashed and unfilled in their b
     seed: 3,
   }
 
-  advised = Request { ..plain, with_advisory: true }
+  advised = Request { ..plain, advisory_step: 1 }
   picture = draw(eruption, advised, forecast.run(eruption, advised))
   expect picture.contains("stroke-dasharray")
   expect picture.lines().filter(line => not line.contains("stroke-dasharray"))
@@ -232,7 +232,7 @@ test "each map's notes say just what the model has it leave out, and cover nothi
     particles: 50,
     seed,
     seeks_high_ash,
-    with_advisory: rng.below(2) == 0,
+    advisory_step: if rng.below(2) == 0 { 1 } else { none },
   }
 
   picture = draw(eruption, request, forecast.run(eruption, request))

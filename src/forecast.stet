@@ -11,11 +11,12 @@ import ./grid { Grid, cells_per_square }
 import ./outline { Region }
 import ./plume { Plume }
 import ./polygon { Polygon }
-import ./position { Position, Step }
+import ./position { Step }
 import ./release { Particles }
-import ./rounding { Rounding, are_round_corners }
-import ./scenario { Scenario }
+import ./rounding { RoundedPolygon, has_round_corners }
+import ./scenario { Location, Scenario }
 import ./shapes { Point, Ring, column_of, encloses, is_center, row_of, surrounds }
+import ./sheet { Sheet }
 import ./tally { has_cell }
 import ./units { Minute }
 
@@ -27,18 +28,16 @@ pub data Request {
   particles: Particles,
   seed: u64,
   seeks_high_ash: Bool = false,
-  with_advisory: Bool = false,
-  round: Step = 1,
+  advisory_step: Step? = none,  // Asks for an advisory, with its corners rounded to this.
 } where not times.is_empty(), times.is_sorted(), not seeks_high_ash or bands == usual_bands
 
 // The ash that's above the limit in one band. Its area is that of the squares, without the margin
-// that the outlines leave around them. It only has polygons if an advisory was asked for.
+// that the outlines leave around them.
 pub data Cloud {
   band: Band,
   area_km2: Int,
   outlines: List<Ring>,
-  polygons: List<Polygon>,
-  positions: List<List<Position>>,  // Each polygon's corners, as they're printed.
+  polygons: List<RoundedPolygon>?,  // It's none without an advisory, and empty for clear air.
 }
 
 pub data Snapshot {
@@ -72,7 +71,6 @@ pub fn run(scenario: Scenario, request: Request) -> Forecast {
   counted = if request.seeks_high_ash { request.bands + [high_band] } else { request.bands }
   air = bands.tally_for(request.grid, counted, request.limit)
   ground = fallout.tally_for(request.grid)
-  rounding = Rounding { vent: scenario.vent, grid: request.grid, step: request.round }
 
   // The high air is mostly empty. Allowing for it to fill would make ordinary runs keep all their
   // particles, which takes ten times the memory.
@@ -92,7 +90,9 @@ pub fn run(scenario: Scenario, request: Request) -> Forecast {
       fallout.are_contours_of(fallen, snapshots[done - 1].particles, request.grid)
     }
 
-    snapshots.append(snapshots_of(censuses, plume, request, rounding))
+    snapshots.append(
+      parallel.map(censuses, census => snapshot_of(census, plume, request, scenario.vent))
+    )
     if done + censuses.size == request.times.size {
       fallen = fallout.contours(censuses[censuses.size - 1])
     }
@@ -107,76 +107,38 @@ pub fn run(scenario: Scenario, request: Request) -> Forecast {
   Forecast { snapshots, fallen }
 }
 
-fn snapshots_of(
-  censuses: [Census],
-  plume: Plume,
-  request: Request,
-  rounding: Rounding,
-) -> List<Snapshot> {
-  proved require rounding.step == request.round
-  claim result.size == censuses.size
-  claim every i, snapshot in result { is_taken_from(snapshot, censuses[i], plume, request) }
+fn snapshot_of(census: Census, plume: Plume, request: Request, vent: Location) -> Snapshot {
+  claim result.time == census.time, identical(result.particles, census.particles)
+  claim census.time < plume.duration or result.ledger.released == plume.mass
 
-  var clouds = parallel.map(
-    censuses,
-    census => request.bands.map(
-      band => cloud_in(census, band, request.limit, request.with_advisory, rounding)
-    ),
-  )
-  are_high = parallel.map(
-    censuses,
-    census => request.seeks_high_ash and has_ash_in(census, high_band, request.limit),
-  )
-  var snapshots = List<Snapshot>()
-  spec all_clouds = clouds
-  for i, census in censuses {
-    invariant clouds.size == censuses.size
-      and every j in i..clouds.size { clouds[j] == all_clouds[j] }
-    invariant snapshots.size == i
-      and every j, snapshot in snapshots { is_taken_from(snapshot, censuses[j], plume, request) }
-
-    snapshots.push(Snapshot {
-      time: census.time,
-      ledger: plume.ledger(census),
-      clouds: replace(edit clouds[i], []),
-      has_high_ash: are_high[i],
-      particles: census.particles,
-    })
+  // Every census is of the request's grid, and `run`'s proof has to show that to use this claim. It
+  // can't be a `proved require`, since `Plume.carry` is proved for any request that its closure
+  // could hold.
+  claim if census.air.grid == request.grid {
+    shows_its_particles(result, request) and tells_of_high_ash(result, request)
   }
 
-  snapshots
+  Snapshot {
+    time: census.time,
+    ledger: plume.ledger(census),
+    clouds: request.bands.map(band => cloud_in(census, band, request, vent)),
+    has_high_ash: request.seeks_high_ash and has_ash_in(census, high_band, request.limit),
+    particles: census.particles,
+  }
 }
 
-spec fn is_taken_from(snapshot: Snapshot, census: Census, plume: Plume, request: Request) -> Bool {
-  snapshot.time == census.time
-    and identical(snapshot.particles, census.particles)
-    and (census.time < plume.duration or snapshot.ledger.released == plume.mass)
-    and (census.air.grid != request.grid
-      or shows_its_particles(snapshot, request) and tells_of_high_ash(snapshot, request))
-}
+fn cloud_in(census: Census, band: Band, request: Request, vent: Location) -> Cloud {
+  claim result.band == band
+  claim outlines_the_ash(result, census.particles, census.air.grid, request.limit)
+  claim has_its_polygons(result, census.particles, census.air.grid, request)
 
-fn cloud_in(
-  census: Census,
-  band: Band,
-  limit: Concentration,
-  with_advisory: Bool,
-  rounding: Rounding,
-) -> Cloud {
-  claim result.band == band, outlines_the_ash(result, census.particles, census.air.grid, limit)
-  claim if with_advisory {
-    fences_the_ash(result, census.particles, census.air.grid, limit)
-      and are_round_corners(result.positions, result.polygons, rounding.step)
-  }
+  (grid, region) = (census.air.grid, region_in(census, band, request.limit))
+  polygons = request.advisory_step.map(step => {
+    rounding.round(clusters.polygons(region, grid.square_km), region, Sheet { vent, grid }, step)
+  })
 
-  region = region_in(census, band, limit)
-  area_km2 = region.count() * census.air.grid.square_km.pow(2)
-  var polygons = List<Polygon>(), positions = List<List<Position>>()
-  if with_advisory {
-    polygons = clusters.polygons(region, census.air.grid.square_km)
-    positions = rounding.positions(polygons, region)
-  }
-
-  Cloud { band, area_km2, outlines: region.enclose(), polygons, positions }
+  area_km2 = region.count() * grid.square_km.pow(2)
+  Cloud { band, area_km2, outlines: region.enclose(), polygons }
 }
 
 fn has_ash_in(census: Census, band: Band, limit: Concentration) -> Bool {
@@ -215,9 +177,7 @@ spec fn shows_its_particles(snapshot: Snapshot, request: Request) -> Bool {
     and every i, cloud in clouds {
       cloud.band == request.bands[i]
         and outlines_the_ash(cloud, particles, request.grid, request.limit)
-        and (not request.with_advisory
-          or fences_the_ash(cloud, particles, request.grid, request.limit)
-            and are_round_corners(cloud.positions, cloud.polygons, request.round))
+        and has_its_polygons(cloud, particles, request.grid, request)
     }
 }
 
@@ -264,9 +224,25 @@ spec fn outlines_the_ash(
   }
 }
 
-// Each affected square is inside all the sides of one polygon, with 10 km to spare.
-spec fn fences_the_ash(
+// It has polygons just when there's an advisory. They take in its ash, and have round corners.
+spec fn has_its_polygons(
   cloud: Cloud,
+  particles: [Particle],
+  grid: Grid,
+  request: Request,
+) -> Bool {
+  opaque
+  step = request.advisory_step else return cloud.polygons is none
+  polygons = cloud.polygons else return false
+  exact = polygons.map(polygon => polygon.exact)
+  fence_the_ash(exact, cloud.band, particles, grid, request.limit)
+    and every polygon in polygons { has_round_corners(polygon.exact, polygon.corners, step) }
+}
+
+// Each affected square is inside all the sides of one polygon, with 10 km to spare.
+spec fn fence_the_ash(
+  polygons: [Polygon],
+  band: Band,
   particles: [Particle],
   grid: Grid,
   limit: Concentration,
@@ -274,8 +250,8 @@ spec fn fences_the_ash(
   opaque
   every column: Int {
     every row: Int {
-      if is_affected(column, row, cloud.band, particles, grid, limit) {
-        clusters.is_fenced_in(cloud.polygons, column, row, grid.square_km)
+      if is_affected(column, row, band, particles, grid, limit) {
+        clusters.is_fenced_in(polygons, column, row, grid.square_km)
       }
     }
   }

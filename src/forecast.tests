@@ -21,8 +21,7 @@ fn modeled_cloud(count: Count, request: Request, band: Band) -> Cloud {
     band,
     area_km2: squares.size * request.grid.square_km.pow(2),
     outlines: region_at(request.grid, squares).enclose(),
-    polygons: [],
-    positions: [],
+    polygons: none,
   }
 }
 
@@ -183,7 +182,7 @@ test "an advisory adds the slow model's polygons, and changes nothing else" (see
     grid: Grid { reach: rng.below(70), square_km: [1, 4, 7, 10, 25, 1000][rng.below(6)] },
     particles: rng.between(1, 60),
     seed,
-    with_advisory: true,
+    advisory_step: 1,
   }
 
   counts = model.counts(eruption, request.grid, request.particles, seed, request.times)
@@ -191,11 +190,10 @@ test "an advisory adds the slow model's polygons, and changes nothing else" (see
   for i, count in counts {
     for edit cloud in findings.snapshots[i].2 {
       hulls = drafting.hulls(modeled_squares(count, request, cloud.band), request.grid.square_km)
-      polygons = replace(edit cloud.polygons, [])
+      polygons = cloud.polygons.take() else panic("an advisory was asked for")
       expect polygons.size == hulls.size
-      expect replace(edit cloud.positions, []).size == hulls.size
       for j, hull in hulls {
-        expect drafting.are_alike(polygons[j].corners(), drafting.polygon(hull), 1e-6)
+        expect drafting.are_alike(polygons[j].exact.corners(), drafting.polygon(hull), 1e-6)
       }
     }
   }

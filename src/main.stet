@@ -73,8 +73,7 @@ fn Options.request(self) -> Request {
     particles: @particles,
     seed: @seed,
     seeks_high_ash: @band.is_empty(),
-    with_advisory: @advisory,
-    round: step_in(@round) else panic("--round was checked as it was read"),
+    advisory_step: if @advisory { step_in(@round) } else { none },
   }
 }
 
@@ -137,7 +136,10 @@ fn main() -> u8 {
   }
 
   var tables = report.text(request, outcome)
-  if request.with_advisory { tables.add("\n{advisory.text(eruption, request, outcome)}") }
+  if request.advisory_step is not none {
+    tables.add("\n{advisory.text(eruption, request, outcome)}")
+  }
+
   deliver(out, chart.draw(eruption, request, outcome), tables) catch e { return output_lost(e) }
 
   0

@@ -1,44 +1,53 @@
 // Chooses the positions that the advisory prints for a band's polygons. They're the nearest
 // multiples, unless those would leave ash out.
-import ./basemap
 import ./clusters
-import ./grid { Grid }
+import ./grid { SquareKm }
 import ./outline { Region }
 import ./plot { Plot, Square }
 import ./polygon { Polygon }
 import ./position { Position, Step }
-import ./scenario { Location }
+import ./sheet { Sheet }
 
 // Rounding to n minutes moves a corner by less than n km along each of latitude and longitude. The
 // map stretches that a little, so moving a side out by this many times n km is far more than
 // enough.
 const most_steps_out = 10.0
 
-// The map that positions are plotted on, and how round they have to be.
-pub data Rounding { vent: Location, grid: Grid, step: Step }
+// A polygon, and its corners as the advisory prints them.
+pub data RoundedPolygon { exact: Polygon, corners: List<Position> }
 
-// The corners of each of the region's polygons, in order.
-pub fn Rounding.positions(self, polygons: [Polygon], region: Region) -> List<List<Position>> {
-  claim are_round_corners(result, polygons, @step)
+// Rounds each of the region's polygons, in order.
+pub fn round(
+  polygons: [Polygon],
+  region: Region,
+  sheet: Sheet,
+  step: Step,
+) -> List<RoundedPolygon> {
+  claim result.map(polygon => polygon.exact) == polygons
+  claim every polygon in result { has_round_corners(polygon.exact, polygon.corners, step) }
 
-  nearest = polygons.map(polygon => @rounded(polygon.corners()))
+  nearest = polygons.map(exact => RoundedPolygon {
+    exact,
+    corners: nearest_to(exact.corners(), sheet, step),
+  })
 
   // Whole minutes are always within the 10 km that a polygon has to spare.
-  if @step == 1 or polygons.is_empty() { return nearest }
+  if step == 1 or polygons.is_empty() { return nearest }
 
-  shares = @share_out(region, polygons, nearest.map(corners => @plotted(corners)))
-  List.filled_by(polygons.size, i => @taking_in(shares[i], polygons[i], nearest[i]))
+  plots = nearest.map(polygon => plotted(polygon.corners, sheet))
+  shares = share_out(region, sheet.grid.square_km, polygons, plots)
+  List.filled_by(polygons.size, i => taking_in(shares[i], nearest[i], sheet, step))
 }
 
 // The squares that each polygon has to take in. A square goes to the first that holds it when it's
 // rounded to the nearest, so that no polygon is moved for ash that another already has.
-fn Rounding.share_out(
-  self,
+fn share_out(
   region: Region,
+  km: SquareKm,
   polygons: [Polygon],
   nearest: [Plot],
 ) -> List<List<Square>> {
-  (km, all) = (@grid.square_km, List.filled_by(polygons.size, i => i))
+  all = List.filled_by(polygons.size, i => i)
   var shares = List.filled(polygons.size, List<Square>())
   for row in 0..region.side {
     spanning = all.filter(i => nearest[i].spans_row(row, km))
@@ -57,76 +66,59 @@ fn Rounding.share_out(
 
 // Moves a polygon's sides out until its rounded corners take in the squares. Then each corner goes
 // back to the earliest place that it had on the way where they still do.
-fn Rounding.taking_in(
-  self,
+fn taking_in(
   squares: [Square],
-  polygon: Polygon,
-  take nearest: List<Position>,
-) -> List<Position> {
-  proved require has_round_corners(polygon, nearest, @step)
-  claim has_round_corners(polygon, result, @step), @takes_in(result, squares)
+  nearest: RoundedPolygon,
+  sheet: Sheet,
+  step: Step,
+) -> RoundedPolygon {
+  proved require has_round_corners(nearest.exact, nearest.corners, step)
+  claim result.exact == nearest.exact, has_round_corners(result.exact, result.corners, step)
+  claim takes_in(result.corners, squares, sheet)
 
-  var corners = nearest, too_tight = List<List<Position>>()
-  while not @takes_in(corners, squares) {
-    invariant has_round_corners(polygon, corners, @step)
-    invariant every earlier in too_tight { has_round_corners(polygon, earlier, @step) }
+  exact = nearest.exact
+  var corners = nearest.corners, too_tight = List<List<Position>>()
+  while not takes_in(corners, squares, sheet) {
+    invariant has_round_corners(exact, corners, step)
+    invariant every earlier in too_tight { has_round_corners(exact, earlier, step) }
 
     too_tight.push(corners)
     steps_out = 0.2 * F64(too_tight.size)
     if steps_out > most_steps_out { panic("rounding can't move a side in this far") }
-    corners = @rounded(polygon.corners_beyond(steps_out * F64(@step)))
+    corners = nearest_to(exact.corners_beyond(steps_out * F64(step)), sheet, step)
   }
 
   for i in 0..corners.size {
-    invariant has_round_corners(polygon, corners, @step)
+    invariant has_round_corners(exact, corners, step)
 
     for earlier in too_tight {
-      invariant has_round_corners(polygon, corners, @step)
+      invariant has_round_corners(exact, corners, step)
 
       further = replace(edit corners[i], earlier[i])
-      if further == earlier[i] or @takes_in(corners, squares) { break }
+      if further == earlier[i] or takes_in(corners, squares, sheet) { break }
       corners[i] = further
     }
   }
 
-  corners
+  RoundedPolygon { exact, corners }
 }
 
-fn Rounding.takes_in(self, corners: [Position], squares: [Square]) -> Bool {
-  shape = @plotted(corners)
+fn takes_in(corners: [Position], squares: [Square], sheet: Sheet) -> Bool {
+  shape = plotted(corners, sheet)
   squares.all(square => shape.holds(square))
 }
 
-fn Rounding.plotted(self, corners: [Position]) -> Plot {
-  Plot(corners.map(corner => {
-    (east, north) = basemap.project(@vent, corner.location())
-    (@middle() + east, @middle() - north)
-  }))
+fn plotted(corners: [Position], sheet: Sheet) -> Plot {
+  Plot(corners.map(corner => sheet.project(corner.location())))
 }
 
-fn Rounding.rounded(self, corners: [(F64, F64)]) -> List<Position> {
-  claim result.size == corners.size, every corner in result { corner.is_multiple_of(@step) }
+fn nearest_to(corners: [(F64, F64)], sheet: Sheet, step: Step) -> List<Position> {
+  claim result.size == corners.size, every corner in result { corner.is_multiple_of(step) }
 
-  corners.map(((east, south)) => {
-    place = basemap.locate(@vent, east - @middle(), @middle() - south)
-    Position.nearest(place, @step)
-  })
+  corners.map(corner => Position.nearest(sheet.locate(corner), step))
 }
 
-// The vent is this many kilometers east and south of the map's northwest corner.
-fn Rounding.middle(self) -> F64 { F64(@grid.side() * @grid.square_km) / 2.0 }
-
-// Every polygon has a position for each of its corners, and all of those are multiples of the step.
-pub spec fn are_round_corners(
-  positions: [List<Position>],
-  polygons: [Polygon],
-  step: Step,
-) -> Bool {
-  opaque
-  positions.size == polygons.size
-    and every i, polygon in polygons { has_round_corners(polygon, positions[i], step) }
-}
-
-spec fn has_round_corners(polygon: Polygon, corners: [Position], step: Step) -> Bool {
+// There's a position for each of the polygon's corners, and all of those are multiples of the step.
+pub spec fn has_round_corners(polygon: Polygon, corners: [Position], step: Step) -> Bool {
   corners.size == polygon.sides.size and every corner in corners { corner.is_multiple_of(step) }
 }

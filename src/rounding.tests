@@ -1,5 +1,8 @@
 import random
+import ./basemap
 import ./geometry { holds_square }
+import ./grid { Grid }
+import ./scenario { Location }
 
 fn region_of(grid: Grid, squares: [(Int, Int)]) -> Region {
   var region = Region.new(grid.side())
@@ -11,12 +14,12 @@ fn words(corners: [Position]) -> Text { corners.map(corner => "{corner}").join("
 
 test "a speck that the nearest half degrees would flatten gets those beyond it" {
   grid = Grid.covering(10, 10)
-  halves = Rounding { vent: Location { latitude: 64.9, longitude: -18.6 }, grid, step: 30 }
+  sheet = Sheet { vent: Location { latitude: 64.9, longitude: -18.6 }, grid }
   region = region_of(grid, [(1, 1)])
   polygons = clusters.polygons(region, 10)
-  expect words(halves.rounded(polygons[0].corners()))
+  expect words(nearest_to(polygons[0].corners(), sheet, 30))
     == "N6500 W01900 - N6500 W01830 - N6500 W01830 - N6500 W01900"
-  expect words(halves.positions(polygons, region)[0])
+  expect words(round(polygons, region, sheet, 30)[0].corners)
     == "N6500 W01900 - N6500 W01830 - N6430 W01800 - N6430 W01900"
 }
 
@@ -72,7 +75,7 @@ test "a polygon has the nearest multiples unless they'd leave some of its ash in
     Position { north: closest_multiple(latitude, step), east: closest_multiple(longitude, step) }
   }))
 
-  printed = Rounding { vent, grid, step }.positions(polygons, region)
+  printed = round(polygons, region, Sheet { vent, grid }, step).map(polygon => polygon.corners)
   expect printed.map(corners => corners.size) == exact.map(corners => corners.size)
   expect left_out(squares, printed, vent, grid).is_empty()
 
