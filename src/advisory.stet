@@ -1,6 +1,6 @@
 // The written advisory, which gives each band's polygons in latitude and longitude.
 import time
-import ./bands { Band }
+import ./bands { Band, concentration_text, flight_level, level_digits }
 import ./forecast { Forecast, Request }
 import ./position { Position }
 import ./scenario { Scenario }
@@ -15,7 +15,7 @@ pub fn text(scenario: Scenario, request: Request, forecast: Forecast) -> Text {
     out.add("ERUPTION: {date.year}{date.month.zero_pad(2)}{day_and_time(start)}\n")
   }
 
-  out.add("ASH ABOVE: {request.limit.text().without_trailing_zeros()} MG/M3\n")
+  out.add("ASH ABOVE: {concentration_text(request.limit)} MG/M3\n")
   out.add("SIDES: STRAIGHT ONLY ON AN AZIMUTHAL EQUIDISTANT CHART CENTERED ON PSN\n")
   for snapshot in forecast.snapshots {
     out.add("FCST VA CLD {when(scenario.start, snapshot.time)}\n")
@@ -43,6 +43,9 @@ fn day_and_time(moment: Moment) -> Text {
 }
 
 // As in SFC/FL200 and FL200/350.
-fn levels(band: Band) -> Text { "{band}".replace("SFC-", "SFC/").replace("-FL", "/") }
+fn levels(band: Band) -> Text {
+  if band.bottom == 0 { return "SFC/{flight_level(band.top)}" }
+  "{flight_level(band.bottom)}/{level_digits(band.top)}"
+}
 
 fn listed(corners: [Position]) -> Text { corners.map(corner => "{corner}").join(" - ") }

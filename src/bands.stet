@@ -7,17 +7,22 @@ import ./units { Kilograms }
 // In mg/m^3, so its units are micrograms.
 pub type Concentration = Decimal(3) where 0 <= it <= 1000
 
+pub fn concentration_text(limit: Concentration) -> Text { limit.text().without_trailing_zeros() }
+
 // The cells of each square from `bottom` up to but not including `top`.
 pub data Band { bottom: Int, top: Int } where 0 <= bottom < top <= cells_per_square
+
+// How many cells high the usual bands reach.
+pub const usual_top = 550 / flight_levels_per_cell
 
 pub const usual_bands: List<Band> = [
   Band { bottom: 0, top: 4 },
   Band { bottom: 4, top: 7 },
-  Band { bottom: 7, top: 11 },
+  Band { bottom: 7, top: usual_top },
 ]
 
-// All the air above those, from FL550 up.
-pub const high_band = Band { bottom: 11, top: cells_per_square }
+// All the air above those.
+pub const high_band = Band { bottom: usual_top, top: cells_per_square }
 
 pub Band is Shown {
   fn text(self) -> Text {
@@ -36,7 +41,10 @@ pub Band is FromText {
   }
 }
 
-fn flight_level(cells: Int) -> Text { "FL{(cells * flight_levels_per_cell).zero_pad(3)}" }
+// The flight level at the top of this many cells, as in FL050.
+pub fn flight_level(cells: Int) -> Text { "FL{level_digits(cells)}" }
+
+pub fn level_digits(cells: Int) -> Text { (cells * flight_levels_per_cell).zero_pad(3) }
 
 fn cells_below(text: Str) -> Int? {
   if text == "SFC" { return 0 }

@@ -1,5 +1,6 @@
 // Draws a forecast as one SVG picture, with a map for each time and a map of fallen ash.
 import markup
+import ./bands { concentration_text }
 import ./basemap
 import ./fallout { Load }
 import ./forecast { Forecast, Request, Snapshot }
@@ -87,7 +88,7 @@ fn projected(line: [Location], vent: Location, grid: Grid) -> Text {
 
 // The usual three bands come out red, green and blue, from the lowest up.
 fn air_panel(snapshot: Snapshot, request: Request) -> Panel {
-  limit = request.limit.text().without_trailing_zeros()
+  limit = concentration_text(request.limit)
   var panel = Panel {
     title: "{time_label(snapshot.time)}: ash above {limit} mg/m³",
     shapes: [],

@@ -1,5 +1,6 @@
 // The tables that are printed on the terminal.
 import unicode
+import ./bands { concentration_text }
 import ./forecast { Forecast, Request }
 import ./units
 
@@ -19,7 +20,7 @@ fn ledgers(forecast: Forecast) -> Text {
 }
 
 fn areas(request: Request, forecast: Forecast) -> Text {
-  title = "km² above {request.limit.text().without_trailing_zeros()} mg/m³"
+  title = "km² above {concentration_text(request.limit)} mg/m³"
   var rows: List<List<Text>> = [[title] + request.bands.map(band => "{band}")]
   for snapshot in forecast.snapshots {
     sizes = snapshot.clouds.map(cloud => cloud.area_km2.with_commas())
