@@ -2,6 +2,7 @@
 import time
 import ./bands { Band, concentration_text, flight_level, level_digits }
 import ./forecast { Forecast, Request }
+import ./notices
 import ./position { Position }
 import ./scenario { Scenario }
 import ./units { Minute, time_label }
@@ -25,8 +26,7 @@ pub fn text(scenario: Scenario, request: Request, forecast: Forecast) -> Text {
       for polygon in polygons { out.add("{levels(cloud.band)} {listed(polygon.corners)}\n") }
     }
 
-    if snapshot.has_high_ash { out.add("RMK: ASH ABOVE FL550 IS LEFT OUT\n") }
-    if snapshot.ledger.off_map != 0 { out.add("RMK: ASH OFF THE MAP IS LEFT OUT\n") }
+    for note in notices.air_notes(snapshot) { out.add("RMK: {note.upper_ascii()}\n") }
   }
 
   out

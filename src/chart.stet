@@ -5,6 +5,7 @@ import ./basemap
 import ./fallout { Load }
 import ./forecast { Forecast, Request, Snapshot }
 import ./grid { Grid }
+import ./notices
 import ./polygon { Polygon }
 import ./scenario { Location, Scenario }
 import ./shapes { Ring }
@@ -24,7 +25,7 @@ const keys_per_row = 5
 data Key { color: Text, label: Text }
 
 // Its notes say what the map leaves out. Each has a line between the map and the legend.
-data Panel { title: Text, shapes: List<Html>, keys: List<Key>, notes: List<Text> = [] }
+data Panel { title: Text, shapes: List<Html>, keys: List<Key>, notes: List<Text> }
 
 pub fn draw(scenario: Scenario, request: Request, forecast: Forecast) -> Text {
   var panels = forecast.snapshots.map(snapshot => air_panel(snapshot, request))
@@ -93,6 +94,7 @@ fn air_panel(snapshot: Snapshot, request: Request) -> Panel {
     title: "{time_label(snapshot.time)}: ash above {limit} mg/m³",
     shapes: [],
     keys: [],
+    notes: notices.air_notes(snapshot),
   }
 
   var on_top = List<Html>()
@@ -110,8 +112,6 @@ fn air_panel(snapshot: Snapshot, request: Request) -> Panel {
   }
 
   panel.shapes.append(on_top)
-  if snapshot.has_high_ash { panel.notes.push("Ash above FL550 is left out") }
-  panel.note_ash_off_map(snapshot)
   panel
 }
 
@@ -137,6 +137,7 @@ fn ground_panel(forecast: Forecast) -> Panel {
     title: "Fallen ash at {time_label(last.time)}, at least",
     shapes: [],
     keys: [],
+    notes: notices.map_notes(last),
   }
 
   for contour in forecast.fallen {
@@ -145,12 +146,7 @@ fn ground_panel(forecast: Forecast) -> Panel {
     panel.shapes.push("<path d='{path(contour.rings)}' fill='{color}'/>\n")
   }
 
-  panel.note_ash_off_map(last)
   panel
-}
-
-fn Panel.note_ash_off_map(edit self, snapshot: Snapshot) {
-  if snapshot.ledger.off_map != 0 { @notes.push("Ash off the map is left out") }
 }
 
 table shade(load: Load) -> Str {

@@ -6,15 +6,15 @@ import cli
 import io
 import system
 import unix { Stderr }
-import ./advisory
 import ./bands { Band, Concentration, usual_bands }
 import ./chart
 import ./forecast { Request }
-import ./grid { Grid, SquareKm, cell_meters_deep, max_radius_km, max_reach }
+import ./grid { Grid, SquareKm, max_radius_km, max_reach }
+import ./notices
 import ./position { Step }
 import ./release { Particles }
 import ./report
-import ./scenario { Mistake, Scenario }
+import ./scenario { Mistake }
 import ./units { Minute, max_minutes }
 
 type Time = Duration
@@ -77,16 +77,7 @@ fn Options.request(self) -> Request {
   }
 }
 
-fn has_too_few_particles(eruption: Scenario, request: Request) -> Bool {
-  most = bands.most_allowed(request.grid, request.limit)
-
-  // allow(slow-guard): The shares are only added up once more.
-  release.plan(eruption, request.particles).any(planned => planned.heaviest_particle() > most)
-}
-
-fn is_above_usual_bands(eruption: Scenario) -> Bool {
-  usual_bands.all(band => eruption.height > band.top * cell_meters_deep)
-}
+fn warn(message: Str) { Log.line("ash: {system.unquoted_line(message)}") }
 
 fn complain(exit_code: u8, message: Str) -> u8 {
   io.report(exit_code, "ash: {system.unquoted_line(message)}")
@@ -94,14 +85,14 @@ fn complain(exit_code: u8, message: Str) -> u8 {
 
 fn output_lost(cause: io.Error) -> u8 { complain(3, "output was lost: {cause}") }
 
-// If the picture goes where standard output does, the tables would spoil it or be lost, so they go
-// to standard error. A terminal or /dev/null can take both.
-fn deliver(out: Path, picture: Str, tables: Str) {
+// If the picture goes where standard output does, the report would spoil it or be lost, so that
+// goes to standard error. A terminal or /dev/null can take both.
+fn deliver(out: Path, picture: Str, report_text: Str) {
   is_shared = io.is_same_file(out, "/dev/stdout") and io.stat(out)?.kind != :char_device
   io.save_or_print(out, add => add(picture))
   if not is_shared {
-    io.write_stdout(tables)
-  } else if Stderr.write(tables) is :failed(reason) {
+    io.write_stdout(report_text)
+  } else if Stderr.write(report_text) is :failed(reason) {
     fail io.error("/dev/stderr", reason)
   }
 }
@@ -121,26 +112,12 @@ fn main() -> u8 {
   }
 
   request = options.request()
-  if has_too_few_particles(eruption, request) {
-    Log.line("ash: one particle is enough to put a cell above the limit, so try more --particles")
-  }
-
-  warns_of_column = request.seeks_high_ash and is_above_usual_bands(eruption)
-  if warns_of_column {
-    Log.line("ash: the column rises above FL550, so use --band to see the ash up there")
-  }
-
+  for warning in notices.early_warnings(eruption, request) { warn(warning) }
   outcome = forecast.run(eruption, request)
-  if not warns_of_column and outcome.snapshots.any(snapshot => snapshot.has_high_ash) {
-    Log.line("ash: some ash drifts above FL550, so use --band to see the ash up there")
-  }
+  if notices.late_warning(eruption, request, outcome) is some(warning) { warn(warning) }
 
-  var tables = report.text(request, outcome)
-  if request.advisory_step is not none {
-    tables.add("\n{advisory.text(eruption, request, outcome)}")
-  }
-
-  deliver(out, chart.draw(eruption, request, outcome), tables) catch e { return output_lost(e) }
+  picture = chart.draw(eruption, request, outcome)
+  deliver(out, picture, report.text(eruption, request, outcome)) catch e { return output_lost(e) }
 
   0
 }

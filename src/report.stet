@@ -1,11 +1,15 @@
-// The tables that are printed on the terminal.
+// The report that's printed on the terminal: two tables, and then any advisory.
 import unicode
+import ./advisory
 import ./bands { concentration_text }
 import ./forecast { Forecast, Request }
+import ./scenario { Scenario }
 import ./units
 
-pub fn text(request: Request, forecast: Forecast) -> Text {
-  "{ledgers(forecast)}\n{areas(request, forecast)}"
+pub fn text(scenario: Scenario, request: Request, forecast: Forecast) -> Text {
+  tables = "{ledgers(forecast)}\n{areas(request, forecast)}"
+  if request.advisory_step is none { return tables }
+  "{tables}\n{advisory.text(scenario, request, forecast)}"
 }
 
 fn ledgers(forecast: Forecast) -> Text {
