@@ -38,14 +38,7 @@ data Options {
   round: Text?,                      // round the advisory's corners: 1 (default), 5, 10, 15 or 30
 }
   where radius <= max_reach * square, "--radius can be at most 500 times --square",
-    advisory or round is none, "--round needs --advisory",
-    step_in(round) is not none, "--round has to be 1, 5, 10, 15 or 30"
-
-// Options keeps --round as text, so that --advisory is asked for whatever the value is.
-fn step_in(round: Text?) -> Step? {
-  text = round else return 1
-  Step.of(try text.to_int())
-}
+    advisory or round is none, "--round needs --advisory"
 
 Options is cli.Cli {
   scenario as "SCENARIO",
@@ -73,8 +66,16 @@ fn Options.request(self) -> Request {
     particles: @particles,
     seed: @seed,
     seeks_high_ash: @band.is_empty(),
-    advisory_step: if @advisory { step_in(@round) } else { none },
+    advisory_step: @advisory_step(),
   }
+}
+
+// Options keeps --round as text, so that --advisory is asked for whatever the value is.
+fn Options.advisory_step(self) -> Step? {
+  if not @advisory { return none }
+  text = @round else return 1
+  if text.to_int() is some(minutes) and Step.of(minutes) is some(step) { return step }
+  fail cli.invalid("ash", "--round has to be 1, 5, 10, 15 or 30")
 }
 
 fn warn(message: Str) { Log.line("ash: {system.unquoted_line(message)}") }
@@ -99,6 +100,7 @@ fn deliver(out: Path, picture: Str, report_text: Str) {
 
 fn main() -> u8 {
   options = cli.read<Options>("ash") catch e { return cli.report(e) }
+  request = options.request() catch e { return cli.report(e) }
   text = io.read_text(options.scenario.path()) catch e { return complain(2, "{e}") }
   out: Path = options.out?.path() else "ash.svg"
   is_input = io.is_same_file(out, options.scenario.path()) catch e { return output_lost(e) }
@@ -111,7 +113,6 @@ fn main() -> u8 {
     return complain(1, "{options.scenario.text()}{place}: {message}")
   }
 
-  request = options.request()
   for warning in notices.early_warnings(eruption, request) { warn(warning) }
   outcome = forecast.run(eruption, request)
   if notices.late_warning(eruption, request, outcome) is some(warning) { warn(warning) }
