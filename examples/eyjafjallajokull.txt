@@ -1,5 +1,6 @@
 # An exercise in the manner of April 2010. The figures are made up.
 vent 63.63 N 19.62 W
+start 2010-04-14 09:00 UTC
 height 12 km
 duration 12 h
 

@@ -1,42 +1,10 @@
 #!/bin/sh
 # Runs the built program, $PROGRAM, on the owner's examples of advisories, and on a sky full of
 # specks. The smallest examples are in src/main.tests.
-set -eu
-
-# The report has to be what's on standard input.
-check() {
-  "$PROGRAM" scenario "$@" < /dev/null > report
-  diff - report
-}
+. "$(dirname "$0")/helpers.sh"
 
 # An ordinary exercise.
-cat > scenario <<END
-# An exercise in the manner of April 2010. The figures are made up.
-vent 63.63 N 19.62 W
-start 2010-04-14 09:00 UTC
-height 12 km
-duration 12 h
-
-grain 3 um 10 %
-grain 10 um 20 %
-grain 30 um 35 %
-grain 60 um 20 %
-grain 150 um 15 %
-
-wind below 1 km from 20 at 14 kt
-wind below 2 km from 5 at 17 kt
-wind below 3 km from 350 at 20 kt
-wind below 4 km from 338 at 24 kt
-wind below 5 km from 328 at 28 kt
-wind below 6 km from 319 at 33 kt
-wind below 7 km from 311 at 37 kt
-wind below 8 km from 304 at 41 kt
-wind below 9 km from 298 at 44 kt
-wind below 10 km from 292 at 42 kt
-wind below 11 km from 285 at 37 kt
-wind below 12 km from 276 at 31 kt
-END
-check --advisory <<END
+check "$example" --advisory <<END
 Ash in kg       Released       Airborne         Fallen  Off the map
 T+06:00    4,577,502,406  4,215,330,423    362,171,983            0
 T+12:00    9,155,004,816  7,970,411,274  1,184,593,542            0
@@ -79,7 +47,8 @@ wind below 2 km from 90 at 30 kt
 wind below 4 km from 180 at 25 kt
 wind below 6 km from 290 at 50 kt
 END
-check --advisory --at 75m --at 5h --at 26h --band 0-200 --radius 400 --above 2 --particles 200000 <<END
+check scenario --advisory --at 75m --at 5h --at 26h --band 0-200 --radius 400 --above 2 \
+  --particles 200000 <<END
 Ash in kg     Released     Airborne   Fallen  Off the map
 T+01:15    200,000,000  199,971,000   29,000            0
 T+05:00    200,000,000  162,318,000  176,000   37,506,000
@@ -116,7 +85,8 @@ mass 100 t
 grain 10 um 100 %
 wind below 3 km from 0 at 0 kt
 END
-check --advisory --at 12h --at 24h --band 0-200 --above 0 --particles 12 --seed 7 <<END
+check_warned "$few_particles" scenario --advisory --at 12h --at 24h --band 0-200 --above 0 \
+  --particles 12 --seed 7 <<END
 Ash in kg  Released  Airborne  Fallen  Off the map
 T+12:00     100,000   100,000       0            0
 T+24:00     100,000   100,000       0            0
@@ -152,7 +122,8 @@ duration 2 h
 grain 5 um 100 %
 wind below 10 km from 181 at 110 kt
 END
-check --advisory --at 6h --at 13h --band 200-350 --radius 3000 --square 25 --particles 200000 <<END
+check scenario --advisory --at 6h --at 13h --band 200-350 --radius 3000 --square 25 \
+  --particles 200000 <<END
 Ash in kg     Released     Airborne   Fallen  Off the map
 T+06:00    715,987,031  715,686,315  300,716            0
 T+13:00    715,987,031  715,271,043  715,988            0
@@ -182,7 +153,7 @@ mass 100 t
 grain 10 um 100 %
 wind below 3 km from 0 at 0 kt
 END
-check --at 2h --above 0 --particles 1000 <<END
+check_warned "$few_particles" scenario --at 2h --above 0 --particles 1000 <<END
 Ash in kg  Released  Airborne  Fallen  Off the map
 T+02:00     100,000    99,700     300            0
 

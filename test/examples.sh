@@ -1,16 +1,7 @@
 #!/bin/sh
 # Runs the built program, $PROGRAM, on the owner's examples of ash that blows back and of columns
 # above FL550. They have a million particles each, which is too many for the tests in src/.
-set -eu
-
-# The report has to be what's on standard input, and standard error has to be just $warning.
-check() {
-  "$PROGRAM" scenario "$@" < /dev/null > report 2> errors
-  diff - report
-  [ "$(cat errors)" = "$warning" ]
-}
-
-warning=""
+. "$(dirname "$0")/helpers.sh"
 
 # High winds carry the ash north, and low ones bring it back as it sinks.
 cat > scenario <<END
@@ -22,7 +13,7 @@ grain 100 um 25 %
 wind below 5 km from 360 at 25 kt
 wind below 12 km from 180 at 30 kt
 END
-check --radius 200 <<END
+check scenario --radius 200 <<END
 Ash in kg       Released     Airborne       Fallen    Off the map
 T+06:00    2,288,751,204  959,572,564  156,669,582  1,172,509,058
 T+12:00    2,288,751,204  213,524,475  595,734,450  1,479,492,279
@@ -42,7 +33,7 @@ grain 100 um 100 %
 wind below 5 km from 90 at 20 kt
 wind below 10 km from 270 at 45 kt
 END
-check --radius 200 --at 2h --at 4h --at 6h --at 12h <<END
+check scenario --radius 200 --at 2h --at 4h --at 6h --at 12h <<END
 Ash in kg     Released     Airborne       Fallen  Off the map
 T+02:00    500,000,000  482,539,500   17,457,500        3,000
 T+04:00    500,000,000  297,315,500   96,809,500  105,875,000
@@ -57,7 +48,7 @@ T+12:00                      0            0            0
 END
 
 # Ash is followed to the far edge even with squares that are too small to draw so wide a map.
-check --radius 100 --square 1 --at 4h --at 7h --above 2 <<END
+check scenario --radius 100 --square 1 --at 4h --at 7h --above 2 <<END
 Ash in kg     Released     Airborne       Fallen  Off the map
 T+04:00    500,000,000  151,342,500   57,553,500  291,104,000
 T+07:00    500,000,000   40,989,500  251,195,000  207,815,500
@@ -76,7 +67,7 @@ grain 60 um 100 %
 wind below 5 km from 90 at 150 kt
 wind below 12 km from 270 at 200 kt
 END
-check --at 10h --at 18h --at 36h <<END
+check scenario --at 10h --at 18h --at 36h <<END
 Ash in kg     Released     Airborne       Fallen  Off the map
 T+10:00    500,000,000  119,574,500   22,036,000  358,389,500
 T+18:00    500,000,000   38,009,000  112,851,500  349,139,500
@@ -88,7 +79,7 @@ T+18:00                 39,600            0            0
 T+36:00                      0            0            0
 END
 
-check --radius 3000 --at 10h --at 18h --at 36h <<END
+check scenario --radius 3000 --at 10h --at 18h --at 36h <<END
 Ash in kg     Released     Airborne       Fallen  Off the map
 T+10:00    500,000,000  226,423,000   70,655,500  202,921,500
 T+18:00    500,000,000   38,017,500  255,462,000  206,520,500
@@ -100,8 +91,6 @@ T+18:00                 39,600            0            0
 T+36:00                      0            0            0
 END
 
-warning="ash: the column rises above FL550, so use --band to see the ash up there"
-
 cat > scenario <<END
 height 20 km
 duration 3 h
@@ -111,7 +100,7 @@ wind below 11 km from 270 at 40 kt
 wind below 17 km from 250 at 30 kt
 wind below 20 km from 90 at 25 kt
 END
-check <<END
+check_warned "$high_column" scenario <<END
 Ash in kg        Released        Airborne       Fallen  Off the map
 T+06:00    19,066,496,438  19,057,325,462    9,170,976            0
 T+12:00    19,066,496,438  19,024,740,838   41,755,600            0
@@ -132,7 +121,7 @@ wind below 11 km from 270 at 40 kt
 wind below 17 km from 250 at 30 kt
 wind below 20 km from 90 at 25 kt
 END
-check --at 6h <<END
+check_warned "$high_column" scenario --at 6h <<END
 Ash in kg       Released       Airborne     Fallen  Off the map
 T+06:00    9,167,927,693  9,161,867,701  6,059,992            0
 

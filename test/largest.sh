@@ -1,6 +1,6 @@
 #!/bin/sh
 # Runs the built program, $PROGRAM, with every size at its limit.
-set -eu
+. "$(dirname "$0")/helpers.sh"
 
 cat > scenario <<END
 start 2099-12-31 23:59 UTC

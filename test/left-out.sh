@@ -1,20 +1,7 @@
 #!/bin/sh
 # Runs the built program, $PROGRAM, on the owner's examples of ash that's left out, and of scenarios
 # that could be misread.
-set -eu
-
-# The report has to be what's on standard input, and standard error has to be just $warning.
-check() {
-  "$PROGRAM" scenario "$@" < /dev/null > report 2> errors
-  diff - report
-  [ "$(cat errors)" = "$warning" ]
-}
-
-# So many maps have the note about FL550, and so many have the one about ash off the map.
-check_notes() {
-  [ "$(grep -c '>Ash above FL550 is left out<' ash.svg)" -eq "$1" ]
-  [ "$(grep -c '>Ash off the map is left out<' ash.svg)" -eq "$2" ]
-}
+. "$(dirname "$0")/helpers.sh"
 
 # The scenario is a mistake, and the message has this line's number and these words.
 check_refused() {
@@ -26,14 +13,13 @@ check_refused() {
 }
 
 # The column is below FL550, and some ash drifts above it.
-warning="ash: some ash drifts above FL550, so use --band to see the ash up there"
 cat > scenario <<END
 height 16.5 km
 duration 6 h
 grain 10 um 100 %
 wind below 16.5 km from 270 at 40 kt
 END
-check --advisory --at 2h --at 3h --at 18h --radius 1200 <<END
+check_warned "$high_drift" scenario --advisory --at 2h --at 3h --at 18h --radius 1200 <<END
 Ash in kg        Released        Airborne      Fallen    Off the map
 T+02:00     5,720,900,476   5,720,746,013     154,463              0
 T+03:00     8,581,333,552   8,580,973,138     360,414              0
@@ -67,14 +53,13 @@ RMK: ASH OFF THE MAP IS LEFT OUT
 END
 check_notes 2 2
 
-warning="ash: the column rises above FL550, so use --band to see the ash up there"
 cat > scenario <<END
 height 17 km
 duration 6 h
 grain 10 um 100 %
 wind below 17 km from 270 at 40 kt
 END
-check --advisory --at 0m --at 1h <<END
+check_warned "$high_column" scenario --advisory --at 0m --at 1h <<END
 Ash in kg       Released       Airborne  Fallen  Off the map
 T+00:00                0              0       0            0
 T+01:00    3,237,718,242  3,237,698,816  19,426            0
@@ -100,8 +85,7 @@ RMK: ASH ABOVE FL550 IS LEFT OUT
 END
 check_notes 1 0
 
-warning=""
-check --advisory --at 1h --band 350-550 <<END
+check scenario --advisory --at 1h --band 350-550 <<END
 Ash in kg       Released       Airborne  Fallen  Off the map
 T+01:00    3,237,718,242  3,237,698,816  19,426            0
 
@@ -125,7 +109,7 @@ duration 6 h
 grain 10 um 100 %
 wind below 9 km from 270 at 40 kt
 END
-check --advisory --at 3h --at 18h --radius 500 <<END
+check scenario --advisory --at 3h --at 18h --radius 500 <<END
 Ash in kg       Released     Airborne     Fallen    Off the map
 T+03:00      693,590,009  693,472,101    117,908              0
 T+18:00    1,387,180,019            0  1,230,430  1,385,949,589
@@ -164,7 +148,7 @@ check_refused 2 "line break"
 # Nothing here could be misread.
 printf '%b\r\n' '# Eldgos í Öskju,\tæfing' 'height 9.000 km' 'duration 6 h' 'grain 10 um 100 %' \
   'wind below 9.000 km from 270 at 40 kt' 'mass 1234.567 t # not 500.000' > scenario
-check --at 6h --above 0.002 <<END
+check scenario --at 6h --above 0.002 <<END
 Ash in kg   Released   Airborne  Fallen  Off the map
 T+06:00    1,234,567  1,234,129     438            0
 

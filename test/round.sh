@@ -1,42 +1,10 @@
 #!/bin/sh
 # Runs the built program, $PROGRAM, on the owner's examples of --round. Those that are refused are
 # in src/main.tests.
-set -eu
-
-# The report has to be what's on standard input.
-check() {
-  "$PROGRAM" scenario "$@" < /dev/null > report
-  diff - report
-}
+. "$(dirname "$0")/helpers.sh"
 
 # An ordinary exercise.
-cat > scenario <<END
-# An exercise in the manner of April 2010. The figures are made up.
-vent 63.63 N 19.62 W
-start 2010-04-14 09:00 UTC
-height 12 km
-duration 12 h
-
-grain 3 um 10 %
-grain 10 um 20 %
-grain 30 um 35 %
-grain 60 um 20 %
-grain 150 um 15 %
-
-wind below 1 km from 20 at 14 kt
-wind below 2 km from 5 at 17 kt
-wind below 3 km from 350 at 20 kt
-wind below 4 km from 338 at 24 kt
-wind below 5 km from 328 at 28 kt
-wind below 6 km from 319 at 33 kt
-wind below 7 km from 311 at 37 kt
-wind below 8 km from 304 at 41 kt
-wind below 9 km from 298 at 44 kt
-wind below 10 km from 292 at 42 kt
-wind below 11 km from 285 at 37 kt
-wind below 12 km from 276 at 31 kt
-END
-check --advisory --round 5 <<END
+check "$example" --advisory --round 5 <<END
 Ash in kg       Released       Airborne         Fallen  Off the map
 T+06:00    4,577,502,406  4,215,330,423    362,171,983            0
 T+12:00    9,155,004,816  7,970,411,274  1,184,593,542            0
@@ -66,7 +34,7 @@ SFC/FL200 N6245 W02200 - N6030 W00545 - N5555 W00105 - N5445 W00205 - N5455 W008
 FL200/350 N6345 W01235 - N6025 E00250 - N5655 E00330 - N5430 E00200 - N5445 W00545 - N5650 W00940 - N6050 W01510
 FL350/550 N6350 W01335 - N6320 W00635 - N6155 E00120 - N5910 E00230 - N5810 E00110 - N6145 W01150 - N6245 W01350
 END
-check --advisory --round 10 --at 6h <<END
+check "$example" --advisory --round 10 --at 6h <<END
 Ash in kg       Released       Airborne       Fallen  Off the map
 T+06:00    4,577,502,406  4,215,330,423  362,171,983            0
 
@@ -84,7 +52,7 @@ SFC/FL200 N6350 W02020 - N6350 W01750 - N6140 W01200 - N6030 W01210 - N6040 W016
 FL200/350 N6400 W02000 - N6340 W01230 - N6250 W01040 - N6200 W01020 - N6040 W01040 - N6030 W01450 - N6310 W02000
 FL350/550 N6400 W01640 - N6340 W01200 - N6300 W01100 - N6200 W01120 - N6210 W01350 - N6320 W02000 - N6350 W02000
 END
-check --advisory --round 1 --at 6h <<END
+check "$example" --advisory --round 1 --at 6h <<END
 Ash in kg       Released       Airborne       Fallen  Off the map
 T+06:00    4,577,502,406  4,215,330,423  362,171,983            0
 
@@ -112,7 +80,7 @@ mass 200000 t
 grain 5 um 100 %
 wind below 8 km from 270 at 60 kt
 END
-check --advisory --round 15 --at 540m --band 200-350 --band 350-550 \
+check scenario --advisory --round 15 --at 540m --band 200-350 --band 350-550 \
   --particles 20000 --square 20 --seed 15 <<END
 Ash in kg     Released     Airborne   Fallen  Off the map
 T+09:00    200,000,000  199,760,000  240,000            0
@@ -140,7 +108,7 @@ mass 50000 t
 grain 10 um 100 %
 wind below 5 km from 350 at 30 kt
 END
-check --advisory --round 30 --at 2h --particles 20000 --square 20 --seed 0 <<END
+check scenario --advisory --round 30 --at 2h --particles 20000 --square 20 --seed 0 <<END
 Ash in kg    Released    Airborne  Fallen  Off the map
 T+02:00    50,000,000  49,960,000  40,000            0
 
@@ -168,7 +136,7 @@ mass 300000 t
 grain 5 um 100 %
 wind below 10 km from 179 at 110 kt
 END
-check --advisory --round 10 --at 14h --band 200-350 --radius 3000 --square 25 \
+check scenario --advisory --round 10 --at 14h --band 200-350 --radius 3000 --square 25 \
   --particles 20000 --seed 39 <<END
 Ash in kg     Released     Airborne   Fallen  Off the map
 T+14:00    300,000,000  299,745,000  255,000            0

@@ -1,8 +1,6 @@
 #!/bin/sh
 # Runs the built program, $PROGRAM, on the example with the usual options.
-set -eu
-
-example="$(dirname "$0")/../examples/eyjafjallajokull.txt"
+. "$(dirname "$0")/helpers.sh"
 
 "$PROGRAM" "$example" > first
 "$PROGRAM" "$example" --out second.svg > second

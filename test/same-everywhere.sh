@@ -2,10 +2,9 @@
 # A seed has to give the same report and picture on any number of cores, and with any vectors. The
 # built program, $PROGRAM, uses the widest that this machine has. It's compared with a build that
 # stops at AVX2, and with a development build, which moves one lane at a time as the tests do.
-set -eu
+. "$(dirname "$0")/helpers.sh"
 
 here="$PWD"
-project="$(cd "$(dirname "$0")/.." && pwd)"
 (cd "$project" && stet build --no-avx512 -o "$here/narrow" && stet build --dev -o "$here/scalar")
 
 # Thin layers and fast falls creep, and the rest glide up to the ceiling, the ground and the edge.

@@ -1,9 +1,7 @@
 #!/bin/sh
 # Wherever the built program, $PROGRAM, sends its picture and its standard output, both the picture
 # and the report arrive whole. If they'd end up in one place, the report goes to standard error.
-set -eu
-
-example="$(dirname "$0")/../examples/eyjafjallajokull.txt"
+. "$(dirname "$0")/helpers.sh"
 
 run() { "$PROGRAM" "$example" --at 10m "$@" 2> errors || echo "exit code $?" >> errors; }
 
