@@ -28,3 +28,14 @@ check_notes() {
   [ "$(grep -c '>Ash above FL550 is left out<' ash.svg)" -eq "$1" ]
   [ "$(grep -c '>Ash off the map is left out<' ash.svg)" -eq "$2" ]
 }
+
+# check_refused EXIT_CODE PATTERN ARGUMENT...
+# There has to be no report, and a message that begins with the pattern.
+check_refused() {
+  expected_code=$1 pattern=$2 code=0
+  shift 2
+  "$PROGRAM" "$@" < /dev/null > report 2> errors || code=$?
+  [ "$code" -eq "$expected_code" ]
+  cmp report /dev/null
+  grep -q "^ash: $pattern" errors
+}

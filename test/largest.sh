@@ -1,5 +1,5 @@
 #!/bin/sh
-# Runs the built program, $PROGRAM, with every size at its limit.
+# Every size at its limit.
 . "$(dirname "$0")/helpers.sh"
 
 cat > scenario <<END

@@ -1,6 +1,5 @@
 #!/bin/sh
-# Runs the built program, $PROGRAM, on the owner's examples of --round. Those that are refused are
-# in src/main.tests.
+# The advisory's corners with each --round.
 . "$(dirname "$0")/helpers.sh"
 
 # An ordinary exercise.

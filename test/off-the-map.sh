@@ -1,6 +1,5 @@
 #!/bin/sh
-# Runs the built program, $PROGRAM, on the owner's examples of ash that blows back and of columns
-# above FL550. They have a million particles each, which is too many for the tests in src/.
+# Ash that leaves the map, blows back onto it, or stops at the far edge.
 . "$(dirname "$0")/helpers.sh"
 
 # High winds carry the ash north, and low ones bring it back as it sinks.
@@ -91,40 +90,35 @@ T+18:00                 39,600            0            0
 T+36:00                      0            0            0
 END
 
+# Nearly all the ash leaves the map.
 cat > scenario <<END
-height 20 km
-duration 3 h
-grain 10 um 50 %
-grain 30 um 50 %
-wind below 11 km from 270 at 40 kt
-wind below 17 km from 250 at 30 kt
-wind below 20 km from 90 at 25 kt
+height 9 km
+duration 6 h
+grain 10 um 100 %
+wind below 9 km from 270 at 40 kt
 END
-check_warned "$high_column" scenario <<END
-Ash in kg        Released        Airborne       Fallen  Off the map
-T+06:00    19,066,496,438  19,057,325,462    9,170,976            0
-T+12:00    19,066,496,438  19,024,740,838   41,755,600            0
-T+18:00    19,066,496,438  18,965,844,423  100,652,015            0
+check scenario --advisory --at 3h --at 18h --radius 500 <<END
+Ash in kg       Released     Airborne     Fallen    Off the map
+T+03:00      693,590,009  693,472,101    117,908              0
+T+18:00    1,387,180,019            0  1,230,430  1,385,949,589
 
 km² above 0.2 mg/m³  SFC-FL200  FL200-FL350  FL350-FL550
-T+06:00                 36,400       48,900       92,900
-T+12:00                 59,300      114,600      260,400
-T+18:00                 81,100      190,200      455,600
-END
+T+03:00                 15,000       16,600            0
+T+18:00                      0            0            0
 
-cat > scenario <<END
-height 16.765 km
-duration 3 h
-grain 10 um 50 %
-grain 30 um 50 %
-wind below 11 km from 270 at 40 kt
-wind below 17 km from 250 at 30 kt
-wind below 20 km from 90 at 25 kt
+VA ADVISORY
+STATUS: EXER
+PSN: N6454 W01836
+ASH ABOVE: 0.2 MG/M3
+SIDES: STRAIGHT ONLY ON AN AZIMUTHAL EQUIDISTANT CHART CENTERED ON PSN
+FCST VA CLD T+03:00
+SFC/FL200 N6522 W01410 - N6508 W01255 - N6426 W01304 - N6419 W01437 - N6436 W01855 - N6506 W01855 - N6515 W01744
+FL200/350 N6521 W01515 - N6517 W01254 - N6426 W01304 - N6417 W01359 - N6435 W01855 - N6505 W01855 - N6515 W01808
+FL350/550 NO VA EXP
+FCST VA CLD T+18:00
+SFC/FL200 NO VA EXP
+FL200/350 NO VA EXP
+FL350/550 NO VA EXP
+RMK: ASH OFF THE MAP IS LEFT OUT
 END
-check_warned "$high_column" scenario --at 6h <<END
-Ash in kg       Released       Airborne     Fallen  Off the map
-T+06:00    9,167,927,693  9,161,867,701  6,059,992            0
-
-km² above 0.2 mg/m³  SFC-FL200  FL200-FL350  FL350-FL550
-T+06:00                 33,300       45,100       57,200
-END
+check_notes 0 2

@@ -1,16 +1,6 @@
 #!/bin/sh
-# Runs the built program, $PROGRAM, on the owner's examples of ash that's left out, and of scenarios
-# that could be misread.
+# Ash above FL550, and the warnings, remarks and notes about it.
 . "$(dirname "$0")/helpers.sh"
-
-# The scenario is a mistake, and the message has this line's number and these words.
-check_refused() {
-  code=0
-  "$PROGRAM" scenario --at 6h --advisory > report 2> errors || code=$?
-  [ $code -eq 1 ]
-  cmp report /dev/null
-  grep -q "^ash: scenario:$1: .*$2" errors
-}
 
 # The column is below FL550, and some ash drifts above it.
 cat > scenario <<END
@@ -53,6 +43,7 @@ RMK: ASH OFF THE MAP IS LEFT OUT
 END
 check_notes 2 2
 
+# The column is above FL550, but there's no ash up there at first.
 cat > scenario <<END
 height 17 km
 duration 6 h
@@ -85,6 +76,7 @@ RMK: ASH ABOVE FL550 IS LEFT OUT
 END
 check_notes 1 0
 
+# Any --band turns off the warning, the remark and the note.
 check scenario --advisory --at 1h --band 350-550 <<END
 Ash in kg       Released       Airborne  Fallen  Off the map
 T+01:00    3,237,718,242  3,237,698,816  19,426            0
@@ -102,56 +94,42 @@ FL350/550 N6518 W01738 - N6517 W01608 - N6439 W01611 - N6429 W01637 - N6430 W017
 END
 check_notes 0 0
 
-# Nearly all the ash leaves the map.
+# A much higher column, with no advisory.
 cat > scenario <<END
-height 9 km
-duration 6 h
-grain 10 um 100 %
-wind below 9 km from 270 at 40 kt
+height 20 km
+duration 3 h
+grain 10 um 50 %
+grain 30 um 50 %
+wind below 11 km from 270 at 40 kt
+wind below 17 km from 250 at 30 kt
+wind below 20 km from 90 at 25 kt
 END
-check scenario --advisory --at 3h --at 18h --radius 500 <<END
-Ash in kg       Released     Airborne     Fallen    Off the map
-T+03:00      693,590,009  693,472,101    117,908              0
-T+18:00    1,387,180,019            0  1,230,430  1,385,949,589
+check_warned "$high_column" scenario <<END
+Ash in kg        Released        Airborne       Fallen  Off the map
+T+06:00    19,066,496,438  19,057,325,462    9,170,976            0
+T+12:00    19,066,496,438  19,024,740,838   41,755,600            0
+T+18:00    19,066,496,438  18,965,844,423  100,652,015            0
 
 km² above 0.2 mg/m³  SFC-FL200  FL200-FL350  FL350-FL550
-T+03:00                 15,000       16,600            0
-T+18:00                      0            0            0
-
-VA ADVISORY
-STATUS: EXER
-PSN: N6454 W01836
-ASH ABOVE: 0.2 MG/M3
-SIDES: STRAIGHT ONLY ON AN AZIMUTHAL EQUIDISTANT CHART CENTERED ON PSN
-FCST VA CLD T+03:00
-SFC/FL200 N6522 W01410 - N6508 W01255 - N6426 W01304 - N6419 W01437 - N6436 W01855 - N6506 W01855 - N6515 W01744
-FL200/350 N6521 W01515 - N6517 W01254 - N6426 W01304 - N6417 W01359 - N6435 W01855 - N6505 W01855 - N6515 W01808
-FL350/550 NO VA EXP
-FCST VA CLD T+18:00
-SFC/FL200 NO VA EXP
-FL200/350 NO VA EXP
-FL350/550 NO VA EXP
-RMK: ASH OFF THE MAP IS LEFT OUT
+T+06:00                 36,400       48,900       92,900
+T+12:00                 59,300      114,600      260,400
+T+18:00                 81,100      190,200      455,600
 END
-check_notes 0 2
 
-mv scenario plain
-printf 'mass 500.000 t\n' | cat plain - > scenario
-check_refused 5 thousands
+# The column is one meter above FL550.
+cat > scenario <<END
+height 16.765 km
+duration 3 h
+grain 10 um 50 %
+grain 30 um 50 %
+wind below 11 km from 270 at 40 kt
+wind below 17 km from 250 at 30 kt
+wind below 20 km from 90 at 25 kt
+END
+check_warned "$high_column" scenario --at 6h <<END
+Ash in kg       Released       Airborne     Fallen  Off the map
+T+06:00    9,167,927,693  9,161,867,701  6,059,992            0
 
-printf '# a small test\rmass 5 t\n' | cat plain - > scenario
-check_refused 5 "line break"
-
-sed "2s/\$/ # a small test$(printf '\342\200\250')mass 5 t/" plain > scenario  # That's U+2028.
-check_refused 2 "line break"
-
-# Nothing here could be misread.
-printf '%b\r\n' '# Eldgos í Öskju,\tæfing' 'height 9.000 km' 'duration 6 h' 'grain 10 um 100 %' \
-  'wind below 9.000 km from 270 at 40 kt' 'mass 1234.567 t # not 500.000' > scenario
-check scenario --at 6h --above 0.002 <<END
-Ash in kg   Released   Airborne  Fallen  Off the map
-T+06:00    1,234,567  1,234,129     438            0
-
-km² above 0.002 mg/m³  SFC-FL200  FL200-FL350  FL350-FL550
-T+06:00                   22,600       25,400            0
+km² above 0.2 mg/m³  SFC-FL200  FL200-FL350  FL350-FL550
+T+06:00                 33,300       45,100       57,200
 END

@@ -1,5 +1,5 @@
 #!/bin/sh
-# Runs the built program, $PROGRAM, on the example with the usual options.
+# The first example, with the usual options.
 . "$(dirname "$0")/helpers.sh"
 
 "$PROGRAM" "$example" > first
