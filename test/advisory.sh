@@ -159,3 +159,38 @@ T+02:00     100,000    99,700     300            0
 km² above 0 mg/m³  SFC-FL200  FL200-FL350  FL350-FL550
 T+02:00                4,000            0            0
 END
+
+# The bands are written by name and keep their order. The times are put in order, once each.
+cat > scenario <<END
+height 35 km
+duration 1 h
+mass 9000000 t
+grain 10 um 70 %
+grain 2000 um 30 %
+wind below 12 km from 270 at 40 kt
+wind below 35 km from 90 at 20 kt
+END
+check scenario --advisory --at 2h --at 60m --at 1h --band FL1000-FL1450 \
+  --band SFC-FL200 --band FL100-FL250 --above 100 --particles 50000 <<END
+Ash in kg       Released       Airborne         Fallen  Off the map
+T+01:00    9,000,000,000  7,899,840,000  1,100,160,000            0
+T+02:00    9,000,000,000  6,300,000,000  2,700,000,000            0
+
+km² above 100 mg/m³  FL1000-FL1450  SFC-FL200  FL100-FL250
+T+01:00                      1,100        700          400
+T+02:00                      1,300          0            0
+
+VA ADVISORY
+STATUS: EXER
+PSN: N6454 W01836
+ASH ABOVE: 100 MG/M3
+SIDES: STRAIGHT ONLY ON AN AZIMUTHAL EQUIDISTANT CHART CENTERED ON PSN
+FCST VA CLD T+01:00
+FL1000/1450 N6507 W01934 - N6507 W01817 - N6446 W01817 - N6441 W01830 - N6440 W01933 - N6446 W01946 - N6502 W01946
+SFC/FL200 N6507 W01830 - N6507 W01738 - N6446 W01739 - N6440 W01752 - N6441 W01842 - N6446 W01855 - N6502 W01855
+FL100/250 N6502 W01855 - N6502 W01751 - N6446 W01752 - N6440 W01804 - N6441 W01842 - N6446 W01855
+FCST VA CLD T+02:00
+FL1000/1450 N6507 W02025 - N6507 W01908 - N6502 W01855 - N6446 W01855 - N6440 W01908 - N6440 W02023
+SFC/FL200 NO VA EXP
+FL100/250 NO VA EXP
+END

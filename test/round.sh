@@ -151,3 +151,66 @@ SIDES: STRAIGHT ONLY ON AN AZIMUTHAL EQUIDISTANT CHART CENTERED ON PSN
 FCST VA CLD T+14:00
 FL200/350 N8250 E18000 - N8250 E17020 - N8700 E16800 - N8720 E17220 - N8710 W17030 - N8640 W16920 - N8430 W17430
 END
+
+# The nearest half degrees would flatten this speck.
+cat > scenario <<END
+height 3 km
+duration 1 h
+mass 100 t
+grain 10 um 100 %
+wind below 3 km from 0 at 0 kt
+END
+check_warned "$few_particles" scenario --advisory --round 30 --at 1m --above 0 --band 0-50 \
+  --particles 1000 <<END
+Ash in kg  Released  Airborne  Fallen  Off the map
+T+00:01       1,700     1,700       0            0
+
+km² above 0 mg/m³  SFC-FL050
+T+00:01                  100
+
+VA ADVISORY
+STATUS: EXER
+PSN: N6454 W01836
+ASH ABOVE: 0 MG/M3
+SIDES: STRAIGHT ONLY ON AN AZIMUTHAL EQUIDISTANT CHART CENTERED ON PSN
+FCST VA CLD T+00:01
+SFC/FL050 N6500 W01900 - N6500 W01830 - N6430 W01800 - N6430 W01900
+END
+
+# Both remarks follow the rounded polygons.
+cat > scenario <<END
+height 35 km
+duration 1 h
+mass 9000000 t
+grain 10 um 70 %
+grain 2000 um 30 %
+wind below 12 km from 270 at 40 kt
+wind below 35 km from 90 at 20 kt
+END
+check_warned "$high_column" scenario --advisory --round 5 --at 0m --at 3h --radius 150 \
+  --particles 50000 --above 10 <<END
+Ash in kg       Released       Airborne         Fallen  Off the map
+T+00:00                0              0              0            0
+T+03:00    9,000,000,000  5,635,080,000  2,700,000,000  664,920,000
+
+km² above 10 mg/m³  SFC-FL200  FL200-FL350  FL350-FL550
+T+00:00                     0            0            0
+T+03:00                   100          700        4,200
+
+VA ADVISORY
+STATUS: EXER
+PSN: N6454 W01836
+ASH ABOVE: 10 MG/M3
+SIDES: STRAIGHT ONLY ON AN AZIMUTHAL EQUIDISTANT CHART CENTERED ON PSN
+FCST VA CLD T+00:00
+SFC/FL200 NO VA EXP
+FL200/350 NO VA EXP
+FL350/550 NO VA EXP
+FCST VA CLD T+03:00
+SFC/FL200 N6500 W01545 - N6500 W01505 - N6445 W01505 - N6445 W01545
+FL200/350 N6505 W01555 - N6505 W01505 - N6435 W01510 - N6435 W01545 - N6440 W01600
+FL350/550 N6520 W02030 - N6510 W01935 - N6440 W01935 - N6430 W02010 - N6430 W02120 - N6445 W02140 - N6510 W02140
+FL350/550 N6505 W01545 - N6505 W01505 - N6440 W01510 - N6440 W01545 - N6445 W01600 - N6500 W01555
+RMK: ASH ABOVE FL550 IS LEFT OUT
+RMK: ASH OFF THE MAP IS LEFT OUT
+END
