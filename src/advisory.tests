@@ -2,10 +2,9 @@ import random
 import ./basemap
 import ./clusters
 import ./forecast
-import ./geometry { holds_square }
+import ./geometry { holds_square, region_with }
 import ./grid { Grid }
 import ./model
-import ./outline { Region }
 import ./position { Step }
 import ./rounding
 import ./scenario { Location }
@@ -97,7 +96,7 @@ test "every cell above the limit is wholly inside a polygon that's printed for i
   }
 
   parts = text(eruption, request, forecast.run(eruption, request)).split_text("FCST VA CLD ").list()
-  var cells_above = 0
+  var squares_checked = 0
   for i, count in model.counts(eruption, request.grid, request.particles, seed, request.times) {
     expect parts[i + 1].starts_with(["T+01:00", "T+06:00"][i])
     for j, band in request.bands {
@@ -106,16 +105,14 @@ test "every cell above the limit is wholly inside a polygon that's printed for i
         .filter(rest => rest != "NO VA EXP")
         .map(corners => plotted(corners, eruption.vent))
       expect polygons.all(corners => 4 <= corners.size <= 7)
-      for (column, row, level), mass in count.air {
-        if band.bottom <= level < band.top and F64(mass) > 0.2 * 1524.0 * F64(square_km).powi(2) {
-          expect polygons.any(corners => holds_square(corners, request.grid, column, row))
-          cells_above += 1
-        }
+      for (column, row) in count.squares_above(request.limit, request.grid, band) {
+        expect polygons.any(corners => holds_square(corners, request.grid, column, row))
+        squares_checked += 1
       }
     }
   }
 
-  expect cells_above > 0
+  expect squares_checked > 0
 }
 
 test "so are squares in the very corners of the widest maps, where a minute is longest" (
@@ -127,8 +124,7 @@ test "so are squares in the very corners of the widest maps, where a minute is l
   last = grid.side() - 1
   squares = List.filled_by(rng.below(40), _ => (rng.between(0, last), rng.between(0, last)))
     + [(0, 0), (last, 0), (0, last), (last, last)]
-  var region = Region.new(grid.side())
-  for (column, row) in squares { region.add(column, row) }
+  region = region_with(grid.side(), squares)
   exact = clusters.polygons(region, grid.square_km)
   polygons = rounding.round(exact, region, Sheet { vent, grid }, Step(each(1, 5, 10, 15, 30)))
     .map(polygon => plotted(listed(polygon.corners), vent))
@@ -173,7 +169,8 @@ test "someone who has only the advisory can draw polygons around each cell's cen
   polygons = advisory.lines()
     .filter_map(line => line.strip_prefix("SFC/FL1450 "))
     .map(corners => plotted(corners, center))
-  cells = model.counts(eruption, grid, request.particles, seed, request.times)[0].air.keys()
+  count = model.counts(eruption, grid, request.particles, seed, request.times)[0]
+  cells = count.cells_above(request.limit, grid)
   expect not cells.is_empty()
   for (column, row, _) in cells {
     km = [column - grid.reach, grid.reach - row].map(squares => F64(squares * grid.square_km))

@@ -45,21 +45,18 @@ test "every cell above the limit is wholly inside an outline in the picture" (se
   expect picture.count(`viewBox="0 0 ` + "{span} {span}" + `" fill-rule="evenodd"`) == 3
 
   counts = model.counts(eruption, request.grid, request.particles, seed, request.times)
-  var cells_above = 0
-  cubic_meters = (1000.0 * F64(request.grid.square_km)).powi(2) * 1524.0
+  var squares_checked = 0
   for i, count in counts {
     for band in request.bands {
       outlines = drawn_outlines(picture, request.times[i], band)
-      for (column, row, level), mass in count.air {
-        if band.bottom <= level < band.top and F64(mass) * 1e6 / cubic_meters > 0.2 {
-          expect surrounds_square(outlines, column, row)
-          cells_above += 1
-        }
+      for (column, row) in count.squares_above(request.limit, request.grid, band) {
+        expect surrounds_square(outlines, column, row)
+        squares_checked += 1
       }
     }
   }
 
-  expect cells_above > 0
+  expect squares_checked > 0
 }
 
 test "each square is shaded as the legend says, for the ash that has fallen by the last time" (
@@ -173,8 +170,7 @@ test "an advisory adds just the model's polygons, dashed and unfilled in their b
     for band in plain.bands {
       outline = lines.first_where(line => line.contains(">{band}</title>")) else panic("it's drawn")
       drawn = dashes.filter(line => attribute(line, "stroke") == attribute(outline, "stroke"))
-      cells = count.air.keys().filter(cell => band.bottom <= cell.2 < band.top)
-      hulls = drafting.hulls(cells.map(cell => (cell.0, cell.1)), grid.square_km)
+      hulls = drafting.hulls(count.squares_above(plain.limit, grid, band), grid.square_km)
       expect drawn.size == hulls.size
       for j, hull in hulls {
         expect drafting.are_alike(dashed_corners(drawn[j], grid), drafting.polygon(hull), 0.05)
@@ -238,7 +234,8 @@ test "each map's notes say just what the model has it leave out, and cover nothi
   picture = draw(eruption, request, forecast.run(eruption, request))
   check_notes_cover_nothing(picture)
   for i, count in model.counts(eruption, request.grid, request.particles, seed, request.times) {
-    is_high = seeks_high_ash and count.air.any((cell, mass) => 50 * cell.2 >= 550 and mass > 0)
+    cells = count.cells_above(request.limit, request.grid)
+    is_high = seeks_high_ash and cells.any(((_, _, level)) => 50 * level >= 550)
     is_off = count.air.values().sum() + count.ground.values().sum() != count.released
     panel = panel_titled(picture, "{time_label(request.times[i])}: ash above")
     expect panel.count(">Ash above FL550 is left out<") == Int(is_high)

@@ -1,9 +1,9 @@
 import random
 import ./drafting
+import ./geometry { region_with }
 
 fn hulls_of(squares: [(Int, Int)], km: SquareKm) -> List<List<(Int, Int)>> {
-  var region = Region.new(21)
-  for (column, row) in squares { region.add(column, row) }
+  region = region_with(21, squares)
   hulls(region, km).map(cloud => cloud.corners.map(corner => (corner.east, corner.south)))
 }
 

@@ -1,34 +1,18 @@
 import random { Rng }
 import ./drafting
 import ./fallout { Load }
+import ./geometry { region_with }
 import ./model { Count }
 import ./scenario
 
-fn modeled_squares(count: Count, request: Request, band: Band) -> List<(Int, Int)> {
-  km2 = request.grid.square_km.pow(2)
-  var squares = Set<(Int, Int)>()
-  for (column, row, level), mass in count.air {
-    is_above = i128(mass) * 1000 > request.limit.units * km2 * 1524
-    if is_above and band.bottom <= level < band.top { squares.add((column, row)) }
-  }
-
-  squares.keys()
-}
-
 fn modeled_cloud(count: Count, request: Request, band: Band) -> Cloud {
-  squares = modeled_squares(count, request, band)
+  squares = count.squares_above(request.limit, request.grid, band)
   Cloud {
     band,
     area_km2: squares.size * request.grid.square_km.pow(2),
-    outlines: region_at(request.grid, squares).enclose(),
+    outlines: region_with(request.grid.side(), squares).enclose(),
     polygons: none,
   }
-}
-
-fn region_at(grid: Grid, squares: [(Int, Int)]) -> Region {
-  var region = Region.new(grid.side())
-  for (column, row) in squares { region.add(column, row) }
-  region
 }
 
 // A forecast without the particles that only proofs can see.
@@ -65,7 +49,7 @@ fn modeled(eruption: Scenario, request: Request) -> Findings {
       none
     })
 
-    Contour { load, rings: region_at(grid, squares).trace() }
+    Contour { load, rings: region_with(grid.side(), squares).trace() }
   })
 
   Findings { snapshots, fallen }
@@ -189,7 +173,8 @@ test "an advisory adds the slow model's polygons, and changes nothing else" (see
   var findings = found(eruption, request)
   for i, count in counts {
     for edit cloud in findings.snapshots[i].2 {
-      hulls = drafting.hulls(modeled_squares(count, request, cloud.band), request.grid.square_km)
+      squares = count.squares_above(request.limit, request.grid, cloud.band)
+      hulls = drafting.hulls(squares, request.grid.square_km)
       polygons = cloud.polygons.take() else panic("an advisory was asked for")
       expect polygons.size == hulls.size
       for j, hull in hulls {

@@ -1,7 +1,15 @@
-// Says whether rings surround a point or a square, as a program that draws them would.
+// Builds regions, and says whether shapes surround a point or a square, as a program that draws
+// them would.
 import ./grid { Grid }
 import ./outline { Region }
 import ./shapes { Point, Ring }
+
+// Each square is a `(column, row)`.
+pub fn region_with(side: Size, squares: [(Int, Int)]) -> Region {
+  var region = Region.new(side)
+  for (column, row) in squares { region.add(column, row) }
+  region
+}
 
 // The squares go row by row from the northwest corner.
 pub fn region_from(side: Size, squares: [Bool]) -> Region {

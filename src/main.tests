@@ -266,10 +266,10 @@ test "with no --band, each cell above the limit is outlined, or else its time sa
     wind below 16 km from {rng.below(360)} at {rng.below(40)} kt
     wind below 40 km from {rng.below(360)} at {rng.below(80)} kt
     """
-  (grid, micrograms) = (Grid.covering(100, 10), [0, 7, 20][rng.below(3)])
+  (grid, limit) = (Grid.covering(100, 10), [Concentration(0), 0.007, 0.02][rng.below(3)])
   times: List<Minute> = [0, 10, 45, 120]
   counts = model.counts(scenario.parse(text), grid, 400, seed, times)
-  options = "--radius 100 --particles 400 --seed {seed} --above {micrograms}e-3"
+  options = "--radius 100 --particles 400 --seed {seed} --above {limit}"
   with_advisory = rng.below(2) == 0
   with_tool(() => {
     write_file("in", text)
@@ -279,8 +279,8 @@ test "with no --band, each cell above the limit is outlined, or else its time sa
     parts = outcome.stdout.split_text("FCST VA CLD ").list()
     var is_any_left_out = false
     for i, count in counts {
-      is_left_out = count.air.any(((column, row, level), mass) => {
-        10 * mass > 1524 * micrograms and not usual_bands.any(band => {
+      is_left_out = count.cells_above(limit, grid).any(((column, row, level)) => {
+        not usual_bands.any(band => {
           band.bottom <= level < band.top
             and surrounds_square(drawn_outlines(picture, times[i], band), column, row)
         })

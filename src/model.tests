@@ -2,6 +2,7 @@
 // at a time, a minute at a time, and counts every cell of the map in full. It has its own falling
 // speed and its own way to share out the mass, so that a slip in the program's can't be in both.
 import random
+import ./bands { Band, Concentration }
 import ./grid { Grid }
 import ./plain
 import ./scenario { Layer, Scenario }
@@ -15,6 +16,22 @@ pub data Count {
   ground: Map<(Int, Int), Int> = Map(),
   released: Int = 0,
   off_map: Int = 0,
+}
+
+// A cell is 1.524 km deep, and a microgram in each cubic meter is a kilogram in each cubic km.
+pub fn Count.cells_above(self, limit: Concentration, grid: Grid) -> List<(Int, Int, Int)> {
+  most_grams = limit.units * grid.square_km.pow(2) * 1524
+  @air.filter_map((cell, mass) => if i128(mass) * 1000 > most_grams { cell } else { none })
+}
+
+// Each `(column, row)` that has one of those cells in the band, once.
+pub fn Count.squares_above(self, limit: Concentration, grid: Grid, band: Band) -> List<(Int, Int)> {
+  var squares = Set<(Int, Int)>()
+  for (column, row, level) in @cells_above(limit, grid) {
+    if band.bottom <= level < band.top { squares.add((column, row)) }
+  }
+
+  squares.keys()
 }
 
 // The fall in a minute is `base + slope * z`.

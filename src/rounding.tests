@@ -1,21 +1,15 @@
 import random
 import ./basemap
-import ./geometry { holds_square }
+import ./geometry { holds_square, region_with }
 import ./grid { Grid }
 import ./scenario { Location }
-
-fn region_of(grid: Grid, squares: [(Int, Int)]) -> Region {
-  var region = Region.new(grid.side())
-  for (column, row) in squares { region.add(column, row) }
-  region
-}
 
 fn words(corners: [Position]) -> Text { corners.map(corner => "{corner}").join(" - ") }
 
 test "a speck that the nearest half degrees would flatten gets those beyond it" {
   grid = Grid.covering(10, 10)
   sheet = Sheet { vent: Location { latitude: 64.9, longitude: -18.6 }, grid }
-  region = region_of(grid, [(1, 1)])
+  region = region_with(grid.side(), [(1, 1)])
   polygons = clusters.polygons(region, 10)
   expect words(nearest_to(polygons[0].corners(), sheet, 30))
     == "N6500 W01900 - N6500 W01830 - N6500 W01830 - N6500 W01900"
@@ -44,7 +38,8 @@ fn on_the_map(corners: [Position], vent: Location) -> List<(F64, F64)> {
   }))
 }
 
-// The ticket's rule, by trying the multiples in and around the angle's own degree.
+// The multiple of `step` minutes that's nearest to an angle, with 180° counted as east. It tries
+// each one in and around the angle's own degree.
 fn closest_multiple(degrees: F64, step: Step) -> Int {
   whole = degrees.floor().to_int() else panic("an angle is finite")
   multiples = List.filled_by(60 / step + 1, i => 60 * whole + i * step)
@@ -65,7 +60,7 @@ test "a polygon has the nearest multiples unless they'd leave some of its ash in
   places = [(grid.reach, grid.reach - to_pole), (rng.below(grid.side()), rng.below(grid.side()))]
   (column, row) = places[rng.below(2)]
   squares = any_squares(edit rng, grid, column, row)
-  region = region_of(grid, squares)
+  region = region_with(grid.side(), squares)
   polygons = clusters.polygons(region, km)
 
   middle = F64(grid.side() * km) / 2.0
