@@ -1,4 +1,5 @@
-// These tests run the real main on a simulated machine.
+// These tests run the real main on a simulated machine. They're grouped by subject: the tables, the
+// picture, the advisory, the warning about particles, ash above FL550, refusals and lost output.
 import random
 import server/scenarios { CommandResult, main_host, read_file, run_command, write_file }
 import ./geometry { surrounds_square }
@@ -15,11 +16,21 @@ const eruption = """
   wind below 9 km from 270 at 40 kt
   """
 
+const calm = """
+  height 3 km
+  duration 1 h
+  mass 100 t
+  grain 10 um 100 %
+  wind below 3 km from 0 at 0 kt
+  """
+
 const small = "--radius 100 --particles 2000"
 
 fn with_tool(scene: fn()) {
   scenarios.run(main, autostart: false, files: [("in", eruption)], scene)
 }
+
+// ---- The tables ----
 
 test "it prints the ledger and the areas at each time, in order and once each" with scenarios {
   with_tool(() => {
@@ -35,6 +46,22 @@ test "it prints the ledger and the areas at each time, in order and once each" w
       T+24:00                       0            0            0
 
       """
+  })
+}
+
+test "the usual times, bands and limit are those that the help gives" with scenarios {
+  usual = "--at 6h --at 12h --at 18h --band 0-200 --band 200-350 --band 350-550 --above 0.2"
+  with_tool(() => {
+    expect run_command("in {small}") == run_command("in {small} {usual}")
+  })
+}
+
+test "it has a column for each band that's asked for, in that order" with scenarios {
+  with_tool(() => {
+    lines =
+      run_command("in {small} --at 1h --above 0.01 --band 200-350 --band 0-200").stdout.lines()
+    expect lines[3].ends_with("mg/m³  FL200-FL350  SFC-FL200")
+    expect lines[4].words().list() == ["T+01:00", "1,200", "1,300"]
   })
 }
 
@@ -63,29 +90,7 @@ test "a small map shows the ash that low winds bring back" with scenarios {
   })
 }
 
-test "the usual times, bands and limit are those that the help gives" with scenarios {
-  usual = "--at 6h --at 12h --at 18h --band 0-200 --band 200-350 --band 350-550 --above 0.2"
-  with_tool(() => {
-    expect run_command("in {small}") == run_command("in {small} {usual}")
-  })
-}
-
-test "it has a column for each band that's asked for, in that order" with scenarios {
-  with_tool(() => {
-    lines =
-      run_command("in {small} --at 1h --above 0.01 --band 200-350 --band 0-200").stdout.lines()
-    expect lines[3].ends_with("mg/m³  FL200-FL350  SFC-FL200")
-    expect lines[4].words().list() == ["T+01:00", "1,200", "1,300"]
-  })
-}
-
-test "a kill, a power cut or a failing disk leaves the old picture or the whole new one"
-    with scenarios {
-  with_tool(() => {
-    write_file("ash.svg", "old")
-    scenarios.check_all_or_nothing("in --radius 10 --particles 40 --at 1m")
-  })
-}
+// ---- The picture ----
 
 test "it saves the picture, and the seed decides what's in it" with scenarios {
   with_tool(() => {
@@ -100,49 +105,106 @@ test "it saves the picture, and the seed decides what's in it" with scenarios {
   })
 }
 
-test "the picture can't take the scenario's place, and one that can't be saved is a failure"
+test "a map that the ash has left says so" with scenarios {
+  with_tool(() => {
+    write_file(
+      "in",
+      "height 9 km\nduration 6 h\ngrain 10 um 100 %\nwind below 9 km from 270 at 40 kt\n",
+    )
+    expect run_command("in --at 3h --at 18h --radius 500 --particles 2000").exit_code == 0
+    picture = read_file("ash.svg") else panic("it was saved")
+    expect ["T+03:00", "T+18:00", "Fallen ash"].map(
+      title => panel_titled(picture, title).count(">Ash off the map is left out<")
+    ) == [0, 1, 1]
+  })
+}
+
+// ---- The advisory ----
+
+test "with --advisory, a blank line and the advisory follow the tables" with scenarios {
+  options = "--at 0m --at 1m --above 0 --band 50-100 --band 0-50 --band 950-1000 --particles 1000"
+  with_tool(() => {
+    write_file("in", calm)
+    expect run_command("in --advisory {options}").stdout == """
+      Ash in kg  Released  Airborne  Fallen  Off the map
+      T+00:00           0         0       0            0
+      T+00:01       1,700     1,700       0            0
+
+      km² above 0 mg/m³  FL050-FL100  SFC-FL050  FL950-FL1000
+      T+00:00                      0          0             0
+      T+00:01                    100        100             0
+
+      VA ADVISORY
+      STATUS: EXER
+      PSN: N6454 W01836
+      ASH ABOVE: 0 MG/M3
+      SIDES: STRAIGHT ONLY ON AN AZIMUTHAL EQUIDISTANT CHART CENTERED ON PSN
+      FCST VA CLD T+00:00
+      FL050/100 NO VA EXP
+      SFC/FL050 NO VA EXP
+      FL950/1000 NO VA EXP
+      FCST VA CLD T+00:01
+      FL050/100 N6502 W01855 - N6502 W01817 - N6446 W01817 - N6446 W01855
+      SFC/FL050 N6502 W01855 - N6502 W01817 - N6446 W01817 - N6446 W01855
+      FL950/1000 NO VA EXP
+
+      """
+  })
+}
+
+test "a start changes nothing without --advisory, and neither changes the tables" with scenarios {
+  options = "{small} --at 1h --at 3h --above 0.01"
+  with_tool(() => {
+    write_file("dated", "start 2010-04-14 09:00 UTC\n{eruption}")
+    plain = run_command("in {options}")
+    expect run_command("dated {options} -o dated.svg") == plain
+    expect read_file("dated.svg") == read_file("ash.svg")
+    for file in ["in", "dated"] {
+      expect run_command("{file} {options} --advisory").stdout
+        .starts_with("{plain.stdout}\nVA ADVISORY\n")
+    }
+  })
+}
+
+// The words after a polygon's band. Any other line has none.
+fn corners_in(line: Str) -> List<Str> {
+  line.words().filter(word => line.contains(" - ") and not word.has('/') and word != "-")
+}
+
+test "--round makes each corner a multiple, and changes nothing else" with scenarios {
+  command = "in {small} --at 0m --at 1h --at 3h --above 0.01 --advisory"
+  step = each(1, 5, 10, 15, 30)
+  with_tool(() => {
+    write_file("in", "start 2010-04-14 09:00 UTC\nvent 63.63 N 19.62 W\n{eruption}")
+    (plain, round) = (run_command(command), run_command("{command} --round {step} -o round.svg"))
+    expect CommandResult { ..round, stdout: plain.stdout } == plain
+    expect (round == plain) == (step == 1)
+    expect read_file("round.svg") == read_file("ash.svg")
+
+    (before, after) = (plain.stdout.lines(), round.stdout.lines())
+    expect after.size == before.size
+    for i, line in after {
+      corners = corners_in(line)
+      expect corners.size == corners_in(before[i]).size and line.cut(' ').0 == before[i].cut(' ').0
+      expect line == before[i] or not corners.is_empty()
+      for word in corners {
+        expect word.last_bytes(2).to_int() is some(minutes) and minutes < 60 and minutes % step == 0
+      }
+    }
+  })
+}
+
+test "a small cloud isn't flattened by --round 30, though all its corners are nearest to N6500"
     with scenarios {
   with_tool(() => {
-    expect run_command("in -o ./in")
-      == CommandResult { exit_code: 2, stderr: "ash: the picture would overwrite the scenario\n" }
-    expect read_file("in") == eruption
-
-    outcome = run_command("in {small} -o nowhere/ash.svg")
-    expect outcome.exit_code == 3 and outcome.stderr.starts_with("ash: output was lost")
+    write_file("in", calm)
+    expect run_command(
+      "in --advisory --round 30 --at 1m --above 0 --band 0-50 --particles 1000"
+    ).stdout.ends_with("SFC/FL050 N6500 W01900 - N6500 W01830 - N6430 W01800 - N6430 W01900\n")
   })
 }
 
-test "a picture whose name can't even be looked up is lost output too" with scenarios {
-  with_tool(() => {
-    expect run_command("in {small} -o {"a".repeat(300)}").exit_code == 3
-  })
-}
-
-type Obstacle = long_name | no_folder | file_for_folder | is_folder | denied | full_disk
-
-test "whatever keeps the picture from being saved, it exits with 3 and leaves the old one"
-    with scenarios {
-  obstacle = each(Obstacle.all)
-  out: Text = match obstacle {
-    :long_name => "a".repeat(256)
-    :no_folder => "nowhere/ash.svg"
-    :file_for_folder => "ash.svg/ash.svg"
-    :is_folder => "."
-    :denied | :full_disk => "ash.svg"
-  }
-
-  with_tool(() => {
-    write_file("ash.svg", "old")
-    main_host().edit_disk(disk => {
-      if obstacle is :denied { disk.denied = ["ash.svg"] }
-      if obstacle is :full_disk { disk.free_bytes = 0 }
-    })
-
-    outcome = run_command("in {small} --at 1m -o {out}")
-    expect outcome.exit_code == 3 and outcome.stderr.starts_with("ash: output was lost")
-    expect outcome.stdout == "" and read_file("ash.svg") == "old"
-  })
-}
+// ---- The warning about particles ----
 
 test "it warns when there are too few particles for the limit" with scenarios {
   with_tool(() => {
@@ -185,7 +247,10 @@ test "it warns just when one of the model's particles would put a cell above the
   })
 }
 
+// ---- Ash above FL550 ----
+
 const high_warning = "ash: the column rises above FL550, so use --band to see the ash up there\n"
+const drift_warning = "ash: some ash drifts above FL550, so use --band to see the ash up there\n"
 
 fn with_column(km: Str, scene: fn()) {
   with_tool(() => {
@@ -232,8 +297,6 @@ test "it comes after the warning about too few particles" with scenarios {
         + high_warning
   })
 }
-
-const drift_warning = "ash: some ash drifts above FL550, so use --band to see the ash up there\n"
 
 test "ash that drifts above FL550 from a lower column is mentioned, unless there's a --band"
     with scenarios {
@@ -301,19 +364,7 @@ test "with no --band, each cell above the limit is outlined, or else its time sa
   })
 }
 
-test "a map that the ash has left says so" with scenarios {
-  with_tool(() => {
-    write_file(
-      "in",
-      "height 9 km\nduration 6 h\ngrain 10 um 100 %\nwind below 9 km from 270 at 40 kt\n",
-    )
-    expect run_command("in --at 3h --at 18h --radius 500 --particles 2000").exit_code == 0
-    picture = read_file("ash.svg") else panic("it was saved")
-    expect ["T+03:00", "T+18:00", "Fallen ash"].map(
-      title => panel_titled(picture, title).count(">Ash off the map is left out<")
-    ) == [0, 1, 1]
-  })
-}
+// ---- Refusals ----
 
 test "a mistake in the scenario is refused with its place" with scenarios {
   with_tool(() => {
@@ -328,6 +379,16 @@ test "a mistake in the scenario is refused with its place" with scenarios {
       == CommandResult { exit_code: 1, stderr: "ash: empty: a line like `height 9 km` is needed\n" }
     expect run_command("x")
       == CommandResult { exit_code: 2, stderr: "ash: \"x\": no such file or folder\n" }
+  })
+}
+
+test "a wrong or second start is a mistake in the scenario" with scenarios {
+  (starts, line) = each(("start 2027-02-29 09:00 UTC\n", 1), ("start 2010-04-14 09:00 UTC\n", 2))
+  with_tool(() => {
+    write_file("in", starts.repeat(line) + calm)
+    outcome = run_command("in --advisory")
+    expect outcome.exit_code == 1 and outcome.stdout == ""
+    expect outcome.stderr.starts_with("ash: in:{line}: the start")
   })
 }
 
@@ -352,69 +413,6 @@ test "an option that's out of range is refused by name" with scenarios {
   })
 }
 
-const calm = """
-  height 3 km
-  duration 1 h
-  mass 100 t
-  grain 10 um 100 %
-  wind below 3 km from 0 at 0 kt
-  """
-
-test "with --advisory, a blank line and the advisory follow the tables" with scenarios {
-  options = "--at 0m --at 1m --above 0 --band 50-100 --band 0-50 --band 950-1000 --particles 1000"
-  with_tool(() => {
-    write_file("in", calm)
-    expect run_command("in --advisory {options}").stdout == """
-      Ash in kg  Released  Airborne  Fallen  Off the map
-      T+00:00           0         0       0            0
-      T+00:01       1,700     1,700       0            0
-
-      km² above 0 mg/m³  FL050-FL100  SFC-FL050  FL950-FL1000
-      T+00:00                      0          0             0
-      T+00:01                    100        100             0
-
-      VA ADVISORY
-      STATUS: EXER
-      PSN: N6454 W01836
-      ASH ABOVE: 0 MG/M3
-      SIDES: STRAIGHT ONLY ON AN AZIMUTHAL EQUIDISTANT CHART CENTERED ON PSN
-      FCST VA CLD T+00:00
-      FL050/100 NO VA EXP
-      SFC/FL050 NO VA EXP
-      FL950/1000 NO VA EXP
-      FCST VA CLD T+00:01
-      FL050/100 N6502 W01855 - N6502 W01817 - N6446 W01817 - N6446 W01855
-      SFC/FL050 N6502 W01855 - N6502 W01817 - N6446 W01817 - N6446 W01855
-      FL950/1000 NO VA EXP
-
-      """
-  })
-}
-
-test "a start changes nothing without --advisory, and neither changes the tables" with scenarios {
-  options = "{small} --at 1h --at 3h --above 0.01"
-  with_tool(() => {
-    write_file("dated", "start 2010-04-14 09:00 UTC\n{eruption}")
-    plain = run_command("in {options}")
-    expect run_command("dated {options} -o dated.svg") == plain
-    expect read_file("dated.svg") == read_file("ash.svg")
-    for file in ["in", "dated"] {
-      expect run_command("{file} {options} --advisory").stdout
-        .starts_with("{plain.stdout}\nVA ADVISORY\n")
-    }
-  })
-}
-
-test "a wrong or second start is a mistake in the scenario" with scenarios {
-  (starts, line) = each(("start 2027-02-29 09:00 UTC\n", 1), ("start 2010-04-14 09:00 UTC\n", 2))
-  with_tool(() => {
-    write_file("in", starts.repeat(line) + calm)
-    outcome = run_command("in --advisory")
-    expect outcome.exit_code == 1 and outcome.stdout == ""
-    expect outcome.stderr.starts_with("ash: in:{line}: the start")
-  })
-}
-
 test "--round takes only its five values, and is refused without --advisory" with scenarios {
   with_tool(() => {
     write_file("in", calm)
@@ -436,40 +434,59 @@ test "--round takes only its five values, and is refused without --advisory" wit
   })
 }
 
-// The words after a polygon's band. Any other line has none.
-fn corners_in(line: Str) -> List<Str> {
-  line.words().filter(word => line.contains(" - ") and not word.has('/') and word != "-")
-}
-
-test "--round makes each corner a multiple, and changes nothing else" with scenarios {
-  command = "in {small} --at 0m --at 1h --at 3h --above 0.01 --advisory"
-  step = each(1, 5, 10, 15, 30)
+test "the picture can't take the scenario's place" with scenarios {
   with_tool(() => {
-    write_file("in", "start 2010-04-14 09:00 UTC\nvent 63.63 N 19.62 W\n{eruption}")
-    (plain, round) = (run_command(command), run_command("{command} --round {step} -o round.svg"))
-    expect CommandResult { ..round, stdout: plain.stdout } == plain
-    expect (round == plain) == (step == 1)
-    expect read_file("round.svg") == read_file("ash.svg")
-
-    (before, after) = (plain.stdout.lines(), round.stdout.lines())
-    expect after.size == before.size
-    for i, line in after {
-      corners = corners_in(line)
-      expect corners.size == corners_in(before[i]).size and line.cut(' ').0 == before[i].cut(' ').0
-      expect line == before[i] or not corners.is_empty()
-      for word in corners {
-        expect word.last_bytes(2).to_int() is some(minutes) and minutes < 60 and minutes % step == 0
-      }
-    }
+    expect run_command("in -o ./in")
+      == CommandResult { exit_code: 2, stderr: "ash: the picture would overwrite the scenario\n" }
+    expect read_file("in") == eruption
   })
 }
 
-test "a small cloud isn't flattened by --round 30, though all its corners are nearest to N6500"
+// ---- Lost output ----
+
+test "a picture that can't be saved is lost output" with scenarios {
+  with_tool(() => {
+    outcome = run_command("in {small} -o nowhere/ash.svg")
+    expect outcome.exit_code == 3 and outcome.stderr.starts_with("ash: output was lost")
+  })
+}
+
+test "a picture whose name can't even be looked up is lost output too" with scenarios {
+  with_tool(() => {
+    expect run_command("in {small} -o {"a".repeat(300)}").exit_code == 3
+  })
+}
+
+type Obstacle = long_name | no_folder | file_for_folder | is_folder | denied | full_disk
+
+test "whatever keeps the picture from being saved, it exits with 3 and leaves the old one"
+    with scenarios {
+  obstacle = each(Obstacle.all)
+  out: Text = match obstacle {
+    :long_name => "a".repeat(256)
+    :no_folder => "nowhere/ash.svg"
+    :file_for_folder => "ash.svg/ash.svg"
+    :is_folder => "."
+    :denied | :full_disk => "ash.svg"
+  }
+
+  with_tool(() => {
+    write_file("ash.svg", "old")
+    main_host().edit_disk(disk => {
+      if obstacle is :denied { disk.denied = ["ash.svg"] }
+      if obstacle is :full_disk { disk.free_bytes = 0 }
+    })
+
+    outcome = run_command("in {small} --at 1m -o {out}")
+    expect outcome.exit_code == 3 and outcome.stderr.starts_with("ash: output was lost")
+    expect outcome.stdout == "" and read_file("ash.svg") == "old"
+  })
+}
+
+test "a kill, a power cut or a failing disk leaves the old picture or the whole new one"
     with scenarios {
   with_tool(() => {
-    write_file("in", calm)
-    expect run_command(
-      "in --advisory --round 30 --at 1m --above 0 --band 0-50 --particles 1000"
-    ).stdout.ends_with("SFC/FL050 N6500 W01900 - N6500 W01830 - N6430 W01800 - N6430 W01900\n")
+    write_file("ash.svg", "old")
+    scenarios.check_all_or_nothing("in --radius 10 --particles 40 --at 1m")
   })
 }
