@@ -1,7 +1,7 @@
 // Moves particles a minute at a time, 48 side by side in vector lanes.
 //
-// Positions are meters east and north of the vent, and above sea level. A particle's position is
-// all that says what has become of it: it stops for good at the ground or the far edge.
+// A particle's x, y and z are meters east and north of the vent, and above sea level. They're all
+// that says what has become of it: it stops for good at the ground or the far edge.
 //
 // There are two ways to take steps, and they give the same bits. Creeping looks everything up in
 // every step. Gliding looks up a corridor, and goes on for as long as no lane could get out of it.
@@ -47,17 +47,20 @@ pub spec fn Packet.follows_from(self, before: Packet, edge: F32) -> Bool {
   }
 }
 
-pub spec data Spot { x: F32, y: F32, z: F32 }
+// One lane's x, y and z.
+pub spec data Whereabouts { x: F32, y: F32, z: F32 }
 
-pub spec fn Packet.spot(self, k: Lane) -> Spot { spot_in(@x, @y, @z, k) }
+pub spec fn Packet.whereabouts(self, k: Lane) -> Whereabouts { whereabouts_in(@x, @y, @z, k) }
 
-spec fn spot_in(x: Row, y: Row, z: Row, k: Lane) -> Spot { Spot { x: x[k], y: y[k], z: z[k] } }
+spec fn whereabouts_in(x: Row, y: Row, z: Row, k: Lane) -> Whereabouts {
+  Whereabouts { x: x[k], y: y[k], z: z[k] }
+}
 
-spec fn Spot.is_airborne(self, edge: F32) -> Bool { is_airborne(@x, @y, @z, edge) }
+spec fn Whereabouts.is_airborne(self, edge: F32) -> Bool { is_airborne(@x, @y, @z, edge) }
 
 // One step of one particle, with everything looked up afresh.
-spec fn Spot.after_step(self, course: Course, hash: u32) -> Spot {
-  Spot {
+spec fn Whereabouts.after_step(self, course: Course, hash: u32) -> Whereabouts {
+  Whereabouts {
     x: @x + nudged_east(course.east(@z), hash),
     y: @y + nudged_north(course.north(@z), hash),
     z: lesser(@z + nudged_up(course.up(@z), hash), F32(ceiling)),
@@ -72,12 +75,12 @@ pub spec fn Packet.stepped(
   salts: [u32],
   start: Int,
   end: Int,
-) -> Spot {
+) -> Whereabouts {
   opaque
 
   decreases max(end - start, 0)
 
-  if not 0 <= start < end <= salts.size { return @spot(k) }
+  if not 0 <= start < end <= salts.size { return @whereabouts(k) }
   before = @stepped(k, course, salts, start, end - 1)
   if not before.is_airborne(course.edge) or @births[k] >= end { return before }
   before.after_step(course, hash_of(@keys[k], salts[end - 1]))
@@ -93,13 +96,13 @@ pub spec fn Packet.is_stepped_from(
   end: Int,
 ) -> Bool {
   @keys == before.keys and @births == before.births and every k in 0..lanes {
-    identical(@spot(k), before.stepped(k, course, salts, start, end))
+    identical(@whereabouts(k), before.stepped(k, course, salts, start, end))
   }
 }
 
 inline fn Packet.airborne_lanes(self, edge: F32) -> LaneSet {
   claim every k in 0..64 {
-    has_bit(result, k) == (k < lanes and @spot(k).is_airborne(edge))
+    has_bit(result, k) == (k < lanes and @whereabouts(k).is_airborne(edge))
   }
 
   lanes_where(k => is_airborne(@x[k], @y[k], @z[k], edge))
@@ -133,7 +136,8 @@ pub simd fn Packet.fly(edit self, course: Course, salts: [u32], start: Minute, e
 
   proof if now < end { all_stopped(old self, self, course, salts, start, now, end) }
   prove every k in 0..lanes {
-    (old self).spot(k).is_airborne(course.edge) or identical(@spot(k), (old self).spot(k))
+    (old self).whereabouts(k).is_airborne(course.edge)
+      or identical(@whereabouts(k), (old self).whereabouts(k))
   } by {
     never_sets_off(old self, k, course, salts, start, end)
   }
@@ -146,7 +150,7 @@ simd fn Packet.creep(edit self, course: Course, span: Span) {
   var x = @x, y = @y, z = @z
   for minute in span.start..span.end {
     invariant every k in 0..lanes {
-      identical(spot_in(x, y, z, k), @stepped(k, course, span.salts, span.start, minute))
+      identical(whereabouts_in(x, y, z, k), @stepped(k, course, span.salts, span.start, minute))
     }
 
     spec before = Packet { ..self, x, y, z }
@@ -163,19 +167,19 @@ simd fn Packet.creep(edit self, course: Course, span: Span) {
     next_y = row_of(k => y[k] + nudged_north(look_up(layers.second, layer[k]), hashes[k]))
     prove every k in 0..lanes {
       identical(
-        spot_in(next_x, next_y, next_z, k),
-        before.spot(k).after_step(course, hash_of(@keys[k], salt)),
+        whereabouts_in(next_x, next_y, next_z, k),
+        before.whereabouts(k).after_step(course, hash_of(@keys[k], salt)),
       )
     }
 
     for k in 0..lanes {
       invariant every j in 0..lanes {
         identical(
-          spot_in(x, y, z, j),
-          if j < k and before.spot(j).is_airborne(edge) and @births[j] <= minute {
-            spot_in(next_x, next_y, next_z, j)
+          whereabouts_in(x, y, z, j),
+          if j < k and before.whereabouts(j).is_airborne(edge) and @births[j] <= minute {
+            whereabouts_in(next_x, next_y, next_z, j)
           } else {
-            before.spot(j)
+            before.whereabouts(j)
           },
         )
       }
@@ -187,7 +191,7 @@ simd fn Packet.creep(edit self, course: Course, span: Span) {
     }
 
     prove every k in 0..lanes {
-      identical(spot_in(x, y, z, k), @stepped(k, course, span.salts, span.start, minute + 1))
+      identical(whereabouts_in(x, y, z, k), @stepped(k, course, span.salts, span.start, minute + 1))
     } by {
       one_step(self, k, course, span.salts, span.start, minute)
     }
@@ -228,7 +232,7 @@ inline fn Packet.glide(edit self, course: Course, span: Span) -> Minute {
 inline fn Packet.steps_within_edge(self, course: Course) -> u32 {
   claim every k in 0..lanes {
     every count in 0..=result {
-      if @spot(k).is_airborne(course.edge) { @spot(k).has_room(course, count) }
+      if @whereabouts(k).is_airborne(course.edge) { @whereabouts(k).has_room(course, count) }
     }
   }
 
@@ -236,7 +240,7 @@ inline fn Packet.steps_within_edge(self, course: Course) -> u32 {
   var steps = u32(max_minutes)
   for k in 0..lanes {
     invariant every j in 0..k {
-      if @spot(j).is_airborne(edge) { steps <= @spot(j).steps_to_edge(course) }
+      if @whereabouts(j).is_airborne(edge) { steps <= @whereabouts(j).steps_to_edge(course) }
     }
 
     room = (edge - greater(@x[k].abs(), @y[k].abs())) * per_stride
@@ -246,10 +250,10 @@ inline fn Packet.steps_within_edge(self, course: Course) -> u32 {
 
   prove every k in 0..lanes {
     every count in 0..=steps {
-      if @spot(k).is_airborne(edge) { @spot(k).has_room(course, count) }
+      if @whereabouts(k).is_airborne(edge) { @whereabouts(k).has_room(course, count) }
     }
   } by {
-    finds_room(@spot(k), course, count)
+    finds_room(@whereabouts(k), course, count)
   }
 
   steps
@@ -284,27 +288,29 @@ inline fn Packet.glide_along(
   edge = course.edge
   var x = @x, y = @y, z = @z, hashes = words_of(k => hash_of(@keys[k], salts[start]))
   var moving = @airborne_lanes(edge), now = start
-  prove every k in 0..lanes { glide.has_reached(k, spot_in(x, y, z, k), start) } by {
+  prove every k in 0..lanes { glide.has_reached(k, whereabouts_in(x, y, z, k), start) } by {
     begins(glide, k)
   }
 
   while now < end and moving & ~corridor.lanes_inside(z) == 0 {
     invariant start <= now <= end
       and every k in 0..lanes { hashes[k] == hash_of(@keys[k], salts[now]) }
-    invariant every k in 0..lanes { glide.has_reached(k, spot_in(x, y, z, k), now) }
+    invariant every k in 0..lanes { glide.has_reached(k, whereabouts_in(x, y, z, k), now) }
     invariant every k in 0..lanes {
-      has_bit(moving, k) or not glide.is_moving(k, spot_in(x, y, z, k))
+      has_bit(moving, k) or not glide.is_moving(k, whereabouts_in(x, y, z, k))
     }
 
     next = min(now + burst, end)
-    prove every k in 0..lanes { glide.has_margin(k, spot_in(x, y, z, k), 0) } by {
-      begins_burst(glide, k, spot_in(x, y, z, k))
+    prove every k in 0..lanes { glide.has_margin(k, whereabouts_in(x, y, z, k), 0) } by {
+      begins_burst(glide, k, whereabouts_in(x, y, z, k))
     }
 
     for minute in now..next {
       invariant every k in 0..lanes { hashes[k] == hash_of(@keys[k], salts[minute]) }
-      invariant every k in 0..lanes { glide.has_reached(k, spot_in(x, y, z, k), minute) }
-      invariant every k in 0..lanes { glide.has_margin(k, spot_in(x, y, z, k), minute - now) }
+      invariant every k in 0..lanes { glide.has_reached(k, whereabouts_in(x, y, z, k), minute) }
+      invariant every k in 0..lanes {
+        glide.has_margin(k, whereabouts_in(x, y, z, k), minute - now)
+      }
 
       spec before = Packet { ..self, x, y, z }
 
@@ -318,8 +324,12 @@ inline fn Packet.glide_along(
       for k in 0..lanes {
         invariant every j in 0..lanes {
           identical(
-            spot_in(x, y, z, j),
-            if j < k { glide.after_step(j, before.spot(j), minute) } else { before.spot(j) },
+            whereabouts_in(x, y, z, j),
+            if j < k {
+              glide.after_step(j, before.whereabouts(j), minute)
+            } else {
+              before.whereabouts(j)
+            },
           )
         }
 
@@ -331,10 +341,17 @@ inline fn Packet.glide_along(
       }
 
       prove every k in 0..lanes {
-        glide.has_reached(k, spot_in(x, y, z, k), minute + 1)
-          and glide.has_margin(k, spot_in(x, y, z, k), minute + 1 - now)
+        glide.has_reached(k, whereabouts_in(x, y, z, k), minute + 1)
+          and glide.has_margin(k, whereabouts_in(x, y, z, k), minute + 1 - now)
       } by {
-        glides_a_step(glide, k, before.spot(k), spot_in(x, y, z, k), minute, minute - now)
+        glides_a_step(
+          glide,
+          k,
+          before.whereabouts(k),
+          whereabouts_in(x, y, z, k),
+          minute,
+          minute - now,
+        )
       }
     }
 
@@ -355,9 +372,9 @@ inline fn Packet.glide_along(
   }
 
   prove every k in 0..lanes {
-    identical(spot_in(x, y, z, k), @stepped(k, course, salts, start, now))
+    identical(whereabouts_in(x, y, z, k), @stepped(k, course, salts, start, now))
   } by {
-    ends(glide, k, carried.spot(k), now)
+    ends(glide, k, carried.whereabouts(k), now)
   }
 
   (@x, @y, @z) = (x, y, z)

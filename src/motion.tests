@@ -1,7 +1,7 @@
 import random { Rng }
 import ./model { Particle }
 import ./noise { fold, mix }
-import ./plain { Position }
+import ./plain { Meters }
 import ./rows { Lane }
 import ./scenario { Layer, Winds, max_layers }
 
@@ -12,8 +12,8 @@ const calm: Winds = [Layer { top: 50_000, bearing: 0.0, knots: 0.0 }]
 
 const first_salts = noise.salts(500)
 
-fn Packet.position(self, lane: Lane) -> Position {
-  Position { x: F64(@x[lane]), y: F64(@y[lane]), z: F64(@z[lane]) }
+fn Packet.meters(self, lane: Lane) -> Meters {
+  Meters { x: F64(@x[lane]), y: F64(@y[lane]), z: F64(@z[lane]) }
 }
 
 fn any_winds(edit rng: Rng) -> Winds {
@@ -57,9 +57,9 @@ fn expect_plain_step(before: Packet, winds: Winds, micrometers: F64, minute: Min
   salts[minute] = noise.salt(minute)
   after.fly(Course.new(winds, micrometers, far_edge), salts, minute, minute + 1)
   for k in 0..lanes {
-    from = before.position(k)
+    from = before.meters(k)
     expected = plain.step(from, winds, micrometers, fold(before.keys[k]), u32(minute))
-    actual = after.position(k)
+    actual = after.meters(k)
     expect actual.x.is_near(expected.x, 1.0) and actual.y.is_near(expected.y, 1.0)
     expect actual.z.is_near(expected.z, 0.01 * plain.fall(micrometers, from.z) + 0.01)
   }
@@ -178,12 +178,12 @@ test "a particle doesn't move before its birth, on the ground or at the far edge
   before = packet
   course = Course.new(calm, 10.0, far_edge)
   packet.fly(course, first_salts, 0, 50)
-  for k in 0..lanes { expect (packet.position(k) == before.position(k)) == (k < 4) }
+  for k in 0..lanes { expect (packet.meters(k) == before.meters(k)) == (k < 4) }
   expect [1, 2, 3, 4].map(k => (is_within(packet.x[k], packet.y[k], far_edge), packet.z[k] > 0.0))
     == [(true, false), (false, true), (false, true), (true, true)]
 
   packet.fly(course, first_salts, 50, 51)
-  expect packet.position(0) != before.position(0)
+  expect packet.meters(0) != before.meters(0)
 }
 
 test "a west wind of 60 knots carries ash 111 km east in an hour" {
@@ -200,7 +200,7 @@ test "a west wind of 60 knots carries ash 111 km east in an hour" {
 
 test "the nudges spread a cloud as diffusion would, with no drift or slant" {
   course = Course.new(calm, 0.1, far_edge)
-  var scaled = List<Position>()
+  var scaled = List<Meters>()
   for i in 0..128 {
     var packet = packet_at(20_000.0, u32(i * lanes))
     packet.fly(course, first_salts, 0, 50)
@@ -208,8 +208,8 @@ test "the nudges spread a cloud as diffusion would, with no drift or slant" {
     // After t seconds, diffusion has a standard deviation of sqrt(2 K t).
     (level, vertical) = (F64(2.0 * 10_000.0 * 3000.0).sqrt(), F64(2.0 * 3000.0).sqrt())
     for k in 0..lanes {
-      Position { x, y, z } = packet.position(k)
-      scaled.push(Position { x: x / level, y: y / level, z: (z - 20_000.0) / vertical })
+      Meters { x, y, z } = packet.meters(k)
+      scaled.push(Meters { x: x / level, y: y / level, z: (z - 20_000.0) / vertical })
     }
   }
 

@@ -4,14 +4,15 @@
 import math { pi }
 import ./scenario { Layer }
 
-pub data Position { x: F64, y: F64, z: F64 }
+// Where a particle is: east and north of the vent, and above sea level.
+pub data Meters { x: F64, y: F64, z: F64 }
 
-pub fn step(from: Position, winds: [Layer], micrometers: F64, key: u32, minute: u32) -> Position {
+pub fn step(from: Meters, winds: [Layer], micrometers: F64, key: u32, minute: u32) -> Meters {
   wind = winds.first_where(layer => from.z < F64(layer.top)) else winds[winds.size - 1]
   heading = (wind.bearing + 180.0).to_radians()
   distance = wind.knots * 1852.0 / 60.0
   noise = Int(hash(key ^ hash(minute)))
-  Position {
+  Meters {
     x: from.x + distance * heading.sin() + 1897.0 * signed_fraction(noise % 2048, 2048),
     y: from.y + distance * heading.cos() + 1897.0 * signed_fraction(noise / 2048 % 2048, 2048),
     z: min(

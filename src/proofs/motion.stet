@@ -25,8 +25,10 @@ proof fn never_sets_off(
   end: Int,
 ) {
   decreases max(end - start, 0)
-  claim if end <= start or packet.births[k] >= end or not packet.spot(k).is_airborne(course.edge) {
-    identical(packet.stepped(k, course, salts, start, end), packet.spot(k))
+  claim if end <= start
+      or packet.births[k] >= end
+      or not packet.whereabouts(k).is_airborne(course.edge) {
+    identical(packet.stepped(k, course, salts, start, end), packet.whereabouts(k))
   }
 
   if start < end { never_sets_off(packet, k, course, salts, start, end - 1) }
@@ -35,7 +37,7 @@ proof fn never_sets_off(
 proof fn all_wait(packet: Packet, course: Course, salts: [u32], start: Int, end: Int) {
   require end <= start or every birth in packet.births { birth >= end }
   claim every k in 0..lanes {
-    identical(packet.spot(k), packet.stepped(k, course, salts, start, end))
+    identical(packet.whereabouts(k), packet.stepped(k, course, salts, start, end))
   }
 }
 
@@ -84,7 +86,7 @@ pub proof fn goes_on(
   claim last.is_stepped_from(first, course, salts, start, end)
 
   prove every k in 0..lanes {
-    identical(last.spot(k), first.stepped(k, course, salts, start, end))
+    identical(last.whereabouts(k), first.stepped(k, course, salts, start, end))
   } by {
     lane_goes_on(first, middle, k, course, salts, start, stop, end)
   }
@@ -105,7 +107,7 @@ proof fn all_stopped(
   claim last.is_stepped_from(first, course, salts, start, end)
 
   prove every k in 0..lanes {
-    identical(last.spot(k), last.stepped(k, course, salts, stop, end))
+    identical(last.whereabouts(k), last.stepped(k, course, salts, stop, end))
   } by {
     never_sets_off(last, k, course, salts, stop, end)
   }
@@ -121,13 +123,13 @@ spec fn leaves_room(meters: F32, edge: F32, stride: F32, steps: Int) -> Bool {
 }
 
 // `is_within` overlooks an `x` that's NaN, and so does this.
-spec fn Spot.has_room(self, course: Course, steps: Int) -> Bool {
+spec fn Whereabouts.has_room(self, course: Course, steps: Int) -> Bool {
   opaque
   (@x.is_nan() or leaves_room(@x, course.edge, course.stride, steps))
     and leaves_room(@y, course.edge, course.stride, steps)
 }
 
-spec fn Spot.steps_to_edge(self, course: Course) -> Int {
+spec fn Whereabouts.steps_to_edge(self, course: Course) -> Int {
   ((course.edge - greater(@x.abs(), @y.abs())) * (1.0 / course.stride)).to_int_clamped(
     0,
     max_minutes,
@@ -143,13 +145,13 @@ proof fn divides_room(meters: F32, furthest: F32, edge: F32, stride: F32, steps:
   claim leaves_room(meters, edge, stride, steps)
 }
 
-proof fn finds_room(spot: Spot, course: Course, steps: Int) {
-  require spot.is_airborne(course.edge), 0 <= steps <= spot.steps_to_edge(course)
-  claim spot.has_room(course, steps)
+proof fn finds_room(at: Whereabouts, course: Course, steps: Int) {
+  require at.is_airborne(course.edge), 0 <= steps <= at.steps_to_edge(course)
+  claim at.has_room(course, steps)
 
-  winds_are_within_stride(course, spot.z)
-  furthest = greater(spot.x.abs(), spot.y.abs())
-  divides_room(spot.y, furthest, course.edge, course.stride, steps)
+  winds_are_within_stride(course, at.z)
+  furthest = greater(at.x.abs(), at.y.abs())
+  divides_room(at.y, furthest, course.edge, course.stride, steps)
 }
 
 proof fn uses_a_stride(meters: F32, drift: F32, change: F32, edge: F32, stride: F32, steps: Int) {
@@ -166,22 +168,22 @@ proof fn uses_a_stride(meters: F32, drift: F32, change: F32, edge: F32, stride: 
   prove meters.abs() < edge
 }
 
-proof fn keeps_room(spot: Spot, course: Course, hash: u32, steps: Int) {
-  spec next = spot.after_step(course, hash)
+proof fn keeps_room(at: Whereabouts, course: Course, hash: u32, steps: Int) {
+  spec next = at.after_step(course, hash)
 
-  require spot.has_room(course, steps), steps > 0
+  require at.has_room(course, steps), steps > 0
 
-  claim is_within(spot.x, spot.y, course.edge), next.has_room(course, steps - 1)
+  claim is_within(at.x, at.y, course.edge), next.has_room(course, steps - 1)
 
-  winds_are_within_stride(course, spot.z)
-  (east, north) = (course.east(spot.z), course.north(spot.z))
+  winds_are_within_stride(course, at.z)
+  (east, north) = (course.east(at.z), course.north(at.z))
   level_nudges_are_small(east, hash)
   level_nudges_are_small(north, hash)
-  uses_a_stride(spot.y, north, nudged_north(north, hash), course.edge, course.stride, steps)
-  if spot.x.is_nan() {
+  uses_a_stride(at.y, north, nudged_north(north, hash), course.edge, course.stride, steps)
+  if at.x.is_nan() {
     prove next.x.is_nan()
   } else {
-    uses_a_stride(spot.x, east, nudged_east(east, hash), course.edge, course.stride, steps)
+    uses_a_stride(at.x, east, nudged_east(east, hash), course.edge, course.stride, steps)
   }
 }
 
@@ -197,7 +199,7 @@ spec data Glide {
   has_stops: Bool,
 }
 
-spec fn Glide.carries(self, k: Lane) -> Bool { @packet.spot(k).is_airborne(@course.edge) }
+spec fn Glide.carries(self, k: Lane) -> Bool { @packet.whereabouts(k).is_airborne(@course.edge) }
 
 // A glide without stops mustn't have a lane that's unborn, or that could land or reach the edge.
 spec fn Glide.may_take(self, k: Lane) -> Bool {
@@ -206,80 +208,85 @@ spec fn Glide.may_take(self, k: Lane) -> Bool {
       or not @carries(k)
       or @packet.births[k] <= @start
         and @corridor.is_off_ground(k)
-        and @packet.spot(k).has_room(@course, @end - @start))
+        and @packet.whereabouts(k).has_room(@course, @end - @start))
 }
 
-spec fn Glide.has_reached(self, k: Lane, spot: Spot, minute: Int) -> Bool {
+spec fn Glide.has_reached(self, k: Lane, at: Whereabouts, minute: Int) -> Bool {
   opaque
   not @carries(k)
-    or identical(spot, @packet.stepped(k, @course, @salts, @start, minute))
-      and (@has_stops or spot.has_room(@course, @end - minute))
+    or identical(at, @packet.stepped(k, @course, @salts, @start, minute))
+      and (@has_stops or at.has_room(@course, @end - minute))
 }
 
-spec fn Glide.is_moving(self, k: Lane, spot: Spot) -> Bool {
-  @carries(k) and (not @has_stops or spot.is_airborne(@course.edge))
+spec fn Glide.is_moving(self, k: Lane, at: Whereabouts) -> Bool {
+  @carries(k) and (not @has_stops or at.is_airborne(@course.edge))
 }
 
-spec fn Glide.has_margin(self, k: Lane, spot: Spot, steps: Int) -> Bool {
+spec fn Glide.has_margin(self, k: Lane, at: Whereabouts, steps: Int) -> Bool {
   opaque
-  steps == burst or not @is_moving(k, spot) or @corridor.has_margin(k, spot.z, steps)
+  steps == burst or not @is_moving(k, at) or @corridor.has_margin(k, at.z, steps)
 }
 
 proof fn begins(glide: Glide, k: Lane) {
   require glide.may_take(k)
-  claim glide.has_reached(k, glide.packet.spot(k), glide.start)
+  claim glide.has_reached(k, glide.packet.whereabouts(k), glide.start)
 }
 
-proof fn begins_burst(glide: Glide, k: Lane, spot: Spot) {
-  require glide.may_take(k), not glide.is_moving(k, spot) or glide.corridor.has_inside(k, spot.z)
-  claim glide.has_margin(k, spot, 0)
+proof fn begins_burst(glide: Glide, k: Lane, at: Whereabouts) {
+  require glide.may_take(k), not glide.is_moving(k, at) or glide.corridor.has_inside(k, at.z)
+  claim glide.has_margin(k, at, 0)
 
-  if glide.is_moving(k, spot) {
-    sets_off(glide.corridor, k, glide.course, glide.has_two_segments, spot.z)
+  if glide.is_moving(k, at) {
+    sets_off(glide.corridor, k, glide.course, glide.has_two_segments, at.z)
   }
 }
 
 // What `glide_along` does to a lane in one minute.
-spec fn Glide.after_step(self, k: Lane, spot: Spot, minute: Int) -> Spot {
+spec fn Glide.after_step(self, k: Lane, at: Whereabouts, minute: Int) -> Whereabouts {
   require 0 <= minute < @salts.size
 
-  if @has_stops and not (spot.is_airborne(@course.edge) and @packet.births[k] <= minute) {
-    return spot
-  }
+  if @has_stops and not (at.is_airborne(@course.edge) and @packet.births[k] <= minute) { return at }
 
   hash = hash_of(@packet.keys[k], @salts[minute])
-  Spot {
-    x: spot.x + nudged_east(@corridor.east(k, spot.z), hash),
-    y: spot.y + nudged_north(@corridor.north(k, spot.z), hash),
-    z: spot.z + nudged_up(@corridor.up(k, spot.z, @has_two_segments), hash),
+  Whereabouts {
+    x: at.x + nudged_east(@corridor.east(k, at.z), hash),
+    y: at.y + nudged_north(@corridor.north(k, at.z), hash),
+    z: at.z + nudged_up(@corridor.up(k, at.z, @has_two_segments), hash),
   }
 }
 
-proof fn glides_a_step(glide: Glide, k: Lane, spot: Spot, next: Spot, minute: Int, steps: Int) {
+proof fn glides_a_step(
+  glide: Glide,
+  k: Lane,
+  at: Whereabouts,
+  next: Whereabouts,
+  minute: Int,
+  steps: Int,
+) {
   require glide.may_take(k),
     0 <= glide.start <= minute < glide.end <= glide.salts.size,
     0 <= steps < burst
-  require glide.has_reached(k, spot, minute),
-    glide.has_margin(k, spot, steps),
-    identical(next, glide.after_step(k, spot, minute))
+  require glide.has_reached(k, at, minute),
+    glide.has_margin(k, at, steps),
+    identical(next, glide.after_step(k, at, minute))
   claim glide.has_reached(k, next, minute + 1), glide.has_margin(k, next, steps + 1)
 
-  if glide.is_moving(k, spot) {
+  if glide.is_moving(k, at) {
     hash = hash_of(glide.packet.keys[k], glide.salts[minute])
-    drifts_alike(glide.corridor, k, glide.course, glide.has_two_segments, spot.z, steps)
-    keeps_margin(glide.corridor, k, glide.course, glide.has_two_segments, spot.z, steps, hash)
-    if not glide.has_stops { keeps_room(spot, glide.course, hash, glide.end - minute) }
+    drifts_alike(glide.corridor, k, glide.course, glide.has_two_segments, at.z, steps)
+    keeps_margin(glide.corridor, k, glide.course, glide.has_two_segments, at.z, steps, hash)
+    if not glide.has_stops { keeps_room(at, glide.course, hash, glide.end - minute) }
     prove identical(
       next,
-      if glide.packet.births[k] <= minute { spot.after_step(glide.course, hash) } else { spot },
+      if glide.packet.births[k] <= minute { at.after_step(glide.course, hash) } else { at },
     )
   }
 }
 
-proof fn ends(glide: Glide, k: Lane, spot: Spot, minute: Int) {
-  require glide.has_reached(k, spot, minute)
+proof fn ends(glide: Glide, k: Lane, at: Whereabouts, minute: Int) {
+  require glide.has_reached(k, at, minute)
   claim identical(
     glide.packet.stepped(k, glide.course, glide.salts, glide.start, minute),
-    if glide.carries(k) { spot } else { glide.packet.spot(k) },
+    if glide.carries(k) { at } else { glide.packet.whereabouts(k) },
   )
 }
