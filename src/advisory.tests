@@ -1,5 +1,5 @@
 import random
-import ./basemap
+import ./basemap { FromVent }
 import ./clusters
 import ./forecast
 import ./geometry { holds_square, region_with }
@@ -65,8 +65,8 @@ fn place_in(position: Str) -> Location {
   Location { latitude: degrees_in(position[..5]), longitude: degrees_in(position[6..]) }
 }
 
-// Plots printed corners as the picture plots a coast, in km east and north of the vent.
-fn plotted(corners: Str, vent: Location) -> List<(F64, F64)> {
+// Plots printed corners as the picture plots a coast.
+fn plotted(corners: Str, vent: Location) -> List<FromVent> {
   corners.split_text(" - ").map(corner => basemap.project(vent, place_in(corner)))
 }
 
@@ -174,9 +174,10 @@ test "someone who has only the advisory can draw polygons around each cell's cen
   expect not cells.is_empty()
   for (column, row, _) in cells {
     km = [column - grid.reach, grid.reach - row].map(squares => F64(squares * grid.square_km))
-    (east, north) = basemap.project(center, basemap.locate(eruption.vent, km[0], km[1]))
+    place = basemap.locate(eruption.vent, FromVent { east: km[0], north: km[1] })
+    FromVent { east, north } = basemap.project(center, place)
     expect polygons.any(corners => {
-      around = corners.map(((x, y)) => (x - east, y - north))
+      around = corners.map(at => FromVent { east: at.east - east, north: at.north - north })
       holds_square(around, Grid { reach: 0, square_km: 1 }, 0, 0)
     })
   }

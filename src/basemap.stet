@@ -28,20 +28,23 @@ fn degrees(north: Int, east: Int) -> Location {
   Location { latitude: F64(north), longitude: F64(east) }
 }
 
-// Returns kilometers east and north on the map. The projection is azimuthal equidistant, so every
-// place is at its true distance and bearing from the vent.
-pub fn project(vent: Location, place: Location) -> (F64, F64) {
+// Kilometers from the vent, on the flat map.
+pub data FromVent { east: F64, north: F64 }
+
+// It's azimuthal equidistant, so every place is at its true distance and bearing from the vent.
+pub fn project(vent: Location, place: Location) -> FromVent {
   (from, to) = (vent.latitude.to_radians(), place.latitude.to_radians())
   turn = (place.longitude - vent.longitude).to_radians()
   east = to.cos() * turn.sin()
   north = from.cos() * to.sin() - from.sin() * to.cos() * turn.cos()
   up = from.sin() * to.sin() + from.cos() * to.cos() * turn.cos()
   (distance, bearing) = (earth_radius_km * east.hypot(north).atan2(up), east.atan2(north))
-  (distance * bearing.sin(), distance * bearing.cos())
+  FromVent { east: distance * bearing.sin(), north: distance * bearing.cos() }
 }
 
 // Undoes `project`. The longitude is within 180° of the vent's, so it may be past the date line.
-pub fn locate(vent: Location, east: F64, north: F64) -> Location {
+pub fn locate(vent: Location, point: FromVent) -> Location {
+  FromVent { east, north } = point
   (from, arc, bearing) =
     (vent.latitude.to_radians(), east.hypot(north) / earth_radius_km, east.atan2(north))
 

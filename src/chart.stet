@@ -1,7 +1,7 @@
 // Draws a forecast as one SVG picture, with a map for each time and a map of fallen ash.
 import markup
 import ./bands { concentration_text }
-import ./basemap
+import ./basemap { FromVent }
 import ./fallout { Load }
 import ./forecast { Forecast, Request, Snapshot }
 import ./grid { Grid }
@@ -79,7 +79,7 @@ fn background(vent: Location, grid: Grid) -> Html {
 fn projected(line: [Location], vent: Location, grid: Grid) -> Text {
   (middle, pixels_per_km) = (F64(map_size / 2), F64(map_size) / F64(grid.side() * grid.square_km))
   points = line.map(place => {
-    (east, north) = basemap.project(vent, place)
+    FromVent { east, north } = basemap.project(vent, place)
     (x, y) = (middle + east * pixels_per_km, middle - north * pixels_per_km)
     "{x.to_fixed(1)},{y.to_fixed(1)}"
   })
@@ -117,8 +117,9 @@ fn air_panel(snapshot: Snapshot, request: Request) -> Panel {
 
 fn dashed(polygon: Polygon, color: Str, grid: Grid) -> Html {
   half_square_km = F64(grid.square_km) / 2.0
-  points = polygon.corners().map(((east, south)) => {
-    "{(east / half_square_km).to_fixed(4)},{(south / half_square_km).to_fixed(4)}"
+  points = polygon.corners().map(corner => {
+    (x, y) = (corner.east / half_square_km, corner.south / half_square_km)
+    "{x.to_fixed(4)},{y.to_fixed(4)}"
   })
 
   """

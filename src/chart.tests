@@ -6,6 +6,7 @@ import ./geometry { surrounds, surrounds_square }
 import ./model
 import ./reading { attribute, drawn_outlines, is_note, panel_titled, rings_in }
 import ./scenario
+import ./sheet { FromCorner }
 
 // Reads the map of fallen ash as a person would: each shape in the order that it's painted, with
 // the milligrams on a square meter that the legend gives for its color.
@@ -125,7 +126,7 @@ test "a place is drawn in the square that ash above it is counted in" {
   grid = Grid.covering(each(400, 500), each(1, 3, 10, 75))
   vent = Location { latitude: 64.0, longitude: -19.5 }
   place = Location { latitude: each(62.0, 66.5), longitude: each(-24.0, -14.5) }
-  (east, north) = basemap.project(vent, place)
+  FromVent { east, north } = basemap.project(vent, place)
   square = [east, -north].map(km => model.strip_at(grid, F32(1000.0 * km)))
 
   // A pixel is written to a tenth, which is a fifth of the smallest square.
@@ -135,13 +136,13 @@ test "a place is drawn in the square that ash above it is counted in" {
   }
 }
 
-// Reads a dashed path's corners back, in km from the map's northwest corner.
-fn dashed_corners(line: Str, grid: Grid) -> List<(F64, F64)> {
+// Reads a dashed path's corners back.
+fn dashed_corners(line: Str, grid: Grid) -> List<FromCorner> {
   steps = attribute(line, "d")
   points = steps.strip_prefix("M")?.strip_suffix("Z") else panic("it's closed")
   points.words().map(point => {
     [x, y] = point.split(',').filter_map(number => number.to_float()) else panic("it's a pair")
-    (x * F64(grid.square_km) / 2.0, y * F64(grid.square_km) / 2.0)
+    FromCorner { east: x * F64(grid.square_km) / 2.0, south: y * F64(grid.square_km) / 2.0 }
   })
 }
 

@@ -1,6 +1,7 @@
 // Works out the advisory's shapes slowly, just as NOTES.md words them. It shares no code with the
 // program, which has to match it exactly. Points are `(east, south)`.
 import big { Integer }
+import ./sheet { FromCorner }
 
 // It's above 0 if the way from a through b to c turns clockwise.
 fn turn(a: (Int, Int), b: (Int, Int), c: (Int, Int)) -> Int {
@@ -86,13 +87,13 @@ fn Ratio.float(self) -> F64 {
 // A corner, and two points on the line that leaves it.
 data Corner { x: Ratio, y: Ratio, a: (Int, Int), b: (Int, Int) }
 
-pub fn polygon(hull: [(Int, Int)]) -> List<(F64, F64)> {
+pub fn polygon(hull: [(Int, Int)]) -> List<FromCorner> {
   var corners = List.filled_by(hull.size, i => {
     Corner { x: Ratio(hull[i].0), y: Ratio(hull[i].1), a: hull[i], b: hull[(i + 1) % hull.size] }
   })
 
   while corners.size > 7 { corners = from_first(with_one_less(corners)) }
-  corners.map(corner => (corner.x.float(), corner.y.float()))
+  corners.map(corner => FromCorner { east: corner.x.float(), south: corner.y.float() })
 }
 
 fn with_one_less(corners: [Corner]) -> List<Corner> {
@@ -145,10 +146,10 @@ fn from_first(corners: [Corner]) -> List<Corner> {
 }
 
 // Whether they have the same corners in the same order, each to within this many km.
-pub fn are_alike(one: [(F64, F64)], other: [(F64, F64)], km: F64) -> Bool {
+pub fn are_alike(one: [FromCorner], other: [FromCorner], km: F64) -> Bool {
   if one.size != other.size { return false }
-  for i, (x, y) in one {
-    if not (x - other[i].0).hypot(y - other[i].1) <= km { return false }
+  for i, FromCorner { east, south } in one {
+    if not (east - other[i].east).hypot(south - other[i].south) <= km { return false }
   }
 
   true

@@ -1,5 +1,6 @@
 // Builds regions, and says whether shapes surround a point or a square, as a program that draws
 // them would.
+import ./basemap { FromVent }
 import ./grid { Grid }
 import ./outline { Region }
 import ./shapes { Point, Ring }
@@ -60,11 +61,11 @@ fn touches(from: Point, to: Point, center: Point) -> Bool {
 }
 
 // It does if the square's center is inside, and no side so much as touches the square. Rounding can
-// dent a polygon, so this doesn't take it to be convex. Corners are km east and north of the vent.
-pub fn holds_square(corners: [(F64, F64)], grid: Grid, column: Int, row: Int) -> Bool {
+// dent a polygon, so this doesn't take it to be convex.
+pub fn holds_square(corners: [FromVent], grid: Grid, column: Int, row: Int) -> Bool {
   km = F64(grid.square_km)
   (east, north, half) = (km * F64(column - grid.reach), km * F64(grid.reach - row), km / 2.0)
-  around = corners.map(((x, y)) => (x - east, y - north))
+  around = corners.map(corner => (corner.east - east, corner.north - north))
   var is_inside = false
   for i, (x, y) in around {
     (next_x, next_y) = around[(i + 1) % around.size]
@@ -82,7 +83,12 @@ pub fn holds_square(corners: [(F64, F64)], grid: Grid, column: Int, row: Int) ->
 }
 
 test "the check refuses a square that's outside, or that a side cuts" {
-  (grid, diamond) = (Grid.covering(10, 10), [(0.0, 11.0), (11.0, 0.0), (0.0, -11.0), (-11.0, 0.0)])
+  grid = Grid.covering(10, 10)
+  diamond = [(0.0, 11.0), (11.0, 0.0), (0.0, -11.0), (-11.0, 0.0)].map(((east, north)) => FromVent {
+    east,
+    north,
+  })
+
   expect holds_square(diamond, grid, 1, 1)
   expect not holds_square(diamond, grid, each(-3, 0, 2, 5), 1)
 }

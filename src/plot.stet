@@ -1,14 +1,15 @@
 // A polygon as it's plotted from rounded corners, which may have dented it or flattened it.
+import ./sheet { FromCorner }
 
-// In kilometers east and south of the map's northwest corner.
-pub type Plot { corners: List<(F64, F64)>, top: F64, bottom: F64, left: F64, right: F64 }
+pub type Plot { corners: List<FromCorner>, top: F64, bottom: F64, left: F64, right: F64 }
 
 // One of the map's squares, and its width.
 pub data Square { column: Int, row: Int, km: Int }
 
-pub fn Plot.new(take corners: List<(F64, F64)>) -> Plot {
-  var left = corners[0].0, right = corners[0].0, top = corners[0].1, bottom = corners[0].1
-  for (east, south) in corners {
+pub fn Plot.new(take corners: List<FromCorner>) -> Plot {
+  var left = corners[0].east, right = corners[0].east
+  var top = corners[0].south, bottom = corners[0].south
+  for FromCorner { east, south } in corners {
     (left, right) = (min(left, east), max(right, east))
     (top, bottom) = (min(top, south), max(bottom, south))
   }
@@ -31,21 +32,21 @@ pub fn Plot.holds(self, square: Square) -> Bool {
   (top, bottom) = (F64(row * km), F64((row + 1) * km))
   var is_inside = false, from = @corners[@corners.size - 1]
   for to in @corners {
-    (upper, lower) = if from.1 <= to.1 { (from, to) } else { (to, from) }
+    (upper, lower) = if from.south <= to.south { (from, to) } else { (to, from) }
     from = to
-    if lower.1 < top or upper.1 > bottom { continue }
+    if lower.south < top or upper.south > bottom { continue }
 
     // These are the ends of the part that's in the square's row.
-    enters = if upper.1 < top { east_at(top, upper, lower) } else { upper.0 }
-    leaves = if lower.1 > bottom { east_at(bottom, upper, lower) } else { lower.0 }
+    enters = if upper.south < top { east_at(top, upper, lower) } else { upper.east }
+    leaves = if lower.south > bottom { east_at(bottom, upper, lower) } else { lower.east }
     if max(enters, leaves) < left { continue }
     if min(enters, leaves) <= right { return false }
-    if upper.1 < top { is_inside = not is_inside }
+    if upper.south < top { is_inside = not is_inside }
   }
 
   is_inside
 }
 
-fn east_at(south: F64, upper: (F64, F64), lower: (F64, F64)) -> F64 {
-  upper.0 + (lower.0 - upper.0) * ((south - upper.1) / (lower.1 - upper.1))
+fn east_at(south: F64, upper: FromCorner, lower: FromCorner) -> F64 {
+  upper.east + (lower.east - upper.east) * ((south - upper.south) / (lower.south - upper.south))
 }

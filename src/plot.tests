@@ -1,10 +1,12 @@
 import random
+import ./basemap { FromVent }
 import ./geometry { holds_square }
 import ./grid { Grid }
 
 // The square is from 10 to 20 km on both axes.
 fn holds_it(corners: [(Int, Int)]) -> Bool {
-  Plot(corners.map(((x, y)) => (F64(x), F64(y)))).holds(Square { column: 1, row: 1, km: 10 })
+  shape = Plot(corners.map(((x, y)) => FromCorner { east: F64(x), south: F64(y) }))
+  shape.holds(Square { column: 1, row: 1, km: 10 })
 }
 
 test "a square that a side only touches isn't held" {
@@ -27,8 +29,13 @@ test "corners may be alike, or level with the square's top" {
 test "any corners at all hold just the squares that the tests' own check says" (seed: u64) {
   var rng = random.new(seed)
   grid = Grid { reach: 10, square_km: 4 }
-  corners = List.filled_by(rng.between(3, 7), _ => (84.0 * rng.float(), 84.0 * rng.float()))
-  (shape, from_vent) = (Plot(corners), corners.map(((x, y)) => (x - 42.0, 42.0 - y)))
+  corners = List.filled_by(rng.between(3, 7), _ => FromCorner {
+    east: 84.0 * rng.float(),
+    south: 84.0 * rng.float(),
+  })
+
+  shape = Plot(corners)
+  from_vent = corners.map(at => FromVent { east: at.east - 42.0, north: 42.0 - at.south })
   for row in 0..grid.side() {
     for column in 0..grid.side() {
       is_held = holds_square(from_vent, grid, column, row)

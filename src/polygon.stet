@@ -1,5 +1,6 @@
 // Widens a hull into a polygon that has few enough corners for an advisory.
 import ./hull { Hull, Side }
+import ./sheet { FromCorner }
 
 const max_corners = 7
 
@@ -11,6 +12,9 @@ pub type Polygon { pub readonly sides: List<Side> }
 // An exact area. A map is under 9,000 km wide, which keeps both parts within 112 bits.
 data Area { numerator: i128, denominator: i128 }
 
+// A move of one kilometer.
+data Direction { east: F64, south: F64 }
+
 pub fn Polygon.around(cloud: Hull) -> Polygon {
   claim every side in result.sides { side.bounds(cloud.corners) }
 
@@ -19,39 +23,42 @@ pub fn Polygon.around(cloud: Hull) -> Polygon {
   Polygon { sides }
 }
 
-// In kilometers east and south of the map's northwest corner, clockwise from the first.
-pub fn Polygon.corners(self) -> List<(F64, F64)> {
+// They go clockwise from the first.
+pub fn Polygon.corners(self) -> List<FromCorner> {
   claim result.size <= 7
 
   List.filled_by(@sides.size, i => meeting(@sides[(i + @sides.size - 1) % @sides.size], @sides[i]))
 }
 
 // Where those corners would be if every side were moved out by this much.
-pub fn Polygon.corners_beyond(self, km: F64) -> List<(F64, F64)> {
+pub fn Polygon.corners_beyond(self, km: F64) -> List<FromCorner> {
   claim result.size == @sides.size
 
   List.filled_by(@sides.size, i => {
     (side, next) = (@sides[(i + @sides.size - 1) % @sides.size], @sides[i])
     (corner, out, next_out) = (meeting(side, next), outward(side), outward(next))
-    reach = km / (1.0 + out.0 * next_out.0 + out.1 * next_out.1)
-    (corner.0 + reach * (out.0 + next_out.0), corner.1 + reach * (out.1 + next_out.1))
+    reach = km / (1.0 + out.east * next_out.east + out.south * next_out.south)
+    FromCorner {
+      east: corner.east + reach * (out.east + next_out.east),
+      south: corner.south + reach * (out.south + next_out.south),
+    }
   })
 }
 
-// One kilometer at right angles to the side, on its left.
-fn outward(side: Side) -> (F64, F64) {
+// It's at right angles to the side, on its left.
+fn outward(side: Side) -> Direction {
   (east, south) = (F64(side.to.east - side.from.east), F64(side.to.south - side.from.south))
   length = east.hypot(south)
-  (south / length, -east / length)
+  Direction { east: south / length, south: -east / length }
 }
 
-fn meeting(side: Side, next: Side) -> (F64, F64) {
+fn meeting(side: Side, next: Side) -> FromCorner {
   Side { from, to } = side
   along = F64(next.depth(from)) / F64(bend(side, next))
-  (
-    F64(from.east) + along * F64(to.east - from.east),
-    F64(from.south) + along * F64(to.south - from.south),
-  )
+  FromCorner {
+    east: F64(from.east) + along * F64(to.east - from.east),
+    south: F64(from.south) + along * F64(to.south - from.south),
+  }
 }
 
 // A tie goes to the earliest.

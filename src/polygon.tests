@@ -5,7 +5,7 @@ import ./hull { Spot }
 
 const a_millimeter = 1e-6
 
-fn corners_around(points: [(Int, Int)]) -> List<(F64, F64)> {
+fn corners_around(points: [(Int, Int)]) -> List<FromCorner> {
   Polygon.around(Hull.around(points.map(((east, south)) => Spot { east, south }))).corners()
 }
 
@@ -13,7 +13,9 @@ fn is_like_the_models(points: [(Int, Int)]) -> Bool {
   are_alike(corners_around(points), drafting.polygon(drafting.wrap(points)), a_millimeter)
 }
 
-fn floats(points: [(Int, Int)]) -> List<(F64, F64)> { points.map(((x, y)) => (F64(x), F64(y))) }
+fn floats(points: [(Int, Int)]) -> List<FromCorner> {
+  points.map(((x, y)) => FromCorner { east: F64(x), south: F64(y) })
+}
 
 test "a hull of seven corners is left as it is" {
   seven = [(1, 0), (3, 0), (4, 1), (4, 3), (3, 4), (0, 4), (0, 1)]
@@ -27,7 +29,8 @@ test "of four sides that add the same area, the earliest is dropped" {
 
 test "dropping the top makes a new first corner, which needn't be at a whole kilometer" {
   expect corners_around([(2, 0), (3, 0), (5, 2), (5, 3), (3, 5), (2, 5), (0, 3), (0, 2)])
-    == [(2.5, -0.5)] + floats([(5, 2), (5, 3), (3, 5), (2, 5), (0, 3), (0, 2)])
+    == [FromCorner { east: 2.5, south: -0.5 }]
+      + floats([(5, 2), (5, 3), (3, 5), (2, 5), (0, 3), (0, 2)])
 }
 
 test "moving the sides out by the radius of a triangle's inner circle doubles it about that center" {

@@ -4,7 +4,7 @@ import ./scenario { Location }
 // Positions are rounded to a multiple of this many minutes.
 pub type Step = Int where it is 1 | 5 | 10 | 15 | 30
 
-// In minutes.
+// In minutes of arc.
 pub data Position { north: Int, east: Int }
 
 const half_turn = 180 * 60

@@ -6,7 +6,7 @@ import ./outline { Region }
 import ./plot { Plot, Square }
 import ./polygon { Polygon }
 import ./position { Position, Step }
-import ./sheet { Sheet }
+import ./sheet { FromCorner, Sheet }
 
 // Rounding to n minutes moves a corner by less than n km along each of latitude and longitude. The
 // map stretches that a little, so moving a side out by this many times n km is far more than
@@ -112,7 +112,7 @@ fn plotted(corners: [Position], sheet: Sheet) -> Plot {
   Plot(corners.map(corner => sheet.project(corner.location())))
 }
 
-fn nearest_to(corners: [(F64, F64)], sheet: Sheet, step: Step) -> List<Position> {
+fn nearest_to(corners: [FromCorner], sheet: Sheet, step: Step) -> List<Position> {
   claim result.size == corners.size, every corner in result { corner.is_multiple_of(step) }
 
   corners.map(corner => Position.nearest(sheet.locate(corner), step))

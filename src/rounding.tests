@@ -1,5 +1,5 @@
 import random
-import ./basemap
+import ./basemap { FromVent }
 import ./geometry { holds_square, region_with }
 import ./grid { Grid }
 import ./scenario { Location }
@@ -30,8 +30,7 @@ fn any_squares(edit rng: random.Rng, grid: Grid, column: Int, row: Int) -> List<
   squares.filter(((x, y)) => 0 <= min(x, y) and max(x, y) < grid.side())
 }
 
-// In km east and north of the vent.
-fn on_the_map(corners: [Position], vent: Location) -> List<(F64, F64)> {
+fn on_the_map(corners: [Position], vent: Location) -> List<FromVent> {
   corners.map(corner => basemap.project(vent, Location {
     latitude: F64(corner.north) / 60.0,
     longitude: F64(corner.east) / 60.0,
@@ -64,9 +63,12 @@ test "a polygon has the nearest multiples unless they'd leave some of its ash in
   polygons = clusters.polygons(region, km)
 
   middle = F64(grid.side() * km) / 2.0
-  exact = polygons.map(polygon => polygon.corners().map(((x, y)) => (x - middle, middle - y)))
-  nearest = exact.map(corners => corners.map(((east, north)) => {
-    Location { latitude, longitude } = basemap.locate(vent, east, north)
+  exact = polygons.map(polygon => {
+    polygon.corners().map(at => FromVent { east: at.east - middle, north: middle - at.south })
+  })
+
+  nearest = exact.map(corners => corners.map(corner => {
+    Location { latitude, longitude } = basemap.locate(vent, corner)
     Position { north: closest_multiple(latitude, step), east: closest_multiple(longitude, step) }
   }))
 
@@ -80,8 +82,9 @@ test "a polygon has the nearest multiples unless they'd leave some of its ash in
     expect corners.all(corner => corner.north % step == 0 and corner.east % step == 0)
 
     // Each is still its own corner, no further off than two steps of latitude.
-    for j, (east, north) in on_the_map(corners, vent) {
-      expect (east - exact[i][j].0).hypot(north - exact[i][j].1) <= 2.0 * 1.853 * F64(step)
+    for j, FromVent { east, north } in on_the_map(corners, vent) {
+      km_off = (east - exact[i][j].east).hypot(north - exact[i][j].north)
+      expect km_off <= 2.0 * 1.853 * F64(step)
     }
   }
 }
