@@ -7,31 +7,46 @@ import ./course {
 }
 import ./noise { nudged_up, vertical_nudge, vertical_nudge_is_small }
 import ./rows {
-  Lane, LaneSet, Row, Words, choose, greater, lanes, lanes_where, lesser, look_up, row_of, words_of,
+  Lane, LaneSet, Row, Table, Words, choose, greater, lanes, lanes_where, lesser, look_up, row_of,
+  words_of,
 }
 
 // A corridor is only narrowed if that leaves this many meters to spare, so that it lasts a while.
 const slack: F32 = 50.0
 
-// For each lane, two strata that meet at `border`.
-type Pairs { border: Row, first_below: Row, first_above: Row, second_below: Row, second_above: Row }
+// For each lane, a table's entries for the strata on either side of a border.
+type Pairs { below: Row, above: Row }
+
+// For each lane, two layers that meet at `border`.
+type LayerPairs { border: Row, east: Pairs, north: Pairs }
+
+// The same for two segments.
+type SegmentPairs { border: Row, base: Pairs, slope: Pairs }
 
 // A lane that starts a burst between `low` and `high` takes all its steps in these two layers and
 // these two segments, and stays under the ceiling. It drops by no more than `sink` on the way.
-pub type Corridor { winds: Pairs, falls: Pairs, low: Row, high: Row, sink: Row }
+pub type Corridor { winds: LayerPairs, falls: SegmentPairs, low: Row, high: Row, sink: Row }
 
 pub inline fn Corridor.around(course: Course, z: Row) -> Corridor {
   claim every k in 0..lanes { result.is_safe(k, course, has_two_segments: true) }
 
-  Course { layers, segments, .. } = course
+  Course { layers, drifts, segments, falls, .. } = course
   layer = words_of(k => last_below(layers.best_from, z[k]))
   segment = words_of(k => u32(segment_pair_at(z[k])))
   (next_layer, next_segment) = (words_of(k => layer[k] +% 1), words_of(k => segment[k] +% 1))
 
   sink = row_of(k => lesser(look_up(layers.sinks, layer[k]), look_up(segments.sinks, segment[k])))
   corridor = Corridor {
-    winds: Pairs.of(layers, layer, next_layer),
-    falls: Pairs.of(segments, segment, next_segment),
+    winds: LayerPairs {
+      border: row_of(k => look_up(layers.tops, layer[k])),
+      east: Pairs.of(drifts.east, layer, next_layer),
+      north: Pairs.of(drifts.north, layer, next_layer),
+    },
+    falls: SegmentPairs {
+      border: row_of(k => look_up(segments.tops, segment[k])),
+      base: Pairs.of(falls.base, segment, next_segment),
+      slope: Pairs.of(falls.slope, segment, next_segment),
+    },
     low: row_of(k => {
       floor = greater(look_up(layers.floors, layer[k]), look_up(segments.floors, segment[k]))
       choose(floor > 0.0, floor + sink[k], -F32.infinity())
@@ -50,15 +65,12 @@ pub inline fn Corridor.around(course: Course, z: Row) -> Corridor {
   corridor
 }
 
-inline fn Pairs.of(strata: Strata, below: Words, above: Words) -> Pairs {
-  claim every k in 0..lanes { result.has(k, strata, below[k], above[k]) }
+inline fn Pairs.of(values: Table, below: Words, above: Words) -> Pairs {
+  claim every k in 0..lanes { result.has(k, values, below[k], above[k]) }
 
   Pairs {
-    border: row_of(k => look_up(strata.tops, below[k])),
-    first_below: row_of(k => look_up(strata.first, below[k])),
-    first_above: row_of(k => look_up(strata.first, above[k])),
-    second_below: row_of(k => look_up(strata.second, below[k])),
-    second_above: row_of(k => look_up(strata.second, above[k])),
+    below: row_of(k => look_up(values, below[k])),
+    above: row_of(k => look_up(values, above[k])),
   }
 }
 
@@ -105,8 +117,8 @@ pub inline fn Corridor.stay_in_segment(edit self, course: Course, z: Row) {
     is_above = z[k] >= @falls.border[k]
     @low[k] = choose(is_above, greater(@low[k], @falls.border[k] + @sink[k]), @low[k])
     @high[k] = choose(is_above, @high[k], lesser(@high[k], @falls.border[k] - rise))
-    @falls.first_below[k] = choose(is_above, @falls.first_above[k], @falls.first_below[k])
-    @falls.second_below[k] = choose(is_above, @falls.second_above[k], @falls.second_below[k])
+    @falls.base.below[k] = choose(is_above, @falls.base.above[k], @falls.base.below[k])
+    @falls.slope.below[k] = choose(is_above, @falls.slope.above[k], @falls.slope.below[k])
   }
 
   prove every k in 0..lanes {
@@ -118,15 +130,15 @@ pub inline fn Corridor.stay_in_segment(edit self, course: Course, z: Row) {
 
 // These three give a lane's drift in one step.
 pub inline fn Corridor.east(self, k: Lane, z: F32) -> F32 {
-  choose(z >= @winds.border[k], @winds.first_above[k], @winds.first_below[k])
+  choose(z >= @winds.border[k], @winds.east.above[k], @winds.east.below[k])
 }
 
 pub inline fn Corridor.north(self, k: Lane, z: F32) -> F32 {
-  choose(z >= @winds.border[k], @winds.second_above[k], @winds.second_below[k])
+  choose(z >= @winds.border[k], @winds.north.above[k], @winds.north.below[k])
 }
 
 pub inline fn Corridor.up(self, k: Lane, z: F32, has_two_segments: Bool) -> F32 {
-  below = @falls.first_below[k] + @falls.second_below[k] * z
-  above = @falls.first_above[k] + @falls.second_above[k] * z
+  below = @falls.base.below[k] + @falls.slope.below[k] * z
+  above = @falls.base.above[k] + @falls.slope.above[k] * z
   choose(has_two_segments & (z >= @falls.border[k]), above, below)
 }

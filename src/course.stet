@@ -25,37 +25,50 @@ pub const burst = 12
 // nudge is over 1 cm short of its limit, which covers rounding.
 pub const rise = F32(burst - 1) * vertical_nudge
 
-// Slices of the air from the lowest up, with two numbers for each. An unused one is at infinity.
+// Slices of the air from the lowest up. An unused one is at infinity.
 // Pair i is slice i together with the one above it.
 pub data Strata {
   floors: Table = [F32.infinity(); entries],
   tops: Table = [F32.infinity(); entries],
-  first: Table = [0.0; entries],
-  second: Table = [0.0; entries],
   best_from: Table = [F32.infinity(); entries],  // From here up, this pair leaves the most room.
   sinks: Table = [0.0; entries],  // The most that a grain sinks in a burst, in this pair.
 }
 
+// The wind's drift in each layer.
+pub data Drifts { east: Table = [0.0; entries], north: Table = [0.0; entries] }
+
+// The drift upward in each segment is `base + slope * z`, which is below 0.
+pub data Falls { base: Table = [0.0; entries], slope: Table = [0.0; entries] }
+
 pub data Course {
-  layers: Strata,    // The wind's drift is `first` to the east and `second` to the north.
-  segments: Strata,  // The drift upward is `first + second * z`, which is below 0.
-  edge: F32,         // Ash stops for good this far from the vent on each axis.
-  stride: F32,       // No step goes this far on a level axis.
-} where is_fit_for_gliding(layers, segments, edge, stride)
+  layers: Strata,
+  drifts: Drifts,
+  segments: Strata,
+  falls: Falls,
+  edge: F32,    // Ash stops for good this far from the vent on each axis.
+  stride: F32,  // No step goes this far on a level axis.
+} where is_fit_for_gliding(layers, drifts, segments, falls, edge, stride)
 
 // The tables come from sines and powers, which a proof can't follow. So this checks all that the
 // proof of gliding needs to know about them, once for each grain size.
-fn is_fit_for_gliding(layers: Strata, segments: Strata, edge: F32, stride: F32) -> Bool {
+fn is_fit_for_gliding(
+  layers: Strata,
+  drifts: Drifts,
+  segments: Strata,
+  falls: Falls,
+  edge: F32,
+  stride: F32,
+) -> Bool {
   layers.is_stacked()
     and segments.is_stacked()
     and 0.0 < edge <= 12e6
     and stride <= 20_000.0
     and (every i in 0..entries {
-      is_within_stride(layers.first[i], stride) and is_within_stride(layers.second[i], stride)
+      is_within_stride(drifts.east[i], stride) and is_within_stride(drifts.north[i], stride)
     })
-    and (every i in 0..entries { segments.is_segment(i) })
-    and layers.sinks_enough(segments)
-    and segments.sinks_enough(segments)
+    and (every i in 0..entries { segments.is_segment(i, falls) })
+    and layers.sinks_enough(segments, falls)
+    and segments.sinks_enough(segments, falls)
 }
 
 pub fn is_within_stride(drift: F32, stride: F32) -> Bool {
@@ -74,32 +87,32 @@ pub fn Strata.is_stacked(self) -> Bool {
 
 // `segment_at` finds it from its floor to its top, and a grain falls all through it, faster higher
 // up.
-pub fn Strata.is_segment(self, i: Int) -> Bool {
+pub fn Strata.is_segment(self, i: Int, falls: Falls) -> Bool {
   require 0 <= i < entries
 
   segment_at(@floors[i]) >= i
     and @floors[i] <= F32(ceiling)
     and (i == entries - 1 or segment_at(@tops[i].nextafter(0.0)) <= i)
-    and @first[i].abs() <= 1e6
-    and -10.0 <= @second[i] <= 0.0
-    and @up(i, @floors[i]) <= 0.0
+    and falls.base[i].abs() <= 1e6
+    and -10.0 <= falls.slope[i] <= 0.0
+    and falls.up(i, @floors[i]) <= 0.0
 }
 
-pub fn Strata.up(self, segment: Int, z: F32) -> F32 {
+pub fn Falls.up(self, segment: Int, z: F32) -> F32 {
   require 0 <= segment < entries
 
-  @first[segment] + @second[segment] * z
+  @base[segment] + @slope[segment] * z
 }
 
 // Each pair's `sinks` allows for the fastest fall in every segment that starts below the pair's
 // top.
-fn Strata.sinks_enough(self, segments: Strata) -> Bool {
+fn Strata.sinks_enough(self, segments: Strata, falls: Falls) -> Bool {
   every i in 0..entries - 1 {
     every segment in 0..entries {
       segments.floors[segment] >= @tops[i + 1]
         or is_sink_for(
           @sinks[i],
-          segments.up(segment, min(segments.tops[segment], min(@tops[i + 1], F32(ceiling)))),
+          falls.up(segment, min(segments.tops[segment], min(@tops[i + 1], F32(ceiling)))),
         )
     }
   }
@@ -111,42 +124,42 @@ pub fn is_sink_for(sink: F32, up: F32) -> Bool {
 
 // What a plain step finds at an altitude.
 pub spec fn Course.east(self, z: F32) -> F32 {
-  look_up(@layers.first, last_below(@layers.floors, z))
+  look_up(@drifts.east, last_below(@layers.floors, z))
 }
 
 pub spec fn Course.north(self, z: F32) -> F32 {
-  look_up(@layers.second, last_below(@layers.floors, z))
+  look_up(@drifts.north, last_below(@layers.floors, z))
 }
 
-pub spec fn Course.up(self, z: F32) -> F32 { @segments.up(segment_at(z), z) }
+pub spec fn Course.up(self, z: F32) -> F32 { @falls.up(segment_at(z), z) }
 
 pub fn Course.new(winds: Winds, micrometers: F64, edge: F32) -> Course {
   claim identical(result.edge, edge)
 
-  var layers = Strata.parted_at(winds[..winds.size - 1].map(layer => F32(layer.top))), fastest = 0.0
+  var layers = Strata.parted_at(winds[..winds.size - 1].map(layer => F32(layer.top)))
+  var drifts = Drifts {}, fastest = 0.0
   for i, layer in winds {
     distance = layer.knots * meters_per_second_per_knot * step_seconds
-    layers.first[i] = F32(-distance * layer.bearing.to_radians().sin())
-    layers.second[i] = F32(-distance * layer.bearing.to_radians().cos())
+    drifts.east[i] = F32(-distance * layer.bearing.to_radians().sin())
+    drifts.north[i] = F32(-distance * layer.bearing.to_radians().cos())
     fastest = max(fastest, distance)
   }
 
-  var segments = Strata.parted_at(segment_borders)
+  var segments = Strata.parted_at(segment_borders), falls = Falls {}
   for i in 0..entries {
     (low, high) = (F64(i * segment_height), F64((i + 1) * segment_height))
     low_fall = step_seconds * air.fall_speed(micrometers * 1e-6, low)
     high_fall = step_seconds * air.fall_speed(micrometers * 1e-6, high)
     slope = (high_fall - low_fall) / (high - low)
-    segments.first[i] = -F32(low_fall - slope * low)
-    segments.second[i] = -F32(slope)
+    falls.base[i] = -F32(low_fall - slope * low)
+    falls.slope[i] = -F32(slope)
   }
 
-  lines = copy segments
-  layers.plan_pairs(lines)
-  segments.plan_pairs(lines)
+  layers.plan_pairs(falls)
+  segments.plan_pairs(falls)
 
   // The extra meter covers rounding, which is a quarter of one at the edge of the widest map.
-  Course { layers, segments, edge, stride: F32(fastest) + level_nudge + 1.0 }
+  Course { layers, drifts, segments, falls, edge, stride: F32(fastest) + level_nudge + 1.0 }
 }
 
 fn Strata.parted_at(borders: [F32]) -> Strata {
@@ -157,10 +170,10 @@ fn Strata.parted_at(borders: [F32]) -> Strata {
 }
 
 // A grain falls fastest at the top of a pair, and a thousandth more covers rounding.
-fn Strata.plan_pairs(edit self, segments: Strata) {
+fn Strata.plan_pairs(edit self, falls: Falls) {
   for i in 0..entries - 1 {
     top = min(@tops[i + 1], F32(ceiling))
-    fall = -(segments.first[segment_at(top)] + segments.second[segment_at(top)] * top)
+    fall = -falls.up(segment_at(top), top)
     @sinks[i] = rise + 1.001 * F32(burst - 1) * fall
     @best_from[i] = 0.5 * (@floors[i] + @sinks[i] + @tops[i] - rise)
   }

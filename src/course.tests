@@ -1,7 +1,9 @@
 import random
 import ./scenario { Layer }
 
-fn Course.is_fit(self) -> Bool { is_fit_for_gliding(@layers, @segments, @edge, @stride) }
+fn Course.is_fit(self) -> Bool {
+  is_fit_for_gliding(@layers, @drifts, @segments, @falls, @edge, @stride)
+}
 
 // The check must never stop a run, so these reach the ends of all that a scenario can have.
 test "the tables pass their check for grains of any size, and layers and winds of any kind" (
@@ -42,9 +44,9 @@ test "the check refuses margins that are too narrow" {
     Layer { top: 3000, bearing: 0.0, knots: 50.0 },
     Layer { top: 9000, bearing: 90.0, knots: 9.0 },
   ]
-  Course { layers, segments, edge, stride } = Course.new(winds, 100.0, 1e6)
+  Course { layers, drifts, segments, falls, edge, stride } = Course.new(winds, 100.0, 1e6)
   var shallow = copy segments
   shallow.sinks[3] -= 1.0
-  expect not is_fit_for_gliding(layers, shallow, edge, stride)
-  expect not is_fit_for_gliding(layers, segments, edge, stride - 1.0)
+  expect not is_fit_for_gliding(layers, drifts, shallow, falls, edge, stride)
+  expect not is_fit_for_gliding(layers, drifts, segments, falls, edge, stride - 1.0)
 }

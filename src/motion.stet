@@ -146,7 +146,7 @@ pub simd fn Packet.fly(edit self, course: Course, salts: [u32], start: Minute, e
 simd fn Packet.creep(edit self, course: Course, span: Span) {
   claim @is_stepped_from(old self, course, span.salts, span.start, span.end)
 
-  Course { layers, segments, edge, .. } = course
+  Course { layers, drifts, falls, edge, .. } = course
   var x = @x, y = @y, z = @z
   for minute in span.start..span.end {
     invariant every k in 0..lanes {
@@ -159,12 +159,12 @@ simd fn Packet.creep(edit self, course: Course, span: Span) {
     segment = words_of(k => u32(segment_at(z[k])))
     layer = words_of(k => last_below(layers.floors, z[k]))
     next_z = row_of(k => {
-      up = look_up(segments.first, segment[k]) + look_up(segments.second, segment[k]) * z[k]
+      up = look_up(falls.base, segment[k]) + look_up(falls.slope, segment[k]) * z[k]
       lesser(z[k] + nudged_up(up, hashes[k]), F32(ceiling))
     })
 
-    next_x = row_of(k => x[k] + nudged_east(look_up(layers.first, layer[k]), hashes[k]))
-    next_y = row_of(k => y[k] + nudged_north(look_up(layers.second, layer[k]), hashes[k]))
+    next_x = row_of(k => x[k] + nudged_east(look_up(drifts.east, layer[k]), hashes[k]))
+    next_y = row_of(k => y[k] + nudged_north(look_up(drifts.north, layer[k]), hashes[k]))
     prove every k in 0..lanes {
       identical(
         whereabouts_in(next_x, next_y, next_z, k),

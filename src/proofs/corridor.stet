@@ -40,12 +40,8 @@ pub spec fn Corridor.is_safe(self, k: Lane, course: Course, has_two_segments: Bo
 
 pub spec fn Corridor.is_off_ground(self, k: Lane) -> Bool { @low[k] >= @sink[k] }
 
-spec fn Pairs.has(self, k: Lane, strata: Strata, below: u32, above: u32) -> Bool {
-  identical(@border[k], look_up(strata.tops, below))
-    and identical(@first_below[k], look_up(strata.first, below))
-    and identical(@first_above[k], look_up(strata.first, above))
-    and identical(@second_below[k], look_up(strata.second, below))
-    and identical(@second_above[k], look_up(strata.second, above))
+spec fn Pairs.has(self, k: Lane, values: Table, below: u32, above: u32) -> Bool {
+  identical(@below[k], look_up(values, below)) and identical(@above[k], look_up(values, above))
 }
 
 spec fn Corridor.lies_in(self, k: Lane, course: Course, layer: u32, segment: u32) -> Bool {
@@ -54,8 +50,12 @@ spec fn Corridor.lies_in(self, k: Lane, course: Course, layer: u32, segment: u32
   top = lesser(look_up(layers.tops, layer +% 1), look_up(segments.tops, segment +% 1))
   layer < 16
     and segment < 15
-    and @winds.has(k, layers, layer, layer +% 1)
-    and @falls.has(k, segments, segment, segment +% 1)
+    and identical(@winds.border[k], look_up(layers.tops, layer))
+    and @winds.east.has(k, course.drifts.east, layer, layer +% 1)
+    and @winds.north.has(k, course.drifts.north, layer, layer +% 1)
+    and identical(@falls.border[k], look_up(segments.tops, segment))
+    and @falls.base.has(k, course.falls.base, segment, segment +% 1)
+    and @falls.slope.has(k, course.falls.slope, segment, segment +% 1)
     and identical(@sink[k], lesser(look_up(layers.sinks, layer), look_up(segments.sinks, segment)))
     and identical(@low[k], choose(floor > 0.0, floor + @sink[k], -F32.infinity()))
     and identical(@high[k], lesser(top, 43_981.0) - 209.0)
@@ -172,12 +172,12 @@ proof fn stays_in_segment(
     choose(is_above, before.high[k], lesser(before.high[k], border - 209.0)),
   )
   require identical(
-    after.falls.first_below[k],
-    choose(is_above, before.falls.first_above[k], before.falls.first_below[k]),
+    after.falls.base.below[k],
+    choose(is_above, before.falls.base.above[k], before.falls.base.below[k]),
   )
   require identical(
-    after.falls.second_below[k],
-    choose(is_above, before.falls.second_above[k], before.falls.second_below[k]),
+    after.falls.slope.below[k],
+    choose(is_above, before.falls.slope.above[k], before.falls.slope.below[k]),
   )
 
   claim after.is_safe(k, course, false), after.is_off_ground(k)

@@ -35,18 +35,18 @@ pub proof fn finds_segment(course: Course, segment: Int, z: F32) {
 
   claim segment_at(z) == segment
 
-  prove segments.is_stacked() and segments.is_segment(segment)
+  prove segments.is_stacked() and segments.is_segment(segment, course.falls)
   segments_rise(segments.floors[segment], z)
   if segment < entries - 1 {
-    prove segments.is_segment(segment + 1)
+    prove segments.is_segment(segment + 1, course.falls)
     just_below(z, segments.tops[segment])
     segments_rise(z, segments.tops[segment].nextafter(0.0))
   }
 }
 
-proof fn falls_faster(first: F32, second: F32, low: F32, z: F32, high: F32) {
-  require 0.0 <= low <= z <= high <= 44_000.0, first.abs() <= 1e6, -10.0 <= second <= 0.0
-  claim first + second * high <= first + second * z <= first + second * low
+proof fn falls_faster(base: F32, slope: F32, low: F32, z: F32, high: F32) {
+  require 0.0 <= low <= z <= high <= 44_000.0, base.abs() <= 1e6, -10.0 <= slope <= 0.0
+  claim base + slope * high <= base + slope * z <= base + slope * low
 }
 
 proof fn slower_sinks_less(sink: F32, fast: F32, slow: F32) {
@@ -55,7 +55,7 @@ proof fn slower_sinks_less(sink: F32, fast: F32, slow: F32) {
 }
 
 pub proof fn fall_is_allowed_for(course: Course, strata: Strata, pair: Int, segment: Int, z: F32) {
-  spec segments = course.segments
+  spec (segments, falls) = (course.segments, course.falls)
 
   require identical(strata, course.layers) or identical(strata, segments)
   require 0 <= pair < entries - 1, 0 <= segment < entries
@@ -63,15 +63,17 @@ pub proof fn fall_is_allowed_for(course: Course, strata: Strata, pair: Int, segm
     0.0 < z <= F32(ceiling),
     z < strata.tops[pair + 1]
 
-  claim segments.up(segment, z) <= 0.0, is_sink_for(strata.sinks[pair], segments.up(segment, z))
+  claim falls.up(segment, z) <= 0.0, is_sink_for(strata.sinks[pair], falls.up(segment, z))
 
-  prove segments.is_stacked() and segments.is_segment(segment) and strata.sinks_enough(segments)
+  prove segments.is_stacked()
+    and segments.is_segment(segment, falls)
+    and strata.sinks_enough(segments, falls)
   top = min(segments.tops[segment], min(strata.tops[pair + 1], F32(ceiling)))
   prove z <= top <= F32(ceiling)
   prove segments.floors[segment] >= 0.0
-  prove is_sink_for(strata.sinks[pair], segments.up(segment, top))
-  falls_faster(segments.first[segment], segments.second[segment], segments.floors[segment], z, top)
-  slower_sinks_less(strata.sinks[pair], segments.up(segment, top), segments.up(segment, z))
+  prove is_sink_for(strata.sinks[pair], falls.up(segment, top))
+  falls_faster(falls.base[segment], falls.slope[segment], segments.floors[segment], z, top)
+  slower_sinks_less(strata.sinks[pair], falls.up(segment, top), falls.up(segment, z))
 }
 
 pub proof fn winds_are_within_stride(course: Course, z: F32) {
