@@ -25,6 +25,12 @@ pub const burst = 12
 // nudge is over 1 cm short of its limit, which covers rounding.
 pub const rise = F32(burst - 1) * vertical_nudge
 
+// What the check of a course allows for one step's nudge and its rounding. Each is over the largest
+// nudge that can be drawn (1,896.1 m and 18.982 m, as noise proves), by enough for the proof of
+// gliding. Each is under what `Course.new` leaves (1,898 m and 19 m), so that its F32 sums pass.
+const level_allowance = 1897.9
+const vertical_allowance = 18.995
+
 // Slices of the air from the lowest up. An unused one is at infinity.
 // Pair i is slice i together with the one above it.
 pub data Strata {
@@ -72,7 +78,7 @@ fn is_fit_for_gliding(
 }
 
 pub fn is_within_stride(drift: F32, stride: F32) -> Bool {
-  drift.abs() <= 20_000.0 and F64(drift).abs() + 1897.9 <= F64(stride)
+  drift.abs() <= 20_000.0 and F64(drift).abs() + level_allowance <= F64(stride)
 }
 
 pub fn Strata.is_stacked(self) -> Bool {
@@ -118,8 +124,9 @@ fn Strata.sinks_enough(self, segments: Strata, falls: Falls) -> Bool {
   }
 }
 
+// It covers the steps before a burst's last. A millionth more of each fall covers its rounding.
 pub fn is_sink_for(sink: F32, up: F32) -> Bool {
-  up >= -1e6 and F64(sink) >= 11.0 * (18.995 - 1.000_001 * F64(up))
+  up >= -1e6 and F64(sink) >= F64(burst - 1) * (vertical_allowance - 1.000_001 * F64(up))
 }
 
 // What a plain step finds at an altitude.

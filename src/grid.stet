@@ -62,6 +62,7 @@ pub inline fn Extent.has(self, east: F32, north: F32) -> Bool {
 }
 
 // Both the counting and its claims ask an extent what's on the map, so this says what it answers.
+// No proof calls it, but README.md relies on it for what's counted as on the map.
 pub proof fn extent_is_the_map(grid: Grid, east: F32, north: F32) {
   spec (edge, far) = (grid.edge(), far_edge(grid.square_km))
 

@@ -58,14 +58,15 @@ spec fn share_in(batch: Batch, is_kept: Bool) -> Share {
 spec fn Plume.share_of(self, job: Job, is_kept: Bool) -> Share {
   opaque
   if job.batch is some(batch) { return share_in(batch, is_kept) }
-  stream = @streams.get(job.stream) else return Share {
-    release: Release { micrometers: 0.0, mass: 0, particles: 1, duration: 1 },
-    first: 0,
-    end: 0,
-    is_kept,
-  }
-
+  stream = @streams.get(job.stream) else return empty_share(is_kept)
   Share { release: stream.release, first: job.first, end: job.end, is_kept }
+}
+
+// A spec function needs an answer even for a job whose stream doesn't exist, though `jobs` makes
+// none. This share has no particles, so it adds nothing to a sum, and any release would do.
+spec fn empty_share(is_kept: Bool) -> Share {
+  no_ash = Release { micrometers: 0.0, mass: 0, particles: 1, duration: 1 }
+  Share { release: no_ash, first: 0, end: 0, is_kept }
 }
 
 // Between them, these jobs have all of the ash.

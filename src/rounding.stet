@@ -13,6 +13,10 @@ import ./sheet { FromCorner, Sheet }
 // enough.
 const most_steps_out = 10.0
 
+// Each try moves the sides out by this many times n km. Over Iceland, multiples of n minutes are at
+// least 0.7 n km apart, so a corner seldom skips one. Changing this changes the printed corners.
+const steps_per_try = 0.2
+
 // A polygon, and its corners as the advisory prints them.
 pub data RoundedPolygon { exact: Polygon, corners: List<Position> }
 
@@ -83,7 +87,7 @@ fn taking_in(
     invariant every earlier in too_tight { has_round_corners(exact, earlier, step) }
 
     too_tight.push(corners)
-    steps_out = 0.2 * F64(too_tight.size)
+    steps_out = steps_per_try * F64(too_tight.size)
     if steps_out > most_steps_out { panic("rounding can't move a side in this far") }
     corners = nearest_to(exact.corners_beyond(steps_out * F64(step)), sheet, step)
   }
