@@ -143,14 +143,6 @@ proof fn keeps_up(before: [Point], after: [Point], points: [Point], i: Int, poin
   }
 }
 
-pub proof fn one_more(path: [Point], to: Point, point: Point) {
-  claim crossings(path + [to], point)
-    == crossings(path, point)
-      + if path.last() is some(from) { crossing(from, to, point) } else { 0 }
-  claim path_misses(path + [to], point)
-    == (path_misses(path, point) and not (path.last() is some(from) and touches(from, to, point)))
-}
-
 proof fn closes(corners: [Point], points: [Point], point: Point) {
   require is_walk(points), has_kept_up(corners, points, points.size, point)
   claim draws_alike(corners, points, point)
