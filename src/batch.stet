@@ -171,12 +171,7 @@ pub fn Batch.fly(edit self, course: Course, salts: [u32], end: Minute) {
     packet.is_stepped_from((old self).packets[i], course, salts, old @now, end)
   }
 
-  spec before = self
-  for i, edit packet in @packets {
-    invariant every j in i..@packets.size { identical(@packets[j], before.packets[j]) }
-
-    packet.fly(course, salts, @now, end)
-  }
+  for edit packet in @packets { packet.fly(course, salts, @now, end) }
 
   @now = end
 }

@@ -181,7 +181,6 @@ fn Region.links(self, origin: Int) -> Map<Point, Point> {
   claim land.is_linked_before(result, origin, origin + @side + 1)
 
   var next = Map<Point, Point>()
-  proof none_linked(land, next)
   for row in 0..@side + 1 {
     // Corners are linked in reading order.
     invariant land.is_linked_before(next, origin, origin + row)

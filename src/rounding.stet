@@ -93,11 +93,7 @@ fn taking_in(
   }
 
   for i in 0..corners.size {
-    invariant has_round_corners(exact, corners, step)
-
     for earlier in too_tight {
-      invariant has_round_corners(exact, corners, step)
-
       further = replace(edit corners[i], earlier[i])
       if further == earlier[i] or takes_in(corners, squares, sheet) { break }
       corners[i] = further

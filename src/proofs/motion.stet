@@ -164,7 +164,6 @@ proof fn uses_a_stride(meters: F32, drift: F32, change: F32, edge: F32, stride: 
     F64(change).abs() <= F64(drift).abs() + 1896.1
   claim meters.abs() < edge, leaves_room(meters + change, edge, stride, steps - 1)
 
-  prove F64(steps) * F64(stride) >= 1896.0
   prove meters.abs() < edge
 }
 

@@ -73,8 +73,6 @@ proof fn all_found(search: Search, region: Region) {
       region.includes(column, row)
         == search.tally.has_enough(column, row, search.bottom, search.top, search.least)
     }
-  } by {
-    unfold search.finds_before(column, row, end)
   }
 }
 
@@ -99,8 +97,6 @@ proof fn passes_tile(search: Search, region: Region, tile: Int, rows: Int) {
     every row: Int {
       search.finds_before(column, row, from) == search.finds_before(column, row, to)
     }
-  } by {
-    unfold search.finds_before(column, row, from)
   }
 }
 

@@ -131,11 +131,6 @@ spec fn Land.is_linked_before(self, links: Map<Point, Point>, column: Int, row: 
     }
 }
 
-proof fn none_linked(land: Land, links: Map<Point, Point>) {
-  require links.size == 0
-  claim land.is_linked_before(links, land.origin, land.origin)
-}
-
 proof fn next_row(land: Land, links: Map<Point, Point>, column: Int, row: Int) {
   require column > land.origin + land.region.side, land.is_linked_before(links, column, row)
   claim land.is_linked_before(links, land.origin, row + 1)
@@ -143,8 +138,6 @@ proof fn next_row(land: Land, links: Map<Point, Point>, column: Int, row: Int) {
   unfold land.is_linked_before(links, column, row)
   prove every from: Point {
     land.starts_before(from, land.origin, row + 1) == land.starts_before(from, column, row)
-  } by {
-    unfold land.starts_before(from, land.origin, row + 1)
   }
 }
 
@@ -289,9 +282,6 @@ proof fn adds_one(
 
   claim has_added(before, after, column, row, around, i + 1)
 
-  unfold has_added(before, so_far, column, row, around, i)
-  unfold has_added(before, after, column, row, around, i + 1)
-  prove enters(from, column, row, around, 4) and not enters(from, column, row, around, i)
   prove every point: Point {
     enters(point, column, row, around, i + 1)
       == (point == from or enters(point, column, row, around, i))
